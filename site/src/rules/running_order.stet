@@ -1,0 +1,67 @@
+// The programme as the producer planned it. This is what the page saves.
+import json { Json }
+import ./story { Story }
+import ./timecode
+
+pub type Hour = Int where 0 <= it <= 23
+pub type Minutes = Int where 1 <= it <= 60, "Enter from 1 to 60 minutes."
+pub type ChannelCount = Int where 2 <= it <= 4
+
+// The programme fills the last `minutes` before the bulletin at `hour`.
+pub data Setup { hour: Hour = 18, minutes: Minutes = 15, channels: ChannelCount = 2 }
+pub Setup is Json
+
+// Times are counted from the start of the programme, so this is also the top of the hour.
+pub fn Setup.length(self) -> Int { @minutes * 60 }
+
+// What the gallery's clock reads at this second of the programme.
+pub fn Setup.clock(self, second: Int) -> Text {
+  timecode.time_of_day(@hour * timecode.seconds_per_hour - @length() + second)
+}
+
+pub type RunningOrder { pub setup: Setup, pub readonly stories: List<Story> }
+  // allow(slow-guard): An hour of news has a few dozen stories.
+  claim every later in 0..@stories.size {
+    every earlier in 0..later { @stories[earlier].id != @stories[later].id }
+  }
+
+pub RunningOrder is Json
+
+pub fn RunningOrder.new(setup: Setup, stories: [Story]) -> RunningOrder {
+  var order = RunningOrder { setup, stories: [] }
+  for story in stories { order.put(story) }
+
+  order
+}
+
+pub fn RunningOrder.unused_id(self) -> Int {
+  claim every story in @stories { story.id != result }
+
+  var id = 1
+  while @stories.any(story => story.id == id) { id += 1 }
+
+  id
+}
+
+// Replaces the story that has the same id, or else adds this one at the end.
+pub fn RunningOrder.put(edit self, story: Story) {
+  match @stories.find_where(other => other.id == story.id) {
+    some(position) => @stories[position] = story
+    none => @stories.push(story)
+  }
+}
+
+pub fn RunningOrder.remove(edit self, id: Int) {
+  position = @stories.find_where(story => story.id == id) else return
+  _ = @stories.remove(position)
+}
+
+// Moves a story so that it ends up at the position `to`.
+pub fn RunningOrder.move(edit self, id: Int, to: Size) {
+  claim is_permutation(@stories, old @stories)
+
+  from = @stories.find_where(story => story.id == id) else return
+  if to >= @stories.size { return }
+  moved = @stories.remove(from)
+  @stories.insert(to, moved)
+}

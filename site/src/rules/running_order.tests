@@ -1,0 +1,42 @@
+import ./examples { report, spoken }
+
+fn three_stories() -> RunningOrder {
+  RunningOrder(Setup {}, [spoken(1, 10), report(2, 5, 60, 20), spoken(3, 30)])
+}
+
+test "the clock counts back from the bulletin" {
+  setup = Setup { hour: 0, minutes: 10 }
+  expect [0, 600, 601].map(second => setup.clock(second)) == ["23:50:00", "00:00:00", "00:00:01"]
+}
+
+test "a story is replaced where it is, and a new one goes last" {
+  var order = three_stories()
+  order.put(spoken(1, 11))
+  order.put(spoken(order.unused_id(), 44))
+  expect order.stories.map(story => (story.id, story.length()))
+    == [(1, 11), (2, 65), (3, 30), (4, 44)]
+}
+
+test "stories move in both directions, and are removed by id" {
+  var order = three_stories()
+  order.move(1, 2)
+  expect order.stories.map(story => story.id) == [2, 3, 1]
+  order.move(3, 0)
+  order.remove(2)
+  expect order.stories.map(story => story.id) == [3, 1]
+}
+
+test "a story or a place that isn't there changes nothing" {
+  var order = three_stories()
+  order.remove(9)
+  order.move(9, 0)
+  order.move(1, 3)
+  expect order == three_stories()
+}
+
+test "a saved order reads back, unless it has been damaged" {
+  saved = json.encode(three_stories())
+  expect json.try_decode<RunningOrder>(saved) == three_stories()
+  expect json.try_decode<RunningOrder>(saved.replace(`"id":3`, `"id":1`)) is none
+  expect json.try_decode<RunningOrder>(saved.replace(`"tape":60`, `"tape":0`)) is none
+}

@@ -1,0 +1,27 @@
+test "lengths are written as minutes and seconds" {
+  expect [0, 9, 65, 3600].map(length) == ["0:00", "0:09", "1:05", "60:00"]
+  expect [-61, 0, 1].map(signed) == ["−1:01", "0:00", "+0:01"]
+  expect [-1, 0, 61].map(over_or_under) == ["0:01 under", "On time", "1:01 over"]
+}
+
+test "the time of day wraps round midnight" {
+  expect time_of_day(18 * 3600 - 1) == "17:59:59"
+  expect time_of_day(-900) == "23:45:00"
+  expect time_of_day(24 * 3600 + 61) == "00:01:01"
+}
+
+test "a length can be typed with a colon or in seconds" {
+  expect parse_length(" 1:30 ") == 90
+  expect parse_length("90") == 90
+}
+
+test "a length that's unclear or longer than an hour is refused" {
+  typed =
+    each("", ":", "1:", ":30", "1:5", "1:60", "-5", "1:-5", "1.30", "1:00:00", "60:01", "3601")
+  expect parse_length(typed) is none
+  expect parse_length("9223372036854775807:00") is none
+}
+
+test "every length reads back as it was written" {
+  for seconds in 0..=3600 { expect parse_length(length(seconds)) == seconds }
+}
