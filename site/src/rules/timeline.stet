@@ -1,0 +1,175 @@
+// Lays stories out in time, and books a playback channel for each tape.
+import ./running_order { ChannelCount }
+import ./story { Story }
+
+// A story as it's being played this time, which may not be as it was planned.
+pub data Item { story: Story, talk: Size, tape: Size, is_dropped: Bool = false }
+
+pub fn Item.new(story: Story) -> Item { Item { story, talk: story.talk, tape: story.tape } }
+
+pub fn Item.airtime(self) -> Int {
+  if @is_dropped { 0 } else { @talk + @tape }
+}
+
+pub fn Item.needs_channel(self) -> Bool { @tape > 0 and not @is_dropped }
+
+// A channel is booked from the second that it starts loading a tape until that tape has played.
+pub data Booking { channel: Size, from: Int }
+
+pub fn channel_name(channel: Int) -> Str { ["A", "B", "C", "D"][channel] }
+
+// An item's place in time. Its talk comes first, then any wait for its tape to load, then the tape.
+pub data Slot { item: Item, start: Int, booking: Booking? }
+
+pub fn Slot.talk_end(self) -> Int {
+  if @item.is_dropped { @start } else { @start + @item.talk }
+}
+
+pub fn Slot.loaded_at(self) -> Int? { (try @booking).from + @item.story.load_time }
+
+pub fn Slot.tape_start(self) -> Int {
+  if @loaded_at() is some(ready) { max(ready, @talk_end()) } else { @talk_end() }
+}
+
+// For how long the viewers look at a holding caption because the tape had no time to load.
+pub fn Slot.wait(self) -> Int { @tape_start() - @talk_end() }
+
+pub fn Slot.end(self) -> Int { @start + @length() }
+
+pub fn Slot.length(self) -> Int { @item.airtime() + @wait() }
+
+pub fn Slot.is_on(self, channel: Int) -> Bool {
+  @booking is some(booking) and booking.channel == channel
+}
+
+pub type Timeline { pub readonly slots: List<Slot> = [], pub readonly end: Int = 0 }
+  // Each story starts on the very second that those before it have used up.
+  claim every i, slot in @slots { slot.start == @slots[..i].sum(it => it.length()) }
+  claim @end == @slots.sum(it => it.length())
+  claim every slot in @slots { slot.end() <= @end }
+  // Every tape that's to be played has a channel, and nothing else has one.
+  claim every slot in @slots { (slot.booking is not none) == slot.item.needs_channel() }
+  claim every later in 0..@slots.size {
+    every earlier in 0..later { follows(@slots[later], @slots[earlier]) }
+  }
+
+// Stories don't overlap, and a channel doesn't start loading until its earlier tapes have played.
+spec fn follows(later: Slot, earlier: Slot) -> Bool {
+  earlier.end() <= later.start
+    and if later.booking is some(booking) and earlier.is_on(booking.channel) {
+      earlier.end() <= booking.from
+    } else {
+      true
+    }
+}
+
+pub fn Timeline.new(items: [Item], channels: ChannelCount) -> Timeline {
+  Timeline {}.revised(0, items, 0, channels)
+}
+
+pub fn Timeline.items(self) -> List<Item> { @slots.map(slot => slot.item) }
+
+pub fn Timeline.total_wait(self) -> Int { @slots.sum(slot => slot.wait()) }
+
+// The timeline that results if, at the second `now`, everything after the first `kept` slots is
+// replaced by `items`.
+pub fn Timeline.revised(
+  self,
+  kept: Size,
+  items: [Item],
+  now: Int,
+  channels: ChannelCount,
+) -> Timeline {
+  require kept <= @slots.size
+  claim result.slots.size == kept + items.size
+  claim every i in 0..kept { result.slots[i] == @slots[i] }
+  claim every i, item in items { result.slots[kept + i].item == item }
+
+  loaded = @loaded_by(now)
+  var timeline = @first(kept)
+  for i, item in items {
+    booking = if item.needs_channel() {
+      some(timeline.best_booking(items[i..], loaded, now, channels))
+    } else {
+      none
+    }
+
+    timeline.append(item, booking)
+  }
+
+  timeline
+}
+
+fn Timeline.first(self, count: Size) -> Timeline {
+  require count <= @slots.size
+
+  Timeline { slots: @slots[..count], end: @slots.get(count)?.start else @end }
+}
+
+fn Timeline.append(edit self, item: Item, booking: Booking?) {
+  proved require (booking is not none) == item.needs_channel()
+  proved require if booking is some(it) { @has_room_for(it) }
+
+  slot = Slot { item, start: @end, booking }
+  @end = slot.end()
+  @slots.push(slot)
+}
+
+spec fn Timeline.has_room_for(self, booking: Booking) -> Bool {
+  every slot in @slots {
+    if slot.is_on(booking.channel) { slot.end() <= booking.from }
+  }
+}
+
+// When a channel will have played all that's booked on it.
+fn Timeline.free_at(self, channel: Int) -> Int {
+  claim every slot in @slots {
+    if slot.is_on(channel) { slot.end() <= result }
+  }
+
+  if @slots.last_where(slot => slot.is_on(channel)) is some(slot) { slot.end() } else { 0 }
+}
+
+// The bookings of the tapes that are in the channels at `now`, by their stories' ids.
+fn Timeline.loaded_by(self, now: Int) -> Map<Int, Booking> {
+  var loaded = Map<Int, Booking>()
+  for slot in @slots {
+    if slot.booking is some(booking) and booking.from <= now < slot.end() {
+      loaded[slot.item.story.id] = booking
+    }
+  }
+
+  loaded
+}
+
+// Books the first of the `coming` items. A tape stays in the channel that has it, unless an earlier
+// tape has taken that. Otherwise it gets the channel that's free first, which makes them alternate.
+fn Timeline.best_booking(
+  self,
+  coming: [Item],
+  loaded: Map<Int, Booking>,
+  now: Int,
+  channels: ChannelCount,
+) -> Booking {
+  claim @has_room_for(result)
+
+  // A load can't be begun in the past.
+  claim result.from >= now or loaded.get(coming[0].story.id) == result
+
+  if loaded.get(coming[0].story.id) is some(booking) and booking.from >= @free_at(booking.channel) {
+    return booking
+  }
+
+  // If a loaded tape has to be thrown out, it's the one that's needed last.
+  channel = List.filled_by(channels, i => i).min_by(it => {
+    (max(now, @free_at(it)), -next_use(it, coming, loaded), @free_at(it))
+  }) else panic("There are at least two channels.")
+
+  Booking { channel, from: max(now, @free_at(channel)) }
+}
+
+// How many items come before the tape that's in this channel. That's all of them if it's empty.
+fn next_use(channel: Int, coming: [Item], loaded: Map<Int, Booking>) -> Int {
+  coming.find_where(item => item.needs_channel() and loaded.get(item.story.id)?.channel == channel)
+    else coming.size
+}

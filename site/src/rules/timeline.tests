@@ -1,0 +1,52 @@
+import ./examples { report, spoken }
+
+fn planned(stories: [Story], channels: ChannelCount = 2) -> Timeline {
+  Timeline(stories.map(story => Item(story)), channels)
+}
+
+// Lists each booking as its channel and the second that it starts loading.
+fn bookings(timeline: Timeline) -> Text {
+  timeline.slots
+    .filter_map(slot => slot.booking)
+    .map(it => "{channel_name(it.channel)}{it.from}")
+    .join(" ")
+}
+
+fn four_reports() -> List<Story> { List.filled_by(4, i => report(i + 1, 10, 50, 10)) }
+
+test "an empty programme takes no time" { expect planned([]).end == 0 }
+
+test "tapes take turns on the channels, and load as soon as theirs is free" {
+  expect bookings(planned(four_reports())) == "A0 B0 A60 B120"
+  expect bookings(planned(four_reports(), channels: 3)) == "A0 B0 C0 A60"
+}
+
+test "a tape that has no time to load holds up all that follows it" {
+  stories = [report(1, 10, 50, 10), report(2, 0, 15, 10), report(3, 5, 40, 32), spoken(4, 20)]
+  timeline = planned(stories)
+  expect timeline.slots.map(slot => slot.wait()) == [0, 0, 12, 0]
+  expect timeline.slots.map(slot => slot.start) == [0, 60, 75, 132]
+  expect timeline.end == 152
+  expect planned(stories, channels: 3).end == 140
+}
+
+test "a tape that loads on the very second isn't late" {
+  expect planned([report(1, 10, 50, 10)]).total_wait() == 0
+  expect planned([report(1, 10, 50, 11)]).total_wait() == 1
+}
+
+test "dropping a report frees its channel, and saves its introduction too" {
+  timeline = planned([spoken(9, 30)] + four_reports())
+  var items = timeline.items()
+  items[1].is_dropped = true
+  revised = timeline.revised(1, items[1..], 25, 2)
+  expect bookings(revised) == "B0 A25 B90"
+  expect revised.end == timeline.end - 60
+}
+
+test "a tape that jumps the queue throws out the one that's needed last" {
+  timeline = planned([spoken(9, 30)] + four_reports())
+  items = timeline.items()
+  revised = timeline.revised(1, [items[4], items[1], items[2], items[3]], 25, 2)
+  expect bookings(revised) == "B25 A0 B90 A150"
+}
