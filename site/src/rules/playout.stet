@@ -1,0 +1,91 @@
+// Reads a timeline second by second: what's going out, and what each channel is doing.
+import ./story { Story }
+import ./timeline { Slot, Timeline }
+
+pub type Part = talk | wait | tape
+
+// One unbroken shot, which is on air from the second `from` until just before `to`.
+pub data Shot { position: Size, story: Story, part: Part, from: Int, to: Int }
+
+// Which part of this story is going out during a second, if any is.
+pub fn part_at(slot: Slot, second: Int) -> Part? {
+  if not (slot.start <= second < slot.end()) { return none }
+  if second < slot.talk_end() { :talk } else if second < slot.tape_start() { :wait } else { :tape }
+}
+
+pub fn shot_at(timeline: Timeline, second: Int) -> Shot? {
+  // No part of a dropped story is ever on air, and that includes a report's introduction.
+  claim if result is some(shot) { not timeline.slots[shot.position].item.is_dropped }
+  claim if result is some(shot) { shot.story == timeline.slots[shot.position].item.story }
+  claim if result is some(shot) { shot.from <= second < shot.to }
+
+  for position, slot in timeline.slots {
+    part = part_at(slot, second) else continue
+    (from, to) = match part {
+      :talk => (slot.start, slot.talk_end())
+      :wait => (slot.talk_end(), slot.tape_start())
+      :tape => (slot.tape_start(), slot.end())
+    }
+
+    return Shot { position, story: slot.item.story, part, from, to }
+  }
+
+  none
+}
+
+pub fn shots(timeline: Timeline) -> List<Shot> {
+  var found = List<Shot>()
+  while shot_at(timeline, found.last()?.to else 0) is some(shot) { found.push(shot) }
+
+  found
+}
+
+pub type Activity = loading | cued | playing
+
+// What's being done with this story's tape during a second, if it's in a channel then.
+fn activity_at(slot: Slot, second: Int) -> Activity? {
+  booking = try slot.booking
+  if not (booking.from <= second < slot.end()) { return none }
+  if second < try slot.loaded_at() {
+    :loading
+  } else if second < slot.tape_start() {
+    :cued
+  } else {
+    :playing
+  }
+}
+
+// A channel's job lasts from the second `from` until just before `to`.
+pub data Job { story: Story, activity: Activity, from: Int, to: Int }
+
+pub fn job_at(timeline: Timeline, channel: Int, second: Int) -> Job? {
+  for slot in timeline.slots {
+    if not slot.is_on(channel) { continue }
+    activity = activity_at(slot, second) else continue
+    loaded = try slot.loaded_at()
+    (from, to) = match activity {
+      :loading => ((try slot.booking).from, loaded)
+      :cued => (loaded, slot.tape_start())
+      :playing => (slot.tape_start(), slot.end())
+    }
+
+    return Job { story: slot.item.story, activity, from, to }
+  }
+
+  none
+}
+
+// While a tape is on air, its channel is playing it, and isn't loading or holding any other.
+pub proof fn a_playing_channel_loads_nothing(
+  timeline: Timeline,
+  on_air: Size,
+  other: Size,
+  second: Int,
+) {
+  require on_air < timeline.slots.size and other < timeline.slots.size and other != on_air
+  require part_at(timeline.slots[on_air], second) == :tape
+  claim activity_at(timeline.slots[on_air], second) == :playing
+  claim if timeline.slots[other].booking?.channel == timeline.slots[on_air].booking?.channel {
+    activity_at(timeline.slots[other], second) is none
+  }
+}
