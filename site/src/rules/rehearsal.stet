@@ -1,0 +1,155 @@
+// A run-through of the programme. It plays its timeline to the second, so the timeline is both the
+// record of what has gone out and the forecast of the rest.
+import ./playout { Shot }
+import ./running_order { RunningOrder, Setup }
+import ./timeline { Item, Slot, Timeline }
+
+pub type Rehearsal {
+  pub readonly setup: Setup,
+  pub readonly timeline: Timeline,
+  // The playhead, which is the second that's going out.
+  pub readonly now: Int = 0,
+}
+
+pub fn Rehearsal.new(order: RunningOrder) -> Rehearsal {
+  items = order.stories.map(story => Item(story))
+  Rehearsal { setup: order.setup, timeline: Timeline(items, order.setup.channels) }
+}
+
+pub fn Rehearsal.is_finished(self) -> Bool { @now >= @timeline.end }
+
+pub fn Rehearsal.on_air(self) -> Shot? { playout.shot_at(@timeline, @now) }
+
+// The next shot that anyone means to show, so never a wait.
+pub fn Rehearsal.next_up(self) -> Shot? {
+  next = try playout.shot_at(@timeline, (try @on_air()).to)
+  if next.part == :wait { playout.shot_at(@timeline, next.to) } else { next }
+}
+
+// How many seconds past the hour the programme will end. It's negative if the programme is under.
+pub fn Rehearsal.over(self) -> Int {
+  claim result == @timeline.slots.sum(slot => slot.length()) - 60 * @setup.minutes
+
+  @timeline.end - @setup.length()
+}
+
+// When the story at this position has to start, for it and all that follows to end on the hour.
+pub fn Rehearsal.back_time(self, position: Size) -> Int {
+  require position < @timeline.slots.size
+  claim result + @timeline.slots[position..].sum(slot => slot.length()) == 60 * @setup.minutes
+
+  @timeline.slots[position].start - @over()
+}
+
+// How many stories the playhead has reached, which includes the one that's on air.
+pub fn Rehearsal.reached(self) -> Size {
+  claim result <= @timeline.slots.size
+  claim every i, slot in @timeline.slots { (i < result) == (slot.start <= @now) }
+
+  @timeline.slots.find_where(slot => slot.start > @now) else @timeline.slots.size
+}
+
+pub fn Rehearsal.advance(edit self, seconds: Size) {
+  // Time passing never changes the forecast.
+  claim identical(@timeline, old @timeline)
+  claim @now == min(old @now + seconds, @timeline.end)
+
+  @now = min(@now + seconds, @timeline.end)
+}
+
+// A tape can't run for longer than it is, so only talk can be extended.
+pub fn Rehearsal.can_extend(self) -> Bool { @on_air()?.part == :talk }
+
+pub fn Rehearsal.extend(edit self, seconds: Size) {
+  shot = @on_air() else return
+  if not @can_extend() { return }
+  var items = @timeline.items()
+  items[shot.position].talk += seconds
+  @timeline = @timeline_from(shot.position, items)
+}
+
+pub fn Rehearsal.can_take(self) -> Bool { @on_air() is some(shot) and shot.part != :wait }
+
+// Cuts to the next shot. The second that's going out finishes first, so a shot that has been seen
+// never vanishes from the record.
+pub fn Rehearsal.take_next(edit self) {
+  shot = @on_air() else return
+  aired = @now + 1 - shot.from
+  var items = @timeline.items()
+  match shot.part {
+    :talk => items[shot.position].talk = aired
+    :tape => items[shot.position].tape = aired
+    :wait => return
+  }
+
+  @timeline = @timeline_from(shot.position, items)
+  @advance(1)
+}
+
+// Moves a story that's still to come, so that it ends up at the position `to`.
+pub fn Rehearsal.move(edit self, id: Int, to: Size) {
+  claim keeps_the_past(old self, self)
+
+  var items = @timeline.items()
+  from = items.find_where(item => item.story.id == id) else return
+  if from < @reached() or not (@reached() <= to < items.size) { return }
+  moved = items.remove(from)
+  items.insert(to, moved)
+  @timeline = @forecast(items)
+}
+
+// Carries out a recovery plan, or a cut that's made by hand. `items` has every story as it's to be
+// played. The planner needn't be trusted, since this refuses the whole of a plan that breaks a
+// rule.
+pub fn Rehearsal.revise(edit self, items: [Item]) -> Bool {
+  claim result == (old self).allows(items)
+  claim if result {
+    every i, item in items { @timeline.slots[i].item == item }
+  } else {
+    identical(self, old self)
+  }
+
+  claim keeps_the_past(old self, self)
+
+  // No story is lost, and none is cut further than the producer has marked that it can be.
+  claim every i, slot in old @timeline.slots {
+    (was, item) = (slot.item, @timeline.slots[i].item)
+    item.story == was.story
+      and item.tape == was.tape
+      and item.talk >= min(was.talk, was.story.shortest_talk)
+      and (was.story.can_drop or was.is_dropped or not item.is_dropped)
+  }
+
+  if not @allows(items) { return false }
+  @timeline = @forecast(items)
+  true
+}
+
+// Every story that had started has the same place, times, lengths and channel as before.
+spec fn keeps_the_past(earlier: Rehearsal, later: Rehearsal) -> Bool {
+  later.now == earlier.now
+    and later.timeline.slots.size == earlier.timeline.slots.size
+    and every i, slot in earlier.timeline.slots {
+      if slot.start <= earlier.now { later.timeline.slots[i] == slot }
+    }
+}
+
+fn Rehearsal.allows(self, items: [Item]) -> Bool {
+  items.size == @timeline.slots.size and every i, slot in @timeline.slots {
+    items[i] == slot.item or (slot.start > @now and respects_marks(items[i], slot.item))
+  }
+}
+
+fn respects_marks(item: Item, was: Item) -> Bool {
+  item.story == was.story
+    and item.tape == was.tape
+    and item.talk >= was.story.shortest_talk
+    and (was.story.can_drop or not item.is_dropped)
+}
+
+// What the timeline would be if the stories that are still to come were played as `items` has them.
+pub fn Rehearsal.forecast(self, items: [Item]) -> Timeline { @timeline_from(@reached(), items) }
+
+fn Rehearsal.timeline_from(self, position: Size, items: [Item]) -> Timeline {
+  @timeline.revised(position, items[position..], @now, @setup.channels)
+}

@@ -1,0 +1,89 @@
+import ./examples { interview, report, spoken }
+
+// Three minutes: a live segment until 60, a report until 140 with its tape from 80, and a read.
+fn three_minutes() -> Rehearsal {
+  stories = [
+    interview(1, 60, shortest: 30),
+    report(2, 20, 60, 45, can_drop: true),
+    spoken(3, 40, shortest: 25),
+  ]
+  Rehearsal(RunningOrder(Setup { minutes: 3 }, stories))
+}
+
+fn Rehearsal.tries(edit self, position: Size, change: fn(edit Item)) -> Bool {
+  var items = @timeline.items()
+  change(edit items[position])
+  @revise(items)
+}
+
+test "an overrun moves the starts that follow it, but not their back-times" {
+  var rehearsal = three_minutes()
+  rehearsal.advance(59)
+  rehearsal.extend(17)
+  expect rehearsal.over() == 17
+  expect rehearsal.timeline.slots.map(slot => slot.start) == [0, 77, 157]
+  expect List.filled_by(3, i => rehearsal.back_time(i)) == [-17, 60, 140]
+}
+
+test "a tape can't be extended, but can be left early" {
+  var rehearsal = three_minutes()
+  rehearsal.advance(80)
+  rehearsal.extend(5)
+  expect rehearsal.over() == 0
+  rehearsal.take_next()
+  expect (rehearsal.now, rehearsal.over()) == (81, -59)
+  expect rehearsal.on_air()?.story.id == 3
+}
+
+test "taking a tape before it has loaded leaves a wait, which can't be skipped" {
+  var rehearsal = three_minutes()
+  rehearsal.take_next()
+  expect rehearsal.next_up()?.part == :tape
+  for _ in 0..3 { rehearsal.take_next() }
+
+  expect rehearsal.now == 2
+  expect rehearsal.on_air() is some(Shot { part: :wait, to: 45, .. })
+}
+
+test "a report can be dropped until the second that its introduction starts" {
+  var rehearsal = three_minutes()
+  rehearsal.advance(59)
+  expect rehearsal.tries(1, item => item.is_dropped = true)
+  expect rehearsal.over() == -80
+  expect rehearsal.tries(1, item => item.is_dropped = false)
+  rehearsal.advance(1)
+  expect not rehearsal.tries(1, item => item.is_dropped = true)
+}
+
+test "a dropped story can't come back once the playhead has passed its place" {
+  var rehearsal = three_minutes()
+  expect rehearsal.tries(1, item => item.is_dropped = true)
+  rehearsal.advance(60)
+  expect not rehearsal.tries(1, item => item.is_dropped = false)
+}
+
+test "a cut has to keep to the marks, and leave the story on air alone" {
+  var rehearsal = three_minutes()
+  expect not rehearsal.tries(0, item => item.talk = 50)
+  expect not rehearsal.tries(1, item => item.tape = 50)
+  expect not rehearsal.tries(2, item => item.is_dropped = true)
+  expect not rehearsal.tries(2, item => item.talk = 24)
+  expect rehearsal.tries(2, item => item.talk = 25)
+}
+
+test "only stories that are still to come can be moved" {
+  var rehearsal = three_minutes()
+  rehearsal.move(1, 2)
+  rehearsal.move(3, 0)
+  expect rehearsal == three_minutes()
+  rehearsal.move(3, 1)
+  expect rehearsal.timeline.items().map(item => item.story.id) == [1, 3, 2]
+}
+
+test "the playhead stops at the end" {
+  var rehearsal = three_minutes()
+  rehearsal.advance(179)
+  expect not rehearsal.is_finished() and rehearsal.next_up() is none
+  rehearsal.advance(99)
+  expect rehearsal.is_finished() and rehearsal.now == 180 and rehearsal.on_air() is none
+}
