@@ -35,3 +35,22 @@ pub fn report(
     can_drop,
   }
 }
+
+// Generated stories are only seconds long, so that ties and late tapes are common.
+pub type Few = Int where 0 <= it <= 9
+
+pub data Sketch { talk: Few, slack: Few, tape: Few, load_time: Few, can_drop: Bool }
+
+pub fn from_sketches(sketches: [Sketch]) -> List<Story> {
+  List.filled_by(min(sketches.size, 14), i => {
+    Sketch { talk, slack, tape, load_time, can_drop } = sketches[i]
+    if tape == 0 {
+      return spoken(i, talk + slack + 1, shortest: talk + 1, can_drop: can_drop)
+    }
+
+    Story {
+      ..report(i, talk + slack, tape, load_time * 3, can_drop: can_drop),
+      shortest_talk: talk,
+    }
+  })
+}
