@@ -1,0 +1,33 @@
+.story-grid {
+  display: grid;
+  flex: 1;
+  grid-template-columns: 40px minmax(0, 1fr) 48px 64px 64px 58px;
+  align-items: center;
+  gap: 0 8px;
+}
+
+.headings { flex: none; padding: 0 8px 6px 32px; color: var(--dim); font-size: 11.5px; text-align: right; white-space: nowrap }
+.headings .about { grid-column: span 2; text-align: left }
+
+.stories { margin: 0; padding: 0; list-style: none }
+.stories > li { display: flex; align-items: center; padding: 0 8px 0 32px; border-top: 1px solid var(--line) }
+
+.story { min-height: 42px; padding: 3px 0; line-height: 1.25 }
+.story .title { display: block; overflow: hidden; font-weight: 600; text-overflow: ellipsis; white-space: nowrap }
+.story .time { font-size: 12.5px; text-align: right }
+.story .back-time { color: var(--dim) }
+
+.kind {
+  padding: 3px 0;
+  background: color-mix(in srgb, var(--kind) 16%, transparent);
+  border-radius: 4px;
+  color: var(--kind);
+  font-size: 10px;
+  font-weight: 700;
+  text-align: center;
+  text-transform: uppercase;
+}
+
+.details { display: flex; flex-wrap: wrap; align-items: center; gap: 1px 6px; color: var(--dim); font-size: 11.5px }
+.details .channel { padding: 0 4px; background: #b99bff; border-radius: 3px; color: var(--room); font-size: 10.5px }
+.details .mark { color: #6fd6d0 }
