@@ -1,4 +1,5 @@
 @import "stet/look";
+@import "./styles/gallery.css";
 @import "./styles/rundown.css";
 
 @palette { color: #3f8cff; gray: cool }
@@ -22,7 +23,7 @@
 .kind-report { --kind: #b99bff }
 .kind-interview { --kind: #ff9f5a }
 
-body { background: var(--room) }
+html, body { background: var(--room) }
 
 .time { font-family: var(--digits); font-variant-numeric: tabular-nums; white-space: nowrap }
 
@@ -45,4 +46,24 @@ body { background: var(--room) }
   font-weight: 700;
   letter-spacing: 0.09em;
   text-transform: uppercase;
+}
+
+.buttons { display: flex; align-items: center; gap: 6px }
+
+.over { color: var(--on-air) }
+.under { color: var(--caution) }
+.on-time { color: var(--next) }
+
+.app { display: flex; flex-direction: column; gap: 10px; max-width: 1800px; margin: auto; padding: 10px 14px; background: none }
+.app > main { display: grid; flex: 1; grid-template-columns: minmax(0, 1fr); gap: 10px; min-height: 0 }
+.gallery { display: flex; flex-direction: column; gap: 10px; min-height: 0 }
+
+.masthead { display: grid; grid-template-columns: 1fr auto 1fr; align-items: center; gap: 8px }
+.masthead h1 { display: flex; flex-wrap: wrap; align-items: center; gap: 2px 10px; margin: 0; color: var(--dim); font-size: 15px; font-weight: 400 }
+.masthead h1 b { padding: 5px 9px; background: #d3202b; color: #fff; font-size: 17px; font-weight: 800; letter-spacing: 0.04em; text-transform: uppercase }
+
+/* With enough room, everything is in sight at once and the lists scroll by themselves. */
+@media screen and (min-width: 1100px) {
+  .app { height: 100dvh; min-height: 720px }
+  .app > main { grid-template: minmax(0, 1fr) auto / minmax(0, 5fr) minmax(570px, 4fr) }
 }

@@ -1,9 +1,20 @@
+import widgets/tooltips
+import ./views/clocks { Clocks }
 import ./views/rundown { Rundown }
+import ./views/transport { Transport }
 
 view Page() {
   <div class="app dark">
+    <header class="masthead">
+      <h1><b>"News Hour"</b> <span>"Playout rehearsal"</span></h1>
+      <Clocks/>
+    </header>
     <main>
+      <div class="gallery">
+        <Transport/>
+      </div>
       <Rundown/>
     </main>
+    <tooltips.Tooltips/>
   </div>
 }

@@ -31,3 +31,7 @@
 .details { display: flex; flex-wrap: wrap; align-items: center; gap: 1px 6px; color: var(--dim); font-size: 11.5px }
 .details .channel { padding: 0 4px; background: #b99bff; border-radius: 3px; color: var(--room); font-size: 10.5px }
 .details .mark { color: #6fd6d0 }
+
+.rundown .scroller { overflow-y: auto; border-radius: 0 0 10px 10px; scrollbar-width: thin }
+.stories > li:has(.current) { background: color-mix(in srgb, var(--on-air) 20%, var(--panel)); box-shadow: inset 4px 0 var(--on-air) }
+.story.aired { opacity: 0.55 }

@@ -1,5 +1,68 @@
-// The rehearsal that's under way.
+// The rehearsal that's under way, and the clock that drives it.
 import ../rules/rehearsal { Rehearsal }
 import ../rules/sample
 
-pub live rehearsal = Rehearsal(sample.order())
+pub type Stage = planning | running | paused | finished
+
+// A rehearsal has its own copy of the stories, so its cuts never reach the running order.
+var started: Rehearsal? = none
+var is_paused = false
+pub var speed = 1
+
+// Before the start, this is the programme as it would go if nothing went wrong.
+pub live rehearsal: Rehearsal = @started else Rehearsal(sample.order())
+
+pub live stage: Stage = match @started {
+  none => :planning
+  some(run) if run.is_finished() => :finished
+  some(_) => if @is_paused { :paused } else { :running }
+}
+
+pub live is_on_air = @stage is :running | :paused
+pub live on_air = if @is_on_air { @rehearsal.on_air() } else { none }
+pub live reached = if @stage == :planning { 0 } else { @rehearsal.reached() }
+
+// This counts from when it began, so a late timer or a hidden tab doesn't make the clock drift.
+task keep_time {
+  run while @stage == :running
+  restart on @speed
+
+  began = Clock.monotonic()
+  var played = 0
+  loop {
+    await sleep(began + 1s * (played + 1) / @speed - Clock.monotonic())
+    due = (Clock.monotonic() - began).ms() * @speed / 1000
+    advance(due - played)
+    played = due
+  }
+}
+
+fn advance(seconds: Size) {
+  if edit @started is some(run) { run.advance(seconds) }
+}
+
+pub fn play_or_pause() {
+  if @is_on_air {
+    @is_paused = not @is_paused
+  } else {
+    @started = Rehearsal(sample.order())
+    @is_paused = false
+  }
+}
+
+pub fn stop() { @started = none }
+
+pub fn set_speed(times: Int) { @speed = times }
+
+// Winds the clock on to the next shot. Unlike a take, that leaves the timing as it is.
+pub fn skip() {
+  if @on_air is some(shot) { advance(shot.to - @rehearsal.now) }
+}
+
+pub fn extend(seconds: Size) {
+  if edit @started is some(run) { run.extend(seconds) }
+}
+
+pub fn take_next() {
+  if edit @started is some(run) { run.take_next() }
+}

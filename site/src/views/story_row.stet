@@ -3,11 +3,17 @@ import ../rules/timecode
 import ../rules/timeline { Slot, channel_name }
 import ../state/gallery
 
-pub view StoryRow(slot: Slot, back_time: Int) {
+pub view StoryRow(slot: Slot, position: Int, back_time: Int) {
   live setup = gallery.rehearsal.setup
   live story = slot.item.story
+  live is_current = gallery.on_air?.position == position
 
-  <div class="story-grid story">
+  <div
+    id="story-{@story.id}"
+    class="story-grid story"
+    class.current={@is_current}
+    class.aired={position < gallery.reached and not @is_current}
+  >
     <span class="kind kind-{@story.kind.name}">{@story.kind.tag}</span>
     <div class="about">
       <strong class="title">{@story.title}</strong>

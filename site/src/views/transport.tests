@@ -1,0 +1,65 @@
+import test_tabs { open_tab, wait }
+import ../helpers { click_times, paused_at_start, shown }
+
+with test_tabs
+
+test "the clock runs at the chosen speed, and stands still while it's paused" {
+  tab = open_tab("/")
+  wait(3s)
+  tab.click("Start rehearsal")
+  wait(3.01s)
+  expect shown(tab, ".clocks dd") == "17:45:03 | 14:57 | On time"
+  tab.click("20×")
+  wait(2.01s)
+  tab.click("Pause")
+  wait(1m)
+  expect shown(tab, "#clock") == "17:45:43"
+  expect shown(tab, ".story.current .title") == "Storm hits the coast"
+  expect shown(tab, ".story.aired .title") == "Headlines"
+}
+
+test "extending what's on air puts the programme over, to the second" {
+  tab = paused_at_start()
+  tab.click("+1:00")
+  click_times(tab, "+0:05", 2)
+  expect shown(tab, ".verdict > *") == "Off air at 18:01:10 | 1:10 over"
+  expect shown(tab, "#story-2 .time") == "1:40 | 17:46:30 | 17:45:20"
+}
+
+test "a take leaves the programme under, but winding on doesn't" {
+  tab = paused_at_start()
+  tab.click("Wind on")
+  expect shown(tab, ".clocks dd") == "17:45:20 | 14:40 | On time"
+  tab.click("Take")
+  expect shown(tab, ".clocks dd") == "17:45:21 | 14:39 | 0:10 under"
+
+  // The first tape takes 25 seconds to load, so four of the 14 that were saved go on waiting.
+  expect tab.is_disabled("Take")
+}
+
+test "nothing can be extended before the start, or during a tape" {
+  tab = open_tab("/")
+  expect tab.is_disabled("+0:20") and tab.is_disabled("Take")
+  tab.click("Start rehearsal")
+  click_times(tab, "Wind on", 2)
+  expect tab.is_disabled("+0:20") and tab.is_visible("Tapes can't run on")
+}
+
+test "a programme that's over runs past the hour, and can be rehearsed afresh" {
+  tab = paused_at_start()
+  tab.click("+0:20")
+  click_times(tab, "Wind on", 18)
+  tab.click("Resume")
+  wait(2m)
+  expect shown(tab, ".clocks dd") == "18:00:20 | 0:20 | 0:20 over"
+  expect tab.is_visible("Past the hour")
+  tab.click("Rehearse again")
+  expect shown(tab, ".clocks dd") == "17:45:00 | 15:00 | On time"
+}
+
+test "going back to planning forgets the rehearsal" {
+  tab = paused_at_start()
+  tab.click("+0:20")
+  tab.click("Back to planning")
+  expect shown(tab, "#over") == "On time" and tab.is_visible("Start rehearsal")
+}
