@@ -1,5 +1,6 @@
 @import "stet/look";
 @import "./styles/gallery.css";
+@import "./styles/monitors.css";
 @import "./styles/rundown.css";
 
 @palette { color: #3f8cff; gray: cool }

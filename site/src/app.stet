@@ -1,5 +1,6 @@
 import widgets/tooltips
 import ./views/clocks { Clocks }
+import ./views/monitors { Monitors }
 import ./views/rundown { Rundown }
 import ./views/transport { Transport }
 
@@ -11,6 +12,7 @@ view Page() {
     </header>
     <main>
       <div class="gallery">
+        <Monitors/>
         <Transport/>
       </div>
       <Rundown/>

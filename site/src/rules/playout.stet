@@ -5,7 +5,7 @@ import ./timeline { Slot, Timeline }
 pub type Part = talk | wait | tape
 
 // One unbroken shot, which is on air from the second `from` until just before `to`.
-pub data Shot { position: Size, story: Story, part: Part, from: Int, to: Int }
+pub data Shot { position: Size, story: Story, part: Part, channel: Size?, from: Int, to: Int }
 
 // Which part of this story is going out during a second, if any is.
 pub fn part_at(slot: Slot, second: Int) -> Part? {
@@ -27,7 +27,7 @@ pub fn shot_at(timeline: Timeline, second: Int) -> Shot? {
       :tape => (slot.tape_start(), slot.end())
     }
 
-    return Shot { position, story: slot.item.story, part, from, to }
+    return Shot { position, story: slot.item.story, part, channel: slot.booking?.channel, from, to }
   }
 
   none

@@ -19,6 +19,8 @@ pub fn Setup.clock(self, second: Int) -> Text {
   timecode.time_of_day(@hour * timecode.seconds_per_hour - @length() + second)
 }
 
+pub fn Setup.top_of_hour(self) -> Text { @clock(@length()) }
+
 pub type RunningOrder { pub setup: Setup, pub readonly stories: List<Story> }
   // allow(slow-guard): An hour of news has a few dozen stories.
   claim every later in 0..@stories.size {

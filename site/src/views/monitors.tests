@@ -1,0 +1,36 @@
+import test_tabs { open_tab, wait }
+import ../helpers { click_times, paused_at_start, shown }
+
+with test_tabs
+
+test "before the start, the first story is next up" {
+  tab = open_tab("/")
+  expect shown(tab, "#on-air .caption-card span") == "On air at 17:45:00"
+  expect shown(tab, "#next-up strong, #next-up footer span") == "Headlines | Presenter read | 0:20"
+}
+
+test "a report goes from its introduction to its tape, and then to the next story" {
+  tab = open_tab("/")
+  tab.click("Start rehearsal")
+  wait(34.5s)
+  expect shown(tab, "#on-air footer span") == "Introduction | 0:01 left"
+  expect shown(tab, "#next-up footer span") == "Tape on channel A | 1:25"
+  wait(1s)
+  expect shown(tab, "#on-air footer span") == "Tape on channel A | 1:25 left"
+  expect shown(tab, ".lower-third strong") == "Harbour master | Storm hits the coast"
+}
+
+test "a tape that's taken before it has loaded puts a holding caption on air" {
+  tab = paused_at_start()
+  click_times(tab, "Take", 2)
+  expect shown(tab, "#on-air strong, #on-air footer span")
+    == "Please stand by | Waiting for tape | 0:23 left"
+}
+
+test "the bulletin follows the last story" {
+  tab = paused_at_start()
+  click_times(tab, "Wind on", 18)
+  expect shown(tab, ".screen strong") == "The bulletin | Goodbye"
+  tab.click("Wind on")
+  expect shown(tab, "#on-air .caption-card p > *") == "The bulletin | Due at 18:00:00"
+}
