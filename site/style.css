@@ -1,4 +1,5 @@
 @import "stet/look";
+@import "./styles/advice.css";
 @import "./styles/gallery.css";
 @import "./styles/monitors.css";
 @import "./styles/rundown.css";
@@ -49,6 +50,7 @@ html, body { background: var(--room) }
   text-transform: uppercase;
 }
 
+.scroller { position: relative; overflow-y: auto; scrollbar-width: thin }
 .buttons { display: flex; align-items: center; gap: 6px }
 
 .over { color: var(--on-air) }

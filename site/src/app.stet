@@ -1,4 +1,5 @@
 import widgets/tooltips
+import ./views/advice { Advice }
 import ./views/clocks { Clocks }
 import ./views/monitors { Monitors }
 import ./views/rundown { Rundown }
@@ -14,6 +15,7 @@ view Page() {
       <div class="gallery">
         <Monitors/>
         <Transport/>
+        <Advice/>
       </div>
       <Rundown/>
     </main>

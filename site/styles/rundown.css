@@ -32,6 +32,11 @@
 .details .channel { padding: 0 4px; background: #b99bff; border-radius: 3px; color: var(--room); font-size: 10.5px }
 .details .mark { color: #6fd6d0 }
 
-.rundown .scroller { overflow-y: auto; border-radius: 0 0 10px 10px; scrollbar-width: thin }
+.rundown .scroller { border-radius: 0 0 10px 10px }
 .stories > li:has(.current) { background: color-mix(in srgb, var(--on-air) 20%, var(--panel)); box-shadow: inset 4px 0 var(--on-air) }
 .story.aired { opacity: 0.55 }
+.story.dropped :is(.title, .parts) { color: var(--dim); text-decoration: line-through }
+.story .title-line { display: flex; align-items: baseline; gap: 8px }
+.story .verb { font-size: 11.5px; text-transform: none }
+.story .gone { grid-column: 3 / -2; color: var(--dim); font-size: 12px; text-align: center }
+.story :is(.changed, .waits) { color: var(--caution) }

@@ -11,6 +11,19 @@ pub table Strategy | label: Str {
 
 pub data Change { was: Item, item: Item }
 
+pub table Action | label: Str {
+  drop           | "Drop"
+  trim           | "Trim"
+  restore        | "Restore"
+  stretch        | "Stretch"
+}
+
+pub fn Change.action(self) -> Action {
+  if @item.is_dropped { return :drop }
+  if @seconds() < 0 { return :trim }
+  if @was.is_dropped or @item.talk <= @item.story.talk { :restore } else { :stretch }
+}
+
 // The time that this adds to the programme, which is negative for a cut.
 pub fn Change.seconds(self) -> Int { @item.airtime() - @was.airtime() }
 

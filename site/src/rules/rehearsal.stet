@@ -49,6 +49,13 @@ pub fn Rehearsal.reached(self) -> Size {
   @timeline.slots.find_where(slot => slot.start > @now) else @timeline.slots.size
 }
 
+pub fn Rehearsal.to_come(self) -> [Slot] { @timeline.slots[@reached()..] }
+
+// The tapes that will keep the viewers waiting, or are doing so now.
+pub fn Rehearsal.late_tapes(self) -> List<Slot> {
+  @timeline.slots.filter(slot => slot.wait() > 0 and slot.tape_start() > @now)
+}
+
 pub fn Rehearsal.advance(edit self, seconds: Size) {
   // Time passing never changes the forecast.
   claim identical(@timeline, old @timeline)

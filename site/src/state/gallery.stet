@@ -1,4 +1,5 @@
 // The rehearsal that's under way, and the clock that drives it.
+import ../rules/recovery { Plan, Strategy }
 import ../rules/rehearsal { Rehearsal }
 import ../rules/sample
 
@@ -8,6 +9,10 @@ pub type Stage = planning | running | paused | finished
 var started: Rehearsal? = none
 var is_paused = false
 pub var speed = 1
+pub var strategy = Strategy.trim_first
+
+// The ids of the stories that plans have to leave alone.
+pub var spared: List<Int> = []
 
 // Before the start, this is the programme as it would go if nothing went wrong.
 pub live rehearsal: Rehearsal = @started else Rehearsal(sample.order())
@@ -21,6 +26,14 @@ pub live stage: Stage = match @started {
 pub live is_on_air = @stage is :running | :paused
 pub live on_air = if @is_on_air { @rehearsal.on_air() } else { none }
 pub live reached = if @stage == :planning { 0 } else { @rehearsal.reached() }
+
+// The plan is worked out again whenever the playhead moves, so it can't go stale on the screen.
+pub live plan: Plan? = if @is_on_air {
+  proposed = recovery.propose(@rehearsal, @strategy, @spared)
+  if proposed.changes.is_empty() { none } else { proposed }
+} else {
+  none
+}
 
 // This counts from when it began, so a late timer or a hidden tab doesn't make the clock drift.
 task keep_time {
@@ -47,6 +60,7 @@ pub fn play_or_pause() {
   } else {
     @started = Rehearsal(sample.order())
     @is_paused = false
+    @spared = []
   }
 }
 
@@ -65,4 +79,16 @@ pub fn extend(seconds: Size) {
 
 pub fn take_next() {
   if edit @started is some(run) { run.take_next() }
+}
+
+pub fn set_strategy(chosen: Strategy) { @strategy = chosen }
+
+pub fn spare(id: Int) {
+  if not @spared.has(id) { @spared.push(id) }
+}
+
+pub fn stop_sparing(id: Int) { @spared.retain(other => other != id) }
+
+pub fn accept_plan() {
+  if @plan is some(plan) { @started = plan.outcome }
 }

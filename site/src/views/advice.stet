@@ -1,0 +1,152 @@
+// The panel that says how the programme stands, and what to do about it.
+import icons { Icon }
+import ../rules/recovery { Change, Plan, Strategy }
+import ../rules/timecode
+import ../state/gallery
+import ./clocks { tone }
+import ./warnings { LateTapes }
+
+pub view Advice() {
+  <section class="panel advice" aria-label="Advice" tabindex="-1">
+    if gallery.stage == :planning { <Briefing/> } else { <Recovery/> }
+  </section>
+}
+
+view Briefing() {
+  <header><h2>"Before you go on air"</h2></header>
+  <div class="scroller">
+    <LateTapes/>
+    <p class="headline">
+      "Hand over to the bulletin at {gallery.rehearsal.setup.top_of_hour()}, on the second."
+    </p>
+    <ol class="steps">
+      <li>
+        <b>"Arrange"</b>"Drag the stories into order, and mark those that can shrink or be dropped."
+      </li>
+      <li>
+        <b>"Overrun"</b>"Start the rehearsal, and extend whoever is talking. Try two minutes."
+      </li>
+      <li>
+        <b>"Recover"</b>"Weigh up the proposed cuts, and watch for a tape with no time to load."
+      </li>
+    </ol>
+  </div>
+}
+
+view Recovery() {
+  <header>
+    <h2>"Recovery plan"</h2>
+    <div class="segmented" role="group" aria-label="How to cut">
+      for strategy in Strategy.all {
+        <button
+          class="small"
+          aria-pressed={gallery.strategy == strategy}
+          on.click={gallery.set_strategy(strategy)}
+        >
+          {strategy.label}
+        </button>
+      }
+    </div>
+  </header>
+  <div class="scroller">
+    <LateTapes/>
+    if gallery.plan is some(plan) {
+      <ul class="changes">
+        for change in plan.changes key change.item.story.id { <ChangeRow change={change}/> }
+      </ul>
+    } else {
+      <NoPlan/>
+    }
+    <Spared/>
+  </div>
+  if gallery.plan is some(plan) { <Outcome plan={plan}/> }
+}
+
+view ChangeRow(change: Change) {
+  live story = change.item.story
+
+  <li>
+    <span class="verb verb-{change.action().name}">{change.action().label}</span>
+    <span class="what">"{@story.title} " <small>{extent(change)}</small></span>
+    <span class="time">{timecode.signed(change.seconds())}</span>
+    <button
+      class="small ghost"
+      aria-label="Leave {@story.title} alone"
+      data-tip="Find a plan that doesn't touch this"
+      on.click={gallery.spare(@story.id)}
+    >
+      "Leave"
+    </button>
+  </li>
+}
+
+fn extent(change: Change) -> Text {
+  Change { was, item } = change
+  has_intro = item.story.kind == :report and item.story.talk > 0
+  if was.is_dropped != item.is_dropped {
+    return if has_intro { "with its introduction" } else { "" }
+  }
+
+  "{if has_intro { "introduction " } else { "" }}to {timecode.length(item.talk)}"
+}
+
+view Outcome(plan: Plan) {
+  live added_wait = plan.outcome.timeline.total_wait() - gallery.rehearsal.timeline.total_wait()
+
+  <footer>
+    <p id="outcome">
+      "With this plan: "
+      <strong class={tone(plan.outcome.over())}>
+        {timecode.over_or_under(plan.outcome.over())}
+      </strong>
+      if @added_wait != 0 { ", counting {timecode.signed(@added_wait)} of waiting" }
+    </p>
+    <button class="accept" on.click={gallery.accept_plan()}>
+      <Icon name={icons.check}/>"Accept plan"
+    </button>
+  </footer>
+}
+
+view NoPlan() {
+  live over = gallery.rehearsal.over()
+
+  <div class="no-plan">
+    if @over == 0 {
+      <p class="headline on-time">"On course for {gallery.rehearsal.setup.top_of_hour()}"</p>
+      <p>"Extend whoever is talking, and a set of cuts will appear here."</p>
+    } else if @over > 0 {
+      <p class="headline over">"{timecode.length(@over)} still to find"</p>
+      <p>"No cut that's left would help. Press Take to come out of something early."</p>
+    } else {
+      <p class="headline under">"{timecode.length(-@over)} still to fill"</p>
+      <p>"Nothing that's left can stretch, so someone on air has to keep talking."</p>
+      <button
+        disabled={not gallery.rehearsal.can_extend()}
+        on.click={gallery.extend(max(-@over, 0))}
+      >
+        "Extend by {timecode.length(-@over)}"
+      </button>
+    }
+  </div>
+}
+
+view Spared() {
+  live stories = gallery.rehearsal.to_come()
+    .map(slot => slot.item.story)
+    .filter(story => gallery.spared.has(story.id))
+
+  if not @stories.is_empty() {
+    <p class="spared">
+      "Plans leave alone:"
+      for story in @stories {
+        <button
+          class="small"
+          aria-label="Let plans change {story.title}"
+          on.click={gallery.stop_sparing(story.id)}
+        >
+          {story.title}<Icon name={icons.x}/>
+        </button>
+      }
+    </p>
+  }
+}

@@ -1,0 +1,92 @@
+import test_tabs { wait }
+import ../helpers { click_times, paused_at_start, shown }
+
+with test_tabs
+
+test "an overrun brings a plan, which changes nothing until it's accepted" {
+  tab = paused_at_start()
+  expect tab.is_visible("On course for 18:00:00")
+  click_times(tab, "+0:20", 2)
+  expect shown(tab, ".changes span")
+    == "Trim | Transport minister to 1:30 | −0:30 | Trim | Weather to 1:10 | −0:10"
+  expect shown(tab, "#over, #outcome") == "0:40 over | With this plan: On time"
+  expect shown(tab, "#story-12 .verb, #story-12 .length") == "Plan: trim 0:10 | 1:20"
+  tab.click("Accept plan")
+  expect shown(tab, "#over, #story-1 .length, #story-12 .length") == "On time | 1:00 | 1:10"
+  expect not tab.is_visible("Accept plan")
+}
+
+test "a dropped report takes its introduction with it, and neither goes on air" {
+  tab = paused_at_start()
+  tab.click("Drop first")
+  tab.click("+1:00")
+  expect shown(tab, ".changes span")
+    == "Drop | And finally: sheep with its introduction | −1:15 | Stretch | Goodbye to 0:45 | +0:15"
+  tab.click("Accept plan")
+  expect shown(tab, ".dropped .title") == "And finally: sheep"
+  click_times(tab, "Wind on", 14)
+  expect shown(tab, ".lower-third strong") == "Weather | Cup final"
+}
+
+test "a plan warns of a tape that it would leave with no time to load" {
+  tab = paused_at_start()
+  click_times(tab, "+1:00", 2)
+  expect shown(tab, ".late-tapes p") == ""
+  tab.click("Drop first")
+  figures = "Channel A needs 1:00 and gets 0:45, so viewers wait 0:15."
+  expect shown(tab, ".late-tapes p")
+    == "With this plan, Cup final would have no time to load. {figures}"
+  expect shown(tab, "#outcome") == "With this plan: On time, counting +0:15 of waiting"
+  tab.click("Accept plan")
+  expect shown(tab, ".late-tapes p") == "Cup final has no time to load. {figures}"
+  expect shown(tab, "#over, #story-10 .waits, #story-10 .length") == "On time | + wait 0:15 | 1:40"
+}
+
+test "a story can be kept out of the plan, and let back in" {
+  tab = paused_at_start()
+  tab.click("+0:20")
+  tab.click("Leave Transport minister alone")
+  expect shown(tab, ".changes .what") == "Weather to 1:00"
+  tab.click("Let plans change Transport minister")
+  expect shown(tab, ".changes .what") == "Transport minister to 1:40"
+}
+
+test "a plan that's left waiting moves on as its story goes on air" {
+  tab = paused_at_start()
+  tab.click("+0:20")
+  click_times(tab, "Wind on", 5)
+  tab.click("Resume")
+  wait(94.5s)
+  expect shown(tab, ".changes .what") == "Transport minister to 1:40"
+  wait(1s)
+  tab.click("Accept plan")
+  expect shown(tab, "#story-5 .length, #story-12 .length") == "2:00 | 1:00"
+}
+
+test "it says when the cuts aren't enough" {
+  tab = paused_at_start()
+  click_times(tab, "+1:00", 4)
+
+  // Trims save 1:20 and drops 2:20, of which 0:15 is lost in waiting for the cup final.
+  expect shown(tab, "#outcome strong") == "0:35 over"
+  tab.click("Accept plan")
+  expect tab.is_visible("0:35 still to find")
+}
+
+test "time that's left at the end is filled by whoever is on air" {
+  tab = paused_at_start()
+  click_times(tab, "Wind on", 17)
+  tab.click("Take")
+  tab.click("Extend by 1:19")
+  expect shown(tab, "#over") == "On time"
+}
+
+test "a new rehearsal spares nothing" {
+  tab = paused_at_start()
+  tab.click("+0:20")
+  tab.click("Leave Transport minister alone")
+  tab.click("Back to planning")
+  tab.click("Start rehearsal")
+  tab.click("+0:20")
+  expect shown(tab, ".changes .what") == "Transport minister to 1:40"
+}
