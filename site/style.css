@@ -1,5 +1,6 @@
 @import "stet/look";
 @import "./styles/advice.css";
+@import "./styles/chart.css";
 @import "./styles/gallery.css";
 @import "./styles/monitors.css";
 @import "./styles/rundown.css";

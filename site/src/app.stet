@@ -1,5 +1,6 @@
 import widgets/tooltips
 import ./views/advice { Advice }
+import ./views/chart { Chart }
 import ./views/clocks { Clocks }
 import ./views/monitors { Monitors }
 import ./views/rundown { Rundown }
@@ -18,6 +19,7 @@ view Page() {
         <Advice/>
       </div>
       <Rundown/>
+      <Chart/>
     </main>
     <tooltips.Tooltips/>
   </div>

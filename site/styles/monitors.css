@@ -39,7 +39,7 @@
   .talk { animation: talk 0.7s linear infinite }
 
   /* Pictures move only on the on-air monitor, and only while the clock runs. */
-  .screen :is(.drift, .bob, .pulse, .spin, .talk) { transform-box: fill-box; transform-origin: center; animation-play-state: var(--motion, paused) }
+  svg :is(.drift, .bob, .pulse, .spin, .talk) { transform-box: fill-box; transform-origin: center; animation-play-state: var(--motion, paused) }
   .rolling { --motion: running }
 }
 

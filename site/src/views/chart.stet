@@ -1,0 +1,131 @@
+// The programme and its channels, drawn along one line of time.
+import ../rules/playout
+import ../rules/timecode
+import ../rules/timeline { Timeline, channel_name }
+import ../state/gallery
+import ./scenery { Scenery }
+
+// The seconds that the chart covers, which leave a margin after the hour or any overrun.
+live span = max(gallery.rehearsal.setup.length(), gallery.rehearsal.timeline.end) * 21 / 20
+
+fn percent(seconds: Int) -> F64 { F64(seconds) * 100.0 / F64(@span) }
+
+pub view Chart() {
+  live rehearsal = gallery.rehearsal
+
+  <section class="panel chart" aria-label="Timeline and channels">
+    <div class="lane ruler" aria-hidden="true"><Ruler/></div>
+    <div class="lane" id="programme-lane">
+      <span class="lane-name">"As it stands"</span>
+      <ShotTrack timeline={@rehearsal.timeline}/>
+    </div>
+    if gallery.plan is some(plan) {
+      <div class="lane" id="plan-lane">
+        <span class="lane-name">"With the plan"</span>
+        <ShotTrack timeline={plan.outcome.timeline}/>
+      </div>
+    }
+    for channel in 0..@rehearsal.setup.channels {
+      <div class="lane" id="channel-{channel}">
+        <Deck channel={channel}/><ChannelTrack channel={channel}/>
+      </div>
+    }
+    <div class="markers" aria-hidden="true">
+      <div class="past-the-hour" style.left="{percent(@rehearsal.setup.length())}%"></div>
+      <div class="playhead" style.width="{percent(@rehearsal.now)}%"></div>
+    </div>
+  </section>
+}
+
+// The marks count back from the hour, as everything else does.
+view Ruler() {
+  live setup = gallery.rehearsal.setup
+  live step = [60, 120, 300, 600].first_where(seconds => seconds * 6 >= @span) else 1200
+
+  <div class="track">
+    for count in 0..=@setup.length() / @step {
+      second = @setup.length() - count * @step
+      <span class="time" style.left="{percent(second)}%">
+        {@setup.clock(second).first_bytes(5)}
+      </span>
+    }
+  </div>
+}
+
+view ShotTrack(timeline: Timeline) {
+  <div class="track" aria-hidden="true">
+    for shot in playout.shots(timeline) key (shot.story.id, shot.part) {
+      <Block
+        class="block kind-{shot.story.kind.name} part-{shot.part.name}"
+        from={shot.from}
+        to={shot.to}
+        label={shot.story.title}
+      />
+    }
+  </div>
+}
+
+// A timeline forgets a load that was abandoned, so loads are drawn only from the playhead on.
+view ChannelTrack(channel: Int) {
+  live now = gallery.rehearsal.now
+
+  <div class="track kind-report" aria-hidden="true">
+    for slot in gallery.rehearsal.timeline.slots key slot.item.story.id {
+      if slot.is_on(channel) and slot.booking is some(booking) and slot.loaded_at() is some(ready) {
+        <Block
+          class="block loading"
+          class.late={slot.wait() > 0}
+          from={max(booking.from, @now)}
+          to={ready}
+          label="Load"
+        />
+        <Block class="block cued" from={max(ready, @now)} to={slot.tape_start()} label="Cued"/>
+        <Block
+          class="block part-tape"
+          from={slot.tape_start()}
+          to={slot.end()}
+          label={slot.item.story.title}
+        />
+      }
+    }
+  </div>
+}
+
+view Block(from: Int, to: Int, label: Str, ...div) {
+  if from < to {
+    <div
+      style.left="{percent(from)}%"
+      style.width="{percent(to - from)}%"
+      data-tip="{label}, {timecode.length(to - from)}"
+      ...
+    >
+      <span>{label}</span>
+    </div>
+  }
+}
+
+// What a channel is doing at the playhead.
+view Deck(channel: Int) {
+  live now = gallery.rehearsal.now
+
+  <div class="deck">
+    <b><span class="sr-only">"Channel "</span>{channel_name(channel)}</b>
+    if playout.job_at(gallery.rehearsal.timeline, channel, @now) is some(job) {
+      <svg viewBox="0 0 320 180" aria-hidden="true"><Scenery picture={job.story.picture}/></svg>
+      <div>
+        <span>{job.story.title}</span>
+        <span class="activity activity-{job.activity.name}">
+          "{activity_label(job.activity)} {timecode.length(job.to - @now)}"
+        </span>
+      </div>
+    } else {
+      <div><span class="activity">"Empty"</span></div>
+    }
+  </div>
+}
+
+table activity_label(activity: playout.Activity) -> Str {
+  :loading => "Loading, ready in"
+  :cued    => "Cued, plays in"
+  :playing => "Playing, ends in"
+}

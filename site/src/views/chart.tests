@@ -1,0 +1,39 @@
+import test_tabs { BrowserTab, css, open_tab, wait }
+import ../helpers { click_times, paused_at_start, shown }
+
+with test_tabs
+
+// Measures where something starts and ends, in seconds, by taking the line at the hour as 900.
+fn seconds_covered(tab: BrowserTab, selector: Str) -> Text {
+  origin = tab.bounding_box(css("#programme-lane .track")).x
+  scale = 900.0 / (tab.bounding_box(css(".past-the-hour")).x - origin)
+  box = tab.bounding_box(css(selector))
+  [box.x, box.x + box.width].map(x => ((x - origin) * scale).to_fixed(0)).join("-")
+}
+
+test "a channel starts on its next tape only once it has played the last" {
+  tab = open_tab("/")
+  tab.click("Start rehearsal")
+  wait(26.5s)
+  expect shown(tab, ".deck div span")
+    == "Storm hits the coast | Cued, plays in 0:09 | Rail bill passes | Loading, ready in 0:04"
+  wait(93s)
+  expect shown(tab, "#channel-0 .deck div span") == "Storm hits the coast | Playing, ends in 0:01"
+  wait(1s)
+  expect shown(tab, "#channel-0 .deck div span") == "Empty offices | Loading, ready in 0:30"
+}
+
+test "the chart draws the overrun, the plan and a late load to scale" {
+  tab = paused_at_start()
+  click_times(tab, "+1:00", 2)
+  tab.click("Drop first")
+  tab.click("Wind on")
+  expect shown(tab, ".ruler span") == "18:00 | 17:55 | 17:50 | 17:45"
+  expect seconds_covered(tab, ".playhead") == "0-140"
+  expect seconds_covered(tab, "#programme-lane .block:last-child") == "990-1020"
+  expect seconds_covered(tab, "#plan-lane .block:last-child") == "865-900"
+  tab.click("Accept plan")
+  expect seconds_covered(tab, "#channel-0 .late") == "655-715"
+  expect seconds_covered(tab, "#programme-lane .part-wait") == "700-715"
+  expect shown(tab, "#channel-0 .part-tape") == "Storm hits the coast | Empty offices | Cup final"
+}
