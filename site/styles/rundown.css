@@ -9,12 +9,18 @@
 .headings { flex: none; padding: 0 8px 6px 32px; color: var(--dim); font-size: 11.5px; text-align: right; white-space: nowrap }
 .headings .about { grid-column: span 2; text-align: left }
 
-.stories { margin: 0; padding: 0; list-style: none }
-.stories > li { display: flex; align-items: center; padding: 0 8px 0 32px; border-top: 1px solid var(--line) }
+.rundown { outline: none }
+.stories { display: block; min-height: 0; margin: 0; padding: 0; list-style: none }
+.stories > li { display: flex; align-items: center; gap: 2px; margin: 0; padding: 0 8px 0 4px; background: var(--panel); border: 0; border-top: 1px solid var(--line); border-radius: 0 }
+.stories > li > button { flex: none; width: 26px; min-width: 0; margin: 0 }
+.stories.reached > li { padding-left: 32px }
+.stories.reached .details { flex-wrap: nowrap; overflow: hidden; white-space: nowrap }
 
 .story { min-height: 42px; padding: 3px 0; line-height: 1.25 }
 .story .title { display: block; overflow: hidden; font-weight: 600; text-overflow: ellipsis; white-space: nowrap }
 .story .time { font-size: 12.5px; text-align: right }
+.story .actions { display: flex; justify-content: end }
+.story .actions button { color: var(--dim) }
 .story .back-time { color: var(--dim) }
 
 .kind {

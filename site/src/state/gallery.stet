@@ -1,7 +1,8 @@
 // The rehearsal that's under way, and the clock that drives it.
 import ../rules/recovery { Plan, Strategy }
 import ../rules/rehearsal { Rehearsal }
-import ../rules/sample
+import ../rules/timeline { Item }
+import ./desk
 
 pub type Stage = planning | running | paused | finished
 
@@ -15,7 +16,7 @@ pub var strategy = Strategy.trim_first
 pub var spared: List<Int> = []
 
 // Before the start, this is the programme as it would go if nothing went wrong.
-pub live rehearsal: Rehearsal = @started else Rehearsal(sample.order())
+pub live rehearsal: Rehearsal = @started else Rehearsal(desk.order)
 
 pub live stage: Stage = match @started {
   none => :planning
@@ -58,7 +59,7 @@ pub fn play_or_pause() {
   if @is_on_air {
     @is_paused = not @is_paused
   } else {
-    @started = Rehearsal(sample.order())
+    @started = Rehearsal(desk.order)
     @is_paused = false
     @spared = []
   }
@@ -91,4 +92,16 @@ pub fn stop_sparing(id: Int) { @spared.retain(other => other != id) }
 
 pub fn accept_plan() {
   if @plan is some(plan) { @started = plan.outcome }
+}
+
+// The story is then spared, or else the next plan would offer to undo what the producer just did.
+pub fn change_by_hand(item: Item) {
+  items =
+    @rehearsal.timeline.items().map(it => if it.story.id == item.story.id { item } else { it })
+  if edit @started is some(run) and run.revise(items) { spare(item.story.id) }
+}
+
+// `to` counts from the first story that the playhead hasn't reached.
+pub fn move(id: Int, to: Size) {
+  if edit @started is some(run) { run.move(id, run.reached() + to) } else { desk.move(id, to) }
 }

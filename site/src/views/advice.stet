@@ -2,6 +2,7 @@
 import icons { Icon }
 import ../rules/recovery { Change, Plan, Strategy }
 import ../rules/timecode
+import ../state/desk
 import ../state/gallery
 import ./clocks { tone }
 import ./warnings { LateTapes }
@@ -15,6 +16,11 @@ pub view Advice() {
 view Briefing() {
   <header><h2>"Before you go on air"</h2></header>
   <div class="scroller">
+    if desk.is_unreadable {
+      <p class="alert warning">
+        "Your saved running order couldn't be read, so this is the sample."
+      </p>
+    }
     <LateTapes/>
     <p class="headline">
       "Hand over to the bulletin at {gallery.rehearsal.setup.top_of_hour()}, on the second."

@@ -1,34 +1,81 @@
 // The running order, with each story's times.
 import icons { Icon }
+import extra/sortable { Sortable }
+import ../state/desk
 import ../state/gallery
-import ./story_row { StoryRow }
+import ./icon_button { IconButton }
+import ./story_row { Row, StoryRow }
+
+const reached_row_height = 43
+
+var has_pointer = false
+
+live rows = List.filled_by(gallery.rehearsal.timeline.slots.size, position => {
+  slot = gallery.rehearsal.timeline.slots[position]
+  Row { id: slot.item.story.id, position, slot, back_time: gallery.rehearsal.back_time(position) }
+})
+
+// The list follows the playhead, but not from under someone's pointer.
+task follow_playhead {
+  restart on gallery.reached
+
+  await next_draw()
+  if not @has_pointer {
+    Window.scroll("stories", 0, max(gallery.reached - 2, 0) * reached_row_height)
+  }
+}
 
 pub view Rundown() {
-  <section class="panel rundown" aria-label="Running order">
+  <section class="panel rundown" aria-label="Running order" tabindex="-1">
     <header>
       <h2>"Running order"</h2>
-      if gallery.stage != :planning {
+      if gallery.stage == :planning {
+        <PlanningButtons/>
+      } else {
         <button class="small" on.click={gallery.stop()}>
-          <Icon name={icons.square}/>"Back to planning"
+          <Icon name={icons.arrow_left}/>"Back to planning"
         </button>
       }
     </header>
     <div class="story-grid headings" aria-hidden="true">
       <span class="about">"Story"</span>
       <span>"Length"</span>
-      <span>"Starts"</span>
-      <span>"Back-time"</span>
+      <span data-tip="When it goes on air, as things stand">"Starts"</span>
+      <span data-tip="When it has to start, for the programme to end on the hour">"Back-time"</span>
     </div>
-    <ul class="stories scroller">
-      for position, slot in gallery.rehearsal.timeline.slots key slot.item.story.id {
-        <li>
-          <StoryRow
-            slot={slot}
-            position={position}
-            back_time={gallery.rehearsal.back_time(position)}
-          />
-        </li>
+    <div
+      id="stories"
+      class="scroller"
+      on.pointerenter={@has_pointer = true}
+      on.pointerleave={@has_pointer = false}
+    >
+      if @rows.is_empty() {
+        <p class="empty">"There are no stories yet. Add one to begin."</p>
       }
-    </ul>
+      <ul class="stories reached" aria-label="Stories so far">
+        for row in @rows[..gallery.reached] {
+          <li style.height="{reached_row_height}px"><StoryRow row={row}/></li>
+        }
+      </ul>
+      <Sortable
+        class="stories"
+        label="Stories to come"
+        items={@rows[gallery.reached..]}
+        id={row => row.id}
+        name={row => row.slot.item.story.title}
+        on.move={gallery.move(value.id, value.to.index)}
+      >
+        view row(row) { <StoryRow row={row}/> }
+      </Sortable>
+    </div>
   </section>
+}
+
+view PlanningButtons() {
+  <IconButton label="Undo" disabled={not desk.can_undo} on.click={desk.undo_change()}>
+    <Icon name={icons.undo_2}/>
+  </IconButton>
+  <IconButton label="Redo" disabled={not desk.can_redo} on.click={desk.redo_change()}>
+    <Icon name={icons.redo_2}/>
+  </IconButton>
 }

@@ -1,36 +1,51 @@
 // One story in the running order.
+import icons { Icon }
+import ../rules/story { Story }
 import ../rules/timecode
-import ../rules/timeline { Slot, channel_name }
+import ../rules/timeline { Item, Slot, channel_name }
+import ../state/desk
 import ../state/gallery
+import ./icon_button { IconButton }
 
-pub view StoryRow(slot: Slot, position: Int, back_time: Int) {
+pub data Row { key id: Int, position: Int, slot: Slot, back_time: Int }
+
+pub view StoryRow(row: Row) {
+  live slot = row.slot
+  live is_to_come = row.position >= gallery.reached
   live setup = gallery.rehearsal.setup
-  live story = slot.item.story
-  live is_current = gallery.on_air?.position == position
+  live story = @slot.item.story
+  live is_current = gallery.on_air?.position == row.position
 
   <div
     id="story-{@story.id}"
     class="story-grid story"
     class.current={@is_current}
-    class.aired={position < gallery.reached and not @is_current}
-    class.dropped={slot.item.is_dropped}
+    class.aired={not @is_to_come and not @is_current}
+    class.dropped={@slot.item.is_dropped}
   >
     <span class="kind kind-{@story.kind.name}">{@story.kind.tag}</span>
     <div class="about">
       <div class="title-line">
         <strong class="title">{@story.title}</strong><Proposal id={@story.id}/>
       </div>
-      <Details slot={slot} is_to_come={position >= gallery.reached}/>
+      <Details slot={@slot} is_to_come={@is_to_come}/>
     </div>
-    if slot.item.is_dropped {
+    if @slot.item.is_dropped {
       <span class="gone">"Dropped"</span>
     } else {
-      <span class="time length" class.changed={slot.length() != @story.length()}>
-        {timecode.length(slot.length())}
+      <span class="time length" class.changed={@slot.length() != @story.length()}>
+        {timecode.length(@slot.length())}
       </span>
-      <span class="time start">{@setup.clock(slot.start)}</span>
-      <span class="time back-time">{@setup.clock(back_time)}</span>
+      <span class="time start">{@setup.clock(@slot.start)}</span>
+      <span class="time back-time">{@setup.clock(row.back_time)}</span>
     }
+    <div class="actions">
+      if gallery.stage == :planning {
+        <EditButtons story={@story}/>
+      } else if @is_to_come {
+        <CutButtons item={@slot.item}/>
+      }
+    </div>
   </div>
 }
 
@@ -63,4 +78,35 @@ view Details(slot: Slot, is_to_come: Bool) {
       if @item.story.can_drop { <span class="mark">"can drop"</span> }
     }
   </small>
+}
+
+view EditButtons(story: Story) {
+  <IconButton label="Delete {story.title}" on.click={desk.remove(story.id)}>
+    <Icon name={icons.trash_2}/>
+  </IconButton>
+}
+
+view CutButtons(item: Item) {
+  live story = item.story
+
+  if item.is_dropped or item.talk < @story.talk {
+    <IconButton label="Restore {@story.title}" on.click={gallery.change_by_hand(Item(@story))}>
+      <Icon name={icons.rotate_ccw}/>
+    </IconButton>
+  } else if @story.can_shrink() {
+    <IconButton
+      label="Trim {@story.title}"
+      on.click={gallery.change_by_hand(Item { ..item, talk: @story.shortest_talk })}
+    >
+      <Icon name={icons.scissors}/>
+    </IconButton>
+  }
+  if @story.can_drop and not item.is_dropped {
+    <IconButton
+      label="Drop {@story.title}"
+      on.click={gallery.change_by_hand(Item { ..item, is_dropped: true })}
+    >
+      <Icon name={icons.ban}/>
+    </IconButton>
+  }
 }

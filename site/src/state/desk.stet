@@ -1,0 +1,37 @@
+// The running order that the producer is planning, which is saved in the browser.
+import storage
+import extra/undo
+import ../rules/running_order { RunningOrder }
+import ../rules/sample
+
+var history = undo.History<RunningOrder>.new()
+
+// Undo would erase another tab's work, so a change from outside clears the history.
+live saved = storage.slot("running-order", sample.order(), on.outside_change: @history.clear())
+
+pub live order = @saved.value
+pub live is_unreadable = @saved.is_unreadable
+pub live can_undo = @history.can_undo()
+pub live can_redo = @history.can_redo()
+
+fn change(make_change: fn(edit RunningOrder)) {
+  var changed = copy @order
+  make_change(edit changed)
+  if changed == @order { return }
+  @history.record(@order)
+  @saved.set(changed)
+}
+
+pub fn move(id: Int, to: Size) { change(it => it.move(id, to)) }
+
+pub fn remove(id: Int) { change(it => it.remove(id)) }
+
+pub fn undo_change() {
+  var earlier = copy @order
+  if @history.undo(edit earlier) { @saved.set(earlier) }
+}
+
+pub fn redo_change() {
+  var later = copy @order
+  if @history.redo(edit later) { @saved.set(later) }
+}

@@ -1,0 +1,94 @@
+import test_tabs { BrowserTab, css, open_tab, wait }
+import ../helpers { click_times, paused_at_start, shown }
+
+with test_tabs
+
+fn first_titles(tab: BrowserTab) -> Text { tab.texts(css(".story .title"))[..3].join(" | ") }
+
+fn lift(tab: BrowserTab, id: Int) { tab.press_in(css("li:has(#story-{id}) > button"), "space") }
+
+test "a story that's moved is retimed and saved, and the move can be undone" {
+  tab = open_tab("/")
+  lift(tab, 2)
+  tab.press("up")
+  tab.press("space")
+  expect first_titles(tab) == "Storm hits the coast | Headlines | Harbour master"
+
+  // Its tape now has only its 15-second introduction in which to load, and needs 25.
+  expect shown(tab, "#over, .late-tapes strong")
+    == "0:10 over | Storm hits the coast has no time to load."
+  tab.click("Undo")
+  expect shown(tab, "#over") == "On time" and tab.is_disabled("Undo")
+  tab.click("Redo")
+  tab.reload()
+  expect first_titles(tab) == "Storm hits the coast | Headlines | Harbour master"
+}
+
+test "deleting a report leaves the programme under, and the other tapes swap channels" {
+  tab = open_tab("/")
+  tab.click("Delete Storm hits the coast")
+  expect shown(tab, "#over, #story-1 .back-time, #story-4 .channel") == "1:40 under | 17:46:40 | A"
+}
+
+test "another tab's edit clears Undo, and doesn't disturb a rehearsal" {
+  tab = open_tab("/")
+  tab.click("Delete Markets")
+  tab.click("Start rehearsal")
+  open_tab("/").click("Delete Goodbye")
+  wait(1s)
+  expect shown(tab, "#over") == "0:25 under"
+  tab.click("Back to planning")
+  expect shown(tab, "#over") == "0:55 under" and tab.is_disabled("Undo")
+}
+
+test "a saved order that can't be read gives way to the sample, and the page says so" {
+  tab = open_tab("/")
+  tab.store(:local, "running-order", "[1, 2")
+  tab.reload()
+  expect tab.is_visible("Your saved running order couldn't be read, so this is the sample.")
+}
+
+test "cuts by hand count at once, and plans don't undo them" {
+  tab = paused_at_start()
+  tab.click("Drop And finally: sheep")
+  tab.click("Trim Weather")
+  expect shown(tab, "#over") == "1:40 under"
+  expect shown(tab, ".changes .what") == "Transport minister to 3:10 | Goodbye to 1:00"
+  tab.click("Restore And finally: sheep")
+  expect shown(tab, "#over") == "0:25 under"
+}
+
+test "a story that the playhead has reached has no buttons" {
+  tab = paused_at_start()
+  expect tab.count(css("li:has(#story-2) button")) == 2
+  tab.click("Wind on")
+  expect tab.count(css("li:has(#story-2) button")) == 0
+}
+
+test "a move in rehearsal stays ahead of the playhead, and isn't saved" {
+  tab = paused_at_start()
+  lift(tab, 3)
+  for key in ["up", "up", "up", "space"] { tab.press(key) }
+
+  expect first_titles(tab) == "Headlines | Harbour master | Storm hits the coast"
+  tab.click("Back to planning")
+  expect first_titles(tab) == "Headlines | Storm hits the coast | Harbour master"
+}
+
+test "a story that goes on air while it's being moved stays where it was" {
+  tab = open_tab("/")
+  tab.click("Start rehearsal")
+  lift(tab, 2)
+  tab.press("down")
+  wait(21s)
+  tab.press("space")
+  expect first_titles(tab) == "Headlines | Storm hits the coast | Harbour master"
+}
+
+test "the list scrolls to keep the story on air in sight" {
+  tab = paused_at_start()
+  tab.resize(1280, 720)
+  click_times(tab, "Wind on", 18)
+  (list, row) = (tab.bounding_box(css("#stories")), tab.bounding_box(css(".story.current")))
+  expect list.y <= row.y and row.y + row.height <= list.y + list.height + 1.0
+}
