@@ -71,3 +71,7 @@ html, body { background: var(--room) }
   .app { height: 100dvh; min-height: 720px }
   .app > main { grid-template: minmax(0, 1fr) auto / minmax(0, 5fr) minmax(570px, 4fr) }
 }
+
+dialog.editor { background: var(--panel) }
+.fields { display: grid; grid-template-columns: repeat(auto-fill, minmax(130px, 1fr)); align-items: start; gap: 12px }
+.fields > svg { width: 106px; height: 60px; border-radius: 6px }

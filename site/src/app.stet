@@ -4,6 +4,7 @@ import ./views/chart { Chart }
 import ./views/clocks { Clocks }
 import ./views/monitors { Monitors }
 import ./views/rundown { Rundown }
+import ./views/story_editor { StoryEditor }
 import ./views/transport { Transport }
 
 view Page() {
@@ -21,6 +22,7 @@ view Page() {
       <Rundown/>
       <Chart/>
     </main>
+    <StoryEditor/>
     <tooltips.Tooltips/>
   </div>
 }

@@ -3,6 +3,7 @@ import storage
 import extra/undo
 import ../rules/running_order { RunningOrder }
 import ../rules/sample
+import ../rules/story { Story }
 
 var history = undo.History<RunningOrder>.new()
 
@@ -21,6 +22,8 @@ fn change(make_change: fn(edit RunningOrder)) {
   @history.record(@order)
   @saved.set(changed)
 }
+
+pub fn put(story: Story) { change(it => it.put(story)) }
 
 pub fn move(id: Int, to: Size) { change(it => it.move(id, to)) }
 

@@ -1,9 +1,8 @@
 // The running order, with each story's times.
 import icons { Icon }
 import extra/sortable { Sortable }
-import ../state/desk
 import ../state/gallery
-import ./icon_button { IconButton }
+import ./planning_buttons { PlanningButtons }
 import ./story_row { Row, StoryRow }
 
 const reached_row_height = 43
@@ -69,13 +68,4 @@ pub view Rundown() {
       </Sortable>
     </div>
   </section>
-}
-
-view PlanningButtons() {
-  <IconButton label="Undo" disabled={not desk.can_undo} on.click={desk.undo_change()}>
-    <Icon name={icons.undo_2}/>
-  </IconButton>
-  <IconButton label="Redo" disabled={not desk.can_redo} on.click={desk.redo_change()}>
-    <Icon name={icons.redo_2}/>
-  </IconButton>
 }

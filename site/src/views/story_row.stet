@@ -6,6 +6,7 @@ import ../rules/timeline { Item, Slot, channel_name }
 import ../state/desk
 import ../state/gallery
 import ./icon_button { IconButton }
+import ./story_editor
 
 pub data Row { key id: Int, position: Int, slot: Slot, back_time: Int }
 
@@ -81,6 +82,9 @@ view Details(slot: Slot, is_to_come: Bool) {
 }
 
 view EditButtons(story: Story) {
+  <IconButton label="Edit {story.title}" on.click={story_editor.open(story)}>
+    <Icon name={icons.pencil}/>
+  </IconButton>
   <IconButton label="Delete {story.title}" on.click={desk.remove(story.id)}>
     <Icon name={icons.trash_2}/>
   </IconButton>

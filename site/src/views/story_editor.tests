@@ -1,0 +1,54 @@
+import test_tabs { BrowserTab, open_tab, role, wait }
+import ../helpers { shown }
+
+with test_tabs
+
+fn begin_story(tab: BrowserTab, kind: Str, title: Str) {
+  tab.click("Add story")
+  tab.click(role(:menuitem, kind))
+  tab.type("Title", title)
+}
+
+test "a new report goes last, with its lengths and its marks" {
+  tab = open_tab("/")
+  begin_story(tab, "Taped report", "Otters")
+  tab.type("Tape", "47")
+  tab.click("It can be dropped, with its introduction")
+  tab.click("Its introduction can shrink")
+  tab.type("To no less than", "0:08")
+  tab.click("Save")
+  expect shown(tab, "#story-14 .title, #story-14 .details > *")
+    == "Otters | A | Intro 0:15 + tape 0:47 | can lose 0:07 | can drop"
+  expect shown(tab, "#over, #story-14 .time") == "1:02 over | 1:02 | 18:00:00 | 17:58:58"
+}
+
+test "a mistake is pointed out, and a form that's abandoned changes nothing" {
+  tab = open_tab("/")
+  tab.click("Edit Weather")
+  tab.type("Length", "0:40")
+  tab.click("Save")
+  expect tab.is_visible("Enter less than 0:40.") and tab.is_focused("To no less than")
+  tab.press("escape")
+  expect tab.is_disabled("Undo")
+  tab.click("Edit Weather")
+  expect tab.value("Length") == "1:20" and not tab.is_visible("Enter less than 0:40.")
+}
+
+test "a report that becomes a read gives up its tape and its channel" {
+  tab = open_tab("/")
+  tab.click("Edit Storm hits the coast")
+  tab.type("Tape", "nonsense")
+  tab.type("Kind", "Presenter read")
+  tab.click("Save")
+  expect shown(tab, "#over, #story-2 .length, #story-2 .channel") == "1:25 under | 0:15"
+}
+
+test "two tabs that are each writing a story keep both" {
+  (first, second) = (open_tab("/"), open_tab("/"))
+  begin_story(first, "Presenter read", "Otters")
+  begin_story(second, "Live segment", "Badgers")
+  first.click("Save")
+  second.click("Save")
+  wait(1s)
+  expect shown(first, "#over, #story-14 .title, #story-15 .title") == "2:30 over | Otters | Badgers"
+}
