@@ -4,7 +4,7 @@ import ./story { Story }
 import ./timecode
 
 pub type Hour = Int where 0 <= it <= 23
-pub type Minutes = Int where 1 <= it <= 60, "Enter from 1 to 60 minutes."
+pub type Minutes = Int where 1 <= it <= 60
 pub type ChannelCount = Int where 2 <= it <= 4
 
 // The programme fills the last `minutes` before the bulletin at `hour`.

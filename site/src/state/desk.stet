@@ -1,7 +1,7 @@
 // The running order that the producer is planning, which is saved in the browser.
 import storage
 import extra/undo
-import ../rules/running_order { RunningOrder }
+import ../rules/running_order { RunningOrder, Setup }
 import ../rules/sample
 import ../rules/story { Story }
 
@@ -28,6 +28,12 @@ pub fn put(story: Story) { change(it => it.put(story)) }
 pub fn move(id: Int, to: Size) { change(it => it.move(id, to)) }
 
 pub fn remove(id: Int) { change(it => it.remove(id)) }
+
+pub fn set_setup(setup: Setup) { change(it => it.setup = setup) }
+
+pub fn clear() { change(it => it = RunningOrder(it.setup, [])) }
+
+pub fn load_sample() { change(it => it = sample.order()) }
 
 pub fn undo_change() {
   var earlier = copy @order

@@ -4,6 +4,7 @@ import widgets/menus
 import ../rules/story { Kind }
 import ../state/desk
 import ./icon_button { IconButton }
+import ./programme_settings { ProgrammeSettings }
 import ./story_editor
 
 pub view PlanningButtons() {
@@ -13,6 +14,7 @@ pub view PlanningButtons() {
   <IconButton label="Redo" disabled={not desk.can_redo} on.click={desk.redo_change()}>
     <Icon name={icons.redo_2}/>
   </IconButton>
+  <ProgrammeSettings/>
   <menus.Menu class="small">
     view label() { <Icon name={icons.plus}/> "Add story" }
     for kind in Kind.all {

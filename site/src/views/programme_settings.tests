@@ -1,0 +1,35 @@
+import test_tabs { css, open_tab }
+import ../helpers { shown }
+
+with test_tabs
+
+test "the programme is timed back from whichever hour is chosen" {
+  tab = open_tab("/")
+  tab.click("Programme")
+  tab.type("Bulletin at", "00:00")
+  tab.type("Minutes on air", "20")
+  tab.click(css("h1"))
+  expect shown(tab, ".clocks dd") == "23:40:00 | 20:00 | 5:00 under"
+  expect shown(tab, "#story-13 .time") == "0:30 | 23:54:30 | 23:59:30"
+}
+
+test "a third channel gives a slow tape time to load" {
+  tab = open_tab("/")
+  tab.click("Delete News in brief")
+  expect shown(tab, "#over, .waits") == "0:25 under | + wait 0:15"
+  tab.click("Programme")
+  tab.type("Playback channels", "3")
+  expect shown(tab, "#over, .waits") == "0:40 under"
+  expect shown(tab, ".story .channel") == "A | B | C | A | B | C"
+}
+
+test "an empty programme can't be rehearsed, and the sample can be brought back" {
+  tab = open_tab("/")
+  tab.click("Programme")
+  tab.click("Clear all stories")
+  expect tab.is_visible("There are no stories yet. Add one to begin.")
+  expect tab.is_disabled("Start rehearsal") and not tab.is_disabled("Undo")
+  expect shown(tab, "#over, .activity") == "15:00 under | Empty | Empty"
+  tab.click("Load the sample")
+  expect shown(tab, "#over") == "On time"
+}
