@@ -1,3 +1,4 @@
+import widgets/toasts
 import widgets/tooltips
 import ./views/advice { Advice }
 import ./views/chart { Chart }
@@ -23,6 +24,7 @@ view Page() {
       <Chart/>
     </main>
     <StoryEditor/>
+    <toasts.ToastList/>
     <tooltips.Tooltips/>
   </div>
 }

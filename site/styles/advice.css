@@ -26,3 +26,5 @@
 .late-tapes svg { flex: none; margin-top: 2px }
 
 .spared { display: flex; flex-wrap: wrap; align-items: center; gap: 6px; padding-top: 6px; color: var(--dim); font-size: 12px }
+
+.advice .unruly { margin-top: 14px }

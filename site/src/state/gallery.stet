@@ -1,6 +1,9 @@
 // The rehearsal that's under way, and the clock that drives it.
+import widgets/toasts
+import ../rules/guests { Overrun }
 import ../rules/recovery { Plan, Strategy }
 import ../rules/rehearsal { Rehearsal }
+import ../rules/timecode
 import ../rules/timeline { Item }
 import ./desk
 
@@ -11,6 +14,8 @@ var started: Rehearsal? = none
 var is_paused = false
 pub var speed = 1
 pub var strategy = Strategy.trim_first
+pub var guests_overrun = false
+var pending_overruns: List<Overrun> = []
 
 // The ids of the stories that plans have to leave alone.
 pub var spared: List<Int> = []
@@ -52,22 +57,35 @@ task keep_time {
 }
 
 fn advance(seconds: Size) {
-  if edit @started is some(run) { run.advance(seconds) }
+  if edit @started is some(run)
+      and guests.advance(edit run, edit @pending_overruns, seconds) is some(overrun) {
+    // The producer gets real time in which to think.
+    @speed = 1
+    toasts.show(
+      "{overrun.story.title} is running {timecode.length(overrun.seconds)} over.",
+      kind: :warning,
+    )
+  }
+}
+
+fn start() {
+  @started = Rehearsal(desk.order)
+  @is_paused = false
+  @spared = []
+  unruly = desk.order.stories.filter(story => @guests_overrun and story.kind == :interview)
+  @pending_overruns =
+    unruly.map(story => Overrun { story, seconds: 10 + Random.below(story.talk / 2 + 1) })
 }
 
 pub fn play_or_pause() {
-  if @is_on_air {
-    @is_paused = not @is_paused
-  } else {
-    @started = Rehearsal(desk.order)
-    @is_paused = false
-    @spared = []
-  }
+  if @is_on_air { @is_paused = not @is_paused } else { start() }
 }
 
 pub fn stop() { @started = none }
 
 pub fn set_speed(times: Int) { @speed = times }
+
+pub fn set_guests_overrun(is_on: Bool) { @guests_overrun = is_on }
 
 // Winds the clock on to the next shot. Unlike a take, that leaves the timing as it is.
 pub fn skip() {

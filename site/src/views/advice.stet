@@ -36,6 +36,15 @@ view Briefing() {
         <b>"Recover"</b>"Weigh up the proposed cuts, and watch for a tape with no time to load."
       </li>
     </ol>
+    <label class="unruly">
+      <input
+        type="checkbox"
+        role="switch"
+        checked={gallery.guests_overrun}
+        on.change={gallery.set_guests_overrun(checked)}
+      />
+      "Live guests overrun without warning"
+    </label>
   </div>
 }
 

@@ -63,3 +63,18 @@ test "going back to planning forgets the rehearsal" {
   tab.click("Back to planning")
   expect shown(tab, "#over") == "On time" and tab.is_visible("Start rehearsal")
 }
+
+test "a guest who overruns is announced, and slows the clock" {
+  tab = open_tab("/")
+  tab.click("Live guests overrun without warning")
+  tab.click("20×")
+  tab.click("Start rehearsal")
+
+  // The harbour master is halfway through after 165 seconds, which take 8.25 at this speed.
+  wait(8s)
+  expect shown(tab, "#over") == "On time"
+  wait(2.5s)
+  expect shown(tab, "#clock") == "17:47:47"
+  expect shown(tab, ".toast").starts_with("Harbour master is running {shown(tab, "#over")}.")
+  expect tab.is_visible("Accept plan")
+}

@@ -1,0 +1,12 @@
+import ./examples { interview, spoken }
+import ./running_order { RunningOrder, Setup }
+
+test "a guest overruns once, halfway through, however fast the clock is wound" {
+  var rehearsal = Rehearsal(RunningOrder(Setup { minutes: 1 }, [spoken(1, 20), interview(2, 40)]))
+  overrun = Overrun { story: interview(2, 40), seconds: 25 }
+  var pending: List<Overrun> = [overrun]
+  expect advance(edit rehearsal, edit pending, 999) == overrun
+  expect (rehearsal.now, rehearsal.over()) == (40, 25)
+  expect advance(edit rehearsal, edit pending, 999) is none
+  expect (rehearsal.now, rehearsal.over()) == (85, 25)
+}
