@@ -28,3 +28,8 @@
 .spared { display: flex; flex-wrap: wrap; align-items: center; gap: 6px; padding-top: 6px; color: var(--dim); font-size: 12px }
 
 .advice .unruly { margin-top: 14px }
+
+.debrief dl { display: grid; grid-template-columns: repeat(auto-fit, minmax(130px, 1fr)); gap: 10px; margin: 12px 0 }
+.debrief dl > div { padding: 12px; background: var(--raised); border-radius: 8px }
+.debrief dt { color: var(--dim); font-size: 13px }
+.debrief dd { margin: 0; font-size: 28px; font-weight: 700 }

@@ -46,3 +46,5 @@
 .story .verb { font-size: 11.5px; text-transform: none }
 .story .gone { grid-column: 3 / -2; color: var(--dim); font-size: 12px; text-align: center }
 .story :is(.changed, .waits) { color: var(--caution) }
+
+.rundown .as-run { --background: var(--panel); --card: var(--panel); min-height: 0; margin: 0 8px 8px; border: 0; font-variant-numeric: tabular-nums }

@@ -5,11 +5,16 @@ import ../rules/timecode
 import ../state/desk
 import ../state/gallery
 import ./clocks { tone }
+import ./debrief { Debrief }
 import ./warnings { LateTapes }
 
 pub view Advice() {
   <section class="panel advice" aria-label="Advice" tabindex="-1">
-    if gallery.stage == :planning { <Briefing/> } else { <Recovery/> }
+    match gallery.stage {
+      :planning => <Briefing/>
+      :running | :paused => <Recovery/>
+      :finished => <Debrief/>
+    }
   </section>
 }
 

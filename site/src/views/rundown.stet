@@ -2,6 +2,7 @@
 import icons { Icon }
 import extra/sortable { Sortable }
 import ../state/gallery
+import ./debrief { AsRunLog }
 import ./planning_buttons { PlanningButtons }
 import ./story_row { Row, StoryRow }
 
@@ -27,7 +28,9 @@ task follow_playhead {
 pub view Rundown() {
   <section class="panel rundown" aria-label="Running order" tabindex="-1">
     <header>
-      <h2>"Running order"</h2>
+      <h2>
+        if gallery.stage == :finished { "As it ran" } else { "Running order" }
+      </h2>
       if gallery.stage == :planning {
         <PlanningButtons/>
       } else {
@@ -36,36 +39,40 @@ pub view Rundown() {
         </button>
       }
     </header>
-    <div class="story-grid headings" aria-hidden="true">
-      <span class="about">"Story"</span>
-      <span>"Length"</span>
-      <span data-tip="When it goes on air, as things stand">"Starts"</span>
-      <span data-tip="When it has to start, for the programme to end on the hour">"Back-time"</span>
-    </div>
-    <div
-      id="stories"
-      class="scroller"
-      on.pointerenter={@has_pointer = true}
-      on.pointerleave={@has_pointer = false}
-    >
-      if @rows.is_empty() {
-        <p class="empty">"There are no stories yet. Add one to begin."</p>
-      }
-      <ul class="stories reached" aria-label="Stories so far">
-        for row in @rows[..gallery.reached] {
-          <li style.height="{reached_row_height}px"><StoryRow row={row}/></li>
-        }
-      </ul>
-      <Sortable
-        class="stories"
-        label="Stories to come"
-        items={@rows[gallery.reached..]}
-        id={row => row.id}
-        name={row => row.slot.item.story.title}
-        on.move={gallery.move(value.id, value.to.index)}
-      >
-        view row(row) { <StoryRow row={row}/> }
-      </Sortable>
-    </div>
+    if gallery.stage == :finished { <AsRunLog/> } else { <Stories/> }
   </section>
+}
+
+view Stories() {
+  <div class="story-grid headings" aria-hidden="true">
+    <span class="about">"Story"</span>
+    <span>"Length"</span>
+    <span data-tip="When it goes on air, as things stand">"Starts"</span>
+    <span data-tip="When it has to start, for the programme to end on the hour">"Back-time"</span>
+  </div>
+  <div
+    id="stories"
+    class="scroller"
+    on.pointerenter={@has_pointer = true}
+    on.pointerleave={@has_pointer = false}
+  >
+    if @rows.is_empty() {
+      <p class="empty">"There are no stories yet. Add one to begin."</p>
+    }
+    <ul class="stories reached" aria-label="Stories so far">
+      for row in @rows[..gallery.reached] {
+        <li style.height="{reached_row_height}px"><StoryRow row={row}/></li>
+      }
+    </ul>
+    <Sortable
+      class="stories"
+      label="Stories to come"
+      items={@rows[gallery.reached..]}
+      id={row => row.id}
+      name={row => row.slot.item.story.title}
+      on.move={gallery.move(value.id, value.to.index)}
+    >
+      view row(row) { <StoryRow row={row}/> }
+    </Sortable>
+  </div>
 }

@@ -1,0 +1,90 @@
+// How a finished rehearsal went.
+import fields
+import extra/data_table
+import ../rules/timecode
+import ../rules/timeline { Slot }
+import ../state/gallery
+import ./clocks { tone }
+
+// The lengths leave out any wait for a tape.
+data Entry { id: Int, title: Text, start: Int, planned: Int, ran: Int, change: Int, wait: Int }
+pub Entry is fields.Fields
+
+fn Entry.new(slot: Slot) -> Entry {
+  (story, ran) = (slot.item.story, slot.item.airtime())
+  planned = story.length()
+  Entry {
+    id: story.id,
+    title: story.title,
+    start: slot.start,
+    planned,
+    ran,
+    change: ran - planned,
+    wait: slot.wait(),
+  }
+}
+
+live entries = gallery.rehearsal.timeline.slots.map(slot => Entry(slot))
+
+fn verdict(over: Int) -> Text {
+  if over == 0 { return "You hit the bulletin on the second." }
+  "You reached the bulletin {timecode.length(over.abs())} {if over > 0 { "late" } else { "early" }}."
+}
+
+pub view Debrief() {
+  live over = gallery.rehearsal.over()
+
+  <header><h2>"Debrief"</h2></header>
+  <div class="scroller debrief">
+    <p class="headline {tone(@over)}">{verdict(@over)}</p>
+    <dl>
+      <Figure label="Time added">
+        {timecode.length(@entries.sum(entry => max(entry.change, 0)))}
+      </Figure>
+      <Figure label="Time cut">
+        {timecode.length(@entries.sum(entry => max(-entry.change, 0)))}
+      </Figure>
+      <Figure label="Waiting for tapes">
+        {timecode.length(@entries.sum(entry => entry.wait))}
+      </Figure>
+      <Figure label="Stories dropped">{@entries.count(entry => entry.ran == 0)}</Figure>
+    </dl>
+    <p class="muted">
+      "Your running order is just as you planned it. A rehearsal's cuts aren't saved."
+    </p>
+  </div>
+}
+
+view Figure(label: Str, children: view()) {
+  <div><dt>{label}</dt><dd class="time">children()</dd></div>
+}
+
+pub view AsRunLog() {
+  live columns = [
+    data_table.column("start", "Time"),
+    data_table.column("title", "Story"),
+    data_table.column("planned", "Planned", numeric: true),
+    data_table.column("ran", "Ran", numeric: true),
+    data_table.column("change", "Change", numeric: true),
+  ]
+  live log = data_table.table(@entries, entry => "{entry.id}", @columns, is_paged: false)
+
+  <data_table.Table class="as-run" table={@log} label="As-run log" cards={false}>
+    view cell(entry, field) {
+      match field {
+        "start" => "{gallery.rehearsal.setup.clock(entry.start)}"
+        "planned" => "{timecode.length(entry.planned)}"
+        "ran" => if entry.ran == 0 { "Dropped" } else { "{timecode.length(entry.ran)}" }
+        "change" => if entry.change != 0 {
+          <b class={tone(entry.change)}>{timecode.signed(entry.change)}</b>
+        }
+        else => {
+          "{entry.title}"
+          if entry.wait > 0 {
+            <small class="under">" + wait {timecode.length(entry.wait)}"</small>
+          }
+        }
+      }
+    }
+  </data_table.Table>
+}
