@@ -63,6 +63,7 @@ html, body { background: var(--room) }
 .gallery { display: flex; flex-direction: column; gap: 10px; min-height: 0 }
 
 .masthead { display: grid; grid-template-columns: 1fr auto 1fr; align-items: center; gap: 8px }
+.masthead > .buttons { justify-content: end }
 .masthead h1 { display: flex; flex-wrap: wrap; align-items: center; gap: 2px 10px; margin: 0; color: var(--dim); font-size: 15px; font-weight: 400 }
 .masthead h1 b { padding: 5px 9px; background: #d3202b; color: #fff; font-size: 17px; font-weight: 800; letter-spacing: 0.04em; text-transform: uppercase }
 

@@ -3,16 +3,18 @@ import widgets/tooltips
 import ./views/advice { Advice }
 import ./views/chart { Chart }
 import ./views/clocks { Clocks }
+import ./views/keys { KeyHelp }
 import ./views/monitors { Monitors }
 import ./views/rundown { Rundown }
 import ./views/story_editor { StoryEditor }
 import ./views/transport { Transport }
 
 view Page() {
-  <div class="app dark">
+  <div class="app dark" on.keydown={keys.press(event)}>
     <header class="masthead">
       <h1><b>"News Hour"</b> <span>"Playout rehearsal"</span></h1>
       <Clocks/>
+      <div class="buttons"><KeyHelp/></div>
     </header>
     <main>
       <div class="gallery">

@@ -69,6 +69,7 @@ fn advance(seconds: Size) {
 }
 
 fn start() {
+  if desk.order.stories.is_empty() { return }
   @started = Rehearsal(desk.order)
   @is_paused = false
   @spared = []

@@ -1,0 +1,45 @@
+import test_tabs { open_tab }
+import ../helpers { shown }
+
+with test_tabs
+
+test "a rehearsal can be run from the keyboard" {
+  tab = open_tab("/")
+  for key in ["p", "p", "e", "e", "w"] { tab.press(key) }
+
+  expect shown(tab, "#clock, #over, .play") == "17:45:30 | 0:10 over | Resume"
+  tab.press("a")
+  expect shown(tab, "#over") == "On time"
+  tab.press("t")
+  expect shown(tab, "#over") == "0:14 under"
+  tab.press("?")
+  expect tab.is_visible("Accept the recovery plan")
+}
+
+test "undo waits until the rehearsal is over" {
+  tab = open_tab("/")
+  tab.click("Delete Goodbye")
+  tab.press("p")
+  tab.press("ctrl+z")
+  tab.click("Back to planning")
+  expect shown(tab, "#over") == "0:30 under"
+  tab.press("ctrl+z")
+  expect shown(tab, "#over") == "On time"
+}
+
+test "letters that are typed in a menu or the editor aren't shortcuts" {
+  tab = open_tab("/")
+  tab.click(each("Add story", "Edit Weather"))
+  tab.press("p")
+  tab.press("escape")
+  expect shown(tab, ".play") == "Start rehearsal"
+}
+
+test "the keyboard can't start an empty programme" {
+  tab = open_tab("/")
+  tab.click("Programme")
+  tab.click("Clear all stories")
+  tab.press("escape")
+  tab.press("p")
+  expect shown(tab, ".play") == "Start rehearsal"
+}
