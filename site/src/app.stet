@@ -5,6 +5,7 @@ import ./views/chart { Chart }
 import ./views/clocks { Clocks }
 import ./views/keys { KeyHelp }
 import ./views/monitors { Monitors }
+import ./views/pips { PipsButton }
 import ./views/rundown { Rundown }
 import ./views/story_editor { StoryEditor }
 import ./views/transport { Transport }
@@ -14,7 +15,7 @@ view Page() {
     <header class="masthead">
       <h1><b>"News Hour"</b> <span>"Playout rehearsal"</span></h1>
       <Clocks/>
-      <div class="buttons"><KeyHelp/></div>
+      <div class="buttons"><PipsButton/><KeyHelp/></div>
     </header>
     <main>
       <div class="gallery">
