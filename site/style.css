@@ -4,6 +4,7 @@
 @import "./styles/gallery.css";
 @import "./styles/monitors.css";
 @import "./styles/rundown.css";
+@import "./styles/narrow.css";
 
 @palette { color: #3f8cff; gray: cool }
 
@@ -69,10 +70,12 @@ html, body { background: var(--room) }
 
 /* With enough room, everything is in sight at once and the lists scroll by themselves. */
 @media screen and (min-width: 1100px) {
-  .app { height: 100dvh; min-height: 720px }
-  .app > main { grid-template: minmax(0, 1fr) auto / minmax(0, 5fr) minmax(570px, 4fr) }
+  .app { height: 100dvh }
+
+  /* The first row always has room for the monitors, which grow with the width, and for a plan. */
+  .app > main { grid-template: minmax(calc(min(15.5vw, 280px) + 355px), 1fr) max-content / minmax(0, 5fr) minmax(570px, 4fr) }
 }
 
-dialog.editor { background: var(--panel) }
+dialog.editor { width: 34rem; background: var(--panel) }
 .fields { display: grid; grid-template-columns: repeat(auto-fill, minmax(130px, 1fr)); align-items: start; gap: 12px }
 .fields > svg { width: 106px; height: 60px; border-radius: 6px }

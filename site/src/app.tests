@@ -14,3 +14,15 @@ test "the sample programme is timed back from six o'clock" {
     == "0:20 1:40 1:30 1:50 2:00 0:25 1:35 0:30 0:40 1:25 1:15 1:20 0:30"
   expect tab.texts(css(".story .channel")) == ["A", "B", "A", "B", "A", "B"]
 }
+
+test "the page fits a phone, a tablet and a laptop" {
+  set_time_limit(120s)
+  tab = open_tab("/")
+  tab.click("Start rehearsal")
+  tab.click("+1:00")
+  for width in [360, 700, 1100] {
+    tab.resize(width, 800)
+    expect not tab.overflows_horizontally(css("html"))
+    expect not tab.overflows_horizontally(css("#stories"))
+  }
+}

@@ -19,7 +19,7 @@
 @container (width < 36px) { .block span { display: none } }
 
 .markers { position: absolute; inset: 21px 12px 5px calc(var(--names) + 12px); pointer-events: none }
-.playhead { position: absolute; height: 100%; background: #12172299; border-right: 2px solid var(--on-air) }
+.playhead { position: absolute; height: 100%; background: #12172266; border-right: 2px solid var(--on-air) }
 .past-the-hour { position: absolute; right: 0; height: 100%; background: #ff525726; border-left: 2px solid #fff }
 
 .deck { display: flex; align-items: center; gap: 7px; height: 30px; padding-right: 8px; font-size: 12px; line-height: 1.2 }

@@ -13,7 +13,9 @@
 .stories { display: block; min-height: 0; margin: 0; padding: 0; list-style: none }
 .stories > li { display: flex; align-items: center; gap: 2px; margin: 0; padding: 0 8px 0 4px; background: var(--panel); border: 0; border-top: 1px solid var(--line); border-radius: 0 }
 .stories > li > button { flex: none; width: 26px; min-width: 0; margin: 0 }
-.stories.reached > li { padding-left: 32px }
+
+/* rundown.stet counts on this height when it scrolls to the story on air. */
+.stories.reached > li { height: 43px; padding-left: 32px }
 .stories.reached .details { flex-wrap: nowrap; overflow: hidden; white-space: nowrap }
 
 .story { min-height: 42px; padding: 3px 0; line-height: 1.25 }
@@ -47,4 +49,6 @@
 .story .gone { grid-column: 3 / -2; color: var(--dim); font-size: 12px; text-align: center }
 .story :is(.changed, .waits) { color: var(--caution) }
 
-.rundown .as-run { --background: var(--panel); --card: var(--panel); min-height: 0; margin: 0 8px 8px; border: 0; font-variant-numeric: tabular-nums }
+.rundown .as-run { min-height: 0; margin: 0 0 8px; border: 0; font-variant-numeric: tabular-nums }
+.as-run tr { --row-background: var(--panel) }
+.as-run th { background: var(--panel) }

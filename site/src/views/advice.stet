@@ -55,7 +55,10 @@ view Briefing() {
 
 view Recovery() {
   <header>
-    <h2>"Recovery plan"</h2>
+    <h2>
+      "Recovery plan"
+      if gallery.plan is some(plan) { ": {plan.changes.size.with_noun("change", "changes")}" }
+    </h2>
     <div class="segmented" role="group" aria-label="How to cut">
       for strategy in Strategy.all {
         <button

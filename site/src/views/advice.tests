@@ -9,6 +9,7 @@ test "an overrun brings a plan, which changes nothing until it's accepted" {
   click_times(tab, "+0:20", 2)
   expect shown(tab, ".changes span")
     == "Trim | Transport minister to 1:30 | −0:30 | Trim | Weather to 1:10 | −0:10"
+  expect tab.is_visible("Recovery plan: 2 changes")
   expect shown(tab, "#over, #outcome") == "0:40 over | With this plan: On time"
   expect shown(tab, "#story-12 .verb, #story-12 .length") == "Plan: trim 0:10 | 1:20"
   tab.click("Accept plan")

@@ -61,11 +61,11 @@ view Figure(label: Str, children: view()) {
 
 pub view AsRunLog() {
   live columns = [
-    data_table.column("start", "Time"),
-    data_table.column("title", "Story"),
-    data_table.column("planned", "Planned", numeric: true),
-    data_table.column("ran", "Ran", numeric: true),
-    data_table.column("change", "Change", numeric: true),
+    data_table.column("start", "Time", width: 80),
+    data_table.column("title", "Story", width: 200),
+    data_table.column("planned", "Planned", width: 100),
+    data_table.column("ran", "Ran", width: 84),
+    data_table.column("change", "Change", width: 84),
   ]
   live log = data_table.table(@entries, entry => "{entry.id}", @columns, is_paged: false)
 

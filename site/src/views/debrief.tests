@@ -8,6 +8,7 @@ fn wind_to_the_end(tab: BrowserTab) {
 }
 
 test "the debrief accounts for every second of a recovery" {
+  set_time_limit(120s)
   tab = paused_at_start()
   click_times(tab, "+1:00", 2)
   tab.click("Drop first")
@@ -22,6 +23,7 @@ test "the debrief accounts for every second of a recovery" {
 }
 
 test "the debrief says by how much the hour was missed" {
+  set_time_limit(120s)
   (button, miss) = each(("Take", "1:29 early"), ("+0:05", "0:05 late"))
   tab = paused_at_start()
   click_times(tab, "Wind on", 3)

@@ -6,6 +6,7 @@ import ./debrief { AsRunLog }
 import ./planning_buttons { PlanningButtons }
 import ./story_row { Row, StoryRow }
 
+// rundown.css gives each story that has been reached this many pixels.
 const reached_row_height = 43
 
 var has_pointer = false
@@ -61,7 +62,7 @@ view Stories() {
     }
     <ul class="stories reached" aria-label="Stories so far">
       for row in @rows[..gallery.reached] {
-        <li style.height="{reached_row_height}px"><StoryRow row={row}/></li>
+        <li><StoryRow row={row}/></li>
       }
     </ul>
     <Sortable

@@ -19,10 +19,12 @@ pub fn open_new(kind: Kind) { @opened = Opened { id: none, form: StoryForm(kind)
 pub view StoryEditor() {
   if @opened is some(opened) {
     title = if opened.id is none { "New story" } else { "Edit story" }
-    <dialog.Dialog class="editor" aria-label={title} on.close={@opened = none}>
+
+    // A stray click outside this kind of dialog doesn't throw away what has been typed.
+    <dialog.AlertDialog class="editor" aria-label={title} on.close={@opened = none}>
       <h2>{title}</h2>
       <Form id={opened.id} initial={opened.form}/>
-    </dialog.Dialog>
+    </dialog.AlertDialog>
   }
 }
 
