@@ -1,4 +1,8 @@
-import test_tabs { css, open_tab }
+import json
+import test_tabs { css, open_tab, wait }
+import ./rules/running_order { RunningOrder, Setup }
+import ./rules/sample
+import ./rules/story { Story }
 
 with test_tabs
 
@@ -25,4 +29,34 @@ test "the page fits a phone, a tablet and a laptop" {
     expect not tab.overflows_horizontally(css("html"))
     expect not tab.overflows_horizontally(css("#stories"))
   }
+}
+
+test "no run of clicks, keys and reloads makes the page panic" {
+  set_time_limit(240s)
+  tab = open_tab("/")
+  if each(false, true) {
+    tab.click("Start rehearsal")
+    tab.click("+1:00")
+  }
+
+  tab.run_random_steps(60)
+}
+
+// Six copies of the sample make 78 stories, and 90 minutes of them.
+fn overfull_hour() -> RunningOrder {
+  originals = sample.order().stories
+  stories = List.filled_by(78, id => Story { ..originals[id % originals.size], id, can_drop: true })
+  RunningOrder(Setup { minutes: 60 }, stories)
+}
+
+test "a whole hour that's far too full is cut to the second while the clock runs" {
+  set_time_limit(120s)
+  tab = open_tab("/")
+  tab.store(:local, "running-order", json.encode(overfull_hour()))
+  tab.click("20×")
+  tab.click("Start rehearsal")
+  wait(3s)
+  expect tab.texts(css(".clocks dd")) == ["17:01:00", "59:00", "30:00 over"]
+  tab.click("Accept plan")
+  expect tab.texts(css("#over")) == ["On time"]
 }

@@ -18,8 +18,14 @@ pub fn shot_at(timeline: Timeline, second: Int) -> Shot? {
   claim if result is some(shot) { not timeline.slots[shot.position].item.is_dropped }
   claim if result is some(shot) { shot.story == timeline.slots[shot.position].item.story }
   claim if result is some(shot) { shot.from <= second < shot.to }
+  claim if result is some(shot) { part_at(timeline.slots[shot.position], second) == shot.part }
+
+  // The programme fills every second up to the end that's forecast, and none after it.
+  claim (result is not none) == (0 <= second < timeline.end)
 
   for position, slot in timeline.slots {
+    invariant second < 0 or second >= timeline.slots[..position].sum(it => it.length())
+
     part = part_at(slot, second) else continue
     (from, to) = match part {
       :talk => (slot.start, slot.talk_end())

@@ -36,7 +36,11 @@ pub fn Slot.wait(self) -> Int { @tape_start() - @talk_end() }
 
 pub fn Slot.end(self) -> Int { @start + @length() }
 
-pub fn Slot.length(self) -> Int { @item.airtime() + @wait() }
+pub fn Slot.length(self) -> Int {
+  claim @item.is_dropped or @start + result == @tape_start() + @item.tape
+
+  @item.airtime() + @wait()
+}
 
 pub fn Slot.is_on(self, channel: Int) -> Bool {
   @booking is some(booking) and booking.channel == channel
@@ -47,6 +51,10 @@ pub type Timeline { pub readonly slots: List<Slot> = [], pub readonly end: Int =
   claim every i, slot in @slots { slot.start == @slots[..i].sum(it => it.length()) }
   claim @end == @slots.sum(it => it.length())
   claim every slot in @slots { slot.end() <= @end }
+  // A dropped story gives back all of its time, and that includes a report's introduction.
+  claim every slot in @slots {
+    if slot.item.is_dropped { slot.end() == slot.start }
+  }
   // Every tape that's to be played has a channel, and nothing else has one.
   claim every slot in @slots { (slot.booking is not none) == slot.item.needs_channel() }
   claim every later in 0..@slots.size {
