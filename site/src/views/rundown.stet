@@ -9,22 +9,10 @@ import ./story_row { Row, StoryRow }
 // rundown.css gives each story that has been reached this many pixels.
 const reached_row_height = 43
 
-var has_pointer = false
-
 live rows = List.filled_by(gallery.rehearsal.timeline.slots.size, position => {
   slot = gallery.rehearsal.timeline.slots[position]
   Row { id: slot.item.story.id, position, slot, back_time: gallery.rehearsal.back_time(position) }
 })
-
-// The list follows the playhead, but not from under someone's pointer.
-task follow_playhead {
-  restart on gallery.reached
-
-  await next_draw()
-  if not @has_pointer {
-    Window.scroll("stories", 0, max(gallery.reached - 2, 0) * reached_row_height)
-  }
-}
 
 pub view Rundown() {
   <section class="panel rundown" aria-label="Running order" tabindex="-1">
@@ -45,6 +33,18 @@ pub view Rundown() {
 }
 
 view Stories() {
+  var has_pointer = false
+
+  // The list follows the playhead, but not from under someone's pointer.
+  task follow_playhead {
+    restart on gallery.reached
+
+    await next_draw()
+    if not @has_pointer {
+      Window.scroll("stories", 0, max(gallery.reached - 2, 0) * reached_row_height)
+    }
+  }
+
   <div class="story-grid headings" aria-hidden="true">
     <span class="about">"Story"</span>
     <span>"Length"</span>
