@@ -1,6 +1,14 @@
 /* On a narrow screen the panels stack, and the clocks stay in sight as the page scrolls. */
 @media (width < 1100px) {
-  .app .masthead { position: sticky; top: 0; z-index: 2; margin-block: -6px; padding-block: 6px; background: var(--room) }
+  .app .masthead {
+    position: sticky;
+    top: 0;
+    z-index: 2;
+    margin-block: -6px;
+    padding-block: 6px;
+    background: var(--room);
+  }
+
   .app .advice { flex: none }
   .rundown { order: 1 }
 }
@@ -15,7 +23,14 @@
   .clocks dd { font-size: 18px }
 
   .monitors { gap: 6px }
-  .monitor footer { justify-content: space-between; align-content: start; min-height: 48px; padding: 4px }
+
+  .monitor footer {
+    justify-content: space-between;
+    align-content: start;
+    min-height: 48px;
+    padding: 4px;
+  }
+
   .monitor .source { flex-basis: 100%; order: 1 }
   .monitor .time { font-size: 12px }
 

@@ -6,12 +6,32 @@
   gap: 0 8px;
 }
 
-.headings { flex: none; padding: 0 8px 6px 32px; color: var(--dim); font-size: 11.5px; text-align: right; white-space: nowrap }
+.headings {
+  flex: none;
+  padding: 0 8px 6px 32px;
+  color: var(--dim);
+  font-size: 11.5px;
+  text-align: right;
+  white-space: nowrap;
+}
+
 .headings .about { grid-column: span 2; text-align: left }
 
 .rundown { outline: none }
 .stories { display: block; min-height: 0; margin: 0; padding: 0; list-style: none }
-.stories > li { display: flex; align-items: center; gap: 2px; margin: 0; padding: 0 8px 0 4px; background: var(--panel); border: 0; border-top: 1px solid var(--line); border-radius: 0 }
+
+.stories > li {
+  display: flex;
+  align-items: center;
+  gap: 2px;
+  margin: 0;
+  padding: 0 8px 0 4px;
+  background: var(--panel);
+  border: 0;
+  border-top: 1px solid var(--line);
+  border-radius: 0;
+}
+
 .stories > li > button { flex: none; width: 26px; min-width: 0; margin: 0 }
 
 /* rundown.stet counts on this height when it scrolls to the story on air. */
@@ -19,7 +39,15 @@
 .stories.reached .details { flex-wrap: nowrap; overflow: hidden; white-space: nowrap }
 
 .story { min-height: 42px; padding: 3px 0; line-height: 1.25 }
-.story .title { display: block; overflow: hidden; font-weight: 600; text-overflow: ellipsis; white-space: nowrap }
+
+.story .title {
+  display: block;
+  overflow: hidden;
+  font-weight: 600;
+  text-overflow: ellipsis;
+  white-space: nowrap;
+}
+
 .story .time { font-size: 12.5px; text-align: right }
 .story .actions { display: flex; justify-content: end }
 .story .actions button { color: var(--dim) }
@@ -36,12 +64,32 @@
   text-transform: uppercase;
 }
 
-.details { display: flex; flex-wrap: wrap; align-items: center; gap: 1px 6px; color: var(--dim); font-size: 11.5px }
-.details .channel { padding: 0 4px; background: #b99bff; border-radius: 3px; color: var(--room); font-size: 10.5px }
+.details {
+  display: flex;
+  flex-wrap: wrap;
+  align-items: center;
+  gap: 1px 6px;
+  color: var(--dim);
+  font-size: 11.5px;
+}
+
+.details .channel {
+  padding: 0 4px;
+  background: #b99bff;
+  border-radius: 3px;
+  color: var(--room);
+  font-size: 10.5px;
+}
+
 .details .mark { color: #6fd6d0 }
 
 .rundown .scroller { border-radius: 0 0 10px 10px }
-.stories > li:has(.current) { background: color-mix(in srgb, var(--on-air) 20%, var(--panel)); box-shadow: inset 4px 0 var(--on-air) }
+
+.stories > li:has(.current) {
+  background: color-mix(in srgb, var(--on-air) 20%, var(--panel));
+  box-shadow: inset 4px 0 var(--on-air);
+}
+
 .story.aired { opacity: 0.55 }
 .story.dropped :is(.title, .parts) { color: var(--dim); text-decoration: line-through }
 .story .title-line { display: flex; align-items: baseline; gap: 8px }
