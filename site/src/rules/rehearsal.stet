@@ -10,6 +10,8 @@ pub type Rehearsal {
   // The playhead, which is the second that's going out.
   pub readonly now: Int = 0,
 }
+  // Every tape is on one of the channels that the programme has.
+  claim @timeline.fits_in(@setup.channels)
 
 pub fn Rehearsal.new(order: RunningOrder) -> Rehearsal {
   items = order.stories.map(story => Item(story))

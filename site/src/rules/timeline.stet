@@ -71,6 +71,13 @@ spec fn follows(later: Slot, earlier: Slot) -> Bool {
     }
 }
 
+// No tape is booked on a channel beyond the first `channels`.
+pub spec fn Timeline.fits_in(self, channels: Int) -> Bool {
+  every slot in @slots {
+    if slot.booking is some(booking) { booking.channel < channels }
+  }
+}
+
 pub fn Timeline.new(items: [Item], channels: ChannelCount) -> Timeline {
   Timeline {}.revised(0, items, 0, channels)
 }
@@ -92,6 +99,7 @@ pub fn Timeline.revised(
   claim result.slots.size == kept + items.size
   claim every i in 0..kept { result.slots[i] == @slots[i] }
   claim every i, item in items { result.slots[kept + i].item == item }
+  claim if @fits_in(channels) { result.fits_in(channels) }
 
   loaded = @loaded_by(now)
   var timeline = @first(kept)
@@ -138,8 +146,17 @@ fn Timeline.free_at(self, channel: Int) -> Int {
   if @slots.last_where(slot => slot.is_on(channel)) is some(slot) { slot.end() } else { 0 }
 }
 
+// At `now`, the story with this id has its tape in a channel, under this booking.
+pub spec fn Timeline.has_loaded(self, id: Int, booking: Booking, now: Int) -> Bool {
+  any slot in @slots {
+    slot.item.story.id == id and slot.booking == booking and booking.from <= now < slot.end()
+  }
+}
+
 // The bookings of the tapes that are in the channels at `now`, by their stories' ids.
 fn Timeline.loaded_by(self, now: Int) -> Map<Int, Booking> {
+  claim every id, booking in result { @has_loaded(id, booking, now) }
+
   var loaded = Map<Int, Booking>()
   for slot in @slots {
     if slot.booking is some(booking) and booking.from <= now < slot.end() {
@@ -160,6 +177,7 @@ fn Timeline.best_booking(
   channels: ChannelCount,
 ) -> Booking {
   claim @has_room_for(result)
+  claim result.channel < channels or loaded.get(coming[0].story.id) == result
 
   // A load can't be begun in the past.
   claim result.from >= now or loaded.get(coming[0].story.id) == result

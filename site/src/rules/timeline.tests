@@ -50,3 +50,7 @@ test "a tape that jumps the queue throws out the one that's needed last" {
   revised = timeline.revised(1, [items[4], items[1], items[2], items[3]], 25, 2)
   expect bookings(revised) == "B25 A0 B90 A150"
 }
+
+test "every channel that a programme can have has a name of its own" (channels: ChannelCount) {
+  expect Set.of(List.filled_by(channels, channel => "{channel_name(channel)}")).size == channels
+}
