@@ -1,7 +1,7 @@
 // Proposes how to get back to the top of the hour. A cut can leave a tape with no time to load, and
 // so save less than its length. That's why each one is tried on the timeline, and not just added
 // up.
-import ./rehearsal { Rehearsal }
+import ./rehearsal { Rehearsal, keeps_the_past }
 import ./timeline { Item, Timeline }
 
 pub table Strategy | label: Str {
@@ -32,10 +32,7 @@ pub data Plan { changes: List<Change>, outcome: Rehearsal }
 
 // The plan leaves alone the stories whose ids are in `spared`.
 pub fn propose(rehearsal: Rehearsal, strategy: Strategy, spared: [Int]) -> Plan {
-  claim result.outcome.now == rehearsal.now
-  claim every i, slot in rehearsal.timeline.slots {
-    if slot.start <= rehearsal.now { result.outcome.timeline.slots[i] == slot }
-  }
+  claim keeps_the_past(rehearsal, result.outcome)
 
   items = best_items(rehearsal, strategy, spared)
   var outcome = rehearsal

@@ -2,7 +2,7 @@
 // record of what has gone out and the forecast of the rest.
 import ./playout { Shot }
 import ./running_order { RunningOrder, Setup }
-import ./timeline { Item, Slot, Timeline }
+import ./timeline { Item, Slot, Timeline, backdates_no_load }
 
 pub type Rehearsal {
   pub readonly setup: Setup,
@@ -134,9 +134,12 @@ pub fn Rehearsal.revise(edit self, items: [Item]) -> Bool {
   true
 }
 
-// Every story that had started has the same place, times, lengths and channel as before.
-spec fn keeps_the_past(earlier: Rehearsal, later: Rehearsal) -> Bool {
+// Every story that had started has the same place, times, lengths and channel as before, and no
+// other has been given a head start on its load.
+pub spec fn keeps_the_past(earlier: Rehearsal, later: Rehearsal) -> Bool {
   later.now == earlier.now
+    and later.setup == earlier.setup
+    and backdates_no_load(earlier.timeline, later.timeline, earlier.now)
     and later.timeline.slots.size == earlier.timeline.slots.size
     and every i, slot in earlier.timeline.slots {
       if slot.start <= earlier.now { later.timeline.slots[i] == slot }

@@ -87,3 +87,12 @@ test "the playhead stops at the end" {
   rehearsal.advance(99)
   expect rehearsal.is_finished() and rehearsal.now == 180 and rehearsal.on_air() is none
 }
+
+test "a report that's dropped and brought back has to load all over again" {
+  var rehearsal = three_minutes()
+  rehearsal.advance(50)
+  expect rehearsal.tries(1, item => item.is_dropped = true)
+  expect rehearsal.tries(1, item => item.is_dropped = false)
+  expect rehearsal.timeline.slots[1].booking?.from == 50
+  expect rehearsal.over() == 15
+}

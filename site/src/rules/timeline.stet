@@ -78,6 +78,18 @@ pub spec fn Timeline.fits_in(self, channels: Int) -> Bool {
   }
 }
 
+// A load can't be begun in the past. So any that `later` dates before `now` is one that `earlier`
+// had too, of the same tape, on the same channel and from the same second.
+pub spec fn backdates_no_load(earlier: Timeline, later: Timeline, now: Int) -> Bool {
+  every slot in later.slots {
+    if slot.booking is some(booking) and booking.from < now {
+      any was in earlier.slots {
+        was.item.story.id == slot.item.story.id and was.booking == booking
+      }
+    }
+  }
+}
+
 pub fn Timeline.new(items: [Item], channels: ChannelCount) -> Timeline {
   Timeline {}.revised(0, items, 0, channels)
 }
@@ -100,6 +112,7 @@ pub fn Timeline.revised(
   claim every i in 0..kept { result.slots[i] == @slots[i] }
   claim every i, item in items { result.slots[kept + i].item == item }
   claim if @fits_in(channels) { result.fits_in(channels) }
+  claim backdates_no_load(self, result, now)
 
   loaded = @loaded_by(now)
   var timeline = @first(kept)
@@ -147,7 +160,7 @@ fn Timeline.free_at(self, channel: Int) -> Int {
 }
 
 // At `now`, the story with this id has its tape in a channel, under this booking.
-pub spec fn Timeline.has_loaded(self, id: Int, booking: Booking, now: Int) -> Bool {
+spec fn Timeline.has_loaded(self, id: Int, booking: Booking, now: Int) -> Bool {
   any slot in @slots {
     slot.item.story.id == id and slot.booking == booking and booking.from <= now < slot.end()
   }
