@@ -12,8 +12,14 @@ pub type Rehearsal {
 }
   // Every tape is on one of the channels that the programme has.
   claim @timeline.fits_in(@setup.channels)
+  claim @timeline.repeats_no_story()
 
 pub fn Rehearsal.new(order: RunningOrder) -> Rehearsal {
+  // It starts at the top, with every story just as it was planned.
+  claim result.now == 0 and result.setup == order.setup
+  claim result.timeline.items()
+    == order.stories.map(story => Item { story, talk: story.talk, tape: story.tape })
+
   items = order.stories.map(story => Item(story))
   Rehearsal { setup: order.setup, timeline: Timeline(items, order.setup.channels) }
 }
@@ -97,7 +103,22 @@ pub fn Rehearsal.take_next(edit self) {
 
 // Moves a story that's still to come, so that it ends up at the position `to`.
 pub fn Rehearsal.move(edit self, id: Int, to: Size) {
+  spec was = old @timeline.items()
+  spec reached = old @reached()
   claim keeps_the_past(old self, self)
+
+  // No story is lost, doubled or cut.
+  claim is_permutation(@timeline.items(), was)
+
+  // A move that's ahead of the playhead is made, and the other stories keep their order.
+  claim every from, item in was {
+    if item.story.id == id and reached <= from and reached <= to < was.size {
+      @timeline.slots[to].item == item and without(@timeline.items(), to) == without(was, from)
+    }
+  }
+
+  claim identical(self, old self)
+    or (reached <= to < was.size and any item in was[reached..] { item.story.id == id })
 
   var items = @timeline.items()
   from = items.find_where(item => item.story.id == id) else return
@@ -105,6 +126,13 @@ pub fn Rehearsal.move(edit self, id: Int, to: Size) {
   moved = items.remove(from)
   items.insert(to, moved)
   @timeline = @forecast(items)
+  prove @timeline.items() == items
+}
+
+spec fn without(items: [Item], position: Int) -> [Item] {
+  require 0 <= position < items.size
+
+  items[..position] + items[position + 1..]
 }
 
 // Carries out a recovery plan, or a cut that's made by hand. `items` has every story as it's to be

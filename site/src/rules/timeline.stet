@@ -78,6 +78,12 @@ pub spec fn Timeline.fits_in(self, channels: Int) -> Bool {
   }
 }
 
+pub spec fn Timeline.repeats_no_story(self) -> Bool {
+  every later in 0..@slots.size {
+    every earlier in 0..later { @slots[earlier].item.story.id != @slots[later].item.story.id }
+  }
+}
+
 // A load can't be begun in the past. So any that `later` dates before `now` is one that `earlier`
 // had too, of the same tape, on the same channel and from the same second.
 pub spec fn backdates_no_load(earlier: Timeline, later: Timeline, now: Int) -> Bool {
