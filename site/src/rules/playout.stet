@@ -7,8 +7,18 @@ pub type Part = talk | wait | tape
 // One unbroken shot, which is on air from the second `from` until just before `to`.
 pub data Shot { position: Size, story: Story, part: Part, channel: Size?, from: Int, to: Int }
 
+// A story is its talk, then any wait, and then its tape, each for just its own length.
+pub spec fn exact_part_at(slot: Slot, second: Int) -> Part? {
+  elapsed = second - slot.start
+  talk = if slot.item.is_dropped { 0 } else { slot.item.talk }
+  if elapsed < 0 or elapsed >= slot.exact_length() { return none }
+  if elapsed < talk { :talk } else if elapsed < talk + slot.exact_wait() { :wait } else { :tape }
+}
+
 // Which part of this story is going out during a second, if any is.
 pub fn part_at(slot: Slot, second: Int) -> Part? {
+  claim result == exact_part_at(slot, second)
+
   if not (slot.start <= second < slot.end()) { return none }
   if second < slot.talk_end() { :talk } else if second < slot.tape_start() { :wait } else { :tape }
 }
@@ -18,13 +28,15 @@ pub fn shot_at(timeline: Timeline, second: Int) -> Shot? {
   claim if result is some(shot) { not timeline.slots[shot.position].item.is_dropped }
   claim if result is some(shot) { shot.story == timeline.slots[shot.position].item.story }
   claim if result is some(shot) { shot.from <= second < shot.to }
-  claim if result is some(shot) { part_at(timeline.slots[shot.position], second) == shot.part }
+  claim if result is some(shot) {
+    exact_part_at(timeline.slots[shot.position], second) == shot.part
+  }
 
   // The programme fills every second up to the end that's forecast, and none after it.
   claim (result is not none) == (0 <= second < timeline.end)
 
   for position, slot in timeline.slots {
-    invariant second < 0 or second >= timeline.slots[..position].sum(it => it.length())
+    invariant second < 0 or second >= timeline.slots[..position].sum(it => it.exact_length())
 
     part = part_at(slot, second) else continue
     (from, to) = match part {

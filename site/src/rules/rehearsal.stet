@@ -36,7 +36,7 @@ pub fn Rehearsal.next_up(self) -> Shot? {
 
 // How many seconds past the hour the programme will end. It's negative if the programme is under.
 pub fn Rehearsal.over(self) -> Int {
-  claim result == @timeline.slots.sum(slot => slot.length()) - 60 * @setup.minutes
+  claim result == @timeline.slots.sum(slot => slot.exact_length()) - 60 * @setup.minutes
 
   @timeline.end - @setup.length()
 }
@@ -44,7 +44,7 @@ pub fn Rehearsal.over(self) -> Int {
 // When the story at this position has to start, for it and all that follows to end on the hour.
 pub fn Rehearsal.back_time(self, position: Size) -> Int {
   require position < @timeline.slots.size
-  claim result + @timeline.slots[position..].sum(slot => slot.length()) == 60 * @setup.minutes
+  claim result + @timeline.slots[position..].sum(slot => slot.exact_length()) == 60 * @setup.minutes
 
   @timeline.slots[position].start - @over()
 }

@@ -21,6 +21,20 @@ pub fn channel_name(channel: Int) -> Str { ["A", "B", "C", "D"][channel] }
 // An item's place in time. Its talk comes first, then any wait for its tape to load, then the tape.
 pub data Slot { item: Item, start: Int, booking: Booking? }
 
+// The claims have these definitions of their own, so that a slip in the code's sums can't change
+// both. A wait is whatever is left of the load when the introduction ends.
+pub spec fn Slot.exact_wait(self) -> Int {
+  booking = @booking else return 0
+  talk = if @item.is_dropped { 0 } else { @item.talk }
+  max(booking.from + @item.story.load_time - @start - talk, 0)
+}
+
+pub spec fn Slot.exact_length(self) -> Int {
+  @exact_wait() + if @item.is_dropped { 0 } else { @item.talk + @item.tape }
+}
+
+pub spec fn Slot.exact_end(self) -> Int { @start + @exact_length() }
+
 pub fn Slot.talk_end(self) -> Int {
   if @item.is_dropped { @start } else { @start + @item.talk }
 }
@@ -32,11 +46,20 @@ pub fn Slot.tape_start(self) -> Int {
 }
 
 // For how long the viewers look at a holding caption because the tape had no time to load.
-pub fn Slot.wait(self) -> Int { @tape_start() - @talk_end() }
+pub fn Slot.wait(self) -> Int {
+  claim result == @exact_wait()
 
-pub fn Slot.end(self) -> Int { @start + @length() }
+  @tape_start() - @talk_end()
+}
+
+pub fn Slot.end(self) -> Int {
+  claim result == @exact_end()
+
+  @start + @length()
+}
 
 pub fn Slot.length(self) -> Int {
+  claim result == @exact_length()
   claim @item.is_dropped or @start + result == @tape_start() + @item.tape
 
   @item.airtime() + @wait()
@@ -48,12 +71,12 @@ pub fn Slot.is_on(self, channel: Int) -> Bool {
 
 pub type Timeline { pub readonly slots: List<Slot> = [], pub readonly end: Int = 0 }
   // Each story starts on the very second that those before it have used up.
-  claim every i, slot in @slots { slot.start == @slots[..i].sum(it => it.length()) }
-  claim @end == @slots.sum(it => it.length())
-  claim every slot in @slots { slot.end() <= @end }
+  claim every i, slot in @slots { slot.start == @slots[..i].sum(it => it.exact_length()) }
+  claim @end == @slots.sum(it => it.exact_length())
+  claim every slot in @slots { slot.exact_end() <= @end }
   // A dropped story gives back all of its time, and that includes a report's introduction.
   claim every slot in @slots {
-    if slot.item.is_dropped { slot.end() == slot.start }
+    if slot.item.is_dropped { slot.exact_end() == slot.start }
   }
   // Every tape that's to be played has a channel, and nothing else has one.
   claim every slot in @slots { (slot.booking is not none) == slot.item.needs_channel() }
@@ -63,9 +86,9 @@ pub type Timeline { pub readonly slots: List<Slot> = [], pub readonly end: Int =
 
 // Stories don't overlap, and a channel doesn't start loading until its earlier tapes have played.
 spec fn follows(later: Slot, earlier: Slot) -> Bool {
-  earlier.end() <= later.start
+  earlier.exact_end() <= later.start
     and if later.booking is some(booking) and earlier.is_on(booking.channel) {
-      earlier.end() <= booking.from
+      earlier.exact_end() <= booking.from
     } else {
       true
     }
@@ -152,14 +175,14 @@ fn Timeline.append(edit self, item: Item, booking: Booking?) {
 
 spec fn Timeline.has_room_for(self, booking: Booking) -> Bool {
   every slot in @slots {
-    if slot.is_on(booking.channel) { slot.end() <= booking.from }
+    if slot.is_on(booking.channel) { slot.exact_end() <= booking.from }
   }
 }
 
 // When a channel will have played all that's booked on it.
 fn Timeline.free_at(self, channel: Int) -> Int {
   claim every slot in @slots {
-    if slot.is_on(channel) { slot.end() <= result }
+    if slot.is_on(channel) { slot.exact_end() <= result }
   }
 
   if @slots.last_where(slot => slot.is_on(channel)) is some(slot) { slot.end() } else { 0 }
@@ -168,7 +191,7 @@ fn Timeline.free_at(self, channel: Int) -> Int {
 // At `now`, the story with this id has its tape in a channel, under this booking.
 spec fn Timeline.has_loaded(self, id: Int, booking: Booking, now: Int) -> Bool {
   any slot in @slots {
-    slot.item.story.id == id and slot.booking == booking and booking.from <= now < slot.end()
+    slot.item.story.id == id and slot.booking == booking and booking.from <= now < slot.exact_end()
   }
 }
 
