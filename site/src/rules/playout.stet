@@ -24,12 +24,26 @@ pub fn part_at(slot: Slot, second: Int) -> Part? {
 }
 
 pub fn shot_at(timeline: Timeline, second: Int) -> Shot? {
+  claim if result is some(shot) { shot.position < timeline.slots.size }
+
   // No part of a dropped story is ever on air, and that includes a report's introduction.
   claim if result is some(shot) { not timeline.slots[shot.position].item.is_dropped }
   claim if result is some(shot) { shot.story == timeline.slots[shot.position].item.story }
   claim if result is some(shot) { shot.from <= second < shot.to }
   claim if result is some(shot) {
     exact_part_at(timeline.slots[shot.position], second) == shot.part
+  }
+
+  claim if result is some(shot) {
+    shot.channel == timeline.slots[shot.position].booking?.channel
+  }
+
+  // A shot is the whole of its part, so the monitors count down to the right second.
+  claim if result is some(shot) {
+    every other: Int {
+      (exact_part_at(timeline.slots[shot.position], other) == shot.part)
+        == (shot.from <= other < shot.to)
+    }
   }
 
   // The programme fills every second up to the end that's forecast, and none after it.
@@ -77,6 +91,14 @@ fn activity_at(slot: Slot, second: Int) -> Activity? {
 pub data Job { story: Story, activity: Activity, from: Int, to: Int }
 
 pub fn job_at(timeline: Timeline, channel: Int, second: Int) -> Job? {
+  // A channel is shown as empty only if it is, and otherwise with the one tape that's in it.
+  claim (result is not none) == any slot in timeline.slots { is_in_channel(slot, channel, second) }
+  claim every slot in timeline.slots {
+    if is_in_channel(slot, channel, second) {
+      result is some(job) and job.from <= second < job.to and describes(job, slot)
+    }
+  }
+
   for slot in timeline.slots {
     if not slot.is_on(channel) { continue }
     activity = activity_at(slot, second) else continue
@@ -91,6 +113,23 @@ pub fn job_at(timeline: Timeline, channel: Int, second: Int) -> Job? {
   }
 
   none
+}
+
+pub spec fn is_in_channel(slot: Slot, channel: Int, second: Int) -> Bool {
+  slot.booking is some(booking)
+    and booking.channel == channel
+    and booking.from <= second < slot.exact_end()
+}
+
+spec fn describes(job: Job, slot: Slot) -> Bool {
+  booking = slot.booking else return false
+  ready = booking.from + slot.item.story.load_time
+  rolls = slot.exact_end() - slot.item.tape
+  job.story == slot.item.story and match job.activity {
+    :loading => job.from == booking.from and job.to == ready
+    :cued => job.from == ready and job.to == rolls
+    :playing => job.from == rolls and job.to == slot.exact_end()
+  }
 }
 
 // While a tape is on air, its channel is playing it, and isn't loading or holding any other.

@@ -1,6 +1,6 @@
 // A run-through of the programme. It plays its timeline to the second, so the timeline is both the
 // record of what has gone out and the forecast of the rest.
-import ./playout { Shot }
+import ./playout { Activity, Shot }
 import ./running_order { RunningOrder, Setup }
 import ./timeline { Item, Slot, Timeline, backdates_no_load }
 
@@ -13,6 +13,8 @@ pub type Rehearsal {
   // Every tape is on one of the channels that the programme has.
   claim @timeline.fits_in(@setup.channels)
   claim @timeline.repeats_no_story()
+  claim @timeline.loads_promptly(@now)
+  claim 0 <= @now <= @timeline.end
 
 pub fn Rehearsal.new(order: RunningOrder) -> Rehearsal {
   // It starts at the top, with every story just as it was planned.
@@ -27,6 +29,27 @@ pub fn Rehearsal.new(order: RunningOrder) -> Rehearsal {
 pub fn Rehearsal.is_finished(self) -> Bool { @now >= @timeline.end }
 
 pub fn Rehearsal.on_air(self) -> Shot? { playout.shot_at(@timeline, @now) }
+
+// The channel that the on-air monitor names is shown playing that tape, or still loading it if the
+// viewers are waiting, and the two count down to the same second.
+pub proof fn the_channel_agrees_with_the_monitor(rehearsal: Rehearsal) {
+  claim if rehearsal.on_air() is some(shot) and shot.part != :talk {
+    shot.channel is some(channel)
+      and playout.job_at(rehearsal.timeline, channel, rehearsal.now) is some(job)
+      and job.story == shot.story
+      and job.to == shot.to
+      and job.activity == if shot.part == :tape { Activity.playing } else { Activity.loading }
+  }
+
+  if rehearsal.on_air() is some(shot) and shot.part != :talk {
+    slot = rehearsal.timeline.slots[shot.position]
+    prove slot.booking is some(booking)
+      and playout.is_in_channel(slot, booking.channel, rehearsal.now)
+    prove playout.exact_part_at(slot, shot.to - 1) == shot.part
+    prove playout.exact_part_at(slot, shot.to) != shot.part
+    prove shot.to == slot.exact_end() - if shot.part == :tape { 0 } else { slot.item.tape }
+  }
+}
 
 // The next shot that anyone means to show, so never a wait.
 pub fn Rehearsal.next_up(self) -> Shot? {

@@ -107,6 +107,13 @@ pub spec fn Timeline.repeats_no_story(self) -> Bool {
   }
 }
 
+// No load begins before the programme, or is put off beyond both `now` and its story's start.
+pub spec fn Timeline.loads_promptly(self, now: Int) -> Bool {
+  every slot in @slots {
+    if slot.booking is some(booking) { 0 <= booking.from <= max(now, slot.start) }
+  }
+}
+
 // A load can't be begun in the past. So any that `later` dates before `now` is one that `earlier`
 // had too, of the same tape, on the same channel and from the same second.
 pub spec fn backdates_no_load(earlier: Timeline, later: Timeline, now: Int) -> Bool {
@@ -140,12 +147,16 @@ pub fn Timeline.revised(
   claim result.slots.size == kept + items.size
   claim every i in 0..kept { result.slots[i] == @slots[i] }
   claim every i, item in items { result.slots[kept + i].item == item }
+  claim (result.slots.get(kept)?.start else result.end) == (@slots.get(kept)?.start else @end)
   claim if @fits_in(channels) { result.fits_in(channels) }
+  claim if @loads_promptly(now) { result.loads_promptly(now) }
   claim backdates_no_load(self, result, now)
 
   loaded = @loaded_by(now)
   var timeline = @first(kept)
   for i, item in items {
+    invariant if @loads_promptly(now) { timeline.loads_promptly(now) }
+
     booking = if item.needs_channel() {
       some(timeline.best_booking(items[i..], loaded, now, channels))
     } else {
@@ -181,6 +192,7 @@ spec fn Timeline.has_room_for(self, booking: Booking) -> Bool {
 
 // When a channel will have played all that's booked on it.
 fn Timeline.free_at(self, channel: Int) -> Int {
+  claim 0 <= result <= @end
   claim every slot in @slots {
     if slot.is_on(channel) { slot.exact_end() <= result }
   }
@@ -219,6 +231,7 @@ fn Timeline.best_booking(
   channels: ChannelCount,
 ) -> Booking {
   claim @has_room_for(result)
+  claim result.from <= max(now, @end) or loaded.get(coming[0].story.id) == result
   claim result.channel < channels or loaded.get(coming[0].story.id) == result
 
   // A load can't be begun in the past.
