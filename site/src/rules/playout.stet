@@ -23,28 +23,30 @@ pub fn part_at(slot: Slot, second: Int) -> Part? {
   if second < slot.talk_end() { :talk } else if second < slot.tape_start() { :wait } else { :tape }
 }
 
-pub fn shot_at(timeline: Timeline, second: Int) -> Shot? {
-  claim if result is some(shot) { shot.position < timeline.slots.size }
+// The shot is the whole of one part of one story, so the monitors count down to the right second.
+pub spec fn is_shot_of(shot: Shot, timeline: Timeline) -> Bool {
+  slot = timeline.slots.get(shot.position) else return false
+  talk_end = slot.start + slot.item.talk
+  tape_start = talk_end + slot.exact_wait()
+  not slot.item.is_dropped
+    and shot.story == slot.item.story
+    and shot.channel == slot.booking?.channel
+    and shot.from < shot.to
+    and match shot.part {
+      :talk => shot.from == slot.start and shot.to == talk_end
+      :wait => shot.from == talk_end and shot.to == tape_start
+      :tape => shot.from == tape_start and shot.to == tape_start + slot.item.tape
+    }
+}
 
-  // No part of a dropped story is ever on air, and that includes a report's introduction.
-  claim if result is some(shot) { not timeline.slots[shot.position].item.is_dropped }
-  claim if result is some(shot) { shot.story == timeline.slots[shot.position].item.story }
-  claim if result is some(shot) { shot.from <= second < shot.to }
+pub fn shot_at(timeline: Timeline, second: Int) -> Shot? {
+  claim if result is some(shot) { is_shot_of(shot, timeline) and shot.from <= second < shot.to }
   claim if result is some(shot) {
     exact_part_at(timeline.slots[shot.position], second) == shot.part
   }
 
-  claim if result is some(shot) {
-    shot.channel == timeline.slots[shot.position].booking?.channel
-  }
-
-  // A shot is the whole of its part, so the monitors count down to the right second.
-  claim if result is some(shot) {
-    every other: Int {
-      (exact_part_at(timeline.slots[shot.position], other) == shot.part)
-        == (shot.from <= other < shot.to)
-    }
-  }
+  // No part of a dropped story is ever on air, and that includes a report's introduction.
+  claim if result is some(shot) { not timeline.slots[shot.position].item.is_dropped }
 
   // The programme fills every second up to the end that's forecast, and none after it.
   claim (result is not none) == (0 <= second < timeline.end)

@@ -53,6 +53,15 @@ pub proof fn the_channel_agrees_with_the_monitor(rehearsal: Rehearsal) {
 
 // The next shot that anyone means to show, so never a wait.
 pub fn Rehearsal.next_up(self) -> Shot? {
+  claim (result is not none) == (@on_air() is some(shot) and shot.to < @timeline.end)
+  claim if result is some(next) { next.part != :wait and playout.is_shot_of(next, @timeline) }
+
+  // Nothing is skipped but that shot's own wait.
+  claim if result is some(next) and @on_air() is some(shot) {
+    next.from == shot.to
+      or (next.part == :tape and next.from == shot.to + @timeline.slots[next.position].exact_wait())
+  }
+
   next = try playout.shot_at(@timeline, (try @on_air()).to)
   if next.part == :wait { playout.shot_at(@timeline, next.to) } else { next }
 }
@@ -84,7 +93,45 @@ pub fn Rehearsal.to_come(self) -> [Slot] { @timeline.slots[@reached()..] }
 
 // The tapes that will keep the viewers waiting, or are doing so now.
 pub fn Rehearsal.late_tapes(self) -> List<Slot> {
+  claim result == @timeline.slots.filter(slot => is_late(slot, @now))
+
+  // No holding caption goes on air without a warning.
+  claim every slot in @timeline.slots {
+    every second in @now..@timeline.end {
+      if playout.exact_part_at(slot, second) == :wait { result.has(slot) }
+    }
+  }
+
   @timeline.slots.filter(slot => slot.wait() > 0 and slot.tape_start() > @now)
+}
+
+// Its load ends after its introduction does, and hasn't ended yet.
+spec fn is_late(slot: Slot, now: Int) -> Bool {
+  slot.booking is some(booking)
+    and booking.from + slot.item.story.load_time > max(slot.start + slot.item.talk, now)
+}
+
+// The tapes that would be late in `outcome`, but for those that are just as late already.
+pub fn Rehearsal.newly_late_tapes(self, outcome: Rehearsal) -> List<Slot> {
+  claim every slot in result {
+    outcome.timeline.slots.has(slot) and is_late(slot, outcome.now)
+  }
+
+  // Each of them is warned of, here or by `late_tapes`, and with the right wait.
+  claim every slot in outcome.timeline.slots {
+    if is_late(slot, outcome.now) {
+      result.has(slot) != any known in @timeline.slots {
+        is_late(known, @now)
+          and known.item.story.id == slot.item.story.id
+          and known.exact_wait() == slot.exact_wait()
+      }
+    }
+  }
+
+  late = @late_tapes()
+  outcome.late_tapes().filter(slot => {
+    not late.any(known => known.item.story.id == slot.item.story.id and known.wait() == slot.wait())
+  })
 }
 
 pub fn Rehearsal.advance(edit self, seconds: Size) {

@@ -6,11 +6,8 @@ import ../state/gallery
 
 pub view LateTapes() {
   live late = gallery.rehearsal.late_tapes()
-  live late_with_plan = (gallery.plan?.outcome.late_tapes() else []).filter(slot => {
-    not @late.any(
-      known => known.item.story.id == slot.item.story.id and known.wait() == slot.wait()
-    )
-  })
+  live late_with_plan =
+    gallery.plan.map(plan => gallery.rehearsal.newly_late_tapes(plan.outcome)) else []
 
   <div class="late-tapes" role="status">
     for slot in @late key slot.item.story.id {
