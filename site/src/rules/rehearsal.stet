@@ -15,6 +15,51 @@ pub type Rehearsal {
   claim @timeline.repeats_no_story()
   claim @timeline.loads_promptly(@now)
   claim 0 <= @now <= @timeline.end
+  claim every method { carries_on(old self, self) }
+
+// `later` is the same run-through, with nothing behind the playhead rewritten. A story that has
+// ended is untouched, and the one on air can change only in seconds that haven't gone out.
+pub spec fn carries_on(earlier: Rehearsal, later: Rehearsal) -> Bool {
+  later.now >= earlier.now
+    and later.setup == earlier.setup
+    and backdates_no_load(earlier.timeline, later.timeline, earlier.now)
+    and later.timeline.slots.size == earlier.timeline.slots.size
+    and every i, was in earlier.timeline.slots {
+      if was.start <= earlier.now { airs_alike(later.timeline.slots[i], was, earlier.now) }
+    }
+}
+
+spec fn airs_alike(slot: Slot, was: Slot, now: Int) -> Bool {
+  if was.exact_end() <= now { return slot == was }
+  differs_only_in_length(slot, was) and every second in 0..=now {
+    playout.exact_part_at(slot, second) == playout.exact_part_at(was, second)
+  }
+}
+
+// For each second that the viewers have seen, the record still has the shot that they saw.
+pub proof fn what_went_out_stays(earlier: Rehearsal, later: Rehearsal, second: Int) {
+  require carries_on(earlier, later) and second <= earlier.now
+  claim if playout.shot_at(earlier.timeline, second) is some(seen) {
+    playout.shot_at(later.timeline, second) is some(shot) and shot == Shot { ..seen, to: shot.to }
+  }
+
+  if playout.shot_at(earlier.timeline, second) is some(seen) {
+    slot = later.timeline.slots[seen.position]
+    prove airs_alike(slot, earlier.timeline.slots[seen.position], earlier.now)
+    prove playout.exact_part_at(slot, second) == seen.part
+    if playout.shot_at(later.timeline, second) is some(shot) {
+      prove shot.position == seen.position
+      prove playout.exact_part_at(slot, shot.from) == seen.part
+      prove playout.exact_part_at(slot, seen.from) == seen.part
+    }
+  }
+}
+
+// What holds for each action holds for any number of them.
+pub proof fn carrying_on_adds_up(first: Rehearsal, middle: Rehearsal, last: Rehearsal) {
+  require carries_on(first, middle) and carries_on(middle, last)
+  claim carries_on(first, last)
+}
 
 pub fn Rehearsal.new(order: RunningOrder) -> Rehearsal {
   // It starts at the top, with every story just as it was planned.
@@ -146,6 +191,13 @@ pub fn Rehearsal.advance(edit self, seconds: Size) {
 pub fn Rehearsal.can_extend(self) -> Bool { @on_air()?.part == :talk }
 
 pub fn Rehearsal.extend(edit self, seconds: Size) {
+  claim @now == old @now
+  claim if old @on_air() is some(shot) and shot.part == :talk {
+    retimes(old self, self, shot.position, seconds, 0)
+  } else {
+    identical(self, old self)
+  }
+
   shot = @on_air() else return
   if not @can_extend() { return }
   var items = @timeline.items()
@@ -158,6 +210,18 @@ pub fn Rehearsal.can_take(self) -> Bool { @on_air() is some(shot) and shot.part 
 // Cuts to the next shot. The second that's going out finishes first, so a shot that has been seen
 // never vanishes from the record.
 pub fn Rehearsal.take_next(edit self) {
+  // The shot loses just the seconds that hadn't gone out.
+  claim if old @on_air() is some(shot) and shot.part != :wait {
+    @now == old @now + 1
+      and if shot.part == :talk {
+        retimes(old self, self, shot.position, @now - shot.to, 0)
+      } else {
+        retimes(old self, self, shot.position, 0, @now - shot.to)
+      }
+  } else {
+    identical(self, old self)
+  }
+
   shot = @on_air() else return
   aired = @now + 1 - shot.from
   var items = @timeline.items()
@@ -169,6 +233,28 @@ pub fn Rehearsal.take_next(edit self) {
 
   @timeline = @timeline_from(shot.position, items)
   @advance(1)
+}
+
+// The story at `position` gains this much talk and tape, and keeps its start, channel and load.
+// Those before it are untouched, and those after it keep their order and lengths.
+spec fn retimes(earlier: Rehearsal, later: Rehearsal, position: Int, talk: Int, tape: Int) -> Bool {
+  later.timeline.slots.size == earlier.timeline.slots.size
+    and every i, was in earlier.timeline.slots {
+      slot = later.timeline.slots[i]
+      if i < position {
+        slot == was
+      } else if i > position {
+        slot.item == was.item
+      } else {
+        differs_only_in_length(slot, was)
+          and slot.item.talk == was.item.talk + talk
+          and slot.item.tape == was.item.tape + tape
+      }
+    }
+}
+
+spec fn differs_only_in_length(slot: Slot, was: Slot) -> Bool {
+  slot == Slot { ..was, item: Item { ..was.item, talk: slot.item.talk, tape: slot.item.tape } }
 }
 
 // Moves a story that's still to come, so that it ends up at the position `to`.

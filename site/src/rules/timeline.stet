@@ -152,6 +152,17 @@ pub fn Timeline.revised(
   claim if @loads_promptly(now) { result.loads_promptly(now) }
   claim backdates_no_load(self, result, now)
 
+  // If the story on air is laid out again, its tape stays where it's loaded.
+  claim if @repeats_no_story()
+      and @loads_promptly(now)
+      and @slots.get(kept) is some(slot)
+      and slot.start <= now < slot.exact_end()
+      and items.first() is some(item)
+      and item.story == slot.item.story
+      and item.needs_channel() == slot.item.needs_channel() {
+    result.slots[kept].booking == slot.booking
+  }
+
   loaded = @loaded_by(now)
   var timeline = @first(kept)
   for i, item in items {
@@ -193,6 +204,7 @@ spec fn Timeline.has_room_for(self, booking: Booking) -> Bool {
 // When a channel will have played all that's booked on it.
 fn Timeline.free_at(self, channel: Int) -> Int {
   claim 0 <= result <= @end
+  claim result == 0 or any slot in @slots { slot.is_on(channel) and slot.exact_end() == result }
   claim every slot in @slots {
     if slot.is_on(channel) { slot.exact_end() <= result }
   }
@@ -210,6 +222,11 @@ spec fn Timeline.has_loaded(self, id: Int, booking: Booking, now: Int) -> Bool {
 // The bookings of the tapes that are in the channels at `now`, by their stories' ids.
 fn Timeline.loaded_by(self, now: Int) -> Map<Int, Booking> {
   claim every id, booking in result { @has_loaded(id, booking, now) }
+  claim every slot in @slots {
+    if slot.booking is some(booking) and booking.from <= now < slot.exact_end() {
+      result.has(slot.item.story.id)
+    }
+  }
 
   var loaded = Map<Int, Booking>()
   for slot in @slots {
@@ -233,6 +250,12 @@ fn Timeline.best_booking(
   claim @has_room_for(result)
   claim result.from <= max(now, @end) or loaded.get(coming[0].story.id) == result
   claim result.channel < channels or loaded.get(coming[0].story.id) == result
+
+  claim if loaded.get(coming[0].story.id) is some(booking)
+      and booking.from >= 0
+      and @has_room_for(booking) {
+    result == booking
+  }
 
   // A load can't be begun in the past.
   claim result.from >= now or loaded.get(coming[0].story.id) == result
