@@ -1,8 +1,11 @@
 // Compares a rehearsal with a plain gallery that has no timeline, and only counts seconds down.
-import ./examples { Few, Sketch }
+import random
+import ./examples { Sketch }
 import ./playout { Part }
+import ./recovery { Change }
 import ./rehearsal { Rehearsal }
 import ./running_order { ChannelCount, RunningOrder, Setup }
+import ./steps { Step, follow }
 import ./story { Story }
 
 data Remaining { story: Story, talk: Int, tape: Int, load: Int, is_dropped: Bool = false }
@@ -53,16 +56,16 @@ fn Gallery.end(take self) -> Int {
   @now
 }
 
-type Step =
-  | play(Few)
-  | extend(Few)
-  | take_next
-  | toggle_drop(Few)
-  | set_talk(Few, Few)
-  | move(Few, Few)
+// The gallery is told only the changes that the producer reads, and never sees a plan's outcome.
+fn Gallery.carry_out(edit self, changes: [Change]) {
+  for change in changes {
+    at = @queue.find_where(it => it.story.id == change.item.story.id) else panic("It has gone out.")
+    @queue[at].is_dropped = change.action() == :drop
+    @queue[at].talk = change.item.talk
+  }
+}
 
-// A step's positions count from the story that's on air.
-fn Gallery.follow(edit self, step: Step) {
+fn Gallery.follow(edit self, step: Step, on_screen: Rehearsal) {
   part = @on_air()?.1
   match step {
     :play(seconds) => for _ in 0..seconds { @tick() }
@@ -82,40 +85,31 @@ fn Gallery.follow(edit self, step: Step) {
       moved = @queue.remove(from)
       @queue.insert(to, moved)
     }
+    :accept_plan(strategy, spared) =>
+      @carry_out(recovery.propose(on_screen, strategy, spared).changes)
   }
 
   @eject()
 }
 
-fn follow(edit rehearsal: Rehearsal, step: Step) {
-  on_air = rehearsal.on_air()?.position else return
-  var items = rehearsal.timeline.items()
-  match step {
-    :play(seconds) => rehearsal.advance(seconds)
-    :extend(seconds) => rehearsal.extend(seconds)
-    :take_next => rehearsal.take_next()
-    :toggle_drop(at) => if on_air + at < items.size {
-      items[on_air + at].is_dropped = not items[on_air + at].is_dropped
-      _ = rehearsal.revise(items)
-    }
-    :set_talk(at, talk) => if on_air + at < items.size {
-      items[on_air + at].talk = talk
-      _ = rehearsal.revise(items)
-    }
-    :move(from, to) => if items.get(on_air + from) is some(item) {
-      rehearsal.move(item.story.id, on_air + to)
-    }
-  }
-}
-
 test "a rehearsal agrees with a gallery that counts every second" (
   sketches: [Sketch],
   channels: ChannelCount,
-  steps: [Step],
+  history: [Step],
 ) {
-  stories = examples.from_sketches(sketches)
-  var rehearsal = Rehearsal(RunningOrder(Setup { minutes: 1, channels }, stories))
-  queue = stories.map(story => Remaining {
+  compare(RunningOrder(Setup { minutes: 1, channels }, examples.from_sketches(sketches)), history)
+}
+
+test "they still agree through a long run of a full programme" (seed: u64) {
+  var rng = random.new(seed)
+  order = steps.random_order(edit rng)
+  compare(order, List.filled_by(60, _ => steps.random_step(edit rng)))
+}
+
+fn compare(order: RunningOrder, history: [Step]) {
+  channels = order.setup.channels
+  var rehearsal = Rehearsal(order)
+  queue = order.stories.map(story => Remaining {
     story,
     talk: story.talk,
     tape: story.tape,
@@ -123,13 +117,13 @@ test "a rehearsal agrees with a gallery that counts every second" (
   })
 
   var gallery = Gallery { queue, channels }
-  for step in steps {
+  for step in history {
     earlier = copy rehearsal
     follow(edit rehearsal, step)
-    gallery.follow(step)
+    gallery.follow(step, earlier)
     expect rehearsal.now == gallery.now
     expect rehearsal.on_air().map(shot => (shot.story.id, shot.part)) == gallery.on_air()
-    expect rehearsal.over() == gallery.end() - 60
+    expect rehearsal.over() == gallery.end() - 60 * order.setup.minutes
 
     jobs = List.filled_by(
       channels,

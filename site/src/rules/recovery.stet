@@ -66,7 +66,19 @@ fn Draft.over(self) -> Int { @forecast().end - @rehearsal.setup.length() }
 // Cuts more than enough, and then gives back all that still fits.
 fn Draft.cut(edit self, strategy: Strategy) {
   uncut = copy @items
-  if strategy == :trim_first { @trim_all() }
+  if strategy == :drop_first { @drop_enough() }
+  @trim_all()
+
+  // Drop first needs this second look, since a drop may save time only along with a trim.
+  @drop_enough()
+
+  // Giving back the small trims first leaves a few large ones, which are easier to call.
+  for position in @open.sorted_by(i => uncut[i].talk - @items[i].talk) {
+    @lengthen(position, uncut[position].talk)
+  }
+}
+
+fn Draft.drop_enough(edit self) {
   var dropped = List<Int>()
   while @over() > 0 and @best_drop() is some(position) {
     @items[position].is_dropped = true
@@ -74,12 +86,6 @@ fn Draft.cut(edit self, strategy: Strategy) {
   }
 
   for position in dropped { @bring_back_if_it_fits(position) }
-
-  // Giving back the small trims first leaves a few large ones, which are easier to call.
-  @trim_all()
-  for position in @open.sorted_by(i => uncut[i].talk - @items[i].talk) {
-    @lengthen(position, uncut[position].talk)
-  }
 }
 
 // Undoes earlier cuts, and then stretches the stories that can shrink, from the last one backward.

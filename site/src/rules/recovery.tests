@@ -1,5 +1,7 @@
+import random
 import ./examples { Few, Sketch, interview, report, spoken }
 import ./running_order { ChannelCount, RunningOrder, Setup }
+import ./steps { Step, follow }
 import ./story { Story }
 
 fn overrun(stories: [Story], seconds: Size) -> Rehearsal {
@@ -81,6 +83,19 @@ test "a wait that can't be avoided counts against the saving" {
   expect forced.outcome.timeline.total_wait() == 10
 }
 
+// Story 4's introduction and its load both end at 160, so cutting only one of them saves nothing.
+test "a drop and a trim that only help together are both proposed" {
+  stories = [
+    report(1, 10, 50, 5),
+    report(2, 0, 20, 5, can_drop: true),
+    report(3, 0, 10, 130),
+    Story { ..report(4, 20, 150, 100), shortest_talk: 10 },
+  ]
+  rehearsal = Rehearsal(RunningOrder(Setup { minutes: 5, channels: 3 }, stories))
+  plan = propose(rehearsal, each(:trim_first, :drop_first), [])
+  expect summary(plan) == ([(2, -20), (4, -10)], 0)
+}
+
 test "a plan gets to the hour whenever any could" (
   sketches: [Sketch],
   channels: ChannelCount,
@@ -92,25 +107,61 @@ test "a plan gets to the hour whenever any could" (
     Rehearsal(RunningOrder(Setup { minutes: 1, channels }, examples.from_sketches(sketches)))
   rehearsal.advance(played)
   rehearsal.extend(extra * 5)
-  plan = propose(rehearsal, strategy, [])
+  check_plan(rehearsal, strategy, [])
+}
+
+test "so does a plan that spares stories, after earlier plans, cuts, moves and takes" (
+  sketches: [Sketch],
+  channels: ChannelCount,
+  history: [Step],
+  spared: [Few],
+) {
+  var rehearsal =
+    Rehearsal(RunningOrder(Setup { minutes: 1, channels }, examples.from_sketches(sketches)))
+  for step in history {
+    follow(edit rehearsal, step)
+    for strategy in Strategy.all { check_plan(rehearsal, strategy, spared) }
+  }
+}
+
+// Generated lists are mostly short, and far from the hour. These programmes are full and near it.
+test "so does each plan on the way through a whole programme" (seed: u64) {
+  var rng = random.new(seed)
+  var rehearsal = Rehearsal(steps.random_order(edit rng))
+  while not rehearsal.is_finished() {
+    follow(edit rehearsal, steps.random_step(edit rng))
+    check_plan(rehearsal, Strategy.all[rng.below(2)], steps.random_ids(edit rng))
+  }
+}
+
+fn check_plan(rehearsal: Rehearsal, strategy: Strategy, spared: [Int]) {
+  plan = propose(rehearsal, strategy, spared)
   over = plan.outcome.over()
-  expect over <= max(over_when_cut(rehearsal, drops: true), 0)
+  expect over <= max(over_when_cut(rehearsal, spared, drops: true), 0)
   if rehearsal.over() <= 0 { expect rehearsal.over() <= over }
-  if strategy == :trim_first and over_when_cut(rehearsal, drops: false) <= 0 <= rehearsal.over() {
+  if strategy == :trim_first
+      and over_when_cut(rehearsal, spared, drops: false) <= 0 <= rehearsal.over() {
     expect over == 0 and not plan.changes.any(change => change.item.is_dropped)
   }
 
+  // No plan adds to an overrun, or asks for cuts that save nothing.
+  if not plan.changes.is_empty() { expect over < max(rehearsal.over(), 1) }
+
   added_wait = plan.outcome.timeline.total_wait() - rehearsal.timeline.total_wait()
   expect over == rehearsal.over() + plan.changes.sum(change => change.seconds()) + added_wait
-  expect propose(plan.outcome, strategy, []).changes.is_empty()
+  expect plan.changes.all(change => change.seconds() != 0 and not spared.has(change.item.story.id))
+  expect propose(plan.outcome, strategy, spared).changes.is_empty()
 }
 
-fn over_when_cut(rehearsal: Rehearsal, drops: Bool) -> Int {
-  items = rehearsal.timeline.items().map(item => Item {
-    ..item,
-    talk: item.story.shortest_talk,
-    is_dropped: drops and item.story.can_drop,
+fn over_when_cut(rehearsal: Rehearsal, spared: [Int], drops: Bool) -> Int {
+  items = rehearsal.timeline.items().map(item => {
+    if spared.has(item.story.id) { return item }
+    Item {
+      ..item,
+      talk: item.story.shortest_talk,
+      is_dropped: item.is_dropped or (drops and item.story.can_drop),
+    }
   })
 
-  rehearsal.forecast(items).end - 60
+  rehearsal.forecast(items).end - 60 * rehearsal.setup.minutes
 }
