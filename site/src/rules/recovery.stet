@@ -1,7 +1,7 @@
 // Proposes how to get back to the top of the hour. A cut can leave a tape with no time to load, and
 // so save less than its length. That's why each one is tried on the timeline, and not just added
 // up.
-import ./rehearsal { Rehearsal, keeps_the_past }
+import ./rehearsal { Rehearsal, keeps_the_past, keeps_to_the_marks }
 import ./timeline { Item, Timeline }
 
 pub table Strategy | label: Str {
@@ -33,19 +33,51 @@ pub data Plan { changes: List<Change>, outcome: Rehearsal }
 // The plan leaves alone the stories whose ids are in `spared`.
 pub fn propose(rehearsal: Rehearsal, strategy: Strategy, spared: [Int]) -> Plan {
   claim keeps_the_past(rehearsal, result.outcome)
+  claim keeps_to_the_marks(rehearsal, result.outcome)
+
+  // What the producer reads is all that she'd be accepting, in order, and nothing else.
+  claim result.changes == differences(rehearsal.timeline, result.outcome.timeline)
+  claim every i, slot in rehearsal.timeline.slots {
+    if spared.has(slot.item.story.id) { result.outcome.timeline.slots[i].item == slot.item }
+  }
+
+  // Nobody is asked to talk for more than twice as long as was planned.
+  claim every i, slot in rehearsal.timeline.slots {
+    result.outcome.timeline.slots[i].item.talk <= max(slot.item.talk, 2 * slot.item.story.talk)
+  }
 
   items = best_items(rehearsal, strategy, spared)
   var outcome = rehearsal
-  if not outcome.revise(items) { panic("The planner broke a rule.") }
+  _ = outcome.revise(items)
   changes = List.filled_by(items.size, i => Change {
     was: rehearsal.timeline.slots[i].item,
     item: items[i],
   })
 
+  prove changes == range_list(0, items.size).map(i => Change {
+    was: rehearsal.timeline.slots[i].item,
+    item: outcome.timeline.slots[i].item,
+  })
+
   Plan { changes: changes.filter(change => change.item != change.was), outcome }
 }
 
+spec fn differences(earlier: Timeline, later: Timeline) -> [Change] {
+  require earlier.slots.size == later.slots.size
+
+  range_list(0, earlier.slots.size)
+    .map(i => Change { was: earlier.slots[i].item, item: later.slots[i].item })
+    .filter(change => change.item != change.was)
+}
+
 fn best_items(rehearsal: Rehearsal, strategy: Strategy, spared: [Int]) -> List<Item> {
+  // `revise` never refuses a plan.
+  claim rehearsal.allows(result)
+  claim every i, slot in rehearsal.timeline.slots {
+    result[i] == slot.item
+      or (not spared.has(slot.item.story.id) and is_within_limits(result[i], slot.item))
+  }
+
   items = rehearsal.timeline.items()
   open = List
     .filled_by(items.size, i => i)
@@ -58,6 +90,21 @@ fn best_items(rehearsal: Rehearsal, strategy: Strategy, spared: [Int]) -> List<I
 
 // A plan that's being worked out. `open` has the positions of the stories that it may change.
 type Draft { rehearsal: Rehearsal, items: List<Item>, open: List<Int> }
+  claim @items.size == @rehearsal.timeline.slots.size
+  claim every i in @open {
+    0 <= i < @items.size and @rehearsal.timeline.slots[i].start > @rehearsal.now
+  }
+  claim every i, slot in @rehearsal.timeline.slots {
+    if @open.has(i) { is_within_limits(@items[i], slot.item) } else { @items[i] == slot.item }
+  }
+  claim every method { identical(@rehearsal, old @rehearsal) and @open == old @open }
+
+spec fn is_within_limits(item: Item, was: Item) -> Bool {
+  item.story == was.story
+    and item.tape == was.tape
+    and was.story.shortest_talk <= item.talk <= max(was.talk, 2 * was.story.talk)
+    and (was.story.can_drop or not item.is_dropped)
+}
 
 fn Draft.forecast(self) -> Timeline { @rehearsal.forecast(@items) }
 
@@ -109,6 +156,8 @@ fn Draft.trim_all(edit self) {
 // Prefers a drop that makes no tape late. Of those, it picks the smallest that saves enough, or
 // else the largest.
 fn Draft.best_drop(self) -> Int? {
+  claim if result is some(position) { @open.has(position) and @items[position].story.can_drop }
+
   wait = @forecast().total_wait()
   droppable = @open.filter(i => @items[i].story.can_drop and not @items[i].is_dropped)
   droppable.min_by(position => {
@@ -121,6 +170,8 @@ fn Draft.best_drop(self) -> Int? {
 }
 
 fn Draft.bring_back_if_it_fits(edit self, position: Int) {
+  proved require @open.has(position)
+
   if not @items[position].is_dropped { return }
   allowed = max(@over(), 0)
   @items[position].is_dropped = false
@@ -129,10 +180,16 @@ fn Draft.bring_back_if_it_fits(edit self, position: Int) {
 
 // Brings a story's talk as near to `longest` as it can without adding to any overrun.
 fn Draft.lengthen(edit self, position: Int, longest: Int) {
+  proved require @open.has(position)
+  proved require longest
+    <= max(@rehearsal.timeline.slots[position].item.talk, 2 * @items[position].story.talk)
+
   shortest = @items[position].talk
   if longest <= shortest { return }
   allowed = max(@over(), 0)
   @items[position].talk = longest
-  excess = max(@over() - allowed, 0)
+
+  // It takes back no more than it added.
+  excess = (@over() - allowed).clamp(0, longest - shortest)
   @items[position].talk = longest - excess
 }

@@ -15,7 +15,17 @@ pub type Rehearsal {
   claim @timeline.repeats_no_story()
   claim @timeline.loads_promptly(@now)
   claim 0 <= @now <= @timeline.end
+  // A story that's still to come is cut no further than the producer has marked that it can be.
+  claim every slot in @timeline.slots {
+    if slot.start > @now { is_as_marked(slot.item) }
+  }
   claim every method { carries_on(old self, self) }
+
+spec fn is_as_marked(item: Item) -> Bool {
+  item.talk >= item.story.shortest_talk
+    and item.tape == item.story.tape
+    and (item.story.can_drop or not item.is_dropped)
+}
 
 // `later` is the same run-through, with nothing behind the playhead rewritten. A story that has
 // ended is untouched, and the one on air can change only in seconds that haven't gone out.
@@ -292,8 +302,7 @@ spec fn without(items: [Item], position: Int) -> [Item] {
 }
 
 // Carries out a recovery plan, or a cut that's made by hand. `items` has every story as it's to be
-// played. The planner needn't be trusted, since this refuses the whole of a plan that breaks a
-// rule.
+// played. If any of that breaks a rule, the whole of it is refused.
 pub fn Rehearsal.revise(edit self, items: [Item]) -> Bool {
   claim result == (old self).allows(items)
   claim if result {
@@ -303,15 +312,7 @@ pub fn Rehearsal.revise(edit self, items: [Item]) -> Bool {
   }
 
   claim keeps_the_past(old self, self)
-
-  // No story is lost, and none is cut further than the producer has marked that it can be.
-  claim every i, slot in old @timeline.slots {
-    (was, item) = (slot.item, @timeline.slots[i].item)
-    item.story == was.story
-      and item.tape == was.tape
-      and item.talk >= min(was.talk, was.story.shortest_talk)
-      and (was.story.can_drop or was.is_dropped or not item.is_dropped)
-  }
+  claim keeps_to_the_marks(old self, self)
 
   if not @allows(items) { return false }
   @timeline = @forecast(items)
@@ -330,7 +331,19 @@ pub spec fn keeps_the_past(earlier: Rehearsal, later: Rehearsal) -> Bool {
     }
 }
 
-fn Rehearsal.allows(self, items: [Item]) -> Bool {
+// No story is lost, and none is cut further than the producer has marked that it can be.
+pub spec fn keeps_to_the_marks(earlier: Rehearsal, later: Rehearsal) -> Bool {
+  later.timeline.slots.size == earlier.timeline.slots.size
+    and every i, slot in earlier.timeline.slots {
+      (was, item) = (slot.item, later.timeline.slots[i].item)
+      item.story == was.story
+        and item.tape == was.tape
+        and item.talk >= min(was.talk, was.story.shortest_talk)
+        and (was.story.can_drop or was.is_dropped or not item.is_dropped)
+    }
+}
+
+pub fn Rehearsal.allows(self, items: [Item]) -> Bool {
   items.size == @timeline.slots.size and every i, slot in @timeline.slots {
     items[i] == slot.item or (slot.start > @now and respects_marks(items[i], slot.item))
   }
