@@ -1,5 +1,6 @@
 import widgets/toasts
 import widgets/tooltips
+import ./state/playhead
 import ./views/advice { Advice }
 import ./views/chart { Chart }
 import ./views/clocks { Clocks }
@@ -9,6 +10,9 @@ import ./views/pips { PipsButton }
 import ./views/rundown { Rundown }
 import ./views/story_editor { StoryEditor }
 import ./views/transport { Transport }
+
+// No handler can get around the rule about the playhead by throwing the rehearsal away.
+claim never uses playhead.abandon except [rundown.BackToPlanning]
 
 view Page() {
   <div class="app dark" on.keydown={keys.press(event)}>

@@ -2,15 +2,14 @@
 import widgets/toasts
 import ../rules/guests { Overrun }
 import ../rules/recovery { Plan, Strategy }
-import ../rules/rehearsal { Rehearsal }
+import ../rules/rehearsal { Rehearsal, keeps_the_past, keeps_to_the_marks }
 import ../rules/timecode
 import ../rules/timeline { Item }
 import ./desk
+import ./playhead
 
 pub type Stage = planning | running | paused | finished
 
-// A rehearsal has its own copy of the stories, so its cuts never reach the running order.
-var started: Rehearsal? = none
 var is_paused = false
 pub var speed = 1
 pub var strategy = Strategy.trim_first
@@ -21,9 +20,9 @@ var pending_overruns: List<Overrun> = []
 pub var spared: List<Int> = []
 
 // Before the start, this is the programme as it would go if nothing went wrong.
-pub live rehearsal: Rehearsal = @started else Rehearsal(desk.order)
+pub live rehearsal: Rehearsal = playhead.run else Rehearsal(desk.order)
 
-pub live stage: Stage = match @started {
+pub live stage: Stage = match playhead.run {
   none => :planning
   some(run) if run.is_finished() => :finished
   some(_) => if @is_paused { :paused } else { :running }
@@ -57,8 +56,10 @@ task keep_time {
 }
 
 fn advance(seconds: Size) {
-  if edit @started is some(run)
-      and guests.advance(edit run, edit @pending_overruns, seconds) is some(overrun) {
+  var run = playhead.run else return
+  overran = guests.advance(edit run, edit @pending_overruns, seconds)
+  playhead.carry_on(run)
+  if overran is some(overrun) {
     // The producer gets real time in which to think.
     @speed = 1
     toasts.show(
@@ -69,8 +70,10 @@ fn advance(seconds: Size) {
 }
 
 fn start() {
+  proved require if playhead.run is some(run) { run.now == run.timeline.end }
+
   if desk.order.stories.is_empty() { return }
-  @started = Rehearsal(desk.order)
+  playhead.start(desk.order)
   @is_paused = false
   @spared = []
   unruly = desk.order.stories.filter(story => @guests_overrun and story.kind == :interview)
@@ -82,7 +85,7 @@ pub fn play_or_pause() {
   if @is_on_air { @is_paused = not @is_paused } else { start() }
 }
 
-pub fn stop() { @started = none }
+pub fn stop() { playhead.abandon() }
 
 pub fn set_speed(times: Int) { @speed = times }
 
@@ -94,11 +97,15 @@ pub fn skip() {
 }
 
 pub fn extend(seconds: Size) {
-  if edit @started is some(run) { run.extend(seconds) }
+  var run = playhead.run else return
+  run.extend(seconds)
+  playhead.carry_on(run)
 }
 
 pub fn take_next() {
-  if edit @started is some(run) { run.take_next() }
+  var run = playhead.run else return
+  run.take_next()
+  playhead.carry_on(run)
 }
 
 pub fn set_strategy(chosen: Strategy) { @strategy = chosen }
@@ -110,17 +117,32 @@ pub fn spare(id: Int) {
 pub fn stop_sparing(id: Int) { @spared.retain(other => other != id) }
 
 pub fn accept_plan() {
-  if @plan is some(plan) { @started = plan.outcome }
+  // She gets the plan that's on the screen, and it doesn't touch even the story that's on air.
+  claim playhead.run == if old @plan is some(plan) { some(plan.outcome) } else { old playhead.run }
+  claim if old playhead.run is some(was) {
+    playhead.run is some(run) and keeps_the_past(was, run) and keeps_to_the_marks(was, run)
+  }
+
+  if @plan is some(plan) { playhead.carry_on(plan.outcome) }
 }
 
 // The story is then spared, or else the next plan would offer to undo what the producer just did.
 pub fn change_by_hand(item: Item) {
+  claim if old playhead.run is some(was) {
+    playhead.run is some(run) and keeps_the_past(was, run) and keeps_to_the_marks(was, run)
+  }
+
   items =
     @rehearsal.timeline.items().map(it => if it.story.id == item.story.id { item } else { it })
-  if edit @started is some(run) and run.revise(items) { spare(item.story.id) }
+  var run = playhead.run else return
+  if not run.revise(items) { return }
+  playhead.carry_on(run)
+  spare(item.story.id)
 }
 
 // `to` counts from the first story that the playhead hasn't reached.
 pub fn move(id: Int, to: Size) {
-  if edit @started is some(run) { run.move(id, run.reached() + to) } else { desk.move(id, to) }
+  var run = playhead.run else return desk.move(id, to)
+  run.move(id, run.reached() + to)
+  playhead.carry_on(run)
 }

@@ -23,13 +23,17 @@ pub view Rundown() {
       if gallery.stage == :planning {
         <PlanningButtons/>
       } else {
-        <button class="small" on.click={gallery.stop()}>
-          <Icon name={icons.arrow_left}/>"Back to planning"
-        </button>
+        <BackToPlanning/>
       }
     </header>
     if gallery.stage == :finished { <AsRunLog/> } else { <Stories/> }
   </section>
+}
+
+view BackToPlanning() {
+  <button class="small" on.click={gallery.stop()}>
+    <Icon name={icons.arrow_left}/>"Back to planning"
+  </button>
 }
 
 view Stories() {
