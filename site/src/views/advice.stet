@@ -106,11 +106,13 @@ view ChangeRow(change: Change) {
 fn extent(change: Change) -> Text {
   Change { was, item } = change
   has_intro = item.story.kind == :report and item.story.talk > 0
-  if was.is_dropped != item.is_dropped {
+  if item.is_dropped or (was.is_dropped and item.talk == item.story.talk) {
     return if has_intro { "with its introduction" } else { "" }
   }
 
-  "{if has_intro { "introduction " } else { "" }}to {timecode.length(item.talk)}"
+  length = timecode.length(item.talk)
+  if not has_intro { return "to {length}" }
+  if was.is_dropped { "with its introduction at {length}" } else { "introduction to {length}" }
 }
 
 view Outcome(plan: Plan) {

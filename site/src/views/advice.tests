@@ -1,5 +1,9 @@
-import test_tabs { wait }
+import json
+import test_tabs { open_tab, wait }
 import ../helpers { click_times, paused_at_start, shown }
+import ../rules/examples { report, spoken }
+import ../rules/running_order { RunningOrder, Setup }
+import ../rules/timeline { Item }
 
 with test_tabs
 
@@ -90,4 +94,26 @@ test "a new rehearsal spares nothing" {
   tab.click("Start rehearsal")
   tab.click("+0:20")
   expect shown(tab, ".changes .what") == "Transport minister to 1:40"
+}
+
+test "a plan that brings a story back at another length says so" {
+  (takes_at, row) = each((89, "Read 2 | +0:30"), (69, "Read 2 to 0:50 | +0:50"))
+  stories = [spoken(1, 90), spoken(3, 60), spoken(2, 30, shortest: 20, can_drop: true)]
+  tab = open_tab("/")
+  tab.store(:local, "running-order", json.encode(RunningOrder(Setup { minutes: 3 }, stories)))
+  for label in ["Start rehearsal", "+1:00", "Accept plan"] { tab.click(label) }
+
+  wait(1s * takes_at + 500ms)
+  tab.click("Take")
+  expect shown(tab, ".changes span") == "Restore | {row}"
+  tab.click("Accept plan")
+  expect shown(tab, "#over") == "On time"
+}
+
+test "a change to a report says what becomes of its introduction" {
+  whole = Item(report(1, 15, 60, 5, can_drop: true))
+  (dropped, trimmed) = (Item { ..whole, is_dropped: true }, Item { ..whole, talk: 10 })
+  expect extent(Change { was: whole, item: trimmed }) == "introduction to 0:10"
+  expect extent(Change { was: dropped, item: whole }) == "with its introduction"
+  expect extent(Change { was: dropped, item: trimmed }) == "with its introduction at 0:10"
 }
