@@ -47,6 +47,13 @@ pub fn RunningOrder.unused_id(self) -> Int {
 
 // Replaces the story that has the same id, or else adds this one at the end.
 pub fn RunningOrder.put(edit self, story: Story) {
+  claim @setup == old @setup
+  claim if any other in old @stories { other.id == story.id } {
+    @stories == (old @stories).map(other => if other.id == story.id { story } else { other })
+  } else {
+    @stories == old @stories + [story]
+  }
+
   match @stories.find_where(other => other.id == story.id) {
     some(position) => @stories[position] = story
     none => @stories.push(story)
@@ -54,6 +61,9 @@ pub fn RunningOrder.put(edit self, story: Story) {
 }
 
 pub fn RunningOrder.remove(edit self, id: Int) {
+  claim @setup == old @setup
+  claim @stories == (old @stories).filter(story => story.id != id)
+
   position = @stories.find_where(story => story.id == id) else return
   _ = @stories.remove(position)
 }
