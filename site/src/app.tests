@@ -1,5 +1,7 @@
 import json
 import test_tabs { css, open_tab, wait }
+import ./helpers { click_times, shown }
+import ./rules/examples { report }
 import ./rules/running_order { RunningOrder, Setup }
 import ./rules/sample
 import ./rules/story { Story }
@@ -17,6 +19,23 @@ test "the sample programme is timed back from six o'clock" {
   expect tab.texts(css(".story .length")).join(" ")
     == "0:20 1:40 1:30 1:50 2:00 0:25 1:35 0:30 0:40 1:25 1:15 1:20 0:30"
   expect tab.texts(css(".story .channel")) == ["A", "B", "A", "B", "A", "B"]
+}
+
+// The third tape is due after 40 seconds, and takes 55 to load.
+test "the warning, the monitors and the chart all name a tape's own channel" {
+  stories = [report(1, 10, 20, 5), report(2, 0, 10, 5), report(3, 0, 10, 55)]
+  order = RunningOrder(Setup { minutes: 1, channels: 3 }, stories)
+  tab = open_tab("/")
+  tab.store(:local, "running-order", json.encode(order))
+  for label in ["Start rehearsal", "Pause"] { tab.click(label) }
+
+  expect shown(tab, ".late-tapes p")
+    == "Report 3 has no time to load. Channel C needs 0:55 and gets 0:40, so viewers wait 0:15."
+  click_times(tab, "Wind on", 2)
+  expect shown(tab, "#on-air .source") == "Tape on channel B"
+  expect shown(tab, "#next-up .source") == "Tape on channel C"
+  expect shown(tab, ".deck div span")
+    == "Empty | Report 2 | Playing, ends in 0:10 | Report 3 | Loading, ready in 0:25"
 }
 
 test "the page fits a phone, a tablet and a laptop" {
