@@ -117,7 +117,7 @@ pub fn job_at(timeline: Timeline, channel: Int, second: Int) -> Job? {
   none
 }
 
-pub spec fn is_in_channel(slot: Slot, channel: Int, second: Int) -> Bool {
+spec fn is_in_channel(slot: Slot, channel: Int, second: Int) -> Bool {
   slot.booking is some(booking)
     and booking.channel == channel
     and booking.from <= second < slot.exact_end()

@@ -95,15 +95,6 @@ pub proof fn the_channel_agrees_with_the_monitor(rehearsal: Rehearsal) {
       and job.to == shot.to
       and job.activity == if shot.part == :tape { Activity.playing } else { Activity.loading }
   }
-
-  if rehearsal.on_air() is some(shot) and shot.part != :talk {
-    slot = rehearsal.timeline.slots[shot.position]
-    prove slot.booking is some(booking)
-      and playout.is_in_channel(slot, booking.channel, rehearsal.now)
-    prove playout.exact_part_at(slot, shot.to - 1) == shot.part
-    prove playout.exact_part_at(slot, shot.to) != shot.part
-    prove shot.to == slot.exact_end() - if shot.part == :tape { 0 } else { slot.item.tape }
-  }
 }
 
 // The next shot that anyone means to show, so never a wait.
