@@ -28,21 +28,32 @@ To see a load warning, start the sample, press **+1:00** twice, and choose **Dro
 
 ## The rules, and what's proved
 
-These are proved of the code in site/src/rules, for every call that returns. It isn't proved that no call panics.
+These are proved for every call that returns. It isn't proved that no call panics, or that every call ends. The last column names files in site/src/rules and site/src/state.
 
 | Rule | What's proved | Where |
 |-|-|-|
-| A recovery plan changes nothing behind the playhead | After a plan, a cut by hand or a move, every story that has started keeps its place, times, lengths and channel. That includes the one on air. | rehearsal, recovery |
-| Cuts keep to the producer's marks | A plan or a cut by hand never drops a story that isn't marked, or trims one below its shortest length. Each plan is checked for this whenever it's made, and it's the check that's proved. That the planner always passes it is only tested. | rehearsal |
-| A channel never loads one clip while playing another | Every tape that will play has a channel. While a tape is on air, it has finished loading, and its channel is neither loading nor holding another. | timeline, playout |
+| A recovery plan changes nothing behind the playhead | After a plan, a cut by hand or a move, every story that has started keeps its place, times, lengths and channel. That includes the one on air. | rehearsal, recovery, gallery |
+| Nothing else does either | Whatever a handler or the clock does to a rehearsal, the playhead never goes back, each second that has gone out keeps its shot, and no tape is given a load that began in the past. That covers handlers that are added later. Only Back to planning can throw away an unfinished rehearsal. | rehearsal, playhead, and app.stet |
+| Extend and Take change one length | Extend adds just the seconds asked for to the talk on air. Take removes just the seconds of the talk or tape that hadn't gone out. The story keeps its start, channel and load, and no other story's talk or tape changes. | rehearsal |
+| A move only reorders | A coming story goes to the coming place that's asked for, and the others keep their order. None is lost, doubled or cut. Any other move changes nothing. | rehearsal |
+| Cuts keep to the producer's marks | A plan or a cut by hand never drops a story that isn't marked, trims one below its shortest length, or shortens a tape. The planner never makes a plan that would be refused. | rehearsal, recovery, gallery |
+| A plan does just what it lists | Its list has every story that it drops, restores, trims or stretches, and no other. It does none of those to a story that it was told to leave, and stretches none past twice its planned talk. Accepting it gives exactly the outcome that was offered. | recovery, gallery |
+| A channel never loads one clip while playing another | Every tape that will play has one of the programme's channels. While a tape is on air, it has finished loading, and its channel is neither loading nor holding another. | timeline, playout, rehearsal |
+| The channels and monitors are told the truth | A channel is reported as loading, cued or playing, with the tape that's in it and the second when that ends, and as empty only if it is. That agrees with what's on air. Next up is the following shot, skipping only a wait. | playout, rehearsal |
+| A tape with no time to load is warned of | The late tapes are exactly those whose load ends after their introduction, and hasn't ended yet. A plan's warnings add each tape that it would make late, or late by a different amount. | rehearsal |
 | Dropping a report drops its introduction | No part of a dropped story is ever on air, and it takes no time. | timeline, playout |
-| The time over or under is exact | It's the sum of all talk, waits and tapes, less the programme's length. Something is on air for every second up to that end and for none after it, and advancing the playhead doesn't move the end. A back-time plus all that's left from there is the hour. | rehearsal, playout |
+| The time over or under is exact | It's the sum of all talk, waits and tapes, less the programme's length. A rehearsal starts with the planned lengths, and a wait is what's left of the load when the introduction ends. Something is on air for every second up to that end and for none after it, and advancing the playhead doesn't move the end. A back-time plus all that's left from there is the hour. | timeline, rehearsal, playout |
+| Planning loses no story | Adding, editing or deleting a story leaves the others as they were, a move keeps them all, and no two share an id. | running_order |
+
+The proofs about handlers rest on Stet's experimental model of a page, and on the three one-line functions in state/playhead.stet being all that write the rehearsal. The proofs stop at the values that the views read, since no claim can say what's drawn.
 
 These are only tested:
 
-- **Extend, Take, the choice of channel and the length of each wait** are compared, on generated programmes and actions, with a separate gallery that counts every second (model.tests).
-- **The planner** is tried on generated programmes. It doesn't end over if making every allowed cut would be enough, and with Trim first it lands exactly when trims are enough. It doesn't promise the fewest cuts, and a drop can leave time to fill, which the page shows.
-- **All that the page shows,** including the warnings, is read back by page tests. So are the clock, the editor, saving and undo. No test hears the pips or checks the monitors' drawings.
+- **Which channel a tape gets, and that it starts loading as early as it can.** The waits follow from that, and so does how far an Extend, a Take or a cut moves the end. They're compared, on generated programmes and actions, with a separate gallery that counts every second (model.tests). That gallery carries out a plan from its list of changes alone.
+- **That a plan is a good one.** A planner that proposed nothing would meet the claims. So it's tried on generated programmes, with stories spared, and after earlier plans, cuts, moves and takes. It doesn't end over if making every allowed cut would be enough, never adds to an overrun, and with Trim first lands exactly when trims are enough. It doesn't promise the fewest cuts, and a drop can leave time to fill, which the page shows. Its preference for a drop that makes no tape late has only examples.
+- **All that the page shows,** including the wording of plans and warnings, is read back by page tests. So are which action each button and key takes, the clock, guests' overruns, the editor, saving and undo. No test hears the pips or checks the monitors' drawings.
+
+A saved running order is checked at run time, as it's read. If it repeats an id or has an impossible length, the page says that it couldn't be read, and shows the sample.
 
 ## The code
 
