@@ -92,3 +92,12 @@ test "the list scrolls to keep the story on air in sight" {
   (list, row) = (tab.bounding_box(css("#stories")), tab.bounding_box(css(".story.current")))
   expect list.y <= row.y and row.y + row.height <= list.y + list.height + 1.0
 }
+
+test "accepting a plan changes no time in a row that has gone out" {
+  tab = paused_at_start()
+  click_times(tab, "Wind on", 3)
+  tab.click("+1:00")
+  times = shown(tab, "#story-1 .time")
+  tab.click("Accept plan")
+  expect shown(tab, "#story-1 .time") == times
+}
