@@ -1,3 +1,4 @@
+import random
 import test_tabs { BrowserTab, css, open_tab, wait }
 import ../helpers { click_times, paused_at_start, shown }
 
@@ -100,4 +101,27 @@ test "accepting a plan changes no time in a row that has gone out" {
   times = shown(tab, "#story-1 .time")
   tab.click("Accept plan")
   expect shown(tab, "#story-1 .time") == times
+}
+
+test "wherever a plan is accepted, the page says the same of all that has started" {
+  set_time_limit(120s)
+  var rng = random.new(each(1, 2, 3))
+  started = ".reached .story, #on-air, #clock"
+  tab = paused_at_start()
+  var accepted = 0
+  while not tab.is_visible("Rehearse again") {
+    tab.click(["Trim first", "Drop first"][rng.below(2)])
+    upset = ["+0:05", "+1:00", "Take"][rng.below(3)]
+    if tab.is_enabled(upset) { tab.click(upset) }
+    if tab.is_visible("Accept plan") {
+      before = shown(tab, started)
+      tab.click("Accept plan")
+      expect shown(tab, started) == before
+      accepted += 1
+    }
+
+    tab.press("w")
+  }
+
+  expect accepted > 0
 }
