@@ -38,7 +38,10 @@ pub view StoryRow(row: Row) {
         {timecode.length(@slot.length())}
       </span>
       <span class="time start">{@setup.clock(@slot.start)}</span>
-      <span class="time back-time">{@setup.clock(row.back_time)}</span>
+      // A back-time moves with every later cut, so a story that has started has none.
+      <span class="time back-time">
+        if @is_to_come { "{@setup.clock(row.back_time)}" }
+      </span>
     }
     <div class="actions">
       if gallery.stage == :planning {
