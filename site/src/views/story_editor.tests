@@ -52,3 +52,25 @@ test "two tabs that are each writing a story keep both" {
   wait(1s)
   expect shown(first, "#over, #story-14 .title, #story-15 .title") == "2:30 over | Otters | Badgers"
 }
+
+test "saving a story that another tab deleted doesn't replace the one that it added" {
+  (first, second) = (open_tab("/"), open_tab("/"))
+  first.click("Edit Markets")
+  second.click("Delete Markets")
+  begin_story(second, "Live segment", "Otters")
+  second.click("Save")
+  first.click("Save")
+  second.reload()
+  expect shown(second, ".story .title").ends_with("Goodbye | Otters | Markets")
+}
+
+test "two tabs that edit the same story keep both versions" {
+  (first, second) = (open_tab("/"), open_tab("/"))
+  for tab in [first, second] { tab.click("Edit Goodbye") }
+
+  second.type("Length", "0:50")
+  second.click("Save")
+  first.type("Title", "Goodnight")
+  first.click("Save")
+  expect shown(first, ".story :is(.title, .length)").ends_with("Goodbye | 0:50 | Goodnight | 0:30")
+}
