@@ -45,8 +45,20 @@ pub fn RunningOrder.unused_id(self) -> Int {
   id
 }
 
+// Saves a story from the editor, and returns its id. `opened` is what the editor began with.
+pub fn RunningOrder.save(edit self, story: Story, opened: Story?) -> Int {
+  claim @setup == old @setup
+  claim @stories.has(Story { ..story, id: result })
+
+  // Nothing is lost but the version that the producer was editing.
+  claim every i, other in old @stories { other == opened or @stories.get(i) == other }
+
+  @put(story)
+  story.id
+}
+
 // Replaces the story that has the same id, or else adds this one at the end.
-pub fn RunningOrder.put(edit self, story: Story) {
+fn RunningOrder.put(edit self, story: Story) {
   claim @setup == old @setup
   claim if any other in old @stories { other.id == story.id } {
     @stories == (old @stories).map(other => if other.id == story.id { story } else { other })

@@ -15,15 +15,16 @@ pub live is_unreadable = @saved.is_unreadable
 pub live can_undo = @history.can_undo()
 pub live can_redo = @history.can_redo()
 
-fn change(make_change: fn(edit RunningOrder)) {
+fn change<R: Owned>(make_change: fn(edit RunningOrder) -> R) -> R {
   var changed = copy @order
-  make_change(edit changed)
-  if changed == @order { return }
+  answer = make_change(edit changed)
+  if changed == @order { return answer }
   @history.record(@order)
   @saved.set(changed)
+  answer
 }
 
-pub fn put(story: Story) { change(it => it.put(story)) }
+pub fn save(story: Story, opened: Story?) -> Int { change(it => it.save(story, opened)) }
 
 pub fn move(id: Int, to: Size) { change(it => it.move(id, to)) }
 

@@ -6,43 +6,43 @@ import ../state/desk
 import ./scenery { Scenery }
 
 // A new story gets its id when it's saved, since another tab may add one in the meantime.
-data Opened { id: Int?, form: StoryForm }
+data Opened { story: Story?, form: StoryForm }
 
 var opened: Opened? = none
 
 pub fn open(story: Story) {
-  @opened = Opened { id: story.id, form: StoryForm.from_story(story) }
+  @opened = Opened { story, form: StoryForm.from_story(story) }
 }
 
-pub fn open_new(kind: Kind) { @opened = Opened { id: none, form: StoryForm(kind) } }
+pub fn open_new(kind: Kind) { @opened = Opened { story: none, form: StoryForm(kind) } }
 
 pub view StoryEditor() {
   if @opened is some(opened) {
-    title = if opened.id is none { "New story" } else { "Edit story" }
+    title = if opened.story is none { "New story" } else { "Edit story" }
 
     // A stray click outside this kind of dialog doesn't throw away what has been typed.
     <dialog.AlertDialog class="editor" aria-label={title} on.close={@opened = none}>
       <h2>{title}</h2>
-      <Form id={opened.id} initial={opened.form}/>
+      <Form original={opened.story} initial={opened.form}/>
     </dialog.AlertDialog>
   }
 }
 
-view Form(id: Int?, initial: StoryForm) {
+view Form(original: Story?, initial: StoryForm) {
   var form = initial
   var mistake: Mistake? = none
   live is_report = @form.kind == :report
 
   fn save() {
-    story = @form.to_story(id else desk.order.unused_id()) catch found {
+    story = @form.to_story(original?.id else desk.order.unused_id()) catch found {
       @mistake = found
       Window.focus("field-{found.field.name}")
       return
     }
 
-    desk.put(story)
+    id = desk.save(story, original)
     @opened = none
-    Window.scroll_into_view("story-{story.id}")
+    Window.scroll_into_view("story-{id}")
   }
 
   <form on.submit={save()} on.input={@mistake = none}>
