@@ -45,16 +45,22 @@ pub fn RunningOrder.unused_id(self) -> Int {
   id
 }
 
-// Saves a story from the editor, and returns its id. `opened` is what the editor began with.
+// Saves a story from the editor, and returns its id. `opened` is what the editor began with. If
+// another tab has since changed that story or reused its id, both are kept.
 pub fn RunningOrder.save(edit self, story: Story, opened: Story?) -> Int {
   claim @setup == old @setup
   claim @stories.has(Story { ..story, id: result })
 
   // Nothing is lost but the version that the producer was editing.
   claim every i, other in old @stories { other == opened or @stories.get(i) == other }
+  claim if opened is some(original) and original.id == story.id and (old @stories).has(original) {
+    @stories == (old @stories).map(other => if other.id == story.id { story } else { other })
+  }
 
-  @put(story)
-  story.id
+  is_taken = @stories.any(other => other.id == story.id and other != opened and other != story)
+  id = if is_taken { @unused_id() } else { story.id }
+  @put(Story { ..story, id })
+  id
 }
 
 // Replaces the story that has the same id, or else adds this one at the end.

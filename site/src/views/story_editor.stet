@@ -1,5 +1,6 @@
 // The dialog in which a story is written or changed.
 import widgets/dialog
+import widgets/toasts
 import ../rules/story { Kind, Picture, Story }
 import ../rules/story_form { Field, Mistake, StoryForm }
 import ../state/desk
@@ -41,6 +42,14 @@ view Form(original: Story?, initial: StoryForm) {
     }
 
     id = desk.save(story, original)
+    if id != story.id {
+      toasts.show(
+        "Another tab changed the running order, so {story.title} was added at the end.",
+        kind: :warning,
+        duration: 0s,
+      )
+    }
+
     @opened = none
     Window.scroll_into_view("story-{id}")
   }

@@ -73,4 +73,7 @@ test "two tabs that edit the same story keep both versions" {
   first.type("Title", "Goodnight")
   first.click("Save")
   expect shown(first, ".story :is(.title, .length)").ends_with("Goodbye | 0:50 | Goodnight | 0:30")
+  expect first.is_visible(
+    "Another tab changed the running order, so Goodnight was added at the end."
+  )
 }
