@@ -1,0 +1,34 @@
+import json
+import test_tabs { BrowserTab, open_tab }
+import ../helpers { shown }
+import ../rules/examples { spoken }
+
+with test_tabs
+
+// A tab that's frozen, or in the back/forward cache, doesn't hear of another's save.
+fn add_a_story_unheard(tab: BrowserTab) {
+  var newer = sample.order()
+  _ = newer.save(spoken(20, 30), none)
+  tab.store(:local, "running-order", json.encode(newer), is_heard: false)
+}
+
+test "no change erases a save that this tab hasn't heard of" {
+  tab = open_tab("/")
+  for label in ["Delete Markets", "Delete Weather", "Undo"] { tab.click(label) }
+
+  add_a_story_unheard(tab)
+  tab.click(each("Delete Goodbye", "Undo", "Redo"))
+  while tab.is_enabled("Undo") { tab.click("Undo") }
+
+  tab.reload()
+  expect shown(tab, "#story-20 .title") == "Read 20"
+}
+
+test "with no room to save, the page says so, and changes and Undo still work" {
+  tab = open_tab("/")
+  tab.set_storage_full(true)
+  for label in ["Delete Markets", "Delete Weather", "Delete Goodbye", "Undo"] { tab.click(label) }
+
+  expect shown(tab, "#over") == "1:45 under"
+  expect tab.is_visible("Your changes couldn't be saved on this device.")
+}
