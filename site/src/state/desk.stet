@@ -15,12 +15,10 @@ pub live is_unreadable = @saved.is_unreadable
 pub live can_undo = @history.can_undo()
 pub live can_redo = @history.can_redo()
 
-fn change<R: Owned>(make_change: fn(edit RunningOrder) -> R) -> R {
-  var changed = copy @order
-  answer = make_change(edit changed)
-  if changed == @order { return answer }
-  @history.record(@order)
-  @saved.set(changed)
+// The change is made to the newest saved order, which this tab may not have heard of yet.
+fn change<R: Owned>(make_change: pure fn(edit RunningOrder) -> R) -> R {
+  (before, answer) = @saved.change(it => (copy it, make_change(edit it)))
+  if before != @order { @history.record(before) }
   answer
 }
 
@@ -38,10 +36,16 @@ pub fn load_sample() { change(it => it = sample.order()) }
 
 pub fn undo_change() {
   var earlier = copy @order
-  if @history.undo(edit earlier) { @saved.set(earlier) }
+  if @history.undo(edit earlier) { go_to(earlier) }
 }
 
 pub fn redo_change() {
   var later = copy @order
-  if @history.redo(edit later) { @saved.set(later) }
+  if @history.redo(edit later) { go_to(later) }
+}
+
+// The history knows nothing of a newer save, so it mustn't replace one.
+fn go_to(step: RunningOrder) {
+  known = copy @order
+  @saved.change(it => if it == known { it = copy step })
 }
