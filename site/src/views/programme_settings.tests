@@ -33,3 +33,12 @@ test "an empty programme can't be rehearsed, and the sample can be brought back"
   tab.click("Load the sample")
   expect shown(tab, "#over") == "On time"
 }
+
+test "one click can't throw away a running order that the producer has worked on" {
+  tab = open_tab("/")
+  for label in ["Delete Markets", "Programme"] { tab.click(label) }
+
+  tab.click(each("Load the sample", "Clear all stories"))
+  tab.reload()
+  expect shown(tab, "#over") == "0:25 under"
+}
