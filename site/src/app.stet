@@ -1,5 +1,7 @@
+import widgets/dialog
 import widgets/toasts
 import widgets/tooltips
+import ./state/desk
 import ./state/playhead
 import ./views/advice { Advice }
 import ./views/chart { Chart }
@@ -13,6 +15,11 @@ import ./views/transport { Transport }
 
 // No handler can get around the rule about the playhead by throwing the rehearsal away.
 claim never uses playhead.abandon except [rundown.BackToPlanning]
+
+// Undo doesn't outlast a reload, so the producer's own running order goes only if she agrees.
+claim before desk.replace_order(_) {
+  desk.has_own_work returned false or dialog.confirm returned true
+}
 
 view Page() {
   <div class="app dark" on.keydown={keys.press(event)}>

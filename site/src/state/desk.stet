@@ -30,9 +30,9 @@ pub fn remove(id: Int) { change(it => it.remove(id)) }
 
 pub fn set_setup(setup: Setup) { change(it => it.setup = setup) }
 
-pub fn clear() { change(it => it = RunningOrder(it.setup, [])) }
+pub fn has_own_work() -> Bool { not @order.stories.is_empty() and @order != sample.order() }
 
-pub fn load_sample() { change(it => it = sample.order()) }
+pub fn replace_order(fresh: RunningOrder) { change(it => it = copy fresh) }
 
 pub fn undo_change() {
   var earlier = copy @order

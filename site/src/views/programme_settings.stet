@@ -1,7 +1,8 @@
 // The popover that sets the programme's slot and channels, or starts it afresh.
 import icons { Icon }
 import widgets/menus
-import ../rules/running_order { Setup }
+import ../rules/running_order { RunningOrder, Setup }
+import ../rules/sample
 import ../state/desk
 
 pub view ProgrammeSettings() {
@@ -35,8 +36,12 @@ pub view ProgrammeSettings() {
         </select>
       </label>
       <div class="buttons">
-        <button class="small" on.click={desk.clear()}>"Clear all stories"</button>
-        <button class="small" on.click={desk.load_sample()}>"Load the sample"</button>
+        <button class="small" on.click={desk.replace_order(RunningOrder(@setup, []))}>
+          "Clear all stories"
+        </button>
+        <button class="small" on.click={desk.replace_order(sample.order())}>
+          "Load the sample"
+        </button>
       </div>
     </div>
   </menus.Popover>
