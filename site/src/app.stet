@@ -38,6 +38,7 @@ view Page() {
       <Chart/>
     </main>
     <StoryEditor/>
+    <dialog.ConfirmDialog/>
     <toasts.ToastList/>
     <tooltips.Tooltips/>
   </div>

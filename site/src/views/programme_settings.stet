@@ -1,9 +1,26 @@
 // The popover that sets the programme's slot and channels, or starts it afresh.
 import icons { Icon }
+import widgets/dialog
 import widgets/menus
 import ../rules/running_order { RunningOrder, Setup }
 import ../rules/sample
 import ../state/desk
+
+action start_afresh(fresh: RunningOrder) {
+  skip if running
+
+  if desk.has_own_work() {
+    agrees = await dialog.confirm(
+      "Throw away your running order?",
+      detail: "Undo can bring it back, but not after you close or reload the page.",
+      accept: "Throw it away",
+      is_destructive: true,
+    )
+    if not agrees { return }
+  }
+
+  desk.replace_order(fresh)
+}
 
 pub view ProgrammeSettings() {
   live setup = desk.order.setup
@@ -36,12 +53,10 @@ pub view ProgrammeSettings() {
         </select>
       </label>
       <div class="buttons">
-        <button class="small" on.click={desk.replace_order(RunningOrder(@setup, []))}>
+        <button class="small" on.click={start_afresh(RunningOrder(@setup, []))}>
           "Clear all stories"
         </button>
-        <button class="small" on.click={desk.replace_order(sample.order())}>
-          "Load the sample"
-        </button>
+        <button class="small" on.click={start_afresh(sample.order())}>"Load the sample"</button>
       </div>
     </div>
   </menus.Popover>

@@ -42,3 +42,15 @@ test "one click can't throw away a running order that the producer has worked on
   tab.reload()
   expect shown(tab, "#over") == "0:25 under"
 }
+
+test "it goes only if she agrees, and can then be brought back" {
+  tab = open_tab("/")
+  for label in ["Delete Markets", "Programme", "Clear all stories"] { tab.click(label) }
+
+  (answer, over, undone) =
+    each(("Cancel", "0:25 under", "On time"), ("Throw it away", "15:00 under", "0:25 under"))
+  tab.click(answer)
+  expect shown(tab, "#over") == over
+  tab.click("Undo")
+  expect shown(tab, "#over") == undone
+}
