@@ -117,3 +117,15 @@ test "a change to a report says what becomes of its introduction" {
   expect extent(Change { was: dropped, item: whole }) == "with its introduction"
   expect extent(Change { was: dropped, item: trimmed }) == "with its introduction at 0:10"
 }
+
+// The tape can't roll until 0:30, so the first 15 seconds of extra talk only replace the wait.
+test "the extension that's offered reaches the hour even if a tape is late" {
+  stories = [spoken(1, 10), report(2, 5, 10, 30)]
+  tab = open_tab("/")
+  tab.store(:local, "running-order", json.encode(RunningOrder(Setup { minutes: 1 }, stories)))
+  for label in ["Start rehearsal", "Pause"] { tab.click(label) }
+
+  expect shown(tab, "#over, .no-plan button") == "0:20 under | Extend by 0:35"
+  tab.click("Extend by 0:35")
+  expect shown(tab, "#over") == "On time"
+}
