@@ -70,6 +70,12 @@ spec fn differences(earlier: Timeline, later: Timeline) -> [Change] {
     .filter(change => change.item != change.was)
 }
 
+// For how much longer whoever is on air has to talk, to bring a programme that's under to the hour.
+pub fn extension_to_fill(rehearsal: Rehearsal) -> Size? {
+  if rehearsal.over() >= 0 or not rehearsal.can_extend() { return none }
+  -rehearsal.over()
+}
+
 fn best_items(rehearsal: Rehearsal, strategy: Strategy, spared: [Int]) -> List<Item> {
   // `revise` never refuses a plan.
   claim rehearsal.allows(result)

@@ -134,6 +134,22 @@ test "so does each plan on the way through a whole programme" (seed: u64) {
   }
 }
 
+test "an extension is offered whenever one can fill the time, and it ends on the hour" (seed: u64) {
+  var rng = random.new(seed)
+  var rehearsal = Rehearsal(steps.random_order(edit rng))
+  while not rehearsal.is_finished() {
+    offered = extension_to_fill(rehearsal)
+    expect (offered is not none) == (rehearsal.over() < 0 and rehearsal.on_air()?.part == :talk)
+    if offered is some(seconds) {
+      var filled = copy rehearsal
+      filled.extend(seconds)
+      expect filled.over() == 0
+    }
+
+    follow(edit rehearsal, steps.random_step(edit rng))
+  }
+}
+
 fn check_plan(rehearsal: Rehearsal, strategy: Strategy, spared: [Int]) {
   plan = propose(rehearsal, strategy, spared)
   over = plan.outcome.over()

@@ -145,12 +145,9 @@ view NoPlan() {
     } else {
       <p class="headline under">"{timecode.length(-@over)} still to fill"</p>
       <p>"Nothing that's left can stretch, so someone on air has to keep talking."</p>
-      <button
-        disabled={not gallery.rehearsal.can_extend()}
-        on.click={gallery.extend(max(-@over, 0))}
-      >
-        "Extend by {timecode.length(-@over)}"
-      </button>
+      if recovery.extension_to_fill(gallery.rehearsal) is some(seconds) {
+        <button on.click={gallery.extend(seconds)}>"Extend by {timecode.length(seconds)}"</button>
+      }
     }
   </div>
 }
