@@ -73,7 +73,13 @@ spec fn differences(earlier: Timeline, later: Timeline) -> [Change] {
 // For how much longer whoever is on air has to talk, to bring a programme that's under to the hour.
 pub fn extension_to_fill(rehearsal: Rehearsal) -> Size? {
   if rehearsal.over() >= 0 or not rehearsal.can_extend() { return none }
-  -rehearsal.over()
+
+  // Talk that only takes the place of a wait fills nothing. So this tries enough to outlast every
+  // wait, and takes back the excess.
+  ample = rehearsal.timeline.total_wait() - rehearsal.over()
+  var extended = copy rehearsal
+  extended.extend(ample)
+  ample - extended.over()
 }
 
 fn best_items(rehearsal: Rehearsal, strategy: Strategy, spared: [Int]) -> List<Item> {
