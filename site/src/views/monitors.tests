@@ -1,5 +1,8 @@
+import json
 import test_tabs { open_tab, wait }
 import ../helpers { click_times, paused_at_start, shown }
+import ../rules/examples { report }
+import ../rules/running_order { RunningOrder, Setup }
 
 with test_tabs
 
@@ -7,6 +10,13 @@ test "before the start, the first story is next up" {
   tab = open_tab("/")
   expect shown(tab, "#on-air .caption-card span") == "On air at 17:45:00"
   expect shown(tab, "#next-up strong, #next-up footer span") == "Headlines | Presenter read | 0:20"
+}
+
+test "a programme that opens on a tape has that next up, and not the wait for it" {
+  tab = open_tab("/")
+  tab.store(:local, "running-order", json.encode(RunningOrder(Setup {}, [report(1, 0, 30, 10)])))
+  expect shown(tab, "#next-up strong, #next-up footer span")
+    == "Report 1 | Tape on channel A | 0:30"
 }
 
 test "a report goes from its introduction to its tape, and then to the next story" {
