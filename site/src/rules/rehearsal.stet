@@ -100,16 +100,28 @@ pub proof fn the_channel_agrees_with_the_monitor(rehearsal: Rehearsal) {
 // The next shot that anyone means to show, so never a wait.
 pub fn Rehearsal.next_up(self) -> Shot? {
   claim (result is not none) == (@on_air() is some(shot) and shot.to < @timeline.end)
-  claim if result is some(next) { next.part != :wait and playout.is_shot_of(next, @timeline) }
-
-  // Nothing is skipped but that shot's own wait.
   claim if result is some(next) and @on_air() is some(shot) {
-    next.from == shot.to
-      or (next.part == :tape and next.from == shot.to + @timeline.slots[next.position].exact_wait())
+    is_first_meant_from(next, @timeline, shot.to)
   }
 
   next = try playout.shot_at(@timeline, (try @on_air()).to)
   if next.part == :wait { playout.shot_at(@timeline, next.to) } else { next }
+}
+
+// What's next up before the programme starts.
+pub fn Rehearsal.opening_shot(self) -> Shot? {
+  claim (result is not none) == (@timeline.end > 0)
+  claim if result is some(shot) { is_first_meant_from(shot, @timeline, 0) }
+
+  playout.shot_at(@timeline, 0)
+}
+
+// The shot isn't a wait, and nothing comes between `second` and it but its own wait.
+spec fn is_first_meant_from(shot: Shot, timeline: Timeline, second: Int) -> Bool {
+  shot.part != :wait
+    and playout.is_shot_of(shot, timeline)
+    and (shot.from == second
+      or (shot.part == :tape and shot.from == second + timeline.slots[shot.position].exact_wait()))
 }
 
 // How many seconds past the hour the programme will end. It's negative if the programme is under.

@@ -42,7 +42,7 @@ view OnAirMonitor() {
 
 view NextUpMonitor() {
   live next = if gallery.stage == :planning {
-    gallery.rehearsal.on_air()
+    gallery.rehearsal.opening_shot()
   } else {
     gallery.rehearsal.next_up()
   }
