@@ -104,8 +104,7 @@ pub fn Rehearsal.next_up(self) -> Shot? {
     is_first_meant_from(next, @timeline, shot.to)
   }
 
-  next = try playout.shot_at(@timeline, (try @on_air()).to)
-  if next.part == :wait { playout.shot_at(@timeline, next.to) } else { next }
+  @shot_meant_at((try @on_air()).to)
 }
 
 // What's next up before the programme starts.
@@ -113,7 +112,12 @@ pub fn Rehearsal.opening_shot(self) -> Shot? {
   claim (result is not none) == (@timeline.end > 0)
   claim if result is some(shot) { is_first_meant_from(shot, @timeline, 0) }
 
-  playout.shot_at(@timeline, 0)
+  @shot_meant_at(0)
+}
+
+fn Rehearsal.shot_meant_at(self, second: Int) -> Shot? {
+  shot = try playout.shot_at(@timeline, second)
+  if shot.part == :wait { playout.shot_at(@timeline, shot.to) } else { shot }
 }
 
 // The shot isn't a wait, and nothing comes between `second` and it but its own wait.
