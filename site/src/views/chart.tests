@@ -37,3 +37,12 @@ test "the chart draws the overrun, the plan and a late load to scale" {
   expect seconds_covered(tab, "#programme-lane .part-wait") == "700-715"
   expect shown(tab, "#channel-0 .part-tape") == "Storm hits the coast | Empty offices | Cup final"
 }
+
+test "the keyboard can find out how long a later tape takes to load" {
+  tab = paused_at_start()
+  tab.focus("Trim Goodbye")
+  for key in ["tab", "tab", "end", "left", "left"] { tab.press(key) }
+
+  wait(1s)
+  expect shown(tab, "[role=tooltip]") == "Load, 1:00"
+}
