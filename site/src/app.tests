@@ -50,6 +50,20 @@ test "the page fits a phone, a tablet and a laptop" {
   }
 }
 
+test "whatever has a tooltip can take the focus" {
+  tab = open_tab("/")
+  mouse_only = css("[data-tip]:not(button, [tabindex]), [aria-hidden=true] [data-tip]")
+  always(
+    () => tab.count(mouse_only) == 0,
+    () => {
+      for label in ["Programme", "Programme", "Start rehearsal", "+1:00"] { tab.click(label) }
+
+      click_times(tab, "Wind on", 19)
+    },
+  )
+  expect tab.is_visible("Debrief")
+}
+
 test "no run of clicks, keys and reloads makes the page panic" {
   set_time_limit(240s)
   tab = open_tab("/")
