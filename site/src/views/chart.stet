@@ -1,4 +1,5 @@
 // The programme and its channels, drawn along one line of time.
+import widgets/list_keys
 import ../rules/playout
 import ../rules/timecode
 import ../rules/timeline { Timeline, channel_name }
@@ -17,16 +18,16 @@ pub view Chart() {
     <div class="lane ruler" aria-hidden="true"><Ruler/></div>
     <div class="lane" id="programme-lane">
       <span class="lane-name">"As it stands"</span>
-      <ShotTrack timeline={@rehearsal.timeline}/>
+      <ShotTrack label="As it stands" timeline={@rehearsal.timeline}/>
     </div>
     if gallery.plan is some(plan) {
       <div class="lane" id="plan-lane">
         <span class="lane-name">"With the plan"</span>
-        <ShotTrack timeline={plan.outcome.timeline}/>
+        <ShotTrack label="With the plan" timeline={plan.outcome.timeline}/>
       </div>
     }
     for channel in 0..@rehearsal.setup.channels {
-      <div class="lane" id="channel-{channel}">
+      <div class="lane kind-report" id="channel-{channel}">
         <Deck channel={channel}/><ChannelTrack channel={channel}/>
       </div>
     }
@@ -52,8 +53,26 @@ view Ruler() {
   </div>
 }
 
-view ShotTrack(timeline: Timeline) {
-  <div class="track" aria-hidden="true">
+// A track is one stop for Tab, and the arrows go along its blocks, which shows their tooltips.
+view Track(label: Str, children: view()) {
+  <div class="track" role="group" aria-label={label} tabindex="0" on.keydown={go_along(event)}>
+    children()
+  </div>
+}
+
+fn go_along(event: KeyEvent) {
+  if event.alt or event.meta { return }
+  move = list_keys.move_for(event.key, :row) else return
+  event.prevent_default()
+  selector = ".track:focus-within > .block"
+  blocks = Window.find(selector, "data-tip")
+  current = blocks.find_where(((_, has_focus)) => has_focus)
+  next = list_keys.item_after(move, current, blocks.size, :stop, _ => true) else return
+  Window.focus_match(selector, next)
+}
+
+view ShotTrack(label: Str, timeline: Timeline) {
+  <Track label={label}>
     for shot in playout.shots(timeline) key (shot.story.id, shot.part) {
       <Block
         class="block kind-{shot.story.kind.name} part-{shot.part.name}"
@@ -62,14 +81,14 @@ view ShotTrack(timeline: Timeline) {
         label={shot.story.title}
       />
     }
-  </div>
+  </Track>
 }
 
 // A timeline forgets a load that was abandoned, so loads are drawn only from the playhead on.
 view ChannelTrack(channel: Int) {
   live now = gallery.rehearsal.now
 
-  <div class="track kind-report" aria-hidden="true">
+  <Track label="Channel {channel_name(channel)}">
     for slot in gallery.rehearsal.timeline.slots key slot.item.story.id {
       if slot.is_on(channel) and slot.booking is some(booking) and slot.loaded_at() is some(ready) {
         <Block
@@ -88,15 +107,19 @@ view ChannelTrack(channel: Int) {
         />
       }
     }
-  </div>
+  </Track>
 }
 
 view Block(from: Int, to: Int, label: Str, ...div) {
   if from < to {
+    tip = "{label}, {timecode.length(to - from)}"
     <div
+      role="img"
+      tabindex="-1"
+      aria-label={tip}
       style.left="{percent(from)}%"
       style.width="{percent(to - from)}%"
-      data-tip="{label}, {timecode.length(to - from)}"
+      data-tip="{tip}"
       ...
     >
       <span>{label}</span>

@@ -49,11 +49,11 @@ view Stories() {
     }
   }
 
-  <div class="story-grid headings" aria-hidden="true">
+  <div class="story-grid headings">
     <span class="about">"Story"</span>
     <span>"Length"</span>
-    <span data-tip="When it goes on air, as things stand">"Starts"</span>
-    <span data-tip="When it has to start, for the programme to end on the hour">"Back-time"</span>
+    <span tabindex="0" data-tip="When it goes on air, as things stand">"Starts"</span>
+    <span tabindex="0" data-tip="When it has to start, for the programme to end on the hour">"Back-time"</span>
   </div>
   <div
     id="stories"
