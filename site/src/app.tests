@@ -50,6 +50,16 @@ test "the page fits a phone, a tablet and a laptop" {
   }
 }
 
+test "a long title doesn't make the page wider than a phone" {
+  set_time_limit(120s)
+  tab = open_tab("/")
+  tab.click("Edit Storm hits the coast")
+  tab.type("Title", "Chancellor announces an emergency budget after talks collapse")
+  tab.click("Save")
+  tab.resize(360, 800)
+  expect not tab.overflows_horizontally(css("html"))
+}
+
 test "whatever has a tooltip can take the focus" {
   tab = open_tab("/")
   mouse_only = css("[data-tip]:not(button, [tabindex]), [aria-hidden=true] [data-tip]")
