@@ -1,5 +1,5 @@
 import json
-import test_tabs { css, open_tab, wait }
+import test_tabs { BrowserTab, css, open_tab, wait }
 import ./helpers { click_times, shown }
 import ./rules/examples { report }
 import ./rules/running_order { RunningOrder, Setup }
@@ -43,10 +43,14 @@ test "the page fits a phone, a tablet and a laptop" {
   tab = open_tab("/")
   tab.click("Start rehearsal")
   tab.click("+1:00")
+  expect_to_fit(tab)
+}
+
+fn expect_to_fit(tab: BrowserTab) {
   for width in [360, 700, 1100] {
     tab.resize(width, 800)
     expect not tab.overflows_horizontally(css("html"))
-    expect not tab.overflows_horizontally(css("#stories"))
+    expect not tab.overflows_horizontally(css(".panel, .scroller"))
   }
 }
 
@@ -58,6 +62,23 @@ test "a long title doesn't make the page wider than a phone" {
   tab.click("Save")
   tab.resize(360, 800)
   expect not tab.overflows_horizontally(css("html"))
+}
+
+test "every panel fits, at every stage, however long the titles and captions are" {
+  set_time_limit(240s)
+  title = each("Talks collapse ", "W").repeat(90)
+  stories = sample.order().stories.map(story => Story { ..story, title, caption: title })
+  tab = open_tab("/")
+  tab.store(:local, "running-order", json.encode(RunningOrder(Setup {}, stories)))
+  expect_to_fit(tab)
+
+  // This brings up a warning, a plan, and a story that plans leave alone.
+  tab.click("Start rehearsal")
+  tab.click(css("#story-9 .actions button"))
+  expect_to_fit(tab)
+  while not tab.is_visible("Debrief") { tab.press("w") }
+
+  expect_to_fit(tab)
 }
 
 test "whatever has a tooltip can take the focus" {
