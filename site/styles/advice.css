@@ -55,7 +55,7 @@
 }
 
 .changes li + li { border-top: 1px solid var(--line) }
-.changes .what { overflow-wrap: anywhere }
+.changes .what, .late-tapes strong { overflow-wrap: anywhere }
 .changes :is(small, button) { color: var(--dim) }
 
 .verb {
@@ -93,6 +93,9 @@
   color: var(--dim);
   font-size: 12px;
 }
+
+.spared button { max-width: 100% }
+.spared button span { overflow: hidden; text-overflow: ellipsis }
 
 .advice .unruly { margin-top: 14px }
 

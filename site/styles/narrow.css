@@ -50,5 +50,5 @@
 
   .panel.chart { --names: 0px }
   .lane { grid-template-columns: minmax(0, 1fr) }
-  .lane-name, .deck { z-index: 1; justify-self: start; padding-left: 6px }
+  .lane-name, .deck { z-index: 1; justify-self: start; max-width: 100%; padding-left: 6px }
 }

@@ -166,7 +166,7 @@ view Spared() {
           aria-label="Let plans change {story.title}"
           on.click={gallery.stop_sparing(story.id)}
         >
-          {story.title}<Icon name={icons.x}/>
+          <span>{story.title}</span><Icon name={icons.x}/>
         </button>
       }
     </p>
