@@ -36,6 +36,8 @@
   line-height: 22px;
 }
 
+.track .block:focus-visible { z-index: 1; outline: 2px solid #fff }
+
 .block span {
   display: block;
   padding: 0 4px;
