@@ -19,6 +19,12 @@ pub table Action | label: Str {
 }
 
 pub fn Change.action(self) -> Action {
+  // The verb never hides a drop, or passes a cut off as anything else.
+  claim (result == :drop) == @item.is_dropped
+  claim if not @item.is_dropped and @item.tape == @was.tape {
+    (result == :trim) == (not @was.is_dropped and @item.talk < @was.talk)
+  }
+
   if @item.is_dropped { return :drop }
   if @seconds() < 0 { return :trim }
   if @was.is_dropped or @item.talk <= @item.story.talk { :restore } else { :stretch }
@@ -44,6 +50,14 @@ pub fn propose(rehearsal: Rehearsal, strategy: Strategy, spared: [Int]) -> Plan 
   // Nobody is asked to talk for more than twice as long as was planned.
   claim every i, slot in rehearsal.timeline.slots {
     result.outcome.timeline.slots[i].item.talk <= max(slot.item.talk, 2 * slot.item.story.talk)
+  }
+
+  // A story of fixed length isn't stretched at all, and nor is a report's introduction.
+  claim every i, slot in rehearsal.timeline.slots {
+    story = slot.item.story
+    if story.shortest_talk == story.talk or story.kind == :report {
+      result.outcome.timeline.slots[i].item.talk <= max(slot.item.talk, story.talk)
+    }
   }
 
   items = best_items(rehearsal, strategy, spared)
@@ -114,8 +128,13 @@ type Draft { rehearsal: Rehearsal, items: List<Item>, open: List<Int> }
 spec fn is_within_limits(item: Item, was: Item) -> Bool {
   item.story == was.story
     and item.tape == was.tape
-    and was.story.shortest_talk <= item.talk <= max(was.talk, 2 * was.story.talk)
+    and was.story.shortest_talk <= item.talk <= longest_talk(was)
     and (was.story.can_drop or not item.is_dropped)
+}
+
+spec fn longest_talk(was: Item) -> Int {
+  can_stretch = was.story.shortest_talk < was.story.talk and was.story.kind != :report
+  max(was.talk, if can_stretch { 2 * was.story.talk } else { was.story.talk })
 }
 
 fn Draft.forecast(self) -> Timeline { @rehearsal.forecast(@items) }
@@ -193,8 +212,7 @@ fn Draft.bring_back_if_it_fits(edit self, position: Int) {
 // Brings a story's talk as near to `longest` as it can without adding to any overrun.
 fn Draft.lengthen(edit self, position: Int, longest: Int) {
   proved require @open.has(position)
-  proved require longest
-    <= max(@rehearsal.timeline.slots[position].item.talk, 2 * @items[position].story.talk)
+  proved require longest <= longest_talk(@rehearsal.timeline.slots[position].item)
 
   shortest = @items[position].talk
   if longest <= shortest { return }

@@ -88,7 +88,17 @@ pub fn RunningOrder.remove(edit self, id: Int) {
 
 // Moves a story so that it ends up at the position `to`.
 pub fn RunningOrder.move(edit self, id: Int, to: Size) {
+  claim @setup == old @setup
   claim is_permutation(@stories, old @stories)
+
+  // The move is made, and the other stories keep their order.
+  claim every from, story in old @stories {
+    if story.id == id and to < @stories.size {
+      @stories[to] == story
+        and @stories[..to] + @stories[to + 1..]
+          == (old @stories)[..from] + (old @stories)[from + 1..]
+    }
+  }
 
   from = @stories.find_where(story => story.id == id) else return
   if to >= @stories.size { return }

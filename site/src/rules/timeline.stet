@@ -79,7 +79,9 @@ pub type Timeline { pub readonly slots: List<Slot> = [], pub readonly end: Int =
     if slot.item.is_dropped { slot.exact_end() == slot.start }
   }
   // Every tape that's to be played has a channel, and nothing else has one.
-  claim every slot in @slots { (slot.booking is not none) == slot.item.needs_channel() }
+  claim every slot in @slots {
+    (slot.booking is not none) == (slot.item.tape > 0 and not slot.item.is_dropped)
+  }
   claim every later in 0..@slots.size {
     every earlier in 0..later { follows(@slots[later], @slots[earlier]) }
   }

@@ -132,6 +132,14 @@ pub fn change_by_hand(item: Item) {
     playhead.run is some(run) and keeps_the_past(was, run) and keeps_to_the_marks(was, run)
   }
 
+  // The cut goes to the story that she chose, and to no other.
+  claim if old playhead.run is some(was) and playhead.run is some(run) {
+    every i, slot in was.timeline.slots {
+      run.timeline.slots[i].item == slot.item
+        or (slot.item.story.id == item.story.id and run.timeline.slots[i].item == item)
+    }
+  }
+
   items =
     @rehearsal.timeline.items().map(it => if it.story.id == item.story.id { item } else { it })
   var run = playhead.run else return

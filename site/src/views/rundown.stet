@@ -53,7 +53,9 @@ view Stories() {
     <span class="about">"Story"</span>
     <span>"Length"</span>
     <span tabindex="0" data-tip="When it goes on air, as things stand">"Starts"</span>
-    <span tabindex="0" data-tip="When it has to start, for the programme to end on the hour">"Back-time"</span>
+    <span tabindex="0" data-tip="When it has to start, for the programme to end on the hour">
+      "Back-time"
+    </span>
   </div>
   <div
     id="stories"
