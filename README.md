@@ -8,13 +8,22 @@ It's written in Stet, whose pages are experimental, and it has been tried only i
     stet test           # runs the tests
     stet prove          # proves the claims
 
+## Questions for the owner
+
+1. **Should landing on the second come before a plan's other preferences?** Today it doesn't. Drop first turns 0:05 over into 1:55 under if its only drop is a long one, though a trim would do. Either strategy may end under to avoid a late tape. And no plan brings back a dropped story shortened to fit: with 0:40 to fill, one of 1:00 that can shrink to 0:30 stays out. The page always shows where a plan ends. The alternative is to offer an exact plan whenever there is one.
+2. **Should Drop first take back its own padding before it drops more?** Today, after a plan has stretched a story, five more seconds of overrun can drop a longer story and stretch further.
+3. **Does "can shrink" also mean "can stretch"?** Today it lets a plan double a read or a live segment. The alternative is a mark of its own.
+4. **Should a back-time count a wait for a late tape?** Today it counts the wait as it stands. A later start can shorten that wait, so a story can start on its back-time and the programme still miss the hour. The alternative is to leave waits out, which is wrong whenever one happens.
+5. **Should tapes load before the programme starts?** Today they don't, so one that opens on a tape begins with a holding caption.
+6. **Should unfinished work be kept?** Today a reload loses a rehearsal, a half-written story and the Undo history. Back to planning ends a rehearsal, and Escape closes the editor, without asking. The alternatives are to ask first, or to save them.
+
 ## Using it
 
-1. **Arrange** presenter reads, taped reports and live segments by dragging them. Edit one to mark that it can shrink or be dropped. Each shows when it starts, and its *back-time*: when it has to start for the programme to end on the hour. **Programme** sets the hour, the length, and two to four channels.
+1. **Arrange** presenter reads, taped reports and live segments by dragging them. Edit one to mark that it can shrink or be dropped. Each shows when it starts and, until then, its *back-time*: when it has to start for the programme to end on the hour, if any waits for tapes stay as they are. **Programme** sets the hour, the length, and two to four channels.
 2. **Start rehearsal.** The monitors show what's on air and next up, and the chart shows each channel loading and playing. **Extend** whoever is talking, or **Take** the next shot early. For a harder run, let live guests overrun without warning.
 3. **Recover.** When you're over or under, the page proposes trims, drops or stretches. Accept them, tell it to **Leave** a story alone, or cut and reorder by hand. A debrief follows the last story.
 
-To see a load warning, start the sample, press **+1:00** twice, and choose **Drop first**. Press `?` for the keys.
+To see a load warning, start the sample, press **+1:00** twice, and choose **Drop first**. Press `?` for the keys. In the chart, Tab picks a lane and the arrows go along it.
 
 ## What it decides where the brief is silent
 
@@ -25,6 +34,8 @@ To see a load warning, start the sample, press **+1:00** twice, and choose **Dro
 - Plans prefer a drop that makes no tape late, and never stretch a story past twice its planned length.
 - Take lets the current second finish, so it moves the clock on by one even while paused.
 - The running order is saved in the browser. A rehearsal and its cuts aren't, so a reload ends it.
+- If another tab changes a story while it's open in the editor, Save keeps both versions, and says so.
+- Clear all stories and Load the sample ask first, unless the running order is empty or is just the sample.
 
 ## The rules, and what's proved
 
@@ -36,22 +47,24 @@ These are proved for every call that returns. It isn't proved that no call panic
 | Nothing else does either | Whatever a handler or the clock does to a rehearsal, the playhead never goes back, each second that has gone out keeps its shot, and no tape is given a load that began in the past. That covers handlers that are added later. Only Back to planning can throw away an unfinished rehearsal. | rehearsal, playhead, and app.stet |
 | Extend and Take change one length | Extend adds just the seconds asked for to the talk on air. Take removes just the seconds of the talk or tape that hadn't gone out. The story keeps its start, channel and load, and no other story's talk or tape changes. | rehearsal |
 | A move only reorders | A coming story goes to the coming place that's asked for, and the others keep their order. None is lost, doubled or cut. Any other move changes nothing. | rehearsal |
-| Cuts keep to the producer's marks | A plan or a cut by hand never drops a story that isn't marked, trims one below its shortest length, or shortens a tape. The planner never makes a plan that would be refused. | rehearsal, recovery, gallery |
-| A plan does just what it lists | Its list has every story that it drops, restores, trims or stretches, and no other. It does none of those to a story that it was told to leave, and stretches none past twice its planned talk. Accepting it gives exactly the outcome that was offered. | recovery, gallery |
+| Cuts keep to the producer's marks | A plan or a cut by hand never drops a story that isn't marked, trims one below its shortest length, or shortens a tape. A cut by hand changes no story but the one that was chosen. The planner never makes a plan that would be refused. | rehearsal, recovery, gallery |
+| A plan does just what it lists | Its list has every story that it drops, restores, trims or stretches, and no other. Every drop is called a drop. It does none of those to a story that it was told to leave. It stretches none past twice its planned talk, and no introduction or fixed-length story at all. Accepting it gives exactly the outcome that was offered. | recovery, gallery |
 | A channel never loads one clip while playing another | Every tape that will play has one of the programme's channels. While a tape is on air, it has finished loading, and its channel is neither loading nor holding another. | timeline, playout, rehearsal |
-| The channels and monitors are told the truth | A channel is reported as loading, cued or playing, with the tape that's in it and the second when that ends, and as empty only if it is. That agrees with what's on air. Next up is the following shot, skipping only a wait. | playout, rehearsal |
+| The channels and monitors are told the truth | A channel is reported as loading, cued or playing, with the tape that's in it and the second when that ends, and as empty only if it is. That agrees with what's on air. Next up is the following shot, or the first one before the start, skipping only a wait. | playout, rehearsal |
 | A tape with no time to load is warned of | The late tapes are exactly those whose load ends after their introduction, and hasn't ended yet. A plan's warnings add each tape that it would make late, or late by a different amount. | rehearsal |
 | Dropping a report drops its introduction | No part of a dropped story is ever on air, and it takes no time. | timeline, playout |
 | The time over or under is exact | It's the sum of all talk, waits and tapes, less the programme's length. A rehearsal starts with the planned lengths, and a wait is what's left of the load when the introduction ends. Something is on air for every second up to that end and for none after it, and advancing the playhead doesn't move the end. A back-time plus all that's left from there is the hour. | timeline, rehearsal, playout |
-| Planning loses no story | Adding, editing or deleting a story leaves the others as they were, a move keeps them all, and no two share an id. | running_order |
+| Planning loses no story | Saving a story keeps it, and replaces nothing but the version that the editor opened. Deleting one leaves the others as they were. A move puts one where it's asked to, and keeps the rest in order. No two share an id. Clear all stories and Load the sample wait for a yes if the page finds work of your own. Finding that is only tested. | running_order, and app.stet |
 
 The proofs about handlers rest on Stet's experimental model of a page, and on the three one-line functions in state/playhead.stet being all that write the rehearsal. The proofs stop at the values that the views read, since no claim can say what's drawn.
 
 These are only tested:
 
 - **Which channel a tape gets, and that it starts loading as early as it can.** The waits follow from that, and so does how far an Extend, a Take or a cut moves the end. They're compared, on generated programmes and actions, with a separate gallery that counts every second (model.tests). That gallery carries out a plan from its list of changes alone.
-- **That a plan is a good one.** A planner that proposed nothing would meet the claims. So it's tried on generated programmes, with stories spared, and after earlier plans, cuts, moves and takes. It doesn't end over if making every allowed cut would be enough, never adds to an overrun, and with Trim first lands exactly when trims are enough. It doesn't promise the fewest cuts, and a drop can leave time to fill, which the page shows. Its preference for a drop that makes no tape late has only examples.
-- **All that the page shows,** including the wording of plans and warnings, is read back by page tests. So are which action each button and key takes, the clock, guests' overruns, the editor, saving and undo. No test hears the pips or checks the monitors' drawings.
+- **That a plan is a good one.** A planner that proposed nothing would meet the claims. So it's tried on generated programmes, with stories spared, and after earlier plans, cuts, moves and takes. It doesn't end over if making every allowed cut would be enough, never adds to an overrun, and with Trim first lands exactly when trims are enough. It doesn't promise the fewest cuts, or to land on the hour whenever some plan could (question 1). Its preference for a drop that makes no tape late has only examples.
+- **That Extend by… ends on the hour,** which is tried all through generated rehearsals.
+- **That a cut by hand is made at all,** and that later plans then leave its story alone.
+- **All that the page shows,** including the wording of plans and warnings, and the rows behind the playhead before and after a plan, is read back by page tests. So are which action each button and key takes, the clock, guests' overruns, the editor, saving and undo. No test hears the pips or checks the monitors' drawings.
 
 A saved running order is checked at run time, as it's read. If it repeats an id or has an impossible length, the page says that it couldn't be read, and shows the sample.
 
@@ -59,7 +72,7 @@ A saved running order is checked at run time, as it's read. If it repeats an id 
 
 site/src/rules has the plain types and functions, site/src/state the saved order and the rehearsal under way, and site/src/views the page. saved/ records the layout of what's saved.
 
-It uses Stet's look, icons, sortable, data_table, undo, dialog, menus, toasts, tooltips and shortcuts. These parts were left:
+It uses Stet's look, icons, sortable, data_table, undo, dialog, menus, toasts, tooltips, shortcuts and list_keys. These parts were left:
 
 - **data_table, for the running order,** whose rows have to be dragged, which sortable can't do in a table. The as-run log does use it.
 - **panes,** since the panels have to stack and scroll as one page on a phone.

@@ -136,6 +136,7 @@ pub fn Rehearsal.over(self) -> Int {
 }
 
 // When the story at this position has to start, for it and all that follows to end on the hour.
+// That takes each wait as it stands, though another start might change it.
 pub fn Rehearsal.back_time(self, position: Size) -> Int {
   require position < @timeline.slots.size
   claim result + @timeline.slots[position..].sum(slot => slot.exact_length()) == 60 * @setup.minutes

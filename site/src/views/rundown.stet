@@ -53,7 +53,7 @@ view Stories() {
     <span class="about">"Story"</span>
     <span>"Length"</span>
     <span tabindex="0" data-tip="When it goes on air, as things stand">"Starts"</span>
-    <span tabindex="0" data-tip="When it has to start, for the programme to end on the hour">
+    <span tabindex="0" data-tip="When it has to start to make the hour, if waits stay the same">
       "Back-time"
     </span>
   </div>
