@@ -1,11 +1,25 @@
 // Steps and questions that the page tests share.
+import json
 import test_tabs { BrowserTab, css, open_tab }
+import ./rules/running_order { Minutes, RunningOrder, Setup }
+import ./rules/story { Story }
 
 // Opens the sample programme, paused on its first second.
 pub fn paused_at_start() -> BrowserTab {
   tab = open_tab("/")
+  start_and_pause(tab)
+  tab
+}
+
+pub fn start_and_pause(tab: BrowserTab) {
   tab.click("Start rehearsal")
   tab.click("Pause")
+}
+
+// Opens a programme that has two channels, in planning.
+pub fn open_programme(minutes: Minutes, stories: [Story]) -> BrowserTab {
+  tab = open_tab("/")
+  tab.store(:local, "running-order", json.encode(RunningOrder(Setup { minutes }, stories)))
   tab
 }
 

@@ -1,5 +1,5 @@
 import test_tabs { BrowserTab, css, open_tab, wait }
-import ../helpers { click_times, paused_at_start, shown }
+import ../helpers { click_times, paused_at_start, shown, start_and_pause }
 
 with test_tabs
 
@@ -9,6 +9,27 @@ fn seconds_covered(tab: BrowserTab, selector: Str) -> Text {
   scale = 900.0 / (tab.bounding_box(css(".past-the-hour")).x - origin)
   box = tab.bounding_box(css(selector))
   [box.x, box.x + box.width].map(x => ((x - origin) * scale).to_fixed(0)).join("-")
+}
+
+test "the first tapes are cued, in planning and on the first second" {
+  tab = open_tab("/")
+  tab.click("Delete Headlines")
+  if each(false, true) { start_and_pause(tab) }
+  expect shown(tab, ".deck div span")
+    == "Storm hits the coast | Cued, plays in 0:15 | Rail bill passes | Cued, plays in 3:25"
+  expect shown(tab, "#over, .late-tapes p, .waits, .part-wait") == "0:20 under"
+  expect tab.attribute(css("#channel-0 .block:first-child"), "aria-label") == "Cued, 0:15"
+}
+
+test "the lead tape plays straight after its introduction, and then frees its channel" {
+  tab = open_tab("/")
+  tab.click("Delete Headlines")
+  start_and_pause(tab)
+  tab.click("Wind on")
+  expect shown(tab, "#clock, #on-air .source") == "17:45:15 | Tape on channel A"
+  tab.click("Wind on")
+  expect shown(tab, "#clock, #channel-0 .deck div span")
+    == "17:46:40 | Empty offices | Loading, ready in 0:30"
 }
 
 test "a channel starts on its next tape only once it has played the last" {

@@ -1,6 +1,8 @@
 import random
 import test_tabs { BrowserTab, css, open_tab, wait }
-import ../helpers { click_times, paused_at_start, shown }
+import ../helpers { click_times, open_programme, paused_at_start, shown, start_and_pause }
+import ../rules/examples { report, spoken }
+import ../rules/story { Story }
 
 with test_tabs
 
@@ -74,6 +76,35 @@ test "a move in rehearsal stays ahead of the playhead, and isn't saved" {
   expect first_titles(tab) == "Headlines | Harbour master | Storm hits the coast"
   tab.click("Back to planning")
   expect first_titles(tab) == "Headlines | Storm hits the coast | Harbour master"
+}
+
+fn three_reports() -> BrowserTab {
+  reports = List.filled_by(3, i => Story { ..report(2 + i, 5, 45, 30), title: ["P", "Q", "R"][i] })
+  open_programme(3, [spoken(1, 10)] + reports + [spoken(5, 20)])
+}
+
+fn move_r_ahead_of_p(tab: BrowserTab) {
+  lift(tab, 4)
+  for key in ["up", "up", "space"] { tab.press(key) }
+}
+
+test "a tape that's moved up on the first second takes its full time to load" {
+  tab = three_reports()
+  start_and_pause(tab)
+  expect shown(tab, "#over, .deck div span")
+    == "On time | P | Cued, plays in 0:15 | Q | Cued, plays in 1:05"
+  move_r_ahead_of_p(tab)
+  expect shown(tab, "#clock, #over, .deck div span")
+    == "17:57:00 | 0:15 over | P | Cued, plays in 1:20 | R | Loading, ready in 0:30"
+  expect shown(tab, ".late-tapes p")
+    == "R has no time to load. Channel B needs 0:30 and gets 0:15, so viewers wait 0:15."
+}
+
+test "a tape that's moved up in planning is cued" {
+  tab = three_reports()
+  move_r_ahead_of_p(tab)
+  expect shown(tab, "#over, .deck div span")
+    == "On time | R | Cued, plays in 0:15 | P | Cued, plays in 1:05"
 }
 
 test "a story that goes on air while it's being moved stays where it was" {
