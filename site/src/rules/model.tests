@@ -26,6 +26,13 @@ fn Gallery.in_channels(self) -> List<Int> {
   ids
 }
 
+fn Gallery.cue_first_tapes(edit self) {
+  held = @in_channels()
+  for edit it in @queue {
+    if held.has(it.story.id) { it.load = 0 }
+  }
+}
+
 // A tape that has lost its channel has to load again from the start.
 fn Gallery.eject(edit self) {
   held = @in_channels()
@@ -117,6 +124,7 @@ fn compare(order: RunningOrder, history: [Step]) {
   })
 
   var gallery = Gallery { queue, channels }
+  gallery.cue_first_tapes()
   for step in history {
     earlier = copy rehearsal
     follow(edit rehearsal, step)
