@@ -14,8 +14,11 @@ It's written in Stet, whose pages are experimental, and it has been tried only i
 2. **Should Drop first take back its own padding before it drops more?** Today, after a plan has stretched a story, five more seconds of overrun can drop a longer story and stretch further.
 3. **Does "can shrink" also mean "can stretch"?** Today it lets a plan double a read or a live segment. The alternative is a mark of its own.
 4. **Should a back-time count a wait for a late tape?** Today it counts the wait as it stands. A later start can shorten that wait, so a story can start on its back-time and the programme still miss the hour. The alternative is to leave waits out, which is wrong whenever one happens.
-5. **Should tapes load before the programme starts?** Today they don't, so one that opens on a tape begins with a holding caption.
-6. **Should unfinished work be kept?** Today a reload loses a rehearsal, a half-written story and the Undo history. Back to planning ends a rehearsal, and Escape closes the editor, without asking. The alternatives are to ask first, or to save them.
+5. **Should unfinished work be kept?** Today a reload loses a rehearsal, a half-written story and the Undo history. Back to planning ends a rehearsal, and Escape closes the editor, without asking. The alternatives are to ask first, or to save them.
+
+## What the owner has decided
+
+- **The first tapes are cued.** The first in the running order, one for each channel from A onward, are ready when the programme starts, however long they take to load. Once the rehearsal has started, even while it's paused on its first second, every other load takes its full time. That includes reloading a cued tape that has lost its channel.
 
 ## Using it
 
@@ -29,7 +32,7 @@ To see a load warning, start the sample, press **+1:00** twice, and choose **Dro
 
 - A report and its introduction are one story. Once the introduction is on air, the report can't be dropped.
 - Only talk can shrink or overrun. A tape has a fixed length, though Take can leave it early.
-- Channels start loading when the programme starts. Each tape gets the channel that's free first, so they alternate. After a drop or a move, a loaded tape stays where it is unless an earlier one needs its channel.
+- After the first tapes, each one gets the channel that's free first, so they alternate. After a drop or a move, a loaded tape stays where it is unless an earlier one needs its channel.
 - A tape that isn't ready puts a holding caption on air, and that wait counts in the time over or under.
 - Plans prefer a drop that makes no tape late, and never stretch a story past twice its planned length.
 - Take lets the current second finish, so it moves the clock on by one even while paused.
@@ -50,6 +53,7 @@ These are proved for every call that returns. It isn't proved that no call panic
 | Cuts keep to the producer's marks | A plan or a cut by hand never drops a story that isn't marked, trims one below its shortest length, or shortens a tape. A cut by hand changes no story but the one that was chosen. The planner never makes a plan that would be refused. | rehearsal, recovery, gallery |
 | A plan does just what it lists | Its list has every story that it drops, restores, trims or stretches, and no other. Every drop is called a drop. It does none of those to a story that it was told to leave. It stretches none past twice its planned talk, and no introduction or fixed-length story at all. Accepting it gives exactly the outcome that was offered. | recovery, gallery |
 | A channel never loads one clip while playing another | Every tape that will play has one of the programme's channels. While a tape is on air, it has finished loading, and its channel is neither loading nor holding another. | timeline, playout, rehearsal |
+| Only the first tapes get a head start | A rehearsal starts with the first tapes loaded, one in each channel from A onward. No other load begins before the programme does. | rehearsal |
 | The channels and monitors are told the truth | A channel is reported as loading, cued or playing, with the tape that's in it and the second when that ends, and as empty only if it is. That agrees with what's on air. Next up is the following shot, or the first one before the start, skipping only a wait. | playout, rehearsal |
 | A tape with no time to load is warned of | The late tapes are exactly those whose load ends after their introduction, and hasn't ended yet. A plan's warnings add each tape that it would make late, or late by a different amount. | rehearsal |
 | Dropping a report drops its introduction | No part of a dropped story is ever on air, and it takes no time. | timeline, playout |
@@ -60,7 +64,7 @@ The proofs about handlers rest on Stet's experimental model of a page, and on th
 
 These are only tested:
 
-- **Which channel a tape gets, and that it starts loading as early as it can.** The waits follow from that, and so does how far an Extend, a Take or a cut moves the end. They're compared, on generated programmes and actions, with a separate gallery that counts every second (model.tests). That gallery carries out a plan from its list of changes alone.
+- **Which channel a later tape gets, and that it starts loading as early as it can.** The waits follow from that, and so does how far an Extend, a Take or a cut moves the end. They're compared, on generated programmes and actions, with a separate gallery that counts every second (model.tests). That gallery carries out a plan from its list of changes alone.
 - **That a plan is a good one.** A planner that proposed nothing would meet the claims. So it's tried on generated programmes, with stories spared, and after earlier plans, cuts, moves and takes. It doesn't end over if making every allowed cut would be enough, never adds to an overrun, and with Trim first lands exactly when trims are enough. It doesn't promise the fewest cuts, or to land on the hour whenever some plan could (question 1). Its preference for a drop that makes no tape late has only examples.
 - **That Extend by… ends on the hour,** which is tried all through generated rehearsals.
 - **That a cut by hand is made at all,** and that later plans then leave its story alone.

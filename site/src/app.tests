@@ -21,21 +21,21 @@ test "the sample programme is timed back from six o'clock" {
   expect tab.texts(css(".story .channel")) == ["A", "B", "A", "B", "A", "B"]
 }
 
-// The third tape is due after 40 seconds, and takes 55 to load.
+// The sixth tape gets its channel 20 seconds before it's due, and takes 35 to load.
 test "the warning, the monitors and the chart all name a tape's own channel" {
-  stories = [report(1, 10, 20, 5), report(2, 0, 10, 5), report(3, 0, 10, 55)]
+  stories = List.filled_by(5, i => report(i + 1, 0, 10, 5)) + [report(6, 0, 10, 35)]
   order = RunningOrder(Setup { minutes: 1, channels: 3 }, stories)
   tab = open_tab("/")
   tab.store(:local, "running-order", json.encode(order))
   for label in ["Start rehearsal", "Pause"] { tab.click(label) }
 
   expect shown(tab, ".late-tapes p")
-    == "Report 3 has no time to load. Channel C needs 0:55 and gets 0:40, so viewers wait 0:15."
-  click_times(tab, "Wind on", 2)
+    == "Report 6 has no time to load. Channel C needs 0:35 and gets 0:20, so viewers wait 0:15."
+  click_times(tab, "Wind on", 4)
   expect shown(tab, "#on-air .source") == "Tape on channel B"
   expect shown(tab, "#next-up .source") == "Tape on channel C"
   expect shown(tab, ".deck div span")
-    == "Empty | Report 2 | Playing, ends in 0:10 | Report 3 | Loading, ready in 0:25"
+    == "Empty | Report 5 | Playing, ends in 0:10 | Report 6 | Loading, ready in 0:25"
 }
 
 test "the page fits a phone, a tablet and a laptop" {

@@ -83,17 +83,18 @@ test "a wait that can't be avoided counts against the saving" {
   expect forced.outcome.timeline.total_wait() == 10
 }
 
-// Story 4's introduction and its load both end at 160, so cutting only one of them saves nothing.
+// Story 5's introduction and its load both end at 160, so cutting only one of them saves nothing.
 test "a drop and a trim that only help together are both proposed" {
   stories = [
     report(1, 10, 50, 5),
-    report(2, 0, 20, 5, can_drop: true),
-    report(3, 0, 10, 130),
-    Story { ..report(4, 20, 150, 100), shortest_talk: 10 },
+    spoken(2, 20, can_drop: true),
+    report(3, 0, 10, 5),
+    report(4, 0, 10, 70),
+    Story { ..report(5, 20, 150, 70), shortest_talk: 10 },
   ]
-  rehearsal = Rehearsal(RunningOrder(Setup { minutes: 5, channels: 3 }, stories))
+  rehearsal = Rehearsal(RunningOrder(Setup { minutes: 5 }, stories))
   plan = propose(rehearsal, each(:trim_first, :drop_first), [])
-  expect summary(plan) == ([(2, -20), (4, -10)], 0)
+  expect summary(plan) == ([(2, -20), (5, -10)], 0)
 }
 
 test "a plan gets to the hour whenever any could" (

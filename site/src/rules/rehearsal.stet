@@ -76,18 +76,7 @@ pub fn Rehearsal.new(order: RunningOrder) -> Rehearsal {
   claim result.now == 0 and result.setup == order.setup
   claim result.timeline.items()
     == order.stories.map(story => Item { story, talk: story.talk, tape: story.tape })
-
-  // The first tapes are cued, one in each channel from A onward, and no other has a head start.
-  claim every i, slot in result.timeline.slots {
-    if slot.booking is some(booking) {
-      tapes_before = result.timeline.slots[..i].count(it => it.booking is not none)
-      if tapes_before < order.setup.channels {
-        booking.channel == tapes_before and booking.from + slot.item.story.load_time == 0
-      } else {
-        booking.from >= 0
-      }
-    }
-  }
+  claim result.timeline.cues_first_tapes(order.setup.channels)
 
   items = order.stories.map(story => Item(story))
   Rehearsal { setup: order.setup, timeline: Timeline(items, order.setup.channels) }

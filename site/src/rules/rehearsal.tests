@@ -37,6 +37,12 @@ test "a tape can't be extended, but can be left early" {
 
 test "taking a tape before it has loaded leaves a wait, which can't be skipped" {
   var rehearsal = three_minutes()
+
+  // The tape has to load again once it has been dropped, even on the first second.
+  for is_dropped in [true, false] {
+    expect rehearsal.tries(1, item => item.is_dropped = is_dropped)
+  }
+
   rehearsal.take_next()
   expect rehearsal.next_up()?.part == :tape
   for _ in 0..3 { rehearsal.take_next() }

@@ -14,6 +14,7 @@ pub fn Item.airtime(self) -> Int {
 pub fn Item.needs_channel(self) -> Bool { @tape > 0 and not @is_dropped }
 
 // A channel is booked from the second that it starts loading a tape until that tape has played.
+// That second is negative for a tape that was cued before the programme.
 pub data Booking { channel: Size, from: Int }
 
 pub fn channel_name(channel: Int) -> Str { ["A", "B", "C", "D"][channel] }
@@ -109,10 +110,10 @@ pub spec fn Timeline.repeats_no_story(self) -> Bool {
   }
 }
 
-// No load begins before the programme, or is put off beyond both `now` and its story's start.
+// No load is put off beyond both `now` and its story's start.
 pub spec fn Timeline.loads_promptly(self, now: Int) -> Bool {
   every slot in @slots {
-    if slot.booking is some(booking) { 0 <= booking.from <= max(now, slot.start) }
+    if slot.booking is some(booking) { booking.from <= max(now, slot.start) }
   }
 }
 
@@ -128,8 +129,44 @@ pub spec fn backdates_no_load(earlier: Timeline, later: Timeline, now: Int) -> B
   }
 }
 
+// The first tapes are cued, one in each channel from A onward, and no other has a head start.
+pub spec fn Timeline.cues_first_tapes(self, channels: Int) -> Bool {
+  every i, slot in @slots {
+    if slot.booking is some(booking) {
+      tapes_before = @slots[..i].count(it => it.booking is not none)
+      if tapes_before < channels {
+        booking.channel == tapes_before and booking.from + slot.item.story.load_time == 0
+      } else {
+        booking.from >= 0
+      }
+    }
+  }
+}
+
 pub fn Timeline.new(items: [Item], channels: ChannelCount) -> Timeline {
-  Timeline {}.revised(0, items, 0, channels)
+  claim result.slots.size == items.size
+  claim every i, item in items { result.slots[i].item == item }
+  claim result.fits_in(channels) and result.loads_promptly(0)
+  claim result.cues_first_tapes(channels)
+
+  var timeline = Timeline {}, tapes = 0
+  for i, item in items {
+    invariant tapes == timeline.slots.count(it => it.booking is not none)
+    invariant timeline.fits_in(min(tapes, channels))
+
+    booking: Booking? = if not item.needs_channel() {
+      none
+    } else if tapes < channels {
+      Booking { channel: tapes, from: -item.story.load_time }
+    } else {
+      timeline.best_booking(items[i..], Map(), 0, channels)
+    }
+
+    timeline.append(item, booking)
+    if booking is not none { tapes += 1 }
+  }
+
+  timeline
 }
 
 pub fn Timeline.items(self) -> List<Item> { @slots.map(slot => slot.item) }
@@ -197,10 +234,8 @@ fn Timeline.append(edit self, item: Item, booking: Booking?) {
   @slots.push(slot)
 }
 
-spec fn Timeline.has_room_for(self, booking: Booking) -> Bool {
-  every slot in @slots {
-    if slot.is_on(booking.channel) { slot.exact_end() <= booking.from }
-  }
+fn Timeline.has_room_for(self, booking: Booking) -> Bool {
+  @slots.all(slot => not slot.is_on(booking.channel) or slot.end() <= booking.from)
 }
 
 // When a channel will have played all that's booked on it.
@@ -253,18 +288,14 @@ fn Timeline.best_booking(
   claim result.from <= max(now, @end) or loaded.get(coming[0].story.id) == result
   claim result.channel < channels or loaded.get(coming[0].story.id) == result
 
-  claim if loaded.get(coming[0].story.id) is some(booking)
-      and booking.from >= 0
-      and @has_room_for(booking) {
+  claim if loaded.get(coming[0].story.id) is some(booking) and @has_room_for(booking) {
     result == booking
   }
 
   // A load can't be begun in the past.
   claim result.from >= now or loaded.get(coming[0].story.id) == result
 
-  if loaded.get(coming[0].story.id) is some(booking) and booking.from >= @free_at(booking.channel) {
-    return booking
-  }
+  if loaded.get(coming[0].story.id) is some(booking) and @has_room_for(booking) { return booking }
 
   // If a loaded tape has to be thrown out, it's the one that's needed last.
   channel = List.filled_by(channels, i => i).min_by(it => {

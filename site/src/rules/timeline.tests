@@ -17,8 +17,8 @@ fn four_reports() -> List<Story> { List.filled_by(4, i => report(i + 1, 10, 50, 
 test "an empty programme takes no time" { expect planned([]).end == 0 }
 
 test "tapes take turns on the channels, and load as soon as theirs is free" {
-  expect bookings(planned(four_reports())) == "A0 B0 A60 B120"
-  expect bookings(planned(four_reports(), channels: 3)) == "A0 B0 C0 A60"
+  expect bookings(planned(four_reports())) == "A-10 B-10 A60 B120"
+  expect bookings(planned(four_reports(), channels: 3)) == "A-10 B-10 C-10 A60"
 }
 
 test "a tape that has no time to load holds up all that follows it" {
@@ -31,8 +31,12 @@ test "a tape that has no time to load holds up all that follows it" {
 }
 
 test "a tape that loads on the very second isn't late" {
-  expect planned([report(1, 10, 50, 10)]).total_wait() == 0
-  expect planned([report(1, 10, 50, 11)]).total_wait() == 1
+  expect planned(four_reports() + [report(5, 10, 50, 70)]).total_wait() == 0
+  expect planned(four_reports() + [report(5, 10, 50, 71)]).total_wait() == 1
+}
+
+test "the first tapes are ready however long they take to load" {
+  expect planned([report(1, 0, 5, 3600), report(2, 0, 5, 3600)]).end == 10
 }
 
 test "dropping a report frees its channel, and saves its introduction too" {
@@ -40,7 +44,7 @@ test "dropping a report frees its channel, and saves its introduction too" {
   var items = timeline.items()
   items[1].is_dropped = true
   revised = timeline.revised(1, items[1..], 25, 2)
-  expect bookings(revised) == "B0 A25 B90"
+  expect bookings(revised) == "B-10 A25 B90"
   expect revised.end == timeline.end - 60
 }
 
@@ -48,7 +52,7 @@ test "a tape that jumps the queue throws out the one that's needed last" {
   timeline = planned([spoken(9, 30)] + four_reports())
   items = timeline.items()
   revised = timeline.revised(1, [items[4], items[1], items[2], items[3]], 25, 2)
-  expect bookings(revised) == "B25 A0 B90 A150"
+  expect bookings(revised) == "B25 A-10 B90 A150"
 }
 
 test "every channel that a programme can have has a name of its own" (channels: ChannelCount) {

@@ -1,6 +1,6 @@
 import json
 import test_tabs { open_tab, wait }
-import ../helpers { click_times, paused_at_start, shown }
+import ../helpers { click_times, open_programme, paused_at_start, shown }
 import ../rules/examples { report, spoken }
 import ../rules/running_order { RunningOrder, Setup }
 import ../rules/timeline { Item }
@@ -118,12 +118,13 @@ test "a change to a report says what becomes of its introduction" {
   expect extent(Change { was: dropped, item: trimmed }) == "with its introduction at 0:10"
 }
 
-// The tape can't roll until 0:30, so the first 15 seconds of extra talk only replace the wait.
+// Once it has been dropped, the tape can't roll until 0:30. So the first 15 seconds of extra talk
+// only replace the wait.
 test "the extension that's offered reaches the hour even if a tape is late" {
-  stories = [spoken(1, 10), report(2, 5, 10, 30)]
-  tab = open_tab("/")
-  tab.store(:local, "running-order", json.encode(RunningOrder(Setup { minutes: 1 }, stories)))
-  for label in ["Start rehearsal", "Pause"] { tab.click(label) }
+  tab = open_programme(1, [spoken(1, 10), report(2, 5, 10, 30, can_drop: true)])
+  for label in ["Start rehearsal", "Pause", "Drop Report 2", "Restore Report 2"] {
+    tab.click(label)
+  }
 
   expect shown(tab, "#over, .no-plan button") == "0:20 under | Extend by 0:35"
   tab.click("Extend by 0:35")

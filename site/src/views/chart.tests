@@ -37,7 +37,7 @@ test "a channel starts on its next tape only once it has played the last" {
   tab.click("Start rehearsal")
   wait(26.5s)
   expect shown(tab, ".deck div span")
-    == "Storm hits the coast | Cued, plays in 0:09 | Rail bill passes | Loading, ready in 0:04"
+    == "Storm hits the coast | Cued, plays in 0:09 | Rail bill passes | Cued, plays in 3:19"
   wait(93s)
   expect shown(tab, "#channel-0 .deck div span") == "Storm hits the coast | Playing, ends in 0:01"
   wait(1s)

@@ -1,6 +1,6 @@
 import json
 import test_tabs { open_tab, wait }
-import ../helpers { click_times, paused_at_start, shown }
+import ../helpers { click_times, open_programme, paused_at_start, shown, start_and_pause }
 import ../rules/examples { report }
 import ../rules/running_order { RunningOrder, Setup }
 
@@ -12,7 +12,7 @@ test "before the start, the first story is next up" {
   expect shown(tab, "#next-up strong, #next-up footer span") == "Headlines | Presenter read | 0:20"
 }
 
-test "a programme that opens on a tape has that next up, and not the wait for it" {
+test "a programme that opens on a tape has that next up" {
   tab = open_tab("/")
   tab.store(:local, "running-order", json.encode(RunningOrder(Setup {}, [report(1, 0, 30, 10)])))
   expect shown(tab, "#next-up strong, #next-up footer span")
@@ -30,11 +30,17 @@ test "a report goes from its introduction to its tape, and then to the next stor
   expect shown(tab, ".lower-third strong") == "Harbour master | Storm hits the coast"
 }
 
+// The third tape loads from 0:10 to 0:35, and its introduction starts at 0:20.
 test "a tape that's taken before it has loaded puts a holding caption on air" {
-  tab = paused_at_start()
-  click_times(tab, "Take", 2)
+  tab = open_programme(1, [report(1, 0, 10, 5), report(2, 0, 10, 5), report(3, 20, 20, 25)])
+  start_and_pause(tab)
+  click_times(tab, "Wind on", 2)
+  tab.click("Take")
   expect shown(tab, "#on-air strong, #on-air footer span")
-    == "Please stand by | Waiting for tape | 0:23 left"
+    == "Please stand by | Waiting for tape | 0:14 left"
+
+  // The wait uses up 14 of the 19 seconds that were saved, and can't be skipped.
+  expect shown(tab, "#over") == "0:05 under" and tab.is_disabled("Take")
 }
 
 test "the bulletin follows the last story" {

@@ -17,6 +17,7 @@ test "a third channel gives a slow tape time to load" {
   tab = open_tab("/")
   tab.click("Delete News in brief")
   expect shown(tab, "#over, .waits") == "0:25 under | + wait 0:15"
+  expect shown(tab, ".late-tapes strong") == "Cup final has no time to load."
   tab.click("Programme")
   tab.type("Playback channels", "3")
   expect shown(tab, "#over, .waits") == "0:40 under"

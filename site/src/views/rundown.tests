@@ -16,12 +16,9 @@ test "a story that's moved is retimed and saved, and the move can be undone" {
   tab.press("up")
   tab.press("space")
   expect first_titles(tab) == "Storm hits the coast | Headlines | Harbour master"
-
-  // Its tape now has only its 15-second introduction in which to load, and needs 25.
-  expect shown(tab, "#over, .late-tapes strong")
-    == "0:10 over | Storm hits the coast has no time to load."
+  expect shown(tab, "#over, .late-tapes strong, #story-1 .start") == "On time | 17:46:40"
   tab.click("Undo")
-  expect shown(tab, "#over") == "On time" and tab.is_disabled("Undo")
+  expect shown(tab, "#story-1 .start") == "17:45:00" and tab.is_disabled("Undo")
   tab.click("Redo")
   tab.reload()
   expect first_titles(tab) == "Storm hits the coast | Headlines | Harbour master"

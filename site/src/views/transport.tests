@@ -31,10 +31,7 @@ test "a take leaves the programme under, but winding on doesn't" {
   tab.click("Wind on")
   expect shown(tab, ".clocks dd") == "17:45:20 | 14:40 | On time"
   tab.click("Take")
-  expect shown(tab, ".clocks dd") == "17:45:21 | 14:39 | 0:10 under"
-
-  // The first tape takes 25 seconds to load, so four of the 14 that were saved go on waiting.
-  expect tab.is_disabled("Take")
+  expect shown(tab, ".clocks dd") == "17:45:21 | 14:39 | 0:14 under"
 }
 
 test "nothing can be extended before the start, or during a tape" {
