@@ -1,8 +1,9 @@
 import json
 import test_tabs { open_tab, wait }
-import ../helpers { click_times, open_programme, paused_at_start, shown }
+import ../helpers { click_times, open_programme, paused_at_start, shown, start_and_pause }
 import ../rules/examples { report, spoken }
 import ../rules/running_order { RunningOrder, Setup }
+import ../rules/story { Story }
 import ../rules/timeline { Item }
 
 with test_tabs
@@ -66,6 +67,38 @@ test "a plan that's left waiting moves on as its story goes on air" {
   wait(1s)
   tab.click("Accept plan")
   expect shown(tab, "#story-5 .length, #story-12 .length") == "2:00 | 1:00"
+}
+
+test "a trim that lands is offered, and not a drop that ends far under" {
+  trimmable = Story { ..report(3, 15, 45, 10), shortest_talk: 10 }
+  tab = open_programme(4, [spoken(1, 60), spoken(2, 120, can_drop: true), trimmable])
+  start_and_pause(tab)
+  for label in ["+0:05", each("Drop first", "Trim first")] { tab.click(label) }
+
+  expect shown(tab, ".changes span, #outcome")
+    == "Trim | Report 3 introduction to 0:10 | −0:05 | With this plan: On time"
+}
+
+test "a dropped story is offered back, shortened to fit" {
+  tab = open_programme(3, [spoken(1, 120), spoken(2, 60, shortest: 30, can_drop: true)])
+  start_and_pause(tab)
+  for label in ["Drop Read 2", "+0:20", "Let plans change Read 2"] { tab.click(label) }
+
+  tab.click(each("Drop first", "Trim first"))
+  expect shown(tab, "#over, .changes span, #outcome")
+    == "0:40 under | Restore | Read 2 to 0:40 | +0:40 | With this plan: On time"
+}
+
+test "a plan is offered only if it beats doing nothing, and under beats over" {
+  (extension, advice) = each(
+    ("+0:05", "0:05 still to find"),
+    ("+1:00", "Drop | Read 2 | −2:00 | With this plan: 1:00 under"),
+  )
+  tab = open_programme(3, [spoken(1, 60), spoken(2, 120, can_drop: true)])
+  start_and_pause(tab)
+  for label in [extension, each("Drop first", "Trim first")] { tab.click(label) }
+
+  expect shown(tab, ".no-plan .headline, .changes span, #outcome") == advice
 }
 
 test "it says when the cuts aren't enough" {
