@@ -41,6 +41,13 @@ pub fn propose(rehearsal: Rehearsal, strategy: Strategy, spared: [Int]) -> Plan 
   claim keeps_the_past(rehearsal, result.outcome)
   claim keeps_to_the_marks(rehearsal, result.outcome)
 
+  // It never leaves her further from the hour, and has no changes unless they beat doing nothing.
+  spec was = rehearsal.over()
+  claim result.outcome.over().abs() <= was.abs()
+  claim result.changes.is_empty()
+    or result.outcome.over().abs() < was.abs()
+    or result.outcome.over() < 0 < was
+
   // What the producer reads is all that she'd be accepting, in order, and nothing else.
   claim result.changes == differences(rehearsal.timeline, result.outcome.timeline)
   claim every i, slot in rehearsal.timeline.slots {

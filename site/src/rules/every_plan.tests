@@ -1,0 +1,86 @@
+// Compares the planner with trying every plan that's allowed, a second at a time, on the timeline.
+import random { Rng }
+import ./examples { report, spoken }
+import ./recovery { Strategy }
+import ./rehearsal { Rehearsal }
+import ./running_order { RunningOrder, Setup }
+import ./steps { follow }
+import ./story { Story }
+import ./timeline { Item }
+
+// Every way in which a plan may play this story.
+fn allowed(was: Item) -> List<Item> {
+  story = was.story
+  can_stretch = story.can_shrink() and story.kind != :report
+  longest = max(was.talk, if can_stretch { 2 * story.talk } else { story.talk })
+  var ways = List<Item>()
+  for talk in story.shortest_talk..=longest { ways.push(Item { ..was, talk, is_dropped: false }) }
+
+  if story.can_drop { ways.push(Item { ..was, is_dropped: true }) }
+  ways
+}
+
+data Ending { over: Int }
+
+// How the programme ends for each combination of `ways` to play the coming stories.
+fn endings(rehearsal: Rehearsal, spared: [Int], ways: fn(Item) -> List<Item>) -> List<Ending> {
+  choices = rehearsal.timeline.slots.map(slot => {
+    is_open = slot.start > rehearsal.now and not spared.has(slot.item.story.id)
+    if is_open { ways(slot.item) } else { [slot.item] }
+  })
+
+  var combinations = 1
+  for choice in choices { combinations *= choice.size }
+
+  List.filled_by(combinations, number => {
+    var items = List<Item>(), rest = number
+    for choice in choices {
+      items.push(choice[rest % choice.size])
+      rest /= choice.size
+    }
+
+    timeline = rehearsal.forecast(items)
+    Ending { over: timeline.end - 60 }
+  })
+}
+
+// A minute with seven very short stories and a read to fill it, after a few of a producer's steps.
+fn tiny_rehearsal(edit rng: Rng) -> Rehearsal {
+  stories = List.filled_by(7, id => {
+    can_drop = rng.below(3) == 0
+    if rng.below(2) == 0 {
+      talk = 1 + rng.below(3)
+      return spoken(id, talk, shortest: max(talk - rng.below(3), 1), can_drop: can_drop)
+    }
+
+    intro = rng.below(3)
+    whole = report(id, intro, 1 + rng.below(5), rng.below(10), can_drop: can_drop)
+    Story { ..whole, shortest_talk: rng.below(intro + 1) }
+  })
+
+  setup = Setup { minutes: 1, channels: 2 + rng.below(4) / 3 }
+  rest = max(-Rehearsal(RunningOrder(setup, stories)).over() + rng.below(13) - 6, 1)
+  var rehearsal = Rehearsal(RunningOrder(setup, stories + [spoken(7, rest)]))
+  for _ in 0..rng.below(4) { follow(edit rehearsal, steps.random_step(edit rng)) }
+
+  rehearsal
+}
+
+test "no plan that's allowed is better than the one that's offered" (seed: u64) {
+  set_time_limit(240s)
+  var rng = random.new(seed)
+  for _ in 0..4 {
+    compare(tiny_rehearsal(edit rng), List.filled_by(rng.below(2), _ => rng.below(7)))
+  }
+}
+
+fn compare(rehearsal: Rehearsal, spared: [Int]) {
+  all = endings(rehearsal, spared, was => allowed(was))
+  distance = all.map(it => it.over.abs()).min() else panic("Doing nothing is allowed.")
+  nearest = if all.any(it => it.over == -distance) { -distance } else { distance }
+  for strategy in Strategy.all {
+    plan = recovery.propose(rehearsal, strategy, spared)
+    expect plan.outcome.over() == nearest
+    expect plan.changes.is_empty() == (rehearsal.over() == nearest)
+  }
+}
