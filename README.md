@@ -10,14 +10,15 @@ It's written in Stet, whose pages are experimental, and it has been tried only i
 
 ## Questions for the owner
 
-1. **Should landing on the second come before a plan's other preferences?** Today it doesn't. Drop first turns 0:05 over into 1:55 under if its only drop is a long one, though a trim would do. Either strategy may end under to avoid a late tape. And no plan brings back a dropped story shortened to fit: with 0:40 to fill, one of 1:00 that can shrink to 0:30 stays out. The page always shows where a plan ends. The alternative is to offer an exact plan whenever there is one.
-2. **Should Drop first take back its own padding before it drops more?** Today, after a plan has stretched a story, five more seconds of overrun can drop a longer story and stretch further.
-3. **Does "can shrink" also mean "can stretch"?** Today it lets a plan double a read or a live segment. The alternative is a mark of its own.
-4. **Should a back-time count a wait for a late tape?** Today it counts the wait as it stands. A later start can shorten that wait, so a story can start on its back-time and the programme still miss the hour. The alternative is to leave waits out, which is wrong whenever one happens.
-5. **Should unfinished work be kept?** Today a reload loses a rehearsal, a half-written story and the Undo history. Back to planning ends a rehearsal, and Escape closes the editor, without asking. The alternatives are to ask first, or to save them.
+1. **Should Drop first take back its own padding before it drops more?** Today, after a plan has stretched a story, five more seconds of overrun can drop a longer story and stretch further.
+2. **Does "can shrink" also mean "can stretch"?** Today it lets a plan double a read or a live segment. The alternative is a mark of its own.
+3. **Should a back-time count a wait for a late tape?** Today it counts the wait as it stands. A later start can shorten that wait, so a story can start on its back-time and the programme still miss the hour. The alternative is to leave waits out, which is wrong whenever one happens.
+4. **Should unfinished work be kept?** Today a reload loses a rehearsal, a half-written story and the Undo history. Back to planning ends a rehearsal, and Escape closes the editor, without asking. The alternatives are to ask first, or to save them.
 
 ## What the owner has decided
 
+- **A plan ends as near the hour as any could,** under either strategy, using the drops, restores, trims and stretches that the marks and Leave allow. Of two ends that are equally near, under beats over. If no plan beats doing nothing, none is offered, and the page says what's still to find or fill.
+- **That's promised while ten or fewer coming stories are marked as droppable.** With more, a plan may miss the nearest end, but it never ends further from the hour than doing nothing.
 - **The first tapes are cued.** The first in the running order, one for each channel from A onward, are ready when the programme starts, however long they take to load. Once the rehearsal has started, even while it's paused on its first second, every other load takes its full time. That includes reloading a cued tape that has lost its channel.
 
 ## Using it
@@ -52,6 +53,7 @@ These are proved for every call that returns. It isn't proved that no call panic
 | A move only reorders | A coming story goes to the coming place that's asked for, and the others keep their order. None is lost, doubled or cut. Any other move changes nothing. | rehearsal |
 | Cuts keep to the producer's marks | A plan or a cut by hand never drops a story that isn't marked, trims one below its shortest length, or shortens a tape. A cut by hand changes no story but the one that was chosen. The planner never makes a plan that would be refused. | rehearsal, recovery, gallery |
 | A plan does just what it lists | Its list has every story that it drops, restores, trims or stretches, and no other. Every drop is called a drop. It does none of those to a story that it was told to leave. It stretches none past twice its planned talk, and no introduction or fixed-length story at all. Accepting it gives exactly the outcome that was offered. | recovery, gallery |
+| A plan never leaves you further from the hour | It has no changes unless it ends nearer than doing nothing, or as far under as you were over. This is checked on every call, by timing the plan before it's offered. | recovery |
 | A channel never loads one clip while playing another | Every tape that will play has one of the programme's channels. While a tape is on air, it has finished loading, and its channel is neither loading nor holding another. | timeline, playout, rehearsal |
 | Only the first tapes get a head start | A rehearsal starts with the first tapes loaded, one in each channel from A onward. No other load begins before the programme does. | rehearsal |
 | The channels and monitors are told the truth | A channel is reported as loading, cued or playing, with the tape that's in it and the second when that ends, and as empty only if it is. That agrees with what's on air. Next up is the following shot, or the first one before the start, skipping only a wait. | playout, rehearsal |
@@ -65,7 +67,7 @@ The proofs about handlers rest on Stet's experimental model of a page, and on th
 These are only tested:
 
 - **Which channel a later tape gets, and that it starts loading as early as it can.** The waits follow from that, and so does how far an Extend, a Take or a cut moves the end. They're compared, on generated programmes and actions, with a separate gallery that counts every second (model.tests). That gallery carries out a plan from its list of changes alone.
-- **That a plan is a good one.** A planner that proposed nothing would meet the claims. So it's tried on generated programmes, with stories spared, and after earlier plans, cuts, moves and takes. It doesn't end over if making every allowed cut would be enough, never adds to an overrun, and with Trim first lands exactly when trims are enough. It doesn't promise the fewest cuts, or to land on the hour whenever some plan could (question 1). Its preference for a drop that makes no tape late has only examples.
+- **That a plan ends as near the hour as any could.** A planner that proposed nothing would meet the claims. So on tiny generated rehearsals it's compared with every allowed plan, second by second (every_plan.tests), and on full ones with every set of drops (recovery.tests). Those spare stories, and follow earlier plans, cuts, moves and takes. Which of the nearest plans each strategy picks has only examples.
 - **That Extend by… ends on the hour,** which is tried all through generated rehearsals.
 - **That a cut by hand is made at all,** and that later plans then leave its story alone.
 - **All that the page shows,** including the wording of plans and warnings, and the rows behind the playhead before and after a plan, is read back by page tests. So are which action each button and key takes, the clock, guests' overruns, the editor, saving and undo. No test hears the pips or checks the monitors' drawings.

@@ -1,6 +1,6 @@
 import json
 import test_tabs { BrowserTab, css, open_tab, wait }
-import ./helpers { click_times, shown }
+import ./helpers { click_times, open_programme, shown }
 import ./rules/examples { report }
 import ./rules/running_order { RunningOrder, Setup }
 import ./rules/sample
@@ -123,4 +123,18 @@ test "a whole hour that's far too full is cut to the second while the clock runs
   expect tab.texts(css(".clocks dd")) == ["17:01:00", "59:00", "30:00 over"]
   tab.click("Accept plan")
   expect tab.texts(css("#over")) == ["On time"]
+}
+
+// No choice of its ten drops lands, so every one of them is tried on every second.
+fn awkward_hour() -> List<Story> {
+  List.filled_by(50, id => report(id, 12, 60, 30, can_drop: id % 5 == 4))
+}
+
+test "an hour of 50 stories, ten of them droppable, keeps up with the clock" {
+  set_time_limit(120s)
+  tab = open_programme(60, awkward_hour())
+  for label in ["20×", "Start rehearsal", "+1:00"] { tab.click(label) }
+
+  wait(3s)
+  expect shown(tab, "#clock, #outcome") == "17:01:00 | With this plan: 0:12 under"
 }

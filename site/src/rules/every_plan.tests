@@ -1,6 +1,6 @@
 // Compares the planner with trying every plan that's allowed, a second at a time, on the timeline.
 import random { Rng }
-import ./examples { report, spoken }
+import ./examples { most_talk, report, spoken }
 import ./recovery { Strategy }
 import ./rehearsal { Rehearsal }
 import ./running_order { RunningOrder, Setup }
@@ -10,13 +10,12 @@ import ./timeline { Item }
 
 // Every way in which a plan may play this story.
 fn allowed(was: Item) -> List<Item> {
-  story = was.story
-  can_stretch = story.can_shrink() and story.kind != :report
-  longest = max(was.talk, if can_stretch { 2 * story.talk } else { story.talk })
   var ways = List<Item>()
-  for talk in story.shortest_talk..=longest { ways.push(Item { ..was, talk, is_dropped: false }) }
+  for talk in was.story.shortest_talk..=most_talk(was) {
+    ways.push(Item { ..was, talk, is_dropped: false })
+  }
 
-  if story.can_drop { ways.push(Item { ..was, is_dropped: true }) }
+  if was.story.can_drop { ways.push(Item { ..was, is_dropped: true }) }
   ways
 }
 

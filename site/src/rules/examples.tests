@@ -1,6 +1,7 @@
 // Short ways to write the stories that tests need.
 import ./story { Story }
 import ./timecode { Length }
+import ./timeline { Item }
 
 pub fn spoken(id: Int, talk: Length, shortest: Length? = none, can_drop: Bool = false) -> Story {
   Story {
@@ -34,6 +35,12 @@ pub fn report(
     load_time,
     can_drop,
   }
+}
+
+// The longest that a plan may make this story's talk.
+pub fn most_talk(was: Item) -> Int {
+  can_stretch = was.story.can_shrink() and was.story.kind != :report
+  max(was.talk, if can_stretch { 2 * was.story.talk } else { was.story.talk })
 }
 
 // Generated stories are only seconds long, so that ties and late tapes are common.

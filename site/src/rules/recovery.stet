@@ -1,8 +1,11 @@
 // Proposes how to get back to the top of the hour. A cut can leave a tape with no time to load, and
-// so save less than its length. That's why each one is tried on the timeline, and not just added
-// up.
+// so save less than its length. That's why each one is timed with its loads, and not just added up.
+import ./outline { Leeway, Outline }
 import ./rehearsal { Rehearsal, keeps_the_past, keeps_to_the_marks }
 import ./timeline { Item, Timeline }
+
+// With more droppable stories than this, there are too many choices to try them all.
+const most_droppable = 10
 
 pub table Strategy | label: Str {
   trim_first       | "Trim first"
@@ -70,6 +73,10 @@ pub fn propose(rehearsal: Rehearsal, strategy: Strategy, spared: [Int]) -> Plan 
   items = best_items(rehearsal, strategy, spared)
   var outcome = rehearsal
   _ = outcome.revise(items)
+  if miss(outcome.over()) >= miss(rehearsal.over()) {
+    return Plan { changes: [], outcome: rehearsal }
+  }
+
   changes = List.filled_by(items.size, i => Change {
     was: rehearsal.timeline.slots[i].item,
     item: items[i],
@@ -82,6 +89,9 @@ pub fn propose(rehearsal: Rehearsal, strategy: Strategy, spared: [Int]) -> Plan 
 
   Plan { changes: changes.filter(change => change.item != change.was), outcome }
 }
+
+// A nearer end is less than a further one, and of two that are equally near, under is less.
+fn miss(over: Int) -> (Int, Bool) { (over.abs(), over > 0) }
 
 spec fn differences(earlier: Timeline, later: Timeline) -> [Change] {
   require earlier.slots.size == later.slots.size
@@ -116,8 +126,15 @@ fn best_items(rehearsal: Rehearsal, strategy: Strategy, spared: [Int]) -> List<I
     .filled_by(items.size, i => i)
     .filter(i => i >= rehearsal.reached() and not spared.has(items[i].story.id))
   var draft = Draft { rehearsal, items, open }
-  if draft.over() > 0 { draft.cut(strategy) }
-  if draft.over() < 0 { draft.fill() }
+  draft.improve(strategy)
+
+  // Past the limit, one round may leave room for another, which shouldn't come as a second plan.
+  while not draft.tries_every_choice() {
+    over = draft.over()
+    draft.improve(strategy)
+    if draft.over() == over { break }
+  }
+
   draft.items
 }
 
@@ -139,14 +156,42 @@ spec fn is_within_limits(item: Item, was: Item) -> Bool {
     and (was.story.can_drop or not item.is_dropped)
 }
 
-spec fn longest_talk(was: Item) -> Int {
+fn longest_talk(was: Item) -> Int {
   can_stretch = was.story.shortest_talk < was.story.talk and was.story.kind != :report
   max(was.talk, if can_stretch { 2 * was.story.talk } else { was.story.talk })
 }
 
 fn Draft.forecast(self) -> Timeline { @rehearsal.forecast(@items) }
 
-fn Draft.over(self) -> Int { @forecast().end - @rehearsal.setup.length() }
+fn Draft.drops(self) -> List<Bool> { @items.map(item => item.is_dropped) }
+
+fn Draft.talks(self) -> List<Int> { @items.map(item => item.talk) }
+
+fn Draft.over(self) -> Int { Outline(@rehearsal, @drops()).over(@talks()) }
+
+fn Draft.droppable(self) -> List<Int> { @open.filter(i => @items[i].story.can_drop) }
+
+fn Draft.tries_every_choice(self) -> Bool { @droppable().size <= most_droppable }
+
+// Takes the strategy's usual plan, unless a search finds a better one or neither helps.
+fn Draft.improve(edit self, strategy: Strategy) {
+  var best = copy self
+  if best.over() > 0 { best.cut(strategy) }
+  if best.over() < 0 { best.fill() }
+  if best.over() != 0 {
+    var searched = copy self
+    searched.search(strategy, best.drops())
+    if miss(searched.over()) < miss(best.over()) { best = searched }
+  }
+
+  if miss(best.over()) < miss(@over()) { @items = best.items }
+
+  // A dropped story keeps the length that it had, whatever an earlier round made of it.
+  for position in @open {
+    was = @rehearsal.timeline.slots[position].item
+    if @items[position].is_dropped { @items[position].talk = was.talk }
+  }
+}
 
 // Cuts more than enough, and then gives back all that still fits.
 fn Draft.cut(edit self, strategy: Strategy) {
@@ -229,4 +274,88 @@ fn Draft.lengthen(edit self, position: Int, longest: Int) {
   // It takes back no more than it added.
   excess = (@over() - allowed).clamp(0, longest - shortest)
   @items[position].talk = longest - excess
+}
+
+// All that the marks and the limits on stretching allow.
+fn Draft.leeway(self) -> Leeway {
+  claim @permits(result)
+
+  was = @rehearsal.timeline.items()
+  Leeway {
+    shortest: List.filled_by(was.size, i => if @open.has(i) {
+      was[i].story.shortest_talk
+    } else {
+      was[i].talk
+    }),
+    longest: List.filled_by(was.size, i => if @open.has(i) {
+      longest_talk(was[i])
+    } else {
+      was[i].talk
+    }),
+  }
+}
+
+spec fn Draft.permits(self, leeway: Leeway) -> Bool {
+  leeway.holds(@talks()) and every i in @open {
+    was = @rehearsal.timeline.slots[i].item
+    was.story.shortest_talk <= leeway.shortest[i] and leeway.longest[i] <= longest_talk(was)
+  }
+}
+
+// Takes the drops that can end nearest the hour, and the talks that get there.
+fn Draft.search(edit self, strategy: Strategy, usual_drops: [Bool]) {
+  leeway = @leeway()
+  choices = @choices_of_drops(usual_drops)
+  overs = choices.map(drops => Outline(@rehearsal, drops).nearest_over(leeway))
+  nearest = overs.min_by(miss) else panic("Keeping the drops as they are is a choice.")
+  best = List
+      .filled_by(choices.size, i => i)
+      .filter(i => overs[i] == nearest)
+      .min_by(i => @reluctance(strategy, choices[i], nearest))
+    else panic("One of them is nearest.")
+  @adopt(choices[best], leeway)
+}
+
+// The first choice keeps the drops as they are. Past the limit, the others are just the usual
+// plan's, and each single drop or restore.
+fn Draft.choices_of_drops(self, usual_drops: [Bool]) -> List<List<Bool>> {
+  tries_all = @tries_every_choice()
+  var choices: List<List<Bool>> = [@drops()]
+  for position in @droppable() {
+    for earlier in 0..(if tries_all { choices.size } else { 1 }) {
+      var drops = choices[earlier]
+      drops[position] = not drops[position]
+      choices.push(drops)
+    }
+  }
+
+  if not tries_all { choices.push(usual_drops) }
+  choices
+}
+
+// Orders the choices of drops that can all end at `over`, with the strategy's favourite first.
+fn Draft.reluctance(self, strategy: Strategy, drops: [Bool], over: Int) -> (Int, Int, Int) {
+  var dropped = 0, restored = 0
+  for i, item in @items {
+    if drops[i] and not item.is_dropped { dropped += 1 }
+    if item.is_dropped and not drops[i] { restored += 1 }
+  }
+
+  excess = Outline(@rehearsal, drops).over(@talks()) - over
+  (to_trim, to_fill) = (max(excess, 0), max(-excess, 0))
+  if @rehearsal.timeline.end < @rehearsal.setup.length() { return (dropped, to_trim, to_fill) }
+  match strategy {
+    :trim_first => (dropped, restored, -excess)
+    :drop_first => (to_trim, dropped, to_fill)
+  }
+}
+
+fn Draft.adopt(edit self, drops: [Bool], leeway: Leeway) {
+  proved require @permits(leeway)
+
+  talks = Outline(@rehearsal, drops).best_talks(leeway, @items)
+  for position in @open {
+    @items[position].talk = talks[position]
+    if @items[position].story.can_drop { @items[position].is_dropped = drops[position] }
+  }
 }

@@ -1,5 +1,5 @@
 import random
-import ./examples { Few, Sketch, interview, report, spoken }
+import ./examples { Few, Sketch, interview, most_talk, report, spoken }
 import ./running_order { ChannelCount, RunningOrder, Setup }
 import ./steps { Step, follow }
 import ./story { Story }
@@ -67,18 +67,24 @@ fn tight() -> List<Story> {
     report(3, 10, 30, 5),
     spoken(4, 30, can_drop: true),
     report(5, 10, 50, 60),
-    spoken(6, 60, shortest: 55, can_drop: true),
+    spoken(6, 30, can_drop: true),
+    spoken(7, 30, shortest: 25),
   ]
 }
 
 test "it prefers a drop that leaves every tape time to load" {
-  expect summary(propose(overrun(tight(), 12), :trim_first, [])) == ([(6, -60)], -48)
+  expect summary(propose(overrun(tight(), 12), :trim_first, [])) == ([(6, -30), (7, 18)], 0)
+}
+
+test "but it makes a tape late if that ends nearer the hour" {
+  expect summary(propose(overrun(tight(), 20), each(:trim_first, :drop_first), [7]))
+    == ([(4, -30)], 0)
 }
 
 test "a wait that can't be avoided counts against the saving" {
   plan = propose(overrun(tight(), 23), :trim_first, [])
   expect plan.outcome.timeline.total_wait() == 0
-  forced = propose(overrun(tight(), 23), :trim_first, [6])
+  forced = propose(overrun(tight(), 23), :trim_first, [6, 7])
   expect summary(forced) == ([(4, -30)], 3)
   expect forced.outcome.timeline.total_wait() == 10
 }
@@ -95,6 +101,48 @@ test "a drop and a trim that only help together are both proposed" {
   rehearsal = Rehearsal(RunningOrder(Setup { minutes: 5 }, stories))
   plan = propose(rehearsal, each(:trim_first, :drop_first), [])
   expect summary(plan) == ([(2, -20), (5, -10)], 0)
+}
+
+// Story 2 is cued, but once it has been dropped it would wait 0:05, which fills the time exactly.
+test "a load that a plan throws away can open the way to a nearer plan" {
+  stories = [spoken(1, 273), report(2, 0, 12, 288, can_drop: true), spoken(3, 15, can_drop: true)]
+  plan = propose(overrun(stories, 10), :trim_first, [])
+  expect summary(plan) == ([(2, -12)], -2)
+  expect summary(propose(plan.outcome, :trim_first, [])) == ([(2, 12), (3, -15)], 0)
+}
+
+// Only the three reads of 0:07 add up to the overrun.
+test "it finds the drops that land among ten, and does no harm among more" {
+  (droppable, over) = each((10, 0), (11, -4))
+  reads = List.filled_by(droppable, i => spoken(i + 1, if i < 3 { 7 } else { 25 }, can_drop: true))
+  opening = spoken(0, 300 - reads.sum(story => story.talk))
+  strategy = each(Strategy.trim_first, Strategy.drop_first)
+  expect propose(overrun([opening] + reads, 21), strategy, []).outcome.over() == over
+  expect summary(propose(overrun([opening] + reads, 3), strategy, [])) == ([], 3)
+}
+
+test "past the limit, it still finds a trim or a small drop that the usual plan passes over" {
+  (last, changes) = each(
+    (spoken(12, 10, shortest: 5), ([(12, -5)], 0)),
+    (spoken(12, 4, can_drop: true), ([(12, -4)], 1)),
+  )
+  reads = List.filled_by(11, i => spoken(i + 1, 20, can_drop: true))
+  rehearsal = overrun([spoken(0, 80 - last.talk)] + reads + [last], 5)
+  expect summary(propose(rehearsal, :drop_first, [])) == changes
+}
+
+// The smallest single drop that's enough is story 2, and nothing can stretch to make up for it.
+test "where the usual plan misses, each strategy still has its own way of landing" {
+  stories = [
+    spoken(1, 140),
+    spoken(2, 90, can_drop: true),
+    spoken(3, 25, can_drop: true),
+    spoken(4, 15, can_drop: true),
+    spoken(5, 30, shortest: 20),
+  ]
+  rehearsal = overrun(stories, 32)
+  expect summary(propose(rehearsal, :trim_first, [])) == ([(3, -25), (5, -7)], 0)
+  expect summary(propose(rehearsal, :drop_first, [])) == ([(3, -25), (4, -15), (5, 8)], 0)
 }
 
 test "a plan gets to the hour whenever any could" (
@@ -154,31 +202,60 @@ test "an extension is offered whenever one can fill the time, and it ends on the
 fn check_plan(rehearsal: Rehearsal, strategy: Strategy, spared: [Int]) {
   plan = propose(rehearsal, strategy, spared)
   over = plan.outcome.over()
-  expect over <= max(over_when_cut(rehearsal, spared, drops: true), 0)
-  if rehearsal.over() <= 0 { expect rehearsal.over() <= over }
-  if strategy == :trim_first
-      and over_when_cut(rehearsal, spared, drops: false) <= 0 <= rehearsal.over() {
-    expect over == 0 and not plan.changes.any(change => change.item.is_dropped)
+  if over != 0 and rehearsal.to_come().count(slot => slot.item.story.can_drop) <= 10 {
+    expect over == nearest_over(rehearsal, spared)
   }
 
-  // No plan adds to an overrun, or asks for cuts that save nothing.
-  if not plan.changes.is_empty() { expect over < max(rehearsal.over(), 1) }
+  expect over.abs() <= rehearsal.over().abs()
+  expect plan.changes.is_empty() == (over == rehearsal.over())
+  if strategy == :trim_first and over_when_trimmed(rehearsal, spared) <= 0 <= rehearsal.over() {
+    expect over == 0 and not plan.changes.any(change => change.item.is_dropped)
+  }
 
   added_wait = plan.outcome.timeline.total_wait() - rehearsal.timeline.total_wait()
   expect over == rehearsal.over() + plan.changes.sum(change => change.seconds()) + added_wait
   expect plan.changes.all(change => change.seconds() != 0 and not spared.has(change.item.story.id))
-  expect propose(plan.outcome, strategy, spared).changes.is_empty()
+
+  // No second plan follows, unless this one misses the hour and makes a tape lose its load.
+  if over == 0 or not loses_a_load(rehearsal, plan.outcome) {
+    expect propose(plan.outcome, strategy, spared).changes.is_empty()
+  }
 }
 
-fn over_when_cut(rehearsal: Rehearsal, spared: [Int], drops: Bool) -> Int {
+fn loses_a_load(rehearsal: Rehearsal, outcome: Rehearsal) -> Bool {
+  any i, slot in rehearsal.timeline.slots {
+    slot.booking is some(booking)
+      and booking.from < rehearsal.now
+      and outcome.timeline.slots[i].booking != booking
+  }
+}
+
+fn over_when(rehearsal: Rehearsal, spared: [Int], change: fn(Item) -> Item) -> Int {
   items = rehearsal.timeline.items().map(item => {
-    if spared.has(item.story.id) { return item }
-    Item {
-      ..item,
-      talk: item.story.shortest_talk,
-      is_dropped: item.is_dropped or (drops and item.story.can_drop),
-    }
+    if spared.has(item.story.id) { item } else { change(item) }
   })
 
   rehearsal.forecast(items).end - 60 * rehearsal.setup.minutes
+}
+
+fn over_when_trimmed(rehearsal: Rehearsal, spared: [Int]) -> Int {
+  over_when(rehearsal, spared, item => Item { ..item, talk: item.story.shortest_talk })
+}
+
+// Tries each set of drops at its shortest and its longest. every_plan.tests tries what's between.
+fn nearest_over(rehearsal: Rehearsal, spared: [Int]) -> Int {
+  ids = rehearsal.to_come().filter(slot => slot.item.story.can_drop).map(slot => slot.item.story.id)
+  var nearest = rehearsal.over()
+  for set in 0..(1 << ids.size) {
+    ends = [false, true].map(is_long => over_when(rehearsal, spared, item => Item {
+      ..item,
+      talk: if is_long { most_talk(item) } else { item.story.shortest_talk },
+      is_dropped: ids.find(item.story.id) is some(bit) and (set >> bit) % 2 == 1,
+    }))
+
+    over = 0.clamp(ends[0], ends[1])
+    if over.abs() < nearest.abs() or over == -nearest.abs() { nearest = over }
+  }
+
+  nearest
 }

@@ -1,0 +1,124 @@
+// The programme cut down to the numbers that its timing depends on, for one choice of drops. A plan
+// has to try over a thousand such choices every second, and a whole timeline is too slow for that.
+import ./rehearsal { Rehearsal }
+import ./timeline { Item }
+
+// Each story's talk may be anything from its shortest to its longest. The lists go by position.
+pub data Leeway { shortest: List<Int>, longest: List<Int> }
+
+pub spec fn Leeway.holds(self, talks: [Int]) -> Bool {
+  @shortest.size == talks.size
+    and @longest.size == talks.size
+    and every i, talk in talks { @shortest[i] <= talk <= @longest[i] }
+}
+
+// However short its talk is, a story ends at least `lag` seconds after the first `after` stories
+// have. That's how long its tape takes to load and play, from when its channel is free.
+data Leg { is_dropped: Bool, tape: Int, after: Int = 0, lag: Int = 0 }
+
+fn Leg.airtime(self, talk: Int) -> Int {
+  if @is_dropped { 0 } else { talk + @tape }
+}
+
+pub type Outline { legs: List<Leg>, hour: Int }
+
+// `drops` says of each story whether it's dropped.
+pub fn Outline.new(rehearsal: Rehearsal, drops: [Bool]) -> Outline {
+  (now, channels) = (rehearsal.now, rehearsal.setup.channels)
+
+  // The positions of the tapes that have yet to finish, which take the channels in turn.
+  var tapes = List<Int>()
+  var legs = List<Leg>()
+  for position, slot in rehearsal.timeline.slots {
+    var leg = Leg { is_dropped: drops[position], tape: slot.item.tape }
+    if slot.start <= now {
+      leg.lag = slot.end()
+      if slot.booking is not none and slot.end() > now { tapes.push(position) }
+    } else if leg.tape > 0 and not leg.is_dropped {
+      leg.lag = slot.item.story.load_time + leg.tape
+      if tapes.size >= channels {
+        leg.after = tapes[tapes.size - channels] + 1
+      } else {
+        // It has a channel at once, and carries on with any load that it has begun.
+        leg.lag += min(slot.booking?.from else now, now)
+      }
+
+      tapes.push(position)
+    }
+
+    legs.push(leg)
+  }
+
+  Outline { legs, hour: rehearsal.setup.length() }
+}
+
+// How many seconds past the hour the programme ends, if each story has this much talk.
+pub fn Outline.over(self, talks: [Int]) -> Int {
+  var ends = List.filled(@legs.size + 1, 0)
+  for i, leg in @legs {
+    ends[i + 1] = max(ends[i] + leg.airtime(talks[i]), ends[leg.after] + leg.lag)
+  }
+
+  ends[@legs.size] - @hour
+}
+
+// A second more of talk moves the end by one second or by none. So the programme can end on any
+// second from its earliest end to its latest.
+pub fn Outline.nearest_over(self, leeway: Leeway) -> Int {
+  earliest = @over(leeway.shortest)
+  if earliest >= 0 { earliest } else { min(@over(leeway.longest), 0) }
+}
+
+fn Outline.can_end(self, shortest: [Int], longest: [Int], over: Int) -> Bool {
+  @over(shortest) <= over <= @over(longest)
+}
+
+// Gives each story the talk that ends nearest the hour, and keeps it as `items` has it if it can.
+pub fn Outline.best_talks(self, leeway: Leeway, items: [Item]) -> List<Int> {
+  proved require leeway.holds(items.map(item => item.talk))
+  claim leeway.holds(result)
+
+  over = @nearest_over(leeway)
+  var shortest = copy leeway.shortest, longest = copy leeway.longest
+
+  // The last stories are the first to be stretched, and only once every trim has been undone.
+  for i, item in items {
+    invariant leeway.holds(longest)
+
+    unstretched = min(max(item.talk, item.story.talk), longest[i])
+    longest[i] = approach(longest, i, unstretched, talks => @can_end(shortest, talks, over))
+  }
+
+  for i, item in reverse items {
+    invariant leeway.holds(longest)
+
+    longest[i] = approach(longest, i, item.talk, talks => @can_end(shortest, talks, over))
+  }
+
+  // Giving back the small trims first leaves a few large ones, which are easier to call.
+  for i in List.filled_by(items.size, i => i).sorted_by(i => longest[i] - shortest[i]) {
+    invariant leeway.holds(shortest)
+
+    shortest[i] = approach(shortest, i, longest[i], talks => @can_end(talks, longest, over))
+  }
+
+  shortest
+}
+
+// How near to `wanted` the talk at this position can go, with `will_do` still true of them all.
+fn approach(talks: [Int], position: Int, wanted: Int, will_do: fn([Int]) -> Bool) -> Int {
+  claim min(talks[position], wanted) <= result <= max(talks[position], wanted)
+
+  var good = talks[position], bad = wanted, tried = talks.list()
+  tried[position] = wanted
+  if good == wanted or will_do(tried) { return wanted }
+  while (good - bad).abs() > 1 {
+    invariant talks[position] <= good <= bad <= wanted or wanted <= bad <= good <= talks[position]
+
+    middle = (good + bad) / 2
+    tried[position] = middle
+    if will_do(tried) { good = middle } else { bad = middle }
+  }
+
+  good
+}
