@@ -34,6 +34,15 @@ test "a dropped report takes its introduction with it, and neither goes on air" 
   expect shown(tab, ".lower-third strong") == "Weather | Cup final"
 }
 
+test "a plan adds no wait that another could avoid" {
+  tab = paused_at_start()
+  click_times(tab, "+1:00", 2)
+  tab.click("Drop first")
+  expect shown(tab, ".changes .what")
+    == "Transport minister to 1:40 | Markets | And finally: sheep with its introduction"
+  expect shown(tab, ".late-tapes p, #outcome") == "With this plan: On time"
+}
+
 test "a plan warns of a tape that it would leave with no time to load" {
   tab = paused_at_start()
   click_times(tab, "+1:00", 2)
