@@ -19,7 +19,7 @@ fn allowed(was: Item) -> List<Item> {
   ways
 }
 
-data Ending { over: Int }
+data Ending { over: Int, adds_wait: Bool }
 
 // How the programme ends for each combination of `ways` to play the coming stories.
 fn endings(rehearsal: Rehearsal, spared: [Int], ways: fn(Item) -> List<Item>) -> List<Ending> {
@@ -39,7 +39,10 @@ fn endings(rehearsal: Rehearsal, spared: [Int], ways: fn(Item) -> List<Item>) ->
     }
 
     timeline = rehearsal.forecast(items)
-    Ending { over: timeline.end - 60 }
+    Ending {
+      over: timeline.end - 60,
+      adds_wait: timeline.total_wait() > rehearsal.timeline.total_wait(),
+    }
   })
 }
 
@@ -81,5 +84,8 @@ fn compare(rehearsal: Rehearsal, spared: [Int]) {
     plan = recovery.propose(rehearsal, strategy, spared)
     expect plan.outcome.over() == nearest
     expect plan.changes.is_empty() == (rehearsal.over() == nearest)
+    if plan.outcome.timeline.total_wait() > rehearsal.timeline.total_wait() {
+      expect not all.has(Ending { over: nearest, adds_wait: false })
+    }
   }
 }
