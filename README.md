@@ -18,7 +18,8 @@ It's written in Stet, whose pages are experimental, and it has been tried only i
 ## What the owner has decided
 
 - **A plan ends as near the hour as any could,** under either strategy, using the drops, restores, trims and stretches that the marks and Leave allow. Of two ends that are equally near, under beats over. If no plan beats doing nothing, none is offered, and the page says what's still to find or fill.
-- **That's promised while ten or fewer coming stories are marked as droppable.** With more, a plan may miss the nearest end, but it never ends further from the hour than doing nothing.
+- **Of the plans that end equally near, it prefers one that adds no waiting for tapes,** and that comes before Trim first or Drop first. If the nearest end needs a wait, it's offered with a warning.
+- **Those two are promised while ten or fewer coming stories are marked as droppable.** With more, a plan may miss the best choice of drops, but it never ends further from the hour than doing nothing.
 - **The first tapes are cued.** The first in the running order, one for each channel from A onward, are ready when the programme starts, however long they take to load. Once the rehearsal has started, even while it's paused on its first second, every other load takes its full time. That includes reloading a cued tape that has lost its channel.
 
 ## Using it
@@ -27,7 +28,7 @@ It's written in Stet, whose pages are experimental, and it has been tried only i
 2. **Start rehearsal.** The monitors show what's on air and next up, and the chart shows each channel loading and playing. **Extend** whoever is talking, or **Take** the next shot early. For a harder run, let live guests overrun without warning.
 3. **Recover.** When you're over or under, the page proposes trims, drops or stretches. Accept them, tell it to **Leave** a story alone, or cut and reorder by hand. A debrief follows the last story.
 
-To see a load warning, start the sample, press **+1:00** twice, and choose **Drop first**. Press `?` for the keys. In the chart, Tab picks a lane and the arrows go along it.
+To see a load warning, start the sample, press **+1:00** twice, choose **Drop first**, and press **Leave** on the sheep. Press `?` for the keys. In the chart, Tab picks a lane and the arrows go along it.
 
 ## What it decides where the brief is silent
 
@@ -35,7 +36,8 @@ To see a load warning, start the sample, press **+1:00** twice, and choose **Dro
 - Only talk can shrink or overrun. A tape has a fixed length, though Take can leave it early.
 - After the first tapes, each one gets the channel that's free first, so they alternate. After a drop or a move, a loaded tape stays where it is unless an earlier one needs its channel.
 - A tape that isn't ready puts a holding caption on air, and that wait counts in the time over or under.
-- Plans prefer a drop that makes no tape late, and never stretch a story past twice its planned length.
+- A plan "adds waiting" if the programme's waits come to more in all, so it may swap one wait for another that's no longer. It warns of that too.
+- Plans never stretch a story past twice its planned length.
 - Take lets the current second finish, so it moves the clock on by one even while paused.
 - The running order is saved in the browser. A rehearsal and its cuts aren't, so a reload ends it.
 - If another tab changes a story while it's open in the editor, Save keeps both versions, and says so.
@@ -67,7 +69,7 @@ The proofs about handlers rest on Stet's experimental model of a page, and on th
 These are only tested:
 
 - **Which channel a later tape gets, and that it starts loading as early as it can.** The waits follow from that, and so does how far an Extend, a Take or a cut moves the end. They're compared, on generated programmes and actions, with a separate gallery that counts every second (model.tests). That gallery carries out a plan from its list of changes alone.
-- **That a plan ends as near the hour as any could.** A planner that proposed nothing would meet the claims. So on tiny generated rehearsals it's compared with every allowed plan, second by second (every_plan.tests), and on full ones with every set of drops (recovery.tests). Those spare stories, and follow earlier plans, cuts, moves and takes. Which of the nearest plans each strategy picks has only examples.
+- **That a plan ends as near the hour as any could, and adds no wait that it could avoid.** A planner that proposed nothing would meet the claims. So on tiny generated rehearsals it's compared with every allowed plan, second by second (every_plan.tests), and on full ones its end is compared with every set of drops (recovery.tests). Those spare stories, and follow earlier plans, cuts, moves and takes. Which of the nearest plans each strategy picks has only examples.
 - **That Extend by… ends on the hour,** which is tried all through generated rehearsals.
 - **That a cut by hand is made at all,** and that later plans then leave its story alone.
 - **All that the page shows,** including the wording of plans and warnings, and the rows behind the playhead before and after a plan, is read back by page tests. So are which action each button and key takes, the clock, guests' overruns, the editor, saving and undo. No test hears the pips or checks the monitors' drawings.

@@ -1,7 +1,7 @@
 import json
 import test_tabs { BrowserTab, css, open_tab, wait }
 import ./helpers { click_times, open_programme, shown }
-import ./rules/examples { report }
+import ./rules/examples { report, spoken }
 import ./rules/running_order { RunningOrder, Setup }
 import ./rules/sample
 import ./rules/story { Story }
@@ -126,15 +126,26 @@ test "a whole hour that's far too full is cut to the second while the clock runs
 }
 
 // No choice of its ten drops lands, so every one of them is tried on every second.
-fn awkward_hour() -> List<Story> {
+fn unlandable_hour() -> List<Story> {
   List.filled_by(50, id => report(id, 12, 60, 30, can_drop: id % 5 == 4))
 }
 
-test "an hour of 50 stories, ten of them droppable, keeps up with the clock" {
+// Every choice of its ten drops lands, but none without a wait, which takes longest to find out.
+fn tightly_loaded_hour() -> List<Story> {
+  reports = List.filled_by(39, id => Story {
+    ..report(id, [20, 0, 20][id % 3], 60, [0, 80, 80][id % 3]),
+    shortest_talk: 0,
+  })
+
+  [report(99, 670, 60, 0)] + reports + List.filled_by(10, i => spoken(40 + i, 1, can_drop: true))
+}
+
+test "an hour of 50 stories, ten of them droppable, is replanned while the clock runs" {
   set_time_limit(120s)
-  tab = open_programme(60, awkward_hour())
+  (stories, end) = each((tightly_loaded_hour(), "On time"), (unlandable_hour(), "0:12 under"))
+  tab = open_programme(60, stories)
   for label in ["20×", "Start rehearsal", "+1:00"] { tab.click(label) }
 
   wait(3s)
-  expect shown(tab, "#clock, #outcome") == "17:01:00 | With this plan: 0:12 under"
+  expect shown(tab, "#clock, #outcome strong") == "17:01:00 | {end}"
 }

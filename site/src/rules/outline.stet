@@ -1,5 +1,6 @@
 // The programme cut down to the numbers that its timing depends on, for one choice of drops. A plan
 // has to try over a thousand such choices every second, and a whole timeline is too slow for that.
+import ./crashing { Task }
 import ./rehearsal { Rehearsal }
 import ./timeline { Item }
 
@@ -69,37 +70,67 @@ pub fn Outline.nearest_over(self, leeway: Leeway) -> Int {
   if earliest >= 0 { earliest } else { min(@over(leeway.longest), 0) }
 }
 
-fn Outline.can_end(self, shortest: [Int], longest: [Int], over: Int) -> Bool {
-  @over(shortest) <= over <= @over(longest)
+// An end, and the most that the programme may wait for tapes in all on the way to it.
+pub data Goal { over: Int, wait: Int }
+
+pub fn Outline.can_meet(self, goal: Goal, shortest: [Int], longest: [Int]) -> Bool {
+  @least_wait(goal, shortest, longest) is not none
 }
 
-// Gives each story the talk that ends nearest the hour, and keeps it as `items` has it if it can.
-pub fn Outline.best_talks(self, leeway: Leeway, items: [Item]) -> List<Int> {
+// Whatever isn't talk or tape is waiting, so the least of that goes with cutting the least talk.
+// It's none if no talks meet the goal.
+fn Outline.least_wait(self, goal: Goal, shortest: [Int], longest: [Int]) -> Int? {
+  if not (@over(shortest) <= goal.over <= @over(longest)) { return none }
+  end = @hour + goal.over
+  var tasks = List<Task>(), uncut_wait = end
+  for i, leg in @legs {
+    uncut_wait -= leg.airtime(longest[i])
+    tasks.push(Task {
+      from: i,
+      to: i + 1,
+      shortest: leg.airtime(shortest[i]),
+      longest: leg.airtime(longest[i]),
+    })
+
+    if leg.lag > 0 {
+      tasks.push(Task { from: leg.after, to: i + 1, shortest: leg.lag, longest: leg.lag })
+    }
+  }
+
+  uncut_wait + try crashing.least_cut(tasks, @legs.size, end, goal.wait - uncut_wait)
+}
+
+// Gives each story the talk that ends nearest the hour, with no more waiting than `wait` or than
+// that needs. Where there's a choice, it keeps a talk as `items` has it.
+pub fn Outline.best_talks(self, leeway: Leeway, items: [Item], wait: Int) -> List<Int> {
   proved require leeway.holds(items.map(item => item.talk))
   claim leeway.holds(result)
 
   over = @nearest_over(leeway)
   var shortest = copy leeway.shortest, longest = copy leeway.longest
+  needed = @least_wait(Goal { over, wait: @hour + over }, shortest, longest)
+    else panic("It can't wait for longer than it lasts.")
+  goal = Goal { over, wait: max(wait, needed) }
 
   // The last stories are the first to be stretched, and only once every trim has been undone.
   for i, item in items {
     invariant leeway.holds(longest)
 
     unstretched = min(max(item.talk, item.story.talk), longest[i])
-    longest[i] = approach(longest, i, unstretched, talks => @can_end(shortest, talks, over))
+    longest[i] = approach(longest, i, unstretched, talks => @can_meet(goal, shortest, talks))
   }
 
   for i, item in reverse items {
     invariant leeway.holds(longest)
 
-    longest[i] = approach(longest, i, item.talk, talks => @can_end(shortest, talks, over))
+    longest[i] = approach(longest, i, item.talk, talks => @can_meet(goal, shortest, talks))
   }
 
   // Giving back the small trims first leaves a few large ones, which are easier to call.
   for i in List.filled_by(items.size, i => i).sorted_by(i => longest[i] - shortest[i]) {
     invariant leeway.holds(shortest)
 
-    shortest[i] = approach(shortest, i, longest[i], talks => @can_end(talks, longest, over))
+    shortest[i] = approach(shortest, i, longest[i], talks => @can_meet(goal, talks, longest))
   }
 
   shortest

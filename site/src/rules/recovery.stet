@@ -1,6 +1,6 @@
 // Proposes how to get back to the top of the hour. A cut can leave a tape with no time to load, and
 // so save less than its length. That's why each one is timed with its loads, and not just added up.
-import ./outline { Leeway, Outline }
+import ./outline { Goal, Leeway, Outline }
 import ./rehearsal { Rehearsal, keeps_the_past, keeps_to_the_marks }
 import ./timeline { Item, Timeline }
 
@@ -130,9 +130,9 @@ fn best_items(rehearsal: Rehearsal, strategy: Strategy, spared: [Int]) -> List<I
 
   // Past the limit, one round may leave room for another, which shouldn't come as a second plan.
   while not draft.tries_every_choice() {
-    over = draft.over()
+    faults = draft.faults()
     draft.improve(strategy)
-    if draft.over() == over { break }
+    if draft.faults() == faults { break }
   }
 
   draft.items
@@ -169,6 +169,11 @@ fn Draft.talks(self) -> List<Int> { @items.map(item => item.talk) }
 
 fn Draft.over(self) -> Int { Outline(@rehearsal, @drops()).over(@talks()) }
 
+// The better of two plans is the one for which this is less.
+fn Draft.faults(self) -> ((Int, Bool), Bool) {
+  (miss(@over()), @forecast().total_wait() > @rehearsal.timeline.total_wait())
+}
+
 fn Draft.droppable(self) -> List<Int> { @open.filter(i => @items[i].story.can_drop) }
 
 fn Draft.tries_every_choice(self) -> Bool { @droppable().size <= most_droppable }
@@ -178,13 +183,13 @@ fn Draft.improve(edit self, strategy: Strategy) {
   var best = copy self
   if best.over() > 0 { best.cut(strategy) }
   if best.over() < 0 { best.fill() }
-  if best.over() != 0 {
+  if best.faults() != (miss(0), false) {
     var searched = copy self
     searched.search(strategy, best.drops())
-    if miss(searched.over()) < miss(best.over()) { best = searched }
+    if searched.faults() < best.faults() { best = searched }
   }
 
-  if miss(best.over()) < miss(@over()) { @items = best.items }
+  if best.faults() < @faults() { @items = best.items }
 
   // A dropped story keeps the length that it had, whatever an earlier round made of it.
   for position in @open {
@@ -302,17 +307,23 @@ spec fn Draft.permits(self, leeway: Leeway) -> Bool {
   }
 }
 
-// Takes the drops that can end nearest the hour, and the talks that get there.
+// Takes the drops that can end nearest the hour, without more waiting if any can.
 fn Draft.search(edit self, strategy: Strategy, usual_drops: [Bool]) {
   leeway = @leeway()
   choices = @choices_of_drops(usual_drops)
   overs = choices.map(drops => Outline(@rehearsal, drops).nearest_over(leeway))
   nearest = overs.min_by(miss) else panic("Keeping the drops as they are is a choice.")
-  best = List
-      .filled_by(choices.size, i => i)
-      .filter(i => overs[i] == nearest)
-      .min_by(i => @reluctance(strategy, choices[i], nearest))
-    else panic("One of them is nearest.")
+  ranked = List
+    .filled_by(choices.size, i => i)
+    .filter(i => overs[i] == nearest)
+    .map(i => (@reluctance(strategy, choices[i], nearest), i))
+    .sorted()
+
+  goal = Goal { over: nearest, wait: @rehearsal.timeline.total_wait() }
+  (_, best) = ranked.first_where(((_, i)) => {
+    Outline(@rehearsal, choices[i]).can_meet(goal, leeway.shortest, leeway.longest)
+  }) else ranked[0]
+
   @adopt(choices[best], leeway)
 }
 
@@ -353,7 +364,7 @@ fn Draft.reluctance(self, strategy: Strategy, drops: [Bool], over: Int) -> (Int,
 fn Draft.adopt(edit self, drops: [Bool], leeway: Leeway) {
   proved require @permits(leeway)
 
-  talks = Outline(@rehearsal, drops).best_talks(leeway, @items)
+  talks = Outline(@rehearsal, drops).best_talks(leeway, @items, @rehearsal.timeline.total_wait())
   for position in @open {
     @items[position].talk = talks[position]
     if @items[position].story.can_drop { @items[position].is_dropped = drops[position] }

@@ -81,6 +81,35 @@ test "but it makes a tape late if that ends nearer the hour" {
     == ([(4, -30)], 0)
 }
 
+// Trimming both introductions saves 20 seconds, but only because story 3 then waits for as long.
+test "Trim first drops a story if its trims would add a wait" {
+  stories = [
+    report(1, 10, 50, 5),
+    Story { ..report(2, 20, 60, 5), shortest_talk: 0 },
+    report(3, 0, 60, 80),
+    Story { ..report(4, 20, 60, 80), shortest_talk: 0 },
+    spoken(5, 20, can_drop: true),
+  ]
+  expect summary(propose(overrun(stories, 20), :trim_first, [])) == ([(5, -20)], 0)
+  forced = propose(overrun(stories, 20), :trim_first, [5])
+  expect summary(forced) == ([(2, -20), (4, -20)], 0) and forced.outcome.timeline.total_wait() == 20
+}
+
+// Story 5 has to load during story 2's tape and another 35 seconds of talk.
+test "a stretch covers a load that a drop would leave short" {
+  stories = [
+    report(1, 10, 80, 5),
+    report(2, 0, 20, 5),
+    spoken(3, 30, can_drop: true),
+    spoken(4, 20, shortest: 15),
+    report(5, 0, 110, 55),
+    spoken(6, 30, shortest: 25),
+  ]
+  plan = propose(overrun(stories, 12), :drop_first, [])
+  expect summary(plan) == ([(3, -30), (4, 15), (6, 3)], 0)
+  expect plan.outcome.timeline.total_wait() == 0
+}
+
 test "a wait that can't be avoided counts against the saving" {
   plan = propose(overrun(tight(), 23), :trim_first, [])
   expect plan.outcome.timeline.total_wait() == 0
@@ -208,11 +237,17 @@ fn check_plan(rehearsal: Rehearsal, strategy: Strategy, spared: [Int]) {
 
   expect over.abs() <= rehearsal.over().abs()
   expect plan.changes.is_empty() == (over == rehearsal.over())
-  if strategy == :trim_first and over_when_trimmed(rehearsal, spared) <= 0 <= rehearsal.over() {
-    expect over == 0 and not plan.changes.any(change => change.item.is_dropped)
+  added_wait = plan.outcome.timeline.total_wait() - rehearsal.timeline.total_wait()
+  trimmed = played_with(rehearsal, spared, item => Item { ..item, talk: item.story.shortest_talk })
+  if strategy == :trim_first and trimmed.end <= rehearsal.setup.length() <= rehearsal.timeline.end {
+    expect over == 0
+
+    // It drops a story only to avoid a wait that the trims would add.
+    if plan.changes.any(change => change.item.is_dropped) {
+      expect added_wait <= 0 and trimmed.total_wait() > rehearsal.timeline.total_wait()
+    }
   }
 
-  added_wait = plan.outcome.timeline.total_wait() - rehearsal.timeline.total_wait()
   expect over == rehearsal.over() + plan.changes.sum(change => change.seconds()) + added_wait
   expect plan.changes.all(change => change.seconds() != 0 and not spared.has(change.item.story.id))
 
@@ -230,16 +265,12 @@ fn loses_a_load(rehearsal: Rehearsal, outcome: Rehearsal) -> Bool {
   }
 }
 
-fn over_when(rehearsal: Rehearsal, spared: [Int], change: fn(Item) -> Item) -> Int {
+fn played_with(rehearsal: Rehearsal, spared: [Int], change: fn(Item) -> Item) -> Timeline {
   items = rehearsal.timeline.items().map(item => {
     if spared.has(item.story.id) { item } else { change(item) }
   })
 
-  rehearsal.forecast(items).end - 60 * rehearsal.setup.minutes
-}
-
-fn over_when_trimmed(rehearsal: Rehearsal, spared: [Int]) -> Int {
-  over_when(rehearsal, spared, item => Item { ..item, talk: item.story.shortest_talk })
+  rehearsal.forecast(items)
 }
 
 // Tries each set of drops at its shortest and its longest. every_plan.tests tries what's between.
@@ -247,11 +278,13 @@ fn nearest_over(rehearsal: Rehearsal, spared: [Int]) -> Int {
   ids = rehearsal.to_come().filter(slot => slot.item.story.can_drop).map(slot => slot.item.story.id)
   var nearest = rehearsal.over()
   for set in 0..(1 << ids.size) {
-    ends = [false, true].map(is_long => over_when(rehearsal, spared, item => Item {
-      ..item,
-      talk: if is_long { most_talk(item) } else { item.story.shortest_talk },
-      is_dropped: ids.find(item.story.id) is some(bit) and (set >> bit) % 2 == 1,
-    }))
+    ends = [false, true].map(
+      is_long => played_with(rehearsal, spared, item => Item {
+        ..item,
+        talk: if is_long { most_talk(item) } else { item.story.shortest_talk },
+        is_dropped: ids.find(item.story.id) is some(bit) and (set >> bit) % 2 == 1,
+      }).end - 60 * rehearsal.setup.minutes
+    )
 
     over = 0.clamp(ends[0], ends[1])
     if over.abs() < nearest.abs() or over == -nearest.abs() { nearest = over }

@@ -48,6 +48,9 @@ test "a plan warns of a tape that it would leave with no time to load" {
   click_times(tab, "+1:00", 2)
   expect shown(tab, ".late-tapes p") == ""
   tab.click("Drop first")
+  tab.click("Leave And finally: sheep alone")
+  expect shown(tab, ".changes .what")
+    == "Transport minister to 1:30 | Markets | News in brief | Weather to 0:55 | Goodbye to 0:15"
   figures = "Channel A needs 1:00 and gets 0:45, so viewers wait 0:15."
   expect shown(tab, ".late-tapes p")
     == "With this plan, Cup final would have no time to load. {figures}"

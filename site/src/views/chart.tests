@@ -48,14 +48,15 @@ test "the chart draws the overrun, the plan and a late load to scale" {
   tab = paused_at_start()
   click_times(tab, "+1:00", 2)
   tab.click("Drop first")
+  tab.click("Leave And finally: sheep alone")
   tab.click("Wind on")
   expect shown(tab, ".ruler span") == "18:00 | 17:55 | 17:50 | 17:45"
   expect seconds_covered(tab, ".playhead") == "0-140"
   expect seconds_covered(tab, "#programme-lane .block:last-child") == "990-1020"
-  expect seconds_covered(tab, "#plan-lane .block:last-child") == "865-900"
+  expect seconds_covered(tab, "#plan-lane .block:last-child") == "885-900"
   tab.click("Accept plan")
-  expect seconds_covered(tab, "#channel-0 .late") == "655-715"
-  expect seconds_covered(tab, "#programme-lane .part-wait") == "700-715"
+  expect seconds_covered(tab, "#channel-0 .late") == "625-685"
+  expect seconds_covered(tab, "#programme-lane .part-wait") == "670-685"
   expect shown(tab, "#channel-0 .part-tape") == "Storm hits the coast | Empty offices | Cup final"
 }
 
