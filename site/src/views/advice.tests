@@ -60,6 +60,17 @@ test "a plan warns of a tape that it would leave with no time to load" {
   expect shown(tab, "#over, #story-10 .waits, #story-10 .length") == "On time | + wait 0:15 | 1:40"
 }
 
+test "a plan takes back its own padding before it cuts anything else" {
+  tab = paused_at_start()
+  for label in ["Drop first", "+0:05"] { tab.click(label) }
+
+  expect shown(tab, ".changes span") == "Drop | Markets | −0:25 | Stretch | Goodbye to 0:50 | +0:20"
+  for label in ["Accept plan", "+0:05", each("Drop first", "Trim first")] { tab.click(label) }
+
+  expect shown(tab, ".changes span, #outcome")
+    == "Trim | Goodbye to 0:45 | −0:05 | With this plan: On time"
+}
+
 test "a story can be kept out of the plan, and let back in" {
   tab = paused_at_start()
   tab.click("+0:20")
