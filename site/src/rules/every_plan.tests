@@ -19,6 +19,12 @@ fn allowed(was: Item) -> List<Item> {
   ways
 }
 
+// Every way to take back some or none of a stretch.
+fn unpadded(was: Item) -> List<Item> {
+  padding = if was.is_dropped { 0 } else { max(was.talk - was.story.talk, 0) }
+  List.filled_by(padding + 1, seconds => Item { ..was, talk: was.talk - seconds })
+}
+
 data Ending { over: Int, adds_wait: Bool }
 
 // How the programme ends for each combination of `ways` to play the coming stories.
@@ -76,16 +82,33 @@ test "no plan that's allowed is better than the one that's offered" (seed: u64) 
   }
 }
 
+test "nor is any after a plan has been accepted, and the programme has overrun again" (seed: u64) {
+  set_time_limit(240s)
+  var rng = random.new(seed)
+  var rehearsal = tiny_rehearsal(edit rng)
+  for _ in 0..3 {
+    rehearsal = recovery.propose(rehearsal, Strategy.all[rng.below(2)], []).outcome
+    rehearsal.extend(1 + rng.below(3))
+    compare(rehearsal, List.filled_by(rng.below(2), _ => rng.below(7)))
+  }
+}
+
 fn compare(rehearsal: Rehearsal, spared: [Int]) {
   all = endings(rehearsal, spared, was => allowed(was))
   distance = all.map(it => it.over.abs()).min() else panic("Doing nothing is allowed.")
   nearest = if all.any(it => it.over == -distance) { -distance } else { distance }
+  unpadding_lands =
+    endings(rehearsal, spared, was => unpadded(was)).has(Ending { over: 0, adds_wait: false })
   for strategy in Strategy.all {
     plan = recovery.propose(rehearsal, strategy, spared)
     expect plan.outcome.over() == nearest
     expect plan.changes.is_empty() == (rehearsal.over() == nearest)
     if plan.outcome.timeline.total_wait() > rehearsal.timeline.total_wait() {
       expect not all.has(Ending { over: nearest, adds_wait: false })
+    }
+
+    if unpadding_lands {
+      expect plan.changes.all(change => unpadded(change.was).has(change.item))
     }
   }
 }
