@@ -126,6 +126,7 @@ fn best_items(rehearsal: Rehearsal, strategy: Strategy, spared: [Int]) -> List<I
     .filled_by(items.size, i => i)
     .filter(i => i >= rehearsal.reached() and not spared.has(items[i].story.id))
   var draft = Draft { rehearsal, items, open }
+  if draft.land_by_unstretching() { return draft.items }
   draft.improve(strategy)
 
   // Past the limit, one round may leave room for another, which shouldn't come as a second plan.
@@ -177,6 +178,19 @@ fn Draft.faults(self) -> ((Int, Bool), Bool) {
 fn Draft.droppable(self) -> List<Int> { @open.filter(i => @items[i].story.can_drop) }
 
 fn Draft.tries_every_choice(self) -> Bool { @droppable().size <= most_droppable }
+
+// Takes back stretches, if that's enough to land and adds no waiting. Returns whether it is.
+fn Draft.land_by_unstretching(edit self) -> Bool {
+  shortest = List.filled_by(@items.size, i => {
+    if @open.has(i) { min(@items[i].talk, @items[i].story.talk) } else { @items[i].talk }
+  })
+
+  leeway = Leeway { shortest, longest: @talks() }
+  goal = Goal { over: 0, wait: @rehearsal.timeline.total_wait() }
+  if not Outline(@rehearsal, @drops()).can_meet(goal, leeway.shortest, leeway.longest) { return false }
+  @adopt(@drops(), leeway)
+  true
+}
 
 // Takes the strategy's usual plan, unless a search finds a better one or neither helps.
 fn Draft.improve(edit self, strategy: Strategy) {
