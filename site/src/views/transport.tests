@@ -1,5 +1,6 @@
 import test_tabs { open_tab, wait }
-import ../helpers { click_times, paused_at_start, shown }
+import ../helpers { click_times, open_programme, paused_at_start, shown }
+import ../rules/examples { spoken }
 
 with test_tabs
 
@@ -54,11 +55,45 @@ test "a programme that's over runs past the hour, and can be rehearsed afresh" {
   expect shown(tab, ".clocks dd") == "17:45:00 | 15:00 | On time"
 }
 
-test "going back to planning forgets the rehearsal" {
+test "going back to planning forgets the rehearsal, but only if she agrees" {
   tab = paused_at_start()
   tab.click("+0:20")
   tab.click("Back to planning")
+  expect shown(tab, "#over") == "0:20 over"
+  tab.click("Cancel")
+  wait(5s)
+  expect shown(tab, "#clock, #over, .play") == "17:45:00 | 0:20 over | Resume"
+  tab.click("Back to planning")
+  tab.click("End rehearsal")
   expect shown(tab, "#over") == "On time" and tab.is_visible("Start rehearsal")
+}
+
+test "a rehearsal runs on behind the question, and no shortcut reaches it" {
+  tab = open_tab("/")
+  for label in ["Start rehearsal", "Back to planning"] { tab.click(label) }
+
+  wait(2.5s)
+  for key in ["p", "e", "escape"] { tab.press(key) }
+
+  wait(2s)
+  expect shown(tab, "#clock, #over, .play") == "17:45:04 | On time | Pause"
+}
+
+test "from the debrief, going back to planning asks nothing" {
+  tab = open_programme(1, [spoken(1, 60)])
+  for label in ["Start rehearsal", "Wind on", "Back to planning"] { tab.click(label) }
+
+  expect shown(tab, ".play, dialog") == "Start rehearsal"
+}
+
+test "the question still stands if the rehearsal ends behind it" {
+  (answer, play) = each(("Cancel", "Rehearse again"), ("End rehearsal", "Start rehearsal"))
+  tab = open_programme(1, [spoken(1, 5)])
+  for label in ["Start rehearsal", "Back to planning"] { tab.click(label) }
+
+  wait(6s)
+  tab.click(answer)
+  expect shown(tab, ".play") == play
 }
 
 test "a guest who overruns is announced, and slows the clock" {
