@@ -16,6 +16,11 @@ import ./views/transport { Transport }
 // No handler can get around the rule about the playhead by throwing the rehearsal away.
 claim never uses playhead.abandon except [rundown.BackToPlanning]
 
+// A rehearsal isn't saved, so one that's unfinished goes only if the producer agrees.
+claim before playhead.abandon() {
+  if playhead.run is some(run) and run.now < run.timeline.end { dialog.confirm returned true }
+}
+
 // Undo doesn't outlast a reload, so the producer's own running order goes only if she agrees.
 claim before desk.replace_order(_) {
   desk.has_own_work returned false or dialog.confirm returned true
