@@ -12,7 +12,7 @@ It's written in Stet, whose pages are experimental, and it has been tried only i
 
 1. **Does "can shrink" also mean "can stretch"?** Today it lets a plan double a read or a live segment. The alternative is a mark of its own.
 2. **Should a back-time count a wait for a late tape?** Today it counts the wait as it stands. A later start can shorten that wait, so a story can start on its back-time and the programme still miss the hour. The alternative is to leave waits out, which is wrong whenever one happens.
-3. **Should unfinished work be kept?** Today a reload loses a rehearsal, a half-written story and the Undo history. Back to planning ends a rehearsal, and Escape closes the editor, without asking. The alternatives are to ask first, or to save them.
+3. **Should unfinished work be kept?** Today a reload loses a rehearsal, a half-written story and the Undo history. Escape closes the editor without asking. The alternatives are to ask first, or to save them.
 
 ## What the owner has decided
 
@@ -21,6 +21,7 @@ It's written in Stet, whose pages are experimental, and it has been tried only i
 - **Those two are promised while ten or fewer coming stories are marked as droppable.** With more, a plan may miss the best choice of drops, but it never ends further from the hour than doing nothing.
 - **Padding goes first.** If taking back stretches from coming stories is enough to land, and adds no waiting, the plan does only that, under either strategy.
 - **The first tapes are cued.** The first in the running order, one for each channel from A onward, are ready when the programme starts, however long they take to load. Once the rehearsal has started, even while it's paused on its first second, every other load takes its full time. That includes reloading a cued tape that has lost its channel.
+- **Back to planning asks first** while a rehearsal is unfinished. Saying no leaves it running or paused, as it was. From the debrief it doesn't ask.
 
 ## Using it
 
@@ -50,7 +51,7 @@ These are proved for every call that returns. It isn't proved that no call panic
 | Rule | What's proved | Where |
 |-|-|-|
 | A recovery plan changes nothing behind the playhead | After a plan, a cut by hand or a move, every story that has started keeps its place, times, lengths and channel. That includes the one on air. | rehearsal, recovery, gallery |
-| Nothing else does either | Whatever a handler or the clock does to a rehearsal, the playhead never goes back, each second that has gone out keeps its shot, and no tape is given a load that began in the past. That covers handlers that are added later. Only Back to planning can throw away an unfinished rehearsal. | rehearsal, playhead, and app.stet |
+| Nothing else does either | Whatever a handler or the clock does to a rehearsal, the playhead never goes back, each second that has gone out keeps its shot, and no tape is given a load that began in the past. That covers handlers that are added later. Only Back to planning can throw away an unfinished rehearsal, and only after a yes. | rehearsal, playhead, and app.stet |
 | Extend and Take change one length | Extend adds just the seconds asked for to the talk on air. Take removes just the seconds of the talk or tape that hadn't gone out. The story keeps its start, channel and load, and no other story's talk or tape changes. | rehearsal |
 | A move only reorders | A coming story goes to the coming place that's asked for, and the others keep their order. None is lost, doubled or cut. Any other move changes nothing. | rehearsal |
 | Cuts keep to the producer's marks | A plan or a cut by hand never drops a story that isn't marked, trims one below its shortest length, or shortens a tape. A cut by hand changes no story but the one that was chosen. The planner never makes a plan that would be refused. | rehearsal, recovery, gallery |

@@ -147,6 +147,7 @@ test "a new rehearsal spares nothing" {
   tab.click("+0:20")
   tab.click("Leave Transport minister alone")
   tab.click("Back to planning")
+  tab.click("End rehearsal")
   tab.click("Start rehearsal")
   tab.click("+0:20")
   expect shown(tab, ".changes .what") == "Transport minister to 1:40"

@@ -22,6 +22,7 @@ test "undo waits until the rehearsal is over" {
   tab.press("p")
   tab.press("ctrl+z")
   tab.click("Back to planning")
+  tab.click("End rehearsal")
   expect shown(tab, "#over") == "0:30 under"
   tab.press("ctrl+z")
   expect shown(tab, "#over") == "On time"

@@ -1,6 +1,7 @@
 // The running order, with each story's times.
 import icons { Icon }
 import extra/sortable { Sortable }
+import widgets/dialog
 import ../state/gallery
 import ./debrief { AsRunLog }
 import ./planning_buttons { PlanningButtons }
@@ -31,7 +32,23 @@ pub view Rundown() {
 }
 
 view BackToPlanning() {
-  <button class="small" on.click={gallery.stop()}>
+  action go_back() {
+    skip if running
+
+    if gallery.is_on_air {
+      agrees = await dialog.confirm(
+        "End this rehearsal?",
+        detail: "Its overruns and cuts will be lost. Your running order stays as you planned it.",
+        accept: "End rehearsal",
+        is_destructive: true,
+      )
+      if not agrees { return }
+    }
+
+    gallery.stop()
+  }
+
+  <button class="small" on.click={go_back()}>
     <Icon name={icons.arrow_left}/>"Back to planning"
   </button>
 }

@@ -38,6 +38,7 @@ test "another tab's edit clears Undo, and doesn't disturb a rehearsal" {
   wait(1s)
   expect shown(tab, "#over") == "0:25 under"
   tab.click("Back to planning")
+  tab.click("End rehearsal")
   expect shown(tab, "#over") == "0:55 under" and tab.is_disabled("Undo")
 }
 
@@ -72,6 +73,7 @@ test "a move in rehearsal stays ahead of the playhead, and isn't saved" {
 
   expect first_titles(tab) == "Headlines | Harbour master | Storm hits the coast"
   tab.click("Back to planning")
+  tab.click("End rehearsal")
   expect first_titles(tab) == "Headlines | Storm hits the coast | Harbour master"
 }
 
