@@ -60,6 +60,13 @@ test "the chart draws the overrun, the plan and a late load to scale" {
   expect shown(tab, "#channel-0 .part-tape") == "Storm hits the coast | Empty offices | Cup final"
 }
 
+test "on a phone, the first time is inside the chart's panel" {
+  tab = open_tab("/")
+  tab.resize(390, 800)
+  expect tab.bounding_box(css(".ruler span", text: "17:45")).x
+    >= tab.bounding_box(css(".chart")).x + 1.0
+}
+
 test "the keyboard can find out how long a later tape takes to load" {
   tab = paused_at_start()
   tab.focus("Trim Goodbye")
