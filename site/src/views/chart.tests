@@ -1,5 +1,6 @@
 import test_tabs { BrowserTab, css, open_tab, wait }
-import ../helpers { click_times, paused_at_start, shown, start_and_pause }
+import ../helpers { click_times, open_programme, paused_at_start, shown, start_and_pause }
+import ../rules/examples { spoken }
 
 with test_tabs
 
@@ -65,6 +66,24 @@ test "on a phone, the first time is inside the chart's panel" {
   tab.resize(390, 800)
   expect tab.bounding_box(css(".ruler span", text: "17:45")).x
     >= tab.bounding_box(css(".chart")).x + 1.0
+}
+
+test "the times are inside the panel and clear of each other, at any width and length" {
+  set_time_limit(120s)
+  (minutes, talk) = each((1, 60), (5, 200), (15, 900), (31, 1860), (60, 3600), (1, 3600))
+  tab = open_programme(minutes, [spoken(1, talk), spoken(2, talk / 2)])
+  for width in [320, 390, 679, 680, 1100] {
+    tab.resize(width, 800)
+    panel = tab.bounding_box(css(".chart"))
+
+    // They run from right to left, and the panel's border is a pixel wide.
+    var right = panel.x + panel.width - 1.0
+    for time in tab.texts(css(".ruler span")) {
+      box = tab.bounding_box(css(".ruler span", text: time))
+      expect panel.x + 1.0 <= box.x and box.x + box.width <= right
+      right = box.x
+    }
+  }
 }
 
 test "the keyboard can find out how long a later tape takes to load" {
