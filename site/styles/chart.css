@@ -19,7 +19,16 @@
 }
 
 .ruler .track { height: 16px; background: none }
-.ruler span { position: absolute; translate: -50%; color: var(--dim); font-size: 11px }
+
+/* A time is centred on its second, unless that would push it out of the panel. */
+.ruler span {
+  position: absolute;
+  left: max(var(--at), 1em - var(--names));
+  translate: -50%;
+  color: var(--dim);
+  font-size: 11px;
+}
+
 .ruler span:first-child { color: #fff; font-weight: 700 }
 
 .block {

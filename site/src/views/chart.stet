@@ -46,7 +46,7 @@ view Ruler() {
   <div class="track">
     for count in 0..=@setup.length() / @step {
       second = @setup.length() - count * @step
-      <span class="time" style.left="{percent(second)}%">
+      <span class="time" style.--at="{percent(second)}%">
         {@setup.clock(second).first_bytes(5)}
       </span>
     }
