@@ -79,10 +79,15 @@ view Form(original: Story?, initial: StoryForm) {
       <input type="checkbox" checked={edit @form.can_drop}/>
       if @is_report { "It can be dropped, with its introduction" } else { "It can be dropped" }
     </label>
-    <label>
-      <input type="checkbox" checked={edit @form.can_shrink}/>
-      if @is_report { "Its introduction can shrink" } else { "It can shrink" }
-    </label>
+    <div>
+      <label>
+        <input type="checkbox" aria-describedby="stretch-note" checked={edit @form.can_shrink}/>
+        if @is_report { "Its introduction can shrink" } else { "It can shrink" }
+      </label>
+      <small id="stretch-note" class="muted">
+        if not @is_report { "This also lets a plan stretch it to twice its length." }
+      </small>
+    </div>
     if @form.can_shrink {
       <div class="fields">
         <Entry

@@ -22,6 +22,15 @@ test "a new report goes last, with its lengths and its marks" {
   expect shown(tab, "#over, #story-14 .time") == "1:02 over | 1:02 | 18:00:00 | 17:58:58"
 }
 
+test "the editor says that a read or a live segment that can shrink can also be stretched" {
+  tab = open_tab("/")
+  tab.click(each("Edit Headlines", "Edit Weather"))
+  note = "This also lets a plan stretch it to twice its length."
+  expect tab.is_visible(note)
+  tab.type("Kind", "Taped report")
+  expect not tab.is_visible(note)
+}
+
 test "a mistake is pointed out, and a form that's abandoned changes nothing" {
   tab = open_tab("/")
   tab.click("Edit Weather")
