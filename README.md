@@ -8,12 +8,6 @@ It's written in Stet, whose pages are experimental, and it has been tried only i
     stet test           # runs the tests
     stet prove          # proves the claims
 
-## Questions for the owner
-
-1. **Does "can shrink" also mean "can stretch"?** Today it lets a plan double a read or a live segment. The alternative is a mark of its own.
-2. **Should a back-time count a wait for a late tape?** Today it counts the wait as it stands. A later start can shorten that wait, so a story can start on its back-time and the programme still miss the hour. The alternative is to leave waits out, which is wrong whenever one happens.
-3. **Should unfinished work be kept?** Today a reload loses a rehearsal, a half-written story and the Undo history. Escape closes the editor without asking. The alternatives are to ask first, or to save them.
-
 ## What the owner has decided
 
 - **A plan ends as near the hour as any could,** under either strategy, using the drops, restores, trims and stretches that the marks and Leave allow. Of two ends that are equally near, under beats over. If no plan beats doing nothing, none is offered, and the page says what's still to find or fill.
@@ -22,6 +16,9 @@ It's written in Stet, whose pages are experimental, and it has been tried only i
 - **Padding goes first.** If taking back stretches from coming stories is enough to land, and adds no waiting, the plan does only that, under either strategy.
 - **The first tapes are cued.** The first in the running order, one for each channel from A onward, are ready when the programme starts, however long they take to load. Once the rehearsal has started, even while it's paused on its first second, every other load takes its full time. That includes reloading a cued tape that has lost its channel.
 - **Back to planning asks first** while a rehearsal is unfinished. Saying no leaves it running or paused, as it was. From the debrief it doesn't ask.
+- **"Can shrink" also lets a plan stretch** a read or a live segment to twice its planned length, and the editor says so.
+- **A back-time counts waits as they stand.** A later start can shorten a wait, so a story can start on its back-time and the programme still miss the hour.
+- **A reload loses** a rehearsal, a half-written story and Undo. Escape closes the editor without asking.
 
 ## Using it
 
@@ -38,9 +35,11 @@ To see a load warning, start the sample, press **+1:00** twice, choose **Drop fi
 - After the first tapes, each one gets the channel that's free first, so they alternate. After a drop or a move, a loaded tape stays where it is unless an earlier one needs its channel.
 - A tape that isn't ready puts a holding caption on air, and that wait counts in the time over or under.
 - A plan "adds waiting" if the programme's waits come to more in all, so it may swap one wait for another that's no longer. It warns of that too.
-- Plans never stretch a story past twice its planned length.
+- Where those rules leave a choice, Trim first drops a story only if trims aren't enough, and Drop first trims only if drops aren't. Time is filled by undoing cuts, and then by stretching from the last story backward.
+- A dropped tape loses its load. So if a plan drops one and still misses the hour, a second plan may follow that brings it back with a wait.
 - Take lets the current second finish, so it moves the clock on by one even while paused.
-- The running order is saved in the browser. A rehearsal and its cuts aren't, so a reload ends it.
+- The running order is saved in the browser.
+- The clock runs on while Back to planning waits for its answer.
 - If another tab changes a story while it's open in the editor, Save keeps both versions, and says so.
 - Clear all stories and Load the sample ask first, unless the running order is empty or is just the sample.
 
