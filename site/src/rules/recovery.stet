@@ -157,7 +157,7 @@ spec fn is_within_limits(item: Item, was: Item) -> Bool {
     and (was.story.can_drop or not item.is_dropped)
 }
 
-fn longest_talk(was: Item) -> Int {
+spec fn longest_talk(was: Item) -> Int {
   can_stretch = was.story.shortest_talk < was.story.talk and was.story.kind != :report
   max(was.talk, if can_stretch { 2 * was.story.talk } else { was.story.talk })
 }
@@ -170,7 +170,7 @@ fn Draft.talks(self) -> List<Int> { @items.map(item => item.talk) }
 
 fn Draft.over(self) -> Int { Outline(@rehearsal, @drops()).over(@talks()) }
 
-// The better of two plans is the one for which this is less.
+// How far it misses the hour, and then whether it adds waiting. A better plan's faults are less.
 fn Draft.faults(self) -> ((Int, Bool), Bool) {
   (miss(@over()), @forecast().total_wait() > @rehearsal.timeline.total_wait())
 }
@@ -187,7 +187,10 @@ fn Draft.land_by_unstretching(edit self) -> Bool {
 
   leeway = Leeway { shortest, longest: @talks() }
   goal = Goal { over: 0, wait: @rehearsal.timeline.total_wait() }
-  if not Outline(@rehearsal, @drops()).can_meet(goal, leeway.shortest, leeway.longest) { return false }
+  if not Outline(@rehearsal, @drops()).can_meet(goal, leeway.shortest, leeway.longest) {
+    return false
+  }
+
   @adopt(@drops(), leeway)
   true
 }
@@ -299,19 +302,14 @@ fn Draft.lengthen(edit self, position: Int, longest: Int) {
 fn Draft.leeway(self) -> Leeway {
   claim @permits(result)
 
-  was = @rehearsal.timeline.items()
-  Leeway {
-    shortest: List.filled_by(was.size, i => if @open.has(i) {
-      was[i].story.shortest_talk
-    } else {
-      was[i].talk
-    }),
-    longest: List.filled_by(was.size, i => if @open.has(i) {
-      longest_talk(was[i])
-    } else {
-      was[i].talk
-    }),
-  }
+  ranges = List.filled_by(@items.size, i => {
+    Item { story, talk, .. } = @rehearsal.timeline.slots[i].item
+    if not @open.has(i) { return (talk, talk) }
+    times = if story.can_shrink() and story.kind != :report { 2 } else { 1 }
+    (story.shortest_talk, max(talk, times * story.talk))
+  })
+
+  Leeway { shortest: ranges.map(range => range.0), longest: ranges.map(range => range.1) }
 }
 
 spec fn Draft.permits(self, leeway: Leeway) -> Bool {
