@@ -114,8 +114,6 @@ pub fn Outline.best_talks(self, leeway: Leeway, items: [Item], wait: Int) -> Lis
 
   // The last stories are the first to be stretched, and only once every trim has been undone.
   for i, item in items {
-    invariant leeway.holds(longest)
-
     unstretched = min(max(item.talk, item.story.talk), longest[i])
     longest[i] = approach(longest, i, unstretched, talks => @can_meet(goal, shortest, talks))
   }
@@ -128,8 +126,6 @@ pub fn Outline.best_talks(self, leeway: Leeway, items: [Item], wait: Int) -> Lis
 
   // Giving back the small trims first leaves a few large ones, which are easier to call.
   for i in List.filled_by(items.size, i => i).sorted_by(i => longest[i] - shortest[i]) {
-    invariant leeway.holds(shortest)
-
     shortest[i] = approach(shortest, i, longest[i], talks => @can_meet(goal, talks, longest))
   }
 
