@@ -234,8 +234,10 @@ fn Timeline.append(edit self, item: Item, booking: Booking?) {
   @slots.push(slot)
 }
 
-fn Timeline.has_room_for(self, booking: Booking) -> Bool {
-  @slots.all(slot => not slot.is_on(booking.channel) or slot.end() <= booking.from)
+spec fn Timeline.has_room_for(self, booking: Booking) -> Bool {
+  every slot in @slots {
+    if slot.is_on(booking.channel) { slot.exact_end() <= booking.from }
+  }
 }
 
 // When a channel will have played all that's booked on it.
@@ -295,7 +297,10 @@ fn Timeline.best_booking(
   // A load can't be begun in the past.
   claim result.from >= now or loaded.get(coming[0].story.id) == result
 
-  if loaded.get(coming[0].story.id) is some(booking) and @has_room_for(booking) { return booking }
+  if loaded.get(coming[0].story.id) is some(booking)
+      and not @slots.any(slot => slot.is_on(booking.channel) and slot.end() > booking.from) {
+    return booking
+  }
 
   // If a loaded tape has to be thrown out, it's the one that's needed last.
   channel = List.filled_by(channels, i => i).min_by(it => {
