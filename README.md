@@ -35,7 +35,7 @@ To see a load warning, start the sample, press **+1:00** twice, choose **Drop fi
 - After the first tapes, each one gets the channel that's free first, so they alternate. After a drop or a move, a loaded tape stays where it is unless an earlier one needs its channel.
 - A tape that isn't ready puts a holding caption on air, and that wait counts in the time over or under.
 - A plan "adds waiting" if the programme's waits come to more in all, so it may swap one wait for another that's no longer. It warns of that too.
-- Where those rules leave a choice, Trim first drops a story only if trims aren't enough, and Drop first trims only if drops aren't. Time is filled by undoing cuts, and then by stretching from the last story backward.
+- Where the owner's rules leave a choice, Trim first drops a story only if trims aren't enough, and Drop first trims only if drops aren't. Time is filled by undoing cuts, and then by stretching from the last story backward.
 - A dropped tape loses its load. So if a plan drops one and still misses the hour, a second plan may follow that brings it back with a wait.
 - Take lets the current second finish, so it moves the clock on by one even while paused.
 - The running order is saved in the browser.
@@ -79,6 +79,8 @@ A saved running order is checked at run time, as it's read. If it repeats an id 
 ## The code
 
 site/src/rules has the plain types and functions, site/src/state the saved order and the rehearsal under way, and site/src/views the page. saved/ records the layout of what's saved.
+
+In rules/, recovery.stet makes the plans. It times its choices with outline.stet, a quick copy of the timeline's arithmetic, so a change to how tapes get channels belongs in both. outline.tests compares them.
 
 It uses Stet's look, icons, sortable, data_table, undo, dialog, menus, toasts, tooltips, shortcuts and list_keys. These parts were left:
 
