@@ -20,6 +20,16 @@ It's written in Stet, whose pages are experimental, and it has been tried only i
 - **A back-time counts waits as they stand.** A later start can shorten a wait, so a story can start on its back-time and the programme still miss the hour.
 - **A reload loses** a rehearsal, a half-written story and Undo. Escape closes the editor without asking.
 
+### Fixed starts
+
+- **Any story that can't be dropped may have a "Must start at" time,** after the programme's start and before the hour. It keeps its distance from the hour when the settings change.
+- **No fixed story starts before its time.** If it's reached early, a holding caption fills the gap. That *hold* counts in the time over or under, but isn't waiting for a tape. Channels go on loading through it, Next up skips it, Extend and Take do nothing, and Wind on goes to its end. Once it begins, the story counts as on air.
+- **One that's reached late starts late,** and nothing is cut off. The same goes if fixed times are out of order, or the settings leave one before the programme's start.
+- **Each fixed story begins a new *part* of the programme.** A part's *deadline* is the next fixed story's time, or the hour for the last part. A back-time counts from its own part's deadline.
+- **A plan takes the parts in order, from the one on air.** It brings each as near its deadline as the part's own stories allow, given what it does to earlier parts, and leaves alone a part that it can't bring nearer. The rules above about plans apply to each part as if its deadline were the hour, and so does the limit of ten.
+- **The first deadline whose result a plan changes comes nearer,** or goes from late to equally early. So a plan may end further from the hour, but only to bring a fixed start nearer.
+- **Extend by… is offered only for the part on air,** and lands that part.
+
 ## Using it
 
 1. **Arrange** presenter reads, taped reports and live segments by dragging them. Edit one to mark that it can shrink or be dropped. Each shows when it starts and, until then, its *back-time*: when it has to start for the programme to end on the hour, if any waits for tapes stay as they are. **Programme** sets the hour, the length, and two to four channels.
