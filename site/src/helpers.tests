@@ -23,6 +23,13 @@ pub fn open_programme(minutes: Minutes, stories: [Story]) -> BrowserTab {
   tab
 }
 
+// Types a story's fixed start into the editor, and presses Save.
+pub fn fix_start(tab: BrowserTab, title: Str, time: Str) {
+  tab.click("Edit {title}")
+  tab.type("Must start at", time)
+  tab.click("Save")
+}
+
 pub fn click_times(tab: BrowserTab, label: Str, times: Int) {
   for _ in 0..times { tab.click(label) }
 }

@@ -21,6 +21,11 @@ pub fn Setup.clock(self, second: Int) -> Text {
 
 pub fn Setup.top_of_hour(self) -> Text { @clock(@length()) }
 
+// How long it is from a time of day until the bulletin next comes round.
+pub fn Setup.before_hour(self, time_of_day: Int) -> Int {
+  (@hour * timecode.seconds_per_hour - time_of_day).floor_mod(timecode.seconds_per_day)
+}
+
 pub type RunningOrder { pub setup: Setup, pub readonly stories: List<Story> }
   // allow(slow-guard): An hour of news has a few dozen stories.
   claim every later in 0..@stories.size {

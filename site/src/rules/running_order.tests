@@ -40,3 +40,11 @@ test "a saved order reads back, unless it has been damaged" {
   expect json.try_decode<RunningOrder>(saved.replace(`"id":3`, `"id":1`)) is none
   expect json.try_decode<RunningOrder>(saved.replace(`"tape":60`, `"tape":0`)) is none
 }
+
+test "an order that was saved before starts could be fixed opens with none" {
+  story = `{"id":1,"kind":"presenter","title":"Read 1","caption":"","picture":"globe","talk":10,`
+    + `"shortest_talk":10,"tape":0,"load_time":0,"can_drop":true}`
+  saved = `{"setup":{"hour":18,"minutes":15,"channels":2},"stories":[` + story + `]}`
+  expect json.try_decode<RunningOrder>(saved)
+    == RunningOrder(Setup {}, [spoken(1, 10, can_drop: true)])
+}

@@ -41,8 +41,11 @@ pub data Story {
   // How long a channel takes to load the tape.
   load_time: Length = 0,
   can_drop: Bool = false,
+  // If its start is fixed, this is how long before the hour that is.
+  fixed_before_hour: Length? = none,
 }
   where shortest_talk <= talk
+    and (fixed_before_hour is none or not can_drop)
     and if kind == :report { tape > 0 } else { shortest_talk > 0 and tape == 0 }
 
 pub Story is Json

@@ -1,4 +1,5 @@
 // A story as it's typed into the editor, which may not make sense yet.
+import ./running_order { Setup }
 import ./story { Kind, Picture, Story }
 import ./timecode { Length }
 
@@ -13,9 +14,10 @@ pub data StoryForm {
   tape: Text = "1:30",
   load_time: Text = "0:30",
   can_drop: Bool = false,
+  fixed_start: Text = "",
 }
 
-pub type Field = title | talk | shortest_talk | tape | load_time
+pub type Field = title | talk | shortest_talk | tape | load_time | fixed_start
 pub data Mistake { field: Field, message: Text }
 
 pub fn StoryForm.new(kind: Kind) -> StoryForm { StoryForm { kind, talk: usual_talk(kind) } }
@@ -26,7 +28,7 @@ table usual_talk(kind: Kind) -> Str {
   :interview => "2:00"
 }
 
-pub fn StoryForm.from_story(story: Story) -> StoryForm {
+pub fn StoryForm.from_story(story: Story, setup: Setup) -> StoryForm {
   Story { kind, title, caption, picture, can_drop, .. } = story
   var form = StoryForm {
     kind,
@@ -47,11 +49,20 @@ pub fn StoryForm.from_story(story: Story) -> StoryForm {
     form.load_time = timecode.length(story.load_time)
   }
 
+  if story.fixed_before_hour is some(seconds) {
+    form.fixed_start = setup.clock(setup.length() - seconds)
+  }
+
   form
 }
 
 // A field that doesn't apply to this story is ignored, whatever was left in it.
-pub fn StoryForm.to_story(self, id: Int) -> Story {
+pub fn StoryForm.to_story(self, id: Int, setup: Setup) -> Story {
+  // A fixed start that's saved is inside the programme.
+  claim if succeeds and result.fixed_before_hour is some(seconds) {
+    0 < seconds < 60 * setup.minutes
+  }
+
   if @title.is_blank() {
     fail Mistake { field: :title, message: "Give the story a title." }
   }
@@ -72,7 +83,33 @@ pub fn StoryForm.to_story(self, id: Int) -> Story {
     load_time: if is_report { read_length(:load_time, @load_time, 0) } else { 0 },
     shortest_talk: if @can_shrink { read_shortest(@shortest_talk, least_talk, talk) } else { talk },
     can_drop: @can_drop,
+    fixed_before_hour: @read_fixed_start(setup),
   }
+}
+
+fn StoryForm.read_fixed_start(self, setup: Setup) -> Length? {
+  if @fixed_start.is_blank() { return none }
+  time = timecode.parse_time_of_day(@fixed_start) else fail Mistake {
+    field: :fixed_start,
+    message: "Enter a time on the gallery clock, such as {setup.clock(setup.length() / 2)}.",
+  }
+
+  seconds = setup.before_hour(time)
+  if not (0 < seconds < setup.length()) {
+    fail Mistake {
+      field: :fixed_start,
+      message: "Enter a time after {setup.clock(0)} and before {setup.top_of_hour()}.",
+    }
+  }
+
+  if @can_drop {
+    fail Mistake {
+      field: :fixed_start,
+      message: "A story that can be dropped can't have a fixed start.",
+    }
+  }
+
+  seconds
 }
 
 fn read_length(field: Field, typed: Str, least: Int) -> Length {

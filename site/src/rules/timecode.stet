@@ -1,7 +1,7 @@
 // Reads and writes times. Every time in this program is a whole number of seconds.
 
 pub const seconds_per_hour = 3600
-const seconds_per_day = 24 * seconds_per_hour
+pub const seconds_per_day = 24 * seconds_per_hour
 
 // Nothing in a news hour is planned to last longer than the hour.
 pub type Length = Int where 0 <= it <= seconds_per_hour
@@ -36,7 +36,22 @@ pub fn parse_length(typed: Str) -> Length? {
   (first, rest) = typed.trim().cut(':')
   leading = try Length.of(try first.parse_digits(10))
   after_colon = rest else return leading
-  seconds = try after_colon.parse_digits(10)
-  if after_colon.size != 2 or seconds >= 60 { return none }
-  Length.of(leading * 60 + seconds)
+  Length.of(leading * 60 + try parse_sixtieths(after_colon))
+}
+
+// Reads a time of day that's typed as "17:52:45" or "17:52", as seconds after midnight.
+pub fn parse_time_of_day(typed: Str) -> Int? {
+  (first, rest) = typed.trim().cut(':')
+  (second, third) = (try rest).cut(':')
+  hours = try first.parse_digits(10)
+  if first.size > 2 or hours >= 24 { return none }
+  hours * seconds_per_hour
+    + 60 * (try parse_sixtieths(second))
+    + (try parse_sixtieths(third else "00"))
+}
+
+// Minutes or seconds that follow a colon have two digits.
+fn parse_sixtieths(digits: Str) -> Int? {
+  number = try digits.parse_digits(10)
+  if digits.size == 2 and number < 60 { number } else { none }
 }

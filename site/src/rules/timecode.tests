@@ -25,3 +25,28 @@ test "a length that's unclear or longer than an hour is refused" {
 test "every length reads back as it was written" {
   for seconds in 0..=3600 { expect parse_length(length(seconds)) == seconds }
 }
+
+test "a time of day can be typed with or without its seconds" {
+  expect parse_time_of_day(" 17:52:45 ") == 17 * 3600 + 52 * 60 + 45
+  expect parse_time_of_day("5:52") == 5 * 3600 + 52 * 60
+}
+
+test "a time of day that no clock shows is refused" {
+  typed = each(
+    "",
+    "17",
+    "17:",
+    "17:52:",
+    ":52:45",
+    "17:5:45",
+    "17:52:4",
+    "17:60:00",
+    "17:52:60",
+    "24:00:00",
+    "-1:52:45",
+    "17:52:45:00",
+    "17.52.45",
+    "9223372036854775807:00:00",
+  )
+  expect parse_time_of_day(typed) is none
+}

@@ -12,7 +12,7 @@ data Opened { story: Story?, form: StoryForm }
 var opened: Opened? = none
 
 pub fn open(story: Story) {
-  @opened = Opened { story, form: StoryForm.from_story(story) }
+  @opened = Opened { story, form: StoryForm.from_story(story, desk.order.setup) }
 }
 
 pub fn open_new(kind: Kind) { @opened = Opened { story: none, form: StoryForm(kind) } }
@@ -35,7 +35,7 @@ view Form(original: Story?, initial: StoryForm) {
   live is_report = @form.kind == :report
 
   fn save() {
-    story = @form.to_story(original?.id else desk.order.unused_id()) catch found {
+    story = @form.to_story(original?.id else desk.order.unused_id(), desk.order.setup) catch found {
       @mistake = found
       Window.focus("field-{found.field.name}")
       return
@@ -98,6 +98,13 @@ view Form(original: Story?, initial: StoryForm) {
         />
       </div>
     }
+    <Entry
+      field={:fixed_start}
+      label="Must start at"
+      text={edit @form.fixed_start}
+      mistake={@mistake}
+      placeholder="Any time, or hh:mm:ss on the gallery clock"
+    />
     <footer>
       <button type="button" on.click={@opened = none}>"Cancel"</button>
       <button class="primary">"Save"</button>
@@ -123,7 +130,7 @@ view Choices(edit kind: Kind, edit picture: Picture) {
   </div>
 }
 
-view Entry(field: Field, label: Str, edit text: Text, mistake: Mistake?) {
+view Entry(field: Field, label: Str, edit text: Text, mistake: Mistake?, ...input) {
   <div>
     <label>
       {label}
@@ -133,6 +140,7 @@ view Entry(field: Field, label: Str, edit text: Text, mistake: Mistake?) {
         aria-invalid={mistake?.field == field}
         aria-describedby="mistake-{field.name}"
         value={edit @text}
+        ...
       />
     </label>
     if mistake is some(found) and found.field == field {

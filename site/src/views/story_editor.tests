@@ -1,5 +1,5 @@
 import test_tabs { BrowserTab, open_tab, role, wait }
-import ../helpers { shown }
+import ../helpers { fix_start, shown }
 
 with test_tabs
 
@@ -85,4 +85,40 @@ test "two tabs that edit the same story keep both versions" {
   expect first.is_visible(
     "Another tab changed the running order, so Goodnight was added at the end."
   )
+}
+
+test "a fixed start is refused outside the programme, or for a story that can be dropped" {
+  (title, time, reason) = each(
+    ("Empty offices", "17:45:00", "Enter a time after 17:45:00 and before 18:00:00."),
+    ("Empty offices", "18:00:00", "Enter a time after 17:45:00 and before 18:00:00."),
+    ("Empty offices", "17:61:00", "Enter a time on the gallery clock, such as 17:52:30."),
+    ("Markets", "17:52:20", "A story that can be dropped can't have a fixed start."),
+  )
+  tab = open_tab("/")
+  fix_start(tab, title, time)
+  expect shown(tab, "#mistake-fixed_start") == reason and tab.is_focused("Must start at")
+  tab.press("escape")
+  expect tab.is_disabled("Undo")
+}
+
+fn fixed_start_in_editor(tab: BrowserTab) -> Text {
+  tab.click("Edit Empty offices")
+  time = tab.value("Must start at")
+  tab.click("Cancel")
+  time
+}
+
+test "a fixed start is saved, follows the hour, and can be emptied and brought back" {
+  tab = open_tab("/")
+  fix_start(tab, "Empty offices", "17:52:45")
+  tab.reload()
+  expect fixed_start_in_editor(tab) == "17:52:45"
+  tab.click("Programme")
+  tab.type("Bulletin at", "00:00")
+  tab.click("Programme")
+  expect fixed_start_in_editor(tab) == "23:52:45"
+  fix_start(tab, "Empty offices", "")
+  expect fixed_start_in_editor(tab) == ""
+  tab.click("Undo")
+  expect fixed_start_in_editor(tab) == "23:52:45"
 }
