@@ -1,4 +1,4 @@
-import ./examples { interview, spoken }
+import ./examples { fixed, interview, spoken }
 import ./running_order { RunningOrder, Setup }
 
 test "a guest overruns once, halfway through, however fast the clock is wound" {
@@ -9,4 +9,12 @@ test "a guest overruns once, halfway through, however fast the clock is wound" {
   expect (rehearsal.now, rehearsal.over()) == (40, 25)
   expect advance(edit rehearsal, edit pending, 999) is none
   expect (rehearsal.now, rehearsal.over()) == (85, 25)
+}
+
+test "a guest whose start is fixed overruns while talking, and not during the hold" {
+  guest = fixed(interview(2, 20), 20)
+  var rehearsal = Rehearsal(RunningOrder(Setup { minutes: 1 }, [spoken(1, 10), guest]))
+  var pending: List<Overrun> = [Overrun { story: guest, seconds: 25 }]
+  expect advance(edit rehearsal, edit pending, 999) is not none
+  expect (rehearsal.now, rehearsal.over()) == (50, 25)
 }

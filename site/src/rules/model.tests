@@ -11,10 +11,14 @@ import ./story { Story }
 data Remaining { story: Story, talk: Int, tape: Int, load: Int, is_dropped: Bool = false }
 
 // The first story in the queue is on air.
-data Gallery { queue: List<Remaining>, channels: Int, now: Int = 0 }
+data Gallery { queue: List<Remaining>, channels: Int, hour: Int, now: Int = 0 }
 
 fn Gallery.on_air(self) -> (Int, Part)? {
   first = try @queue.first()
+  if first.story.fixed_before_hour is some(seconds) and @hour - @now > seconds {
+    return (first.story.id, :hold)
+  }
+
   part: Part = if first.talk > 0 { :talk } else if first.load > 0 { :wait } else { :tape }
   (first.story.id, part)
 }
@@ -80,7 +84,7 @@ fn Gallery.follow(edit self, step: Step, on_screen: Rehearsal) {
     :take_next => {
       if part == :talk { @queue[0].talk = 1 }
       if part == :tape { @queue[0].tape = 1 }
-      if part != :wait { @tick() }
+      if part is some(:talk | :tape) { @tick() }
     }
     :toggle_drop(at) => if 0 < at < @queue.size and @queue[at].story.can_drop {
       @queue[at].is_dropped = not @queue[at].is_dropped
@@ -113,6 +117,17 @@ test "they still agree through a long run of a full programme" (seed: u64) {
   compare(order, List.filled_by(60, _ => steps.random_step(edit rng)))
 }
 
+test "and through one that has fixed starts" (seed: u64) {
+  var rng = random.new(seed)
+  order = steps.with_fixed_starts(steps.random_order(edit rng), edit rng)
+  compare(
+    order,
+    List
+      .filled_by(60, _ => steps.random_step(edit rng))
+      .filter(step => step is not :accept_plan(..)),
+  )
+}
+
 fn compare(order: RunningOrder, history: [Step]) {
   channels = order.setup.channels
   var rehearsal = Rehearsal(order)
@@ -123,7 +138,7 @@ fn compare(order: RunningOrder, history: [Step]) {
     load: story.load_time,
   })
 
-  var gallery = Gallery { queue, channels }
+  var gallery = Gallery { queue, channels, hour: 60 * order.setup.minutes }
   gallery.cue_first_tapes()
   for step in history {
     earlier = copy rehearsal

@@ -2,17 +2,19 @@
 import ./story { Story }
 import ./timeline { Slot, Timeline }
 
-pub type Part = talk | wait | tape
+pub type Part = hold | talk | wait | tape
 
 // One unbroken shot, which is on air from the second `from` until just before `to`.
 pub data Shot { position: Size, story: Story, part: Part, channel: Size?, from: Int, to: Int }
 
-// A story is its talk, then any wait, and then its tape, each for just its own length.
+// A story is any hold, its talk, any wait, and then its tape, each for just its own length.
 pub spec fn exact_part_at(slot: Slot, second: Int) -> Part? {
   elapsed = second - slot.start
   talk = if slot.item.is_dropped { 0 } else { slot.item.talk }
   if elapsed < 0 or elapsed >= slot.exact_length() { return none }
-  if elapsed < talk { :talk } else if elapsed < talk + slot.exact_wait() { :wait } else { :tape }
+  begun = elapsed - slot.exact_hold()
+  if begun < 0 { return :hold }
+  if begun < talk { :talk } else if begun < talk + slot.exact_wait() { :wait } else { :tape }
 }
 
 // Which part of this story is going out during a second, if any is.
@@ -20,20 +22,23 @@ pub fn part_at(slot: Slot, second: Int) -> Part? {
   claim result == exact_part_at(slot, second)
 
   if not (slot.start <= second < slot.end()) { return none }
+  if second < slot.talk_start() { return :hold }
   if second < slot.talk_end() { :talk } else if second < slot.tape_start() { :wait } else { :tape }
 }
 
 // The shot is the whole of one part of one story, so the monitors count down to the right second.
 pub spec fn is_shot_of(shot: Shot, timeline: Timeline) -> Bool {
   slot = timeline.slots.get(shot.position) else return false
-  talk_end = slot.start + slot.item.talk
+  talk_start = slot.start + slot.exact_hold()
+  talk_end = talk_start + slot.item.talk
   tape_start = talk_end + slot.exact_wait()
   not slot.item.is_dropped
     and shot.story == slot.item.story
     and shot.channel == slot.booking?.channel
     and shot.from < shot.to
     and match shot.part {
-      :talk => shot.from == slot.start and shot.to == talk_end
+      :hold => shot.from == slot.start and shot.to == talk_start
+      :talk => shot.from == talk_start and shot.to == talk_end
       :wait => shot.from == talk_end and shot.to == tape_start
       :tape => shot.from == tape_start and shot.to == tape_start + slot.item.tape
     }
@@ -56,7 +61,8 @@ pub fn shot_at(timeline: Timeline, second: Int) -> Shot? {
 
     part = part_at(slot, second) else continue
     (from, to) = match part {
-      :talk => (slot.start, slot.talk_end())
+      :hold => (slot.start, slot.talk_start())
+      :talk => (slot.talk_start(), slot.talk_end())
       :wait => (slot.talk_end(), slot.tape_start())
       :tape => (slot.tape_start(), slot.end())
     }

@@ -4,7 +4,7 @@ import ./timeline { Item }
 // The third tape starts loading at 60, and is ready at 92, which is 12 seconds after it's due.
 fn crowded() -> Timeline {
   stories = [report(1, 10, 50, 4), report(2, 0, 15, 10), report(3, 5, 40, 32), report(4, 8, 10, 4)]
-  Timeline(stories.map(story => Item(story)), 2)
+  Timeline(stories.map(story => Item(story)), 2, 180)
 }
 
 test "the shots cover the programme, and a part with no length isn't one" {

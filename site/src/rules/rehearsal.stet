@@ -12,6 +12,7 @@ pub type Rehearsal {
 }
   // Every tape is on one of the channels that the programme has.
   claim @timeline.fits_in(@setup.channels)
+  claim @timeline.hour == 60 * @setup.minutes
   claim @timeline.repeats_no_story()
   claim @timeline.loads_promptly(@now)
   claim 0 <= @now <= @timeline.end
@@ -79,17 +80,30 @@ pub fn Rehearsal.new(order: RunningOrder) -> Rehearsal {
   claim result.timeline.cues_first_tapes(order.setup.channels)
 
   items = order.stories.map(story => Item(story))
-  Rehearsal { setup: order.setup, timeline: Timeline(items, order.setup.channels) }
+  Rehearsal {
+    setup: order.setup,
+    timeline: Timeline(items, order.setup.channels, order.setup.length()),
+  }
 }
 
 pub fn Rehearsal.is_finished(self) -> Bool { @now >= @timeline.end }
 
 pub fn Rehearsal.on_air(self) -> Shot? { playout.shot_at(@timeline, @now) }
 
+// Whatever has been pressed, all that goes out of a fixed story before its time is its hold, and a
+// hold is never on air at any other time.
+pub proof fn no_fixed_story_starts_early(rehearsal: Rehearsal, second: Int) {
+  claim if playout.shot_at(rehearsal.timeline, second) is some(shot) {
+    (shot.part == :hold)
+      == (shot.story.fixed_before_hour is some(seconds)
+        and second < 60 * rehearsal.setup.minutes - seconds)
+  }
+}
+
 // The channel that the on-air monitor names is shown playing that tape, or still loading it if the
 // viewers are waiting, and the two count down to the same second.
 pub proof fn the_channel_agrees_with_the_monitor(rehearsal: Rehearsal) {
-  claim if rehearsal.on_air() is some(shot) and shot.part != :talk {
+  claim if rehearsal.on_air() is some(shot) and shot.part is :wait | :tape {
     shot.channel is some(channel)
       and playout.job_at(rehearsal.timeline, channel, rehearsal.now) is some(job)
       and job.story == shot.story
@@ -98,7 +112,7 @@ pub proof fn the_channel_agrees_with_the_monitor(rehearsal: Rehearsal) {
   }
 }
 
-// The next shot that anyone means to show, so never a wait.
+// The next shot that anyone means to show, so never a hold or a wait.
 pub fn Rehearsal.next_up(self) -> Shot? {
   claim (result is not none) == (@on_air() is some(shot) and shot.to < @timeline.end)
   claim if result is some(next) and @on_air() is some(shot) {
@@ -117,16 +131,20 @@ pub fn Rehearsal.opening_shot(self) -> Shot? {
 }
 
 fn Rehearsal.shot_meant_at(self, second: Int) -> Shot? {
-  shot = try playout.shot_at(@timeline, second)
+  first = try playout.shot_at(@timeline, second)
+  shot = if first.part == :hold { try playout.shot_at(@timeline, first.to) } else { first }
   if shot.part == :wait { playout.shot_at(@timeline, shot.to) } else { shot }
 }
 
-// The shot isn't a wait, and nothing comes between `second` and it but its own wait.
+// The shot isn't a hold or a wait, and nothing comes between `second` and it but its own story's.
 spec fn is_first_meant_from(shot: Shot, timeline: Timeline, second: Int) -> Bool {
-  shot.part != :wait
+  slot = timeline.slots.get(shot.position) else return false
+  shot.part is :talk | :tape
     and playout.is_shot_of(shot, timeline)
-    and (shot.from == second
-      or (shot.part == :tape and shot.from == second + timeline.slots[shot.position].exact_wait()))
+    and second <= shot.from
+    and every between in second..shot.from {
+      playout.exact_part_at(slot, between) is some(:hold | :wait)
+    }
 }
 
 // How many seconds past the hour the programme will end. It's negative if the programme is under.
@@ -172,7 +190,8 @@ pub fn Rehearsal.late_tapes(self) -> List<Slot> {
 // Its load ends after its introduction does, and hasn't ended yet.
 spec fn is_late(slot: Slot, now: Int) -> Bool {
   slot.booking is some(booking)
-    and booking.from + slot.item.story.load_time > max(slot.start + slot.item.talk, now)
+    and booking.from + slot.item.story.load_time
+      > max(slot.start + slot.exact_hold() + slot.item.talk, now)
 }
 
 // The tapes that would be late in `outcome`, but for those that are just as late already.
@@ -224,13 +243,13 @@ pub fn Rehearsal.extend(edit self, seconds: Size) {
   @timeline = @timeline_from(shot.position, items)
 }
 
-pub fn Rehearsal.can_take(self) -> Bool { @on_air() is some(shot) and shot.part != :wait }
+pub fn Rehearsal.can_take(self) -> Bool { @on_air()?.part is some(:talk | :tape) }
 
 // Cuts to the next shot. The second that's going out finishes first, so a shot that has been seen
 // never vanishes from the record.
 pub fn Rehearsal.take_next(edit self) {
   // The shot loses just the seconds that hadn't gone out.
-  claim if old @on_air() is some(shot) and shot.part != :wait {
+  claim if old @on_air() is some(shot) and shot.part is :talk | :tape {
     @now == old @now + 1
       and if shot.part == :talk {
         retimes(old self, self, shot.position, @now - shot.to, 0)
@@ -247,7 +266,7 @@ pub fn Rehearsal.take_next(edit self) {
   match shot.part {
     :talk => items[shot.position].talk = aired
     :tape => items[shot.position].tape = aired
-    :wait => return
+    :hold | :wait => return
   }
 
   @timeline = @timeline_from(shot.position, items)

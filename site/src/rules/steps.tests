@@ -53,6 +53,24 @@ pub fn random_order(edit rng: Rng) -> RunningOrder {
   order
 }
 
+// Fixes one to three stories, mostly within `spread` seconds of when they're reached. The others
+// may be out of order, or before the programme's start.
+pub fn with_fixed_starts(
+  take order: RunningOrder,
+  edit rng: Rng,
+  spread: Int = 15,
+) -> RunningOrder {
+  for _ in 0..=rng.below(3) {
+    slot = Rehearsal(order).timeline.slots[rng.below(order.stories.size)]
+    length = order.setup.length()
+    near = length - slot.start + rng.below(2 * spread + 1) - spread
+    before_hour = if near <= 0 or rng.below(8) == 0 { 1 + rng.below(length + 10) } else { near }
+    _ = order.save(examples.fixed(slot.item.story, before_hour), slot.item.story)
+  }
+
+  order
+}
+
 pub fn random_ids(edit rng: Rng) -> List<Few> { List.filled_by(rng.below(4), _ => rng.below(10)) }
 
 pub fn random_step(edit rng: Rng) -> Step {

@@ -19,25 +19,42 @@ pub data Booking { channel: Size, from: Int }
 
 pub fn channel_name(channel: Int) -> Str { ["A", "B", "C", "D"][channel] }
 
-// An item's place in time. Its talk comes first, then any wait for its tape to load, then the tape.
-pub data Slot { item: Item, start: Int, booking: Booking? }
+// An item's place in time, from the second that it's reached. If it's fixed, it's held from then
+// until it's `due`. Next comes its talk, then any wait for its tape to load, and then the tape.
+pub data Slot { item: Item, start: Int, due: Int?, booking: Booking? }
 
 // The claims have these definitions of their own, so that a slip in the code's sums can't change
-// both. A wait is whatever is left of the load when the introduction ends.
+// both.
+pub spec fn Slot.exact_hold(self) -> Int {
+  if @due is some(due) and due > @start and not @item.is_dropped { due - @start } else { 0 }
+}
+
+// A wait is whatever is left of the load when the introduction ends.
 pub spec fn Slot.exact_wait(self) -> Int {
   booking = @booking else return 0
   talk = if @item.is_dropped { 0 } else { @item.talk }
-  max(booking.from + @item.story.load_time - @start - talk, 0)
+  max(booking.from + @item.story.load_time - @start - @exact_hold() - talk, 0)
 }
 
 pub spec fn Slot.exact_length(self) -> Int {
-  @exact_wait() + if @item.is_dropped { 0 } else { @item.talk + @item.tape }
+  @exact_hold() + @exact_wait() + if @item.is_dropped { 0 } else { @item.talk + @item.tape }
 }
 
 pub spec fn Slot.exact_end(self) -> Int { @start + @exact_length() }
 
+pub fn Slot.talk_start(self) -> Int {
+  if @item.is_dropped { @start } else { max(@start, @due else @start) }
+}
+
+// For how long the viewers look at a holding caption because the story was reached early.
+pub fn Slot.hold(self) -> Int {
+  claim result == @exact_hold()
+
+  @talk_start() - @start
+}
+
 pub fn Slot.talk_end(self) -> Int {
-  if @item.is_dropped { @start } else { @start + @item.talk }
+  if @item.is_dropped { @start } else { @talk_start() + @item.talk }
 }
 
 pub fn Slot.loaded_at(self) -> Int? { (try @booking).from + @item.story.load_time }
@@ -63,15 +80,27 @@ pub fn Slot.length(self) -> Int {
   claim result == @exact_length()
   claim @item.is_dropped or @start + result == @tape_start() + @item.tape
 
-  @item.airtime() + @wait()
+  @hold() + @item.airtime() + @wait()
 }
 
 pub fn Slot.is_on(self, channel: Int) -> Bool {
   @booking is some(booking) and booking.channel == channel
 }
 
-pub type Timeline { pub readonly slots: List<Slot> = [], pub readonly end: Int = 0 }
-  // Each story starts on the very second that those before it have used up.
+// `hour` is the second at which the bulletin is due.
+pub type Timeline {
+  pub readonly hour: Int,
+  pub readonly slots: List<Slot> = [],
+  pub readonly end: Int = 0,
+}
+  // A story is due at a time just if it's fixed, and that time keeps its distance from the hour.
+  claim every slot in @slots {
+    match slot.item.story.fixed_before_hour {
+      some(seconds) => slot.due is some(due) and due + seconds == @hour
+      none => slot.due is none
+    }
+  }
+  // Each story is reached on the very second that those before it have used up.
   claim every i, slot in @slots { slot.start == @slots[..i].sum(it => it.exact_length()) }
   claim @end == @slots.sum(it => it.exact_length())
   claim every slot in @slots { slot.exact_end() <= @end }
@@ -143,13 +172,13 @@ pub spec fn Timeline.cues_first_tapes(self, channels: Int) -> Bool {
   }
 }
 
-pub fn Timeline.new(items: [Item], channels: ChannelCount) -> Timeline {
-  claim result.slots.size == items.size
+pub fn Timeline.new(items: [Item], channels: ChannelCount, hour: Int) -> Timeline {
+  claim result.slots.size == items.size and result.hour == hour
   claim every i, item in items { result.slots[i].item == item }
   claim result.fits_in(channels) and result.loads_promptly(0)
   claim result.cues_first_tapes(channels)
 
-  var timeline = Timeline {}, tapes = 0
+  var timeline = Timeline { hour }, tapes = 0
   for i, item in items {
     invariant tapes == timeline.slots.count(it => it.booking is not none)
     invariant timeline.fits_in(min(tapes, channels))
@@ -183,7 +212,7 @@ pub fn Timeline.revised(
   channels: ChannelCount,
 ) -> Timeline {
   require kept <= @slots.size
-  claim result.slots.size == kept + items.size
+  claim result.slots.size == kept + items.size and result.hour == @hour
   claim every i in 0..kept { result.slots[i] == @slots[i] }
   claim every i, item in items { result.slots[kept + i].item == item }
   claim (result.slots.get(kept)?.start else result.end) == (@slots.get(kept)?.start else @end)
@@ -222,14 +251,15 @@ pub fn Timeline.revised(
 fn Timeline.first(self, count: Size) -> Timeline {
   require count <= @slots.size
 
-  Timeline { slots: @slots[..count], end: @slots.get(count)?.start else @end }
+  Timeline { hour: @hour, slots: @slots[..count], end: @slots.get(count)?.start else @end }
 }
 
 fn Timeline.append(edit self, item: Item, booking: Booking?) {
   proved require (booking is not none) == item.needs_channel()
   proved require if booking is some(it) { @has_room_for(it) }
 
-  slot = Slot { item, start: @end, booking }
+  due = item.story.fixed_before_hour.map(seconds => @hour - seconds)
+  slot = Slot { item, start: @end, due, booking }
   @end = slot.end()
   @slots.push(slot)
 }

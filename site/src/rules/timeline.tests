@@ -1,7 +1,7 @@
-import ./examples { report, spoken }
+import ./examples { fixed, report, spoken }
 
 fn planned(stories: [Story], channels: ChannelCount = 2) -> Timeline {
-  Timeline(stories.map(story => Item(story)), channels)
+  Timeline(stories.map(story => Item(story)), channels, 180)
 }
 
 // Lists each booking as its channel and the second that it starts loading.
@@ -57,4 +57,12 @@ test "a tape that jumps the queue throws out the one that's needed last" {
 
 test "every channel that a programme can have has a name of its own" (channels: ChannelCount) {
   expect Set.of(List.filled_by(channels, channel => "{channel_name(channel)}")).size == channels
+}
+
+test "a fixed story is held if it's reached early, and starts late if it's reached late" {
+  (before_hour, hold) = each((159, 1), (160, 0), (161, 0), (600, 0))
+  timeline = planned([spoken(1, 20), fixed(spoken(2, 30), before_hour), spoken(3, 10)])
+  expect timeline.slots.map(slot => slot.hold()) == [0, hold, 0]
+  expect timeline.slots.map(slot => slot.talk_start()) == [0, 20 + hold, 50 + hold]
+  expect (timeline.end, timeline.total_wait()) == (60 + hold, 0)
 }

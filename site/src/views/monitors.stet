@@ -74,6 +74,7 @@ view Bulletin() {
 view Source(shot: Shot) {
   <span class="source">
     match (shot.part, shot.story.kind) {
+      (:hold, _) => "Holding caption"
       (:talk, :report) => "Introduction"
       (:talk, kind) => "{kind.label}"
       (:wait, _) => "Waiting for tape"

@@ -1,7 +1,7 @@
 import json
 import test_tabs { open_tab, wait }
 import ../helpers { click_times, open_programme, paused_at_start, shown, start_and_pause }
-import ../rules/examples { report }
+import ../rules/examples { fixed, report, spoken }
 import ../rules/running_order { RunningOrder, Setup }
 
 with test_tabs
@@ -49,4 +49,30 @@ test "the bulletin follows the last story" {
   expect shown(tab, ".screen strong") == "The bulletin | Goodbye"
   tab.click("Wind on")
   expect shown(tab, "#on-air .caption-card p > *") == "The bulletin | Due at 18:00:00"
+}
+
+// The third tape loads from 0:10 to 0:45, and is due at 0:30 with no introduction.
+test "Next up skips a hold, and a wait that follows it" {
+  tab = open_programme(1, [
+    report(1, 0, 10, 5), report(2, 0, 10, 5), fixed(report(3, 0, 15, 35), 30),
+  ])
+  start_and_pause(tab)
+  for on_air in [
+    "Tape on channel B | 0:10 left",
+    "Holding caption | 0:10 left",
+    "Waiting for tape | 0:15 left",
+  ] {
+    tab.click("Wind on")
+    expect shown(tab, "#on-air footer span") == on_air
+    expect shown(tab, "#next-up strong, #next-up footer span")
+      == "Report 3 | Tape on channel A | 0:15"
+  }
+}
+
+test "a programme whose first story is fixed opens on a hold" {
+  tab = open_programme(1, [fixed(spoken(1, 45), 45)])
+  expect shown(tab, "#next-up strong, #next-up footer span") == "Read 1 | Presenter read | 0:45"
+  start_and_pause(tab)
+  expect shown(tab, "#over, #on-air strong, #on-air footer span")
+    == "On time | Please stand by | Holding caption | 0:15 left"
 }

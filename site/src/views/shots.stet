@@ -17,7 +17,9 @@ fn guest_of(story: Story) -> Face { Face.all[1 + story.id.floor_mod(Face.all.siz
 pub view ShotPicture(shot: Shot) {
   live story = shot.story
 
-  if shot.part == :wait {
+  if shot.part == :hold {
+    <Card title="Please stand by" detail="The programme continues shortly" has_bars/>
+  } else if shot.part == :wait {
     <Card title="Please stand by" detail="The tape is still loading" has_bars/>
   } else {
     <svg viewBox="0 0 320 180" aria-hidden="true">
