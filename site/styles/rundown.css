@@ -81,6 +81,7 @@
   font-size: 10.5px;
 }
 
+.details .fixed-start { color: var(--foreground) }
 .details .mark { color: #6fd6d0 }
 
 .rundown .scroller { border-radius: 0 0 10px 10px }

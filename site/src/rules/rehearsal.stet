@@ -154,13 +154,17 @@ pub fn Rehearsal.over(self) -> Int {
   @timeline.end - @setup.length()
 }
 
-// When the story at this position has to start, for it and all that follows to end on the hour.
+// When the story at this position has to start, for its part to end on its deadline.
 // That takes each wait as it stands, though another start might change it.
 pub fn Rehearsal.back_time(self, position: Size) -> Int {
   require position < @timeline.slots.size
-  claim result + @timeline.slots[position..].sum(slot => slot.exact_length()) == 60 * @setup.minutes
+  spec deadline = @timeline.deadline_after(position)
+  claim result
+      + @timeline.slots[position..deadline.position].sum(slot => slot.exact_length())
+      - @timeline.slots[position].exact_hold()
+    == deadline.due
 
-  @timeline.slots[position].start - @over()
+  @timeline.slots[position].talk_start() - @timeline.deadline_after(position).over
 }
 
 // How many stories the playhead has reached, which includes the one that's on air.

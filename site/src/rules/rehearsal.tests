@@ -1,4 +1,4 @@
-import ./examples { interview, report, spoken }
+import ./examples { fixed, interview, report, spoken }
 
 // Three minutes: a live segment until 60, a report until 140 with its tape from 80, and a read.
 fn three_minutes() -> Rehearsal {
@@ -101,4 +101,13 @@ test "a report that's dropped and brought back has to load all over again" {
   expect rehearsal.tries(1, item => item.is_dropped = false)
   expect rehearsal.timeline.slots[1].booking?.from == 50
   expect rehearsal.over() == 15
+}
+
+// Story 2 is due at 100, and story 4 at 70, which is out of order.
+test "a back-time counts from its own part's deadline, and leaves out its hold" {
+  stories = [spoken(1, 60), fixed(spoken(2, 20), 80), spoken(3, 10), fixed(spoken(4, 40), 110)]
+  rehearsal = Rehearsal(RunningOrder(Setup { minutes: 3 }, stories))
+  expect List.filled_by(4, i => rehearsal.back_time(i)) == [40, 40, 60, 140]
+  expect List.filled_by(5, i => rehearsal.timeline.deadline_at(i)?.over)
+    == [none, -40, none, 60, -10]
 }

@@ -25,6 +25,12 @@ pub fn over_or_under(over: Int) -> Text {
   "{length(over.abs())} {if over > 0 { "over" } else { "under" }}"
 }
 
+// Says how far from its time a fixed story is reached, such as "0:15 early".
+pub fn early_or_late(over: Int) -> Text {
+  if over == 0 { return "on time" }
+  "{length(over.abs())} {if over > 0 { "late" } else { "early" }}"
+}
+
 // Writes the time of day that's this many seconds after midnight, or before it if it's negative.
 pub fn time_of_day(seconds: Int) -> Text {
   today = seconds.floor_mod(seconds_per_day)

@@ -2,6 +2,7 @@ test "lengths are written as minutes and seconds" {
   expect [0, 9, 65, 3600].map(length) == ["0:00", "0:09", "1:05", "60:00"]
   expect [-61, 0, 1].map(signed) == ["−1:01", "0:00", "+0:01"]
   expect [-1, 0, 61].map(over_or_under) == ["0:01 under", "On time", "1:01 over"]
+  expect [-1, 0, 61].map(early_or_late) == ["0:01 early", "on time", "1:01 late"]
 }
 
 test "the time of day wraps round midnight" {

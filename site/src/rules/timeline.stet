@@ -202,6 +202,44 @@ pub fn Timeline.items(self) -> List<Item> { @slots.map(slot => slot.item) }
 
 pub fn Timeline.total_wait(self) -> Int { @slots.sum(slot => slot.wait()) }
 
+// What a part of the programme has to end by: the time of the fixed `story` at `position`, or the
+// hour if that's past the last story. `over` is how late it's reached, and is negative if it's
+// early.
+pub data Deadline { key position: Size, story: Story?, due: Int, over: Int }
+
+pub fn Timeline.deadline_at(self, position: Size) -> Deadline? {
+  require position <= @slots.size
+  claim (result is not none) == @has_deadline_at(position)
+  claim if result is some(deadline) {
+    deadline.position == position
+      and deadline.story == @slots.get(position)?.item.story
+      and deadline.due == @hour - (deadline.story?.fixed_before_hour else 0)
+      and deadline.due + deadline.over == @slots[..position].sum(slot => slot.exact_length())
+  }
+
+  slot = @slots.get(position)
+    else return Deadline { position, story: none, due: @hour, over: @end - @hour }
+  due = try slot.due
+  Deadline { position, story: slot.item.story, due, over: slot.start - due }
+}
+
+pub spec fn Timeline.has_deadline_at(self, position: Int) -> Bool {
+  position == @slots.size or @slots.get(position)?.item.story.fixed_before_hour is not none
+}
+
+// The deadline of the part that the story at this position is in.
+pub fn Timeline.deadline_after(self, position: Size) -> Deadline {
+  require position < @slots.size
+  claim position < result.position <= @slots.size and @deadline_at(result.position) == result
+  claim every between in position + 1..result.position { not @has_deadline_at(between) }
+
+  for later in position + 1..=@slots.size {
+    if @deadline_at(later) is some(deadline) { return deadline }
+  }
+
+  panic("The hour is a deadline.")
+}
+
 // The timeline that results if, at the second `now`, everything after the first `kept` slots is
 // replaced by `items`.
 pub fn Timeline.revised(

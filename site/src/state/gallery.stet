@@ -31,6 +31,7 @@ pub live stage: Stage = match playhead.run {
 pub live is_on_air = @stage is :running | :paused
 pub live on_air = if @is_on_air { @rehearsal.on_air() } else { none }
 pub live reached = if @stage == :planning { 0 } else { @rehearsal.reached() }
+pub live has_fixed_starts = @rehearsal.timeline.slots.any(slot => slot.due is not none)
 
 // The plan is worked out again whenever the playhead moves, so it can't go stale on the screen.
 pub live plan: Plan? = if @is_on_air {

@@ -12,7 +12,13 @@ const reached_row_height = 43
 
 live rows = List.filled_by(gallery.rehearsal.timeline.slots.size, position => {
   slot = gallery.rehearsal.timeline.slots[position]
-  Row { id: slot.item.story.id, position, slot, back_time: gallery.rehearsal.back_time(position) }
+  Row {
+    id: slot.item.story.id,
+    position,
+    slot,
+    back_time: gallery.rehearsal.back_time(position),
+    fixed_start: gallery.rehearsal.timeline.deadline_at(position),
+  }
 })
 
 pub view Rundown() {
@@ -55,6 +61,11 @@ view BackToPlanning() {
 
 view Stories() {
   var has_pointer = false
+  live target = if gallery.has_fixed_starts {
+    "the next fixed start or the hour"
+  } else {
+    "the hour"
+  }
 
   // The list follows the playhead, but not from under someone's pointer.
   task follow_playhead {
@@ -70,7 +81,7 @@ view Stories() {
     <span class="about">"Story"</span>
     <span>"Length"</span>
     <span tabindex="0" data-tip="When it goes on air, as things stand">"Starts"</span>
-    <span tabindex="0" data-tip="When it has to start to make the hour, if waits stay the same">
+    <span tabindex="0" data-tip="When it has to start to make {@target}, if waits stay the same">
       "Back-time"
     </span>
   </div>

@@ -2,19 +2,21 @@
 import icons { Icon }
 import ../rules/story { Story }
 import ../rules/timecode
-import ../rules/timeline { Item, Slot, channel_name }
+import ../rules/timeline { Deadline, Item, Slot, channel_name }
 import ../state/desk
 import ../state/gallery
+import ./clocks { tone }
 import ./icon_button { IconButton }
 import ./story_editor
 
-pub data Row { key id: Int, position: Int, slot: Slot, back_time: Int }
+pub data Row { key id: Int, position: Int, slot: Slot, back_time: Int, fixed_start: Deadline? }
 
 pub view StoryRow(row: Row) {
   live slot = row.slot
   live is_to_come = row.position >= gallery.reached
   live setup = gallery.rehearsal.setup
   live story = @slot.item.story
+  live length = @slot.length() - @slot.hold()
   live is_current = gallery.on_air?.position == row.position
 
   <div
@@ -29,15 +31,15 @@ pub view StoryRow(row: Row) {
       <div class="title-line">
         <strong class="title">{@story.title}</strong><Proposal id={@story.id}/>
       </div>
-      <Details slot={@slot} is_to_come={@is_to_come}/>
+      <Details slot={@slot} fixed_start={row.fixed_start} is_to_come={@is_to_come}/>
     </div>
     if @slot.item.is_dropped {
       <span class="gone">"Dropped"</span>
     } else {
-      <span class="time length" class.changed={@slot.length() != @story.length()}>
-        {timecode.length(@slot.length())}
+      <span class="time length" class.changed={@length != @story.length()}>
+        {timecode.length(@length)}
       </span>
-      <span class="time start">{@setup.clock(@slot.start)}</span>
+      <span class="time start">{@setup.clock(@slot.talk_start())}</span>
       // A back-time moves with every later cut, so a story that has started has none.
       <span class="time back-time">
         if @is_to_come { "{@setup.clock(row.back_time)}" }
@@ -63,11 +65,17 @@ view Proposal(id: Int) {
   }
 }
 
-view Details(slot: Slot, is_to_come: Bool) {
+view Details(slot: Slot, fixed_start: Deadline?, is_to_come: Bool) {
   live item = slot.item
   live slack = @item.talk - @item.story.shortest_talk
 
   <small class="details">
+    if fixed_start is some(deadline) {
+      <span class="fixed-start">
+        "Fixed at {gallery.rehearsal.setup.clock(deadline.due)}, "
+        <b class={tone(deadline.over)}>{timecode.early_or_late(deadline.over)}</b>
+      </span>
+    }
     if slot.booking is some(booking) { <b class="channel">{channel_name(booking.channel)}</b> }
     if @item.story.kind == :report {
       <span class="parts">
