@@ -6,7 +6,7 @@ import ./rehearsal { Rehearsal }
 import ./running_order { RunningOrder, Setup }
 import ./steps { follow }
 import ./story { Story }
-import ./timeline { Item }
+import ./timeline { Item, Timeline }
 
 // Every way in which a plan may play this story.
 fn allowed(was: Item) -> List<Item> {
@@ -25,13 +25,24 @@ fn unpadded(was: Item) -> List<Item> {
   List.filled_by(padding + 1, seconds => Item { ..was, talk: was.talk - seconds })
 }
 
+// A part's coming stories are from `from` until just before `to`. `given` has only the plan's
+// changes to earlier parts.
+data Part { rehearsal: Rehearsal, given: Timeline, from: Int, to: Int }
+
 data Ending { over: Int, adds_wait: Bool }
 
-// How the programme ends for each combination of `ways` to play the coming stories.
-fn endings(rehearsal: Rehearsal, spared: [Int], ways: fn(Item) -> List<Item>) -> List<Ending> {
-  choices = rehearsal.timeline.slots.map(slot => {
-    is_open = slot.start > rehearsal.now and not spared.has(slot.item.story.id)
-    if is_open { ways(slot.item) } else { [slot.item] }
+fn Part.ending(self, timeline: Timeline) -> Ending {
+  next = timeline.slots.get(@to)
+  due = 60 - (next?.item.story.fixed_before_hour else 0)
+  waits = [@given, timeline].map(it => it.slots[..@to].sum(slot => slot.wait()))
+  Ending { over: (next?.start else timeline.end) - due, adds_wait: waits[1] > waits[0] }
+}
+
+// How the part ends for each combination of `ways` to play its coming stories.
+fn Part.endings(self, spared: [Int], ways: fn(Item) -> List<Item>) -> List<Ending> {
+  choices = List.filled_by(@given.slots.size, i => {
+    was = @given.slots[i].item
+    if @from <= i < @to and not spared.has(was.story.id) { ways(was) } else { [was] }
   })
 
   var combinations = 1
@@ -44,16 +55,12 @@ fn endings(rehearsal: Rehearsal, spared: [Int], ways: fn(Item) -> List<Item>) ->
       rest /= choice.size
     }
 
-    timeline = rehearsal.forecast(items)
-    Ending {
-      over: timeline.end - 60,
-      adds_wait: timeline.total_wait() > rehearsal.timeline.total_wait(),
-    }
+    @ending(@rehearsal.forecast(items))
   })
 }
 
 // A minute with seven very short stories and a read to fill it, after a few of a producer's steps.
-fn tiny_rehearsal(edit rng: Rng) -> Rehearsal {
+fn tiny_rehearsal(edit rng: Rng, has_fixed_starts: Bool = false) -> Rehearsal {
   stories = List.filled_by(7, id => {
     can_drop = rng.below(3) == 0
     if rng.below(2) == 0 {
@@ -68,7 +75,9 @@ fn tiny_rehearsal(edit rng: Rng) -> Rehearsal {
 
   setup = Setup { minutes: 1, channels: 2 + rng.below(4) / 3 }
   rest = max(-Rehearsal(RunningOrder(setup, stories)).over() + rng.below(13) - 6, 1)
-  var rehearsal = Rehearsal(RunningOrder(setup, stories + [spoken(7, rest)]))
+  var order = RunningOrder(setup, stories + [spoken(7, rest)])
+  if has_fixed_starts { order = steps.with_fixed_starts(order, edit rng, spread: 4) }
+  var rehearsal = Rehearsal(order)
   for _ in 0..rng.below(4) { follow(edit rehearsal, steps.random_step(edit rng)) }
 
   rehearsal
@@ -93,22 +102,46 @@ test "nor is any after a plan has been accepted, and the programme has overrun a
   }
 }
 
+test "nor is any for each part, given what the plan does to the earlier parts" (seed: u64) {
+  set_time_limit(240s)
+  var rng = random.new(seed)
+  var rehearsal = tiny_rehearsal(edit rng, has_fixed_starts: true)
+  for _ in 0..4 {
+    compare(rehearsal, List.filled_by(rng.below(2), _ => rng.below(7)))
+    rehearsal = recovery.propose(rehearsal, Strategy.all[rng.below(2)], []).outcome
+    follow(edit rehearsal, steps.random_step(edit rng))
+    rehearsal.extend(rng.below(4))
+  }
+}
+
 fn compare(rehearsal: Rehearsal, spared: [Int]) {
-  all = endings(rehearsal, spared, was => allowed(was))
+  was = rehearsal.timeline.items()
+  for strategy in Strategy.all {
+    outcome = recovery.propose(rehearsal, strategy, spared).outcome.timeline
+    var from = rehearsal.reached()
+    for to in rehearsal.reached()..=was.size {
+      if to < was.size and was[to].story.fixed_before_hour is none { continue }
+      given = rehearsal.forecast(outcome.items()[..from] + was[from..])
+      Part { rehearsal, given, from, to }.compare(outcome, spared)
+      from = to
+    }
+  }
+}
+
+fn Part.compare(self, outcome: Timeline, spared: [Int]) {
+  all = @endings(spared, was => allowed(was))
   distance = all.map(it => it.over.abs()).min() else panic("Doing nothing is allowed.")
   nearest = if all.any(it => it.over == -distance) { -distance } else { distance }
-  unpadding_lands =
-    endings(rehearsal, spared, was => unpadded(was)).has(Ending { over: 0, adds_wait: false })
-  for strategy in Strategy.all {
-    plan = recovery.propose(rehearsal, strategy, spared)
-    expect plan.outcome.over() == nearest
-    expect plan.changes.is_empty() == (rehearsal.over() == nearest)
-    if plan.outcome.timeline.total_wait() > rehearsal.timeline.total_wait() {
-      expect not all.has(Ending { over: nearest, adds_wait: false })
-    }
+  expect @ending(outcome).over == nearest
+  expect (outcome.items()[@from..@to] == @given.items()[@from..@to])
+    == (@ending(@given).over == nearest)
+  if @ending(outcome).adds_wait {
+    expect not all.has(Ending { over: nearest, adds_wait: false })
+  }
 
-    if unpadding_lands {
-      expect plan.changes.all(change => unpadded(change.was).has(change.item))
+  if @endings(spared, was => unpadded(was)).has(Ending { over: 0, adds_wait: false }) {
+    for i in @from..@to {
+      expect unpadded(@given.slots[i].item).has(outcome.slots[i].item)
     }
   }
 }

@@ -120,12 +120,7 @@ test "they still agree through a long run of a full programme" (seed: u64) {
 test "and through one that has fixed starts" (seed: u64) {
   var rng = random.new(seed)
   order = steps.with_fixed_starts(steps.random_order(edit rng), edit rng)
-  compare(
-    order,
-    List
-      .filled_by(60, _ => steps.random_step(edit rng))
-      .filter(step => step is not :accept_plan(..)),
-  )
+  compare(order, List.filled_by(60, _ => steps.random_step(edit rng)))
 }
 
 fn compare(order: RunningOrder, history: [Step]) {

@@ -1,8 +1,9 @@
-// The programme cut down to the numbers that its timing depends on, for one choice of drops. A plan
-// has to try over a thousand such choices every second, and a whole timeline is too slow for that.
+// The programme up to one deadline, cut down to the numbers that its timing depends on, for one
+// choice of drops. A plan has to try over a thousand such choices every second, and a whole
+// timeline is too slow for that.
 import ./crashing { Task }
 import ./rehearsal { Rehearsal }
-import ./timeline { Item }
+import ./timeline { Deadline, Item, Timeline }
 
 // Each story's talk may be anything from its shortest to its longest. The lists go by position.
 pub data Leeway { shortest: List<Int>, longest: List<Int> }
@@ -15,23 +16,34 @@ pub spec fn Leeway.holds(self, talks: [Int]) -> Bool {
 
 // However short its talk is, a story ends at least `lag` seconds after the first `after` stories
 // have. That's how long its tape takes to load and play, from when its channel is free.
-data Leg { is_dropped: Bool, tape: Int, after: Int = 0, lag: Int = 0 }
+data Leg { is_dropped: Bool, hold: Int, tape: Int, after: Int = 0, lag: Int = 0 }
 
 fn Leg.airtime(self, talk: Int) -> Int {
-  if @is_dropped { 0 } else { talk + @tape }
+  if @is_dropped { 0 } else { @hold + talk + @tape }
 }
 
-pub type Outline { legs: List<Leg>, hour: Int }
+pub type Outline { legs: List<Leg>, due: Int }
 
-// `drops` says of each story whether it's dropped.
-pub fn Outline.new(rehearsal: Rehearsal, drops: [Bool]) -> Outline {
+// `drops` says of each story whether it's dropped. The holds are taken from `before`, since they
+// depend only on the earlier parts, which are settled.
+pub fn Outline.new(
+  rehearsal: Rehearsal,
+  before: Timeline,
+  deadline: Deadline,
+  drops: [Bool],
+) -> Outline {
   (now, channels) = (rehearsal.now, rehearsal.setup.channels)
 
   // The positions of the tapes that have yet to finish, which take the channels in turn.
   var tapes = List<Int>()
   var legs = List<Leg>()
-  for position, slot in rehearsal.timeline.slots {
-    var leg = Leg { is_dropped: drops[position], tape: slot.item.tape }
+  for position, slot in rehearsal.timeline.slots[..deadline.position] {
+    var leg = Leg {
+      is_dropped: drops[position],
+      hold: before.slots[position].hold(),
+      tape: slot.item.tape,
+    }
+
     if slot.start <= now {
       leg.lag = slot.end()
       if slot.booking is not none and slot.end() > now { tapes.push(position) }
@@ -50,20 +62,20 @@ pub fn Outline.new(rehearsal: Rehearsal, drops: [Bool]) -> Outline {
     legs.push(leg)
   }
 
-  Outline { legs, hour: rehearsal.setup.length() }
+  Outline { legs, due: deadline.due }
 }
 
-// How many seconds past the hour the programme ends, if each story has this much talk.
+// How many seconds past its deadline the part ends, if each story has this much talk.
 pub fn Outline.over(self, talks: [Int]) -> Int {
   var ends = List.filled(@legs.size + 1, 0)
   for i, leg in @legs {
     ends[i + 1] = max(ends[i] + leg.airtime(talks[i]), ends[leg.after] + leg.lag)
   }
 
-  ends[@legs.size] - @hour
+  ends[@legs.size] - @due
 }
 
-// A second more of talk moves the end by one second or by none. So the programme can end on any
+// A second more of talk moves the end by one second or by none. So the part can end on any
 // second from its earliest end to its latest.
 pub fn Outline.nearest_over(self, leeway: Leeway) -> Int {
   earliest = @over(leeway.shortest)
@@ -77,11 +89,11 @@ pub fn Outline.can_meet(self, goal: Goal, shortest: [Int], longest: [Int]) -> Bo
   @least_wait(goal, shortest, longest) is not none
 }
 
-// Whatever isn't talk or tape is waiting, so the least of that goes with cutting the least talk.
-// It's none if no talks meet the goal.
+// Whatever isn't a hold, talk or tape is waiting, so the least of that goes with cutting the least
+// talk. It's none if no talks meet the goal.
 fn Outline.least_wait(self, goal: Goal, shortest: [Int], longest: [Int]) -> Int? {
   if not (@over(shortest) <= goal.over <= @over(longest)) { return none }
-  end = @hour + goal.over
+  end = @due + goal.over
   var tasks = List<Task>(), uncut_wait = end
   for i, leg in @legs {
     uncut_wait -= leg.airtime(longest[i])
@@ -100,15 +112,15 @@ fn Outline.least_wait(self, goal: Goal, shortest: [Int], longest: [Int]) -> Int?
   uncut_wait + try crashing.least_cut(tasks, @legs.size, end, goal.wait - uncut_wait)
 }
 
-// Gives each story the talk that ends nearest the hour, with no more waiting than `wait` or than
-// that needs. Where there's a choice, it keeps a talk as `items` has it.
+// Gives each story the talk that ends nearest the deadline, with no more waiting than `wait` or
+// than that needs. Where there's a choice, it keeps a talk as `items` has it.
 pub fn Outline.best_talks(self, leeway: Leeway, items: [Item], wait: Int) -> List<Int> {
   proved require leeway.holds(items.map(item => item.talk))
   claim leeway.holds(result)
 
   over = @nearest_over(leeway)
   var shortest = copy leeway.shortest, longest = copy leeway.longest
-  needed = @least_wait(Goal { over, wait: @hour + over }, shortest, longest)
+  needed = @least_wait(Goal { over, wait: @due + over }, shortest, longest)
     else panic("It can't wait for longer than it lasts.")
   goal = Goal { over, wait: max(wait, needed) }
 

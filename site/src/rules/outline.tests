@@ -11,9 +11,31 @@ test "an outline ends when the timeline would, whatever is dropped or retimed" (
       item.talk = rng.below(10)
     }
 
-    outline = Outline(rehearsal, items.map(item => item.is_dropped))
+    hour = rehearsal.timeline.deadline_after(0)
+    outline = Outline(rehearsal, rehearsal.timeline, hour, items.map(item => item.is_dropped))
     expect outline.over(items.map(item => item.talk))
       == rehearsal.forecast(items).end - 60 * rehearsal.setup.minutes
+    follow(edit rehearsal, steps.random_step(edit rng))
+  }
+}
+
+test "so does each part, whatever becomes of the parts before and after it" (seed: u64) {
+  var rng = random.new(seed)
+  var rehearsal = Rehearsal(steps.with_fixed_starts(steps.random_order(edit rng), edit rng))
+  while not rehearsal.is_finished() {
+    var items = rehearsal.timeline.items()
+    for position in rehearsal.reached()..items.size {
+      items[position].is_dropped = items[position].story.can_drop and rng.below(2) == 0
+      items[position].talk = rng.below(10)
+    }
+
+    forecast = rehearsal.forecast(items)
+    for position in rehearsal.reached()..=items.size {
+      deadline = forecast.deadline_at(position) else continue
+      outline = Outline(rehearsal, forecast, deadline, items.map(item => item.is_dropped))
+      expect outline.over(items.map(item => item.talk)) == deadline.over
+    }
+
     follow(edit rehearsal, steps.random_step(edit rng))
   }
 }

@@ -1,8 +1,9 @@
-// Proposes how to get back to the top of the hour. A cut can leave a tape with no time to load, and
-// so save less than its length. That's why each one is timed with its loads, and not just added up.
+// Proposes how to meet each fixed start in turn, and then the top of the hour. A cut can leave a
+// tape with no time to load, and so save less than its length. That's why each one is timed with
+// its loads, and not just added up.
 import ./outline { Goal, Leeway, Outline }
 import ./rehearsal { Rehearsal, keeps_the_past, keeps_to_the_marks }
-import ./timeline { Item, Timeline }
+import ./timeline { Deadline, Item, Timeline }
 
 // With more droppable stories than this, there are too many choices to try them all.
 const most_droppable = 10
@@ -44,12 +45,23 @@ pub fn propose(rehearsal: Rehearsal, strategy: Strategy, spared: [Int]) -> Plan 
   claim keeps_the_past(rehearsal, result.outcome)
   claim keeps_to_the_marks(rehearsal, result.outcome)
 
-  // It never leaves her further from the hour, and has no changes unless they beat doing nothing.
-  spec was = rehearsal.over()
-  claim result.outcome.over().abs() <= was.abs()
+  // The first deadline whose result it changes comes nearer, and it has no changes unless one does.
+  spec before = rehearsal.timeline
+  spec after = result.outcome.timeline
+  claim every position in 0..=before.slots.size {
+    if every earlier in 0..position { over_at(after, earlier) == over_at(before, earlier) } {
+      over_at(after, position) == over_at(before, position) or comes_nearer(before, after, position)
+    }
+  }
+
   claim result.changes.is_empty()
-    or result.outcome.over().abs() < was.abs()
-    or result.outcome.over() < 0 < was
+    or any position in 0..=before.slots.size { comes_nearer(before, after, position) }
+
+  // It leaves her further from the hour only to bring a fixed start nearer.
+  claim result.outcome.over().abs() <= rehearsal.over().abs()
+    or any position, slot in before.slots {
+      slot.item.story.fixed_before_hour is not none and comes_nearer(before, after, position)
+    }
 
   // What the producer reads is all that she'd be accepting, in order, and nothing else.
   claim result.changes == differences(rehearsal.timeline, result.outcome.timeline)
@@ -73,7 +85,7 @@ pub fn propose(rehearsal: Rehearsal, strategy: Strategy, spared: [Int]) -> Plan 
   items = best_items(rehearsal, strategy, spared)
   var outcome = rehearsal
   _ = outcome.revise(items)
-  if miss(outcome.over()) >= miss(rehearsal.over()) {
+  if not is_nearer(outcome.timeline, rehearsal.timeline) {
     return Plan { changes: [], outcome: rehearsal }
   }
 
@@ -93,6 +105,29 @@ pub fn propose(rehearsal: Rehearsal, strategy: Strategy, spared: [Int]) -> Plan 
 // A nearer end is less than a further one, and of two that are equally near, under is less.
 fn miss(over: Int) -> (Int, Bool) { (over.abs(), over > 0) }
 
+// The first deadline at which they differ decides.
+fn is_nearer(outcome: Timeline, was: Timeline) -> Bool {
+  for position in 0..=was.slots.size {
+    (some(before), some(after)) =
+      (was.deadline_at(position), outcome.deadline_at(position)) else continue
+    if after.over != before.over { return miss(after.over) < miss(before.over) }
+  }
+
+  false
+}
+
+// How late the fixed story at this position is reached, or the hour if it's past the last story.
+spec fn over_at(timeline: Timeline, position: Int) -> Int? {
+  slot = timeline.slots.get(position) else return timeline.end - timeline.hour
+  slot.start - (timeline.hour - try slot.item.story.fixed_before_hour)
+}
+
+spec fn comes_nearer(before: Timeline, after: Timeline, position: Int) -> Bool {
+  over_at(before, position) is some(was)
+    and over_at(after, position) is some(over)
+    and (over.abs() < was.abs() or (was > 0 and over == -was))
+}
+
 spec fn differences(earlier: Timeline, later: Timeline) -> [Change] {
   require earlier.slots.size == later.slots.size
 
@@ -101,16 +136,18 @@ spec fn differences(earlier: Timeline, later: Timeline) -> [Change] {
     .filter(change => change.item != change.was)
 }
 
-// For how much longer whoever is on air has to talk, to bring a programme that's under to the hour.
+// For how much longer whoever is on air has to talk, to bring their part up to its deadline.
 pub fn extension_to_fill(rehearsal: Rehearsal) -> Size? {
-  if rehearsal.over() >= 0 or not rehearsal.can_extend() { return none }
+  position = (try rehearsal.on_air()).position
+  over = rehearsal.timeline.deadline_after(position).over
+  if over >= 0 or not rehearsal.can_extend() { return none }
 
   // Talk that only takes the place of a wait fills nothing. So this tries enough to outlast every
   // wait, and takes back the excess.
-  ample = rehearsal.timeline.total_wait() - rehearsal.over()
+  ample = rehearsal.timeline.total_wait() - over
   var extended = copy rehearsal
   extended.extend(ample)
-  ample - extended.over()
+  ample - extended.timeline.deadline_after(position).over
 }
 
 fn best_items(rehearsal: Rehearsal, strategy: Strategy, spared: [Int]) -> List<Item> {
@@ -121,34 +158,39 @@ fn best_items(rehearsal: Rehearsal, strategy: Strategy, spared: [Int]) -> List<I
       or (not spared.has(slot.item.story.id) and is_within_limits(result[i], slot.item))
   }
 
-  items = rehearsal.timeline.items()
-  open = List
-    .filled_by(items.size, i => i)
-    .filter(i => i >= rehearsal.reached() and not spared.has(items[i].story.id))
-  var draft = Draft { rehearsal, items, open }
-  if draft.land_by_unstretching() { return draft.items }
-  draft.improve(strategy)
+  var planned = copy rehearsal.timeline, first = rehearsal.reached()
+  for position in rehearsal.reached()..=rehearsal.timeline.slots.size {
+    deadline = planned.deadline_at(position) else continue
+    items = planned.items()
+    open =
+      List.filled_by(position, i => i).filter(i => i >= first and not spared.has(items[i].story.id))
+    first = position
+    if deadline.over == 0 { continue }
 
-  // Past the limit, one round may leave room for another, which shouldn't come as a second plan.
-  while not draft.tries_every_choice() {
-    faults = draft.faults()
-    draft.improve(strategy)
-    if draft.faults() == faults { break }
+    var draft = Draft { rehearsal, before: planned, deadline, items, open }
+    draft.land(strategy)
+    if miss(draft.over()) < miss(deadline.over) { planned = draft.forecast() }
   }
 
-  draft.items
+  planned.items()
 }
 
-// A plan that's being worked out. `open` has the positions of the stories that it may change.
-type Draft { rehearsal: Rehearsal, items: List<Item>, open: List<Int> }
-  claim @items.size == @rehearsal.timeline.slots.size
-  claim every i in @open {
-    0 <= i < @items.size and @rehearsal.timeline.slots[i].start > @rehearsal.now
-  }
-  claim every i, slot in @rehearsal.timeline.slots {
+// The plan for one part, as it's being worked out. `before` has the changes to the earlier parts,
+// and `open` has the positions of the stories that it may change. It's always timed from
+// `rehearsal`, since a tape keeps its load unless the plan as a whole takes its channel.
+type Draft {
+  rehearsal: Rehearsal,
+  before: Timeline,
+  deadline: Deadline,
+  items: List<Item>,
+  open: List<Int>,
+}
+  claim @items.size == @before.slots.size
+  claim every i in @open { 0 <= i < @items.size }
+  claim every i, slot in @before.slots {
     if @open.has(i) { is_within_limits(@items[i], slot.item) } else { @items[i] == slot.item }
   }
-  claim every method { identical(@rehearsal, old @rehearsal) and @open == old @open }
+  claim every method { identical(self, Draft { ..old self, items: @items }) }
 
 spec fn is_within_limits(item: Item, was: Item) -> Bool {
   item.story == was.story
@@ -168,16 +210,34 @@ fn Draft.drops(self) -> List<Bool> { @items.map(item => item.is_dropped) }
 
 fn Draft.talks(self) -> List<Int> { @items.map(item => item.talk) }
 
-fn Draft.over(self) -> Int { Outline(@rehearsal, @drops()).over(@talks()) }
+fn Draft.outline(self, drops: [Bool]) -> Outline { Outline(@rehearsal, @before, @deadline, drops) }
 
-// How far it misses the hour, and then whether it adds waiting. A better plan's faults are less.
+// All the waiting for tapes up to the part's end.
+fn Draft.wait_in(self, timeline: Timeline) -> Int { timeline.wait_before(@deadline.position) }
+
+fn Draft.over(self) -> Int { @outline(@drops()).over(@talks()) }
+
+// How far it misses, and then whether it adds waiting. A better plan's faults are less.
 fn Draft.faults(self) -> ((Int, Bool), Bool) {
-  (miss(@over()), @forecast().total_wait() > @rehearsal.timeline.total_wait())
+  (miss(@over()), @wait_in(@forecast()) > @wait_in(@before))
 }
 
 fn Draft.droppable(self) -> List<Int> { @open.filter(i => @items[i].story.can_drop) }
 
 fn Draft.tries_every_choice(self) -> Bool { @droppable().size <= most_droppable }
+
+// Brings the part as near its deadline as it can.
+fn Draft.land(edit self, strategy: Strategy) {
+  if @land_by_unstretching() { return }
+  @improve(strategy)
+
+  // Past the limit, one round may leave room for another, which shouldn't come as a second plan.
+  while not @tries_every_choice() {
+    faults = @faults()
+    @improve(strategy)
+    if @faults() == faults { break }
+  }
+}
 
 // Takes back stretches, if that's enough to land and adds no waiting. Returns whether it is.
 fn Draft.land_by_unstretching(edit self) -> Bool {
@@ -186,10 +246,8 @@ fn Draft.land_by_unstretching(edit self) -> Bool {
   })
 
   leeway = Leeway { shortest, longest: @talks() }
-  goal = Goal { over: 0, wait: @rehearsal.timeline.total_wait() }
-  if not Outline(@rehearsal, @drops()).can_meet(goal, leeway.shortest, leeway.longest) {
-    return false
-  }
+  goal = Goal { over: 0, wait: @wait_in(@before) }
+  if not @outline(@drops()).can_meet(goal, leeway.shortest, leeway.longest) { return false }
 
   @adopt(@drops(), leeway)
   true
@@ -210,7 +268,7 @@ fn Draft.improve(edit self, strategy: Strategy) {
 
   // A dropped story keeps the length that it had, whatever an earlier round made of it.
   for position in @open {
-    was = @rehearsal.timeline.slots[position].item
+    was = @before.slots[position].item
     if @items[position].is_dropped { @items[position].talk = was.talk }
   }
 }
@@ -263,14 +321,14 @@ fn Draft.trim_all(edit self) {
 fn Draft.best_drop(self) -> Int? {
   claim if result is some(position) { @open.has(position) and @items[position].story.can_drop }
 
-  wait = @forecast().total_wait()
+  wait = @wait_in(@forecast())
   droppable = @open.filter(i => @items[i].story.can_drop and not @items[i].is_dropped)
   droppable.min_by(position => {
     var items = copy @items
     items[position].is_dropped = true
     without = @rehearsal.forecast(items)
-    over = without.end - @rehearsal.setup.length()
-    (without.total_wait() > wait, over > 0, over.abs())
+    over = without.deadline_after(position).over
+    (@wait_in(without) > wait, over > 0, over.abs())
   })
 }
 
@@ -286,7 +344,7 @@ fn Draft.bring_back_if_it_fits(edit self, position: Int) {
 // Brings a story's talk as near to `longest` as it can without adding to any overrun.
 fn Draft.lengthen(edit self, position: Int, longest: Int) {
   proved require @open.has(position)
-  proved require longest <= longest_talk(@rehearsal.timeline.slots[position].item)
+  proved require longest <= longest_talk(@before.slots[position].item)
 
   shortest = @items[position].talk
   if longest <= shortest { return }
@@ -303,7 +361,7 @@ fn Draft.leeway(self) -> Leeway {
   claim @permits(result)
 
   ranges = List.filled_by(@items.size, i => {
-    Item { story, talk, .. } = @rehearsal.timeline.slots[i].item
+    Item { story, talk, .. } = @before.slots[i].item
     if not @open.has(i) { return (talk, talk) }
     times = if story.can_shrink() and story.kind != :report { 2 } else { 1 }
     (story.shortest_talk, max(talk, times * story.talk))
@@ -314,16 +372,16 @@ fn Draft.leeway(self) -> Leeway {
 
 spec fn Draft.permits(self, leeway: Leeway) -> Bool {
   leeway.holds(@talks()) and every i in @open {
-    was = @rehearsal.timeline.slots[i].item
+    was = @before.slots[i].item
     was.story.shortest_talk <= leeway.shortest[i] and leeway.longest[i] <= longest_talk(was)
   }
 }
 
-// Takes the drops that can end nearest the hour, without more waiting if any can.
+// Takes the drops that can end nearest the deadline, without more waiting if any can.
 fn Draft.search(edit self, strategy: Strategy, usual_drops: [Bool]) {
   leeway = @leeway()
   choices = @choices_of_drops(usual_drops)
-  overs = choices.map(drops => Outline(@rehearsal, drops).nearest_over(leeway))
+  overs = choices.map(drops => @outline(drops).nearest_over(leeway))
   nearest = overs.min_by(miss) else panic("Keeping the drops as they are is a choice.")
   ranked = List
     .filled_by(choices.size, i => i)
@@ -331,9 +389,9 @@ fn Draft.search(edit self, strategy: Strategy, usual_drops: [Bool]) {
     .map(i => (@reluctance(strategy, choices[i], nearest), i))
     .sorted()
 
-  goal = Goal { over: nearest, wait: @rehearsal.timeline.total_wait() }
+  goal = Goal { over: nearest, wait: @wait_in(@before) }
   (_, best) = ranked.first_where(((_, i)) => {
-    Outline(@rehearsal, choices[i]).can_meet(goal, leeway.shortest, leeway.longest)
+    @outline(choices[i]).can_meet(goal, leeway.shortest, leeway.longest)
   }) else ranked[0]
 
   @adopt(choices[best], leeway)
@@ -364,9 +422,9 @@ fn Draft.reluctance(self, strategy: Strategy, drops: [Bool], over: Int) -> (Int,
     if item.is_dropped and not drops[i] { restored += 1 }
   }
 
-  excess = Outline(@rehearsal, drops).over(@talks()) - over
+  excess = @outline(drops).over(@talks()) - over
   (to_trim, to_fill) = (max(excess, 0), max(-excess, 0))
-  if @rehearsal.timeline.end < @rehearsal.setup.length() { return (dropped, to_trim, to_fill) }
+  if @deadline.over < 0 { return (dropped, to_trim, to_fill) }
   match strategy {
     :trim_first => (dropped, restored, -excess)
     :drop_first => (to_trim, dropped, to_fill)
@@ -376,7 +434,7 @@ fn Draft.reluctance(self, strategy: Strategy, drops: [Bool], over: Int) -> (Int,
 fn Draft.adopt(edit self, drops: [Bool], leeway: Leeway) {
   proved require @permits(leeway)
 
-  talks = Outline(@rehearsal, drops).best_talks(leeway, @items, @rehearsal.timeline.total_wait())
+  talks = @outline(drops).best_talks(leeway, @items, @wait_in(@before))
   for position in @open {
     @items[position].talk = talks[position]
     if @items[position].story.can_drop { @items[position].is_dropped = drops[position] }

@@ -1,5 +1,5 @@
 import random
-import ./examples { Few, Sketch, interview, most_talk, report, spoken }
+import ./examples { Few, Sketch, fixed, interview, most_talk, report, spoken }
 import ./running_order { ChannelCount, RunningOrder, Setup }
 import ./steps { Step, follow }
 import ./story { Story }
@@ -174,6 +174,44 @@ test "where the usual plan misses, each strategy still has its own way of landin
   expect summary(propose(rehearsal, :drop_first, [])) == ([(3, -25), (4, -15), (5, 8)], 0)
 }
 
+test "a plan may end further from the hour, to bring a fixed start nearer" {
+  stories = [spoken(1, 60), spoken(2, 30, can_drop: true), fixed(spoken(3, 210), 240)]
+  plan = propose(overrun(stories, 0), each(:trim_first, :drop_first), [])
+  expect summary(plan) == ([(2, -30)], -30)
+}
+
+test "a fixed start that's late goes equally early, and is otherwise left alone" {
+  (late, changes) = each((14, ([], 14)), (15, ([(2, -30)], 0)))
+  stories = [spoken(1, 60), spoken(2, 30, can_drop: true), fixed(spoken(3, 210), 210)]
+  expect summary(propose(overrun(stories, late), each(:trim_first, :drop_first), [])) == changes
+}
+
+// In each part, only the three reads of 0:07 add up to the overrun.
+test "the limit of ten droppable stories is for each part" {
+  reads = List.filled_by(20, i => spoken(i + 2, if i % 10 < 3 { 7 } else { 25 }, can_drop: true))
+  stories = [spoken(0, 125)] + reads[..10] + [fixed(spoken(1, 125), 300)] + reads[10..]
+  rehearsal = Rehearsal(RunningOrder(Setup { minutes: 10 }, stories))
+  expect summary(propose(rehearsal, each(:trim_first, :drop_first), []))
+    == ([2, 3, 4, 12, 13, 14].map(id => (id, -7)), 0)
+}
+
+// Story 2 comes back and needs one of the two channels. Story 5 keeps the other only because story
+// 4 is dropped, and would wait if it had to load again.
+test "a tape keeps its load if the plan as a whole leaves it a channel" {
+  stories = [
+    spoken(1, 120),
+    report(2, 0, 20, 5, can_drop: true),
+    fixed(spoken(3, 10), 160),
+    report(4, 0, 30, 5, can_drop: true),
+    report(5, 0, 150, 100),
+  ]
+  var rehearsal = overrun(stories, 0)
+  follow(edit rehearsal, :toggle_drop(1))
+  rehearsal.advance(110)
+  plan = propose(rehearsal, each(:trim_first, :drop_first), [])
+  expect summary(plan) == ([(2, 20), (4, -30)], 0) and plan.outcome.timeline.total_wait() == 0
+}
+
 test "a plan gets to the hour whenever any could" (
   sketches: [Sketch],
   channels: ChannelCount,
@@ -224,6 +262,34 @@ test "an extension is offered whenever one can fill the time, and it ends on the
       expect filled.over() == 0
     }
 
+    follow(edit rehearsal, steps.random_step(edit rng))
+  }
+}
+
+test "with fixed starts, one is offered only for the part on air, and lands that part" (seed: u64) {
+  var rng = random.new(seed)
+  var rehearsal = Rehearsal(steps.with_fixed_starts(steps.random_order(edit rng), edit rng))
+  while rehearsal.on_air() is some(shot) {
+    offered = extension_to_fill(rehearsal)
+    over = rehearsal.timeline.deadline_after(shot.position).over
+    expect (offered is not none) == (over < 0 and shot.part == :talk)
+    if offered is some(seconds) {
+      var filled = copy rehearsal
+      filled.extend(seconds)
+      expect filled.timeline.deadline_after(shot.position).over == 0
+    }
+
+    follow(edit rehearsal, steps.random_step(edit rng))
+  }
+}
+
+test "with fixed starts, no second plan follows unless a tape has lost its load" (seed: u64) {
+  var rng = random.new(seed)
+  var rehearsal = Rehearsal(steps.with_fixed_starts(steps.random_order(edit rng), edit rng))
+  while not rehearsal.is_finished() {
+    (strategy, spared) = (Strategy.all[rng.below(2)], steps.random_ids(edit rng))
+    outcome = propose(rehearsal, strategy, spared).outcome
+    expect loses_a_load(rehearsal, outcome) or propose(outcome, strategy, spared).changes.is_empty()
     follow(edit rehearsal, steps.random_step(edit rng))
   }
 }

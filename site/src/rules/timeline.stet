@@ -200,7 +200,11 @@ pub fn Timeline.new(items: [Item], channels: ChannelCount, hour: Int) -> Timelin
 
 pub fn Timeline.items(self) -> List<Item> { @slots.map(slot => slot.item) }
 
-pub fn Timeline.total_wait(self) -> Int { @slots.sum(slot => slot.wait()) }
+pub fn Timeline.total_wait(self) -> Int { @wait_before(@slots.size) }
+
+pub fn Timeline.wait_before(self, position: Size) -> Int {
+  @slots[..position].sum(slot => slot.wait())
+}
 
 // What a part of the programme has to end by: the time of the fixed `story` at `position`, or the
 // hour if that's past the last story. `over` is how late it's reached, and is negative if it's
