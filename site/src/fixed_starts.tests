@@ -1,7 +1,7 @@
 // Follows fixed starts through the whole page.
-import test_tabs { BrowserTab, open_tab }
+import test_tabs { BrowserTab, css, open_tab }
 import ./helpers { click_times, fix_start, open_programme, shown, start_and_pause }
-import ./rules/examples { fixed, report, spoken }
+import ./rules/examples { fixed, interview, report, spoken }
 import ./rules/story { Story }
 
 with test_tabs
@@ -54,4 +54,138 @@ test "a tape loads through a hold, and waits only for what's left" {
     == "17:57:50 | Holding caption | Loading, ready in 0:35"
   tab.click("Wind on")
   expect shown(tab, "#clock, #on-air .source") == "{time} | Introduction"
+}
+
+test "an early overrun is paid for before the fixed start" {
+  tab = sample_with_offices_at("17:52:45")
+  start_and_pause(tab)
+  expect shown(tab, "#over, .no-plan .headline, .fixed-start b")
+    == "On time | On course for 18:00:00 | on time"
+  tab.click("+1:00")
+  expect shown(tab, "#over, .fixed-start b") == "1:00 over | 1:00 late"
+  tab.click(each("Trim first", "Drop first"))
+  expect shown(tab, ".changes .what, #outcome")
+    == "Rail bill passes introduction to 0:10 | Transport minister to 1:30 | Markets"
+      + " | With this plan: Empty offices on time, the programme on time"
+  tab.click("Accept plan")
+  expect shown(tab, "#over, .fixed-start b") == "On time | on time"
+}
+
+test "one plan stretches up to a fixed start, and trims after it" {
+  tab = sample_with_offices_at("17:53:00")
+  start_and_pause(tab)
+  expect shown(tab, ".changes span")
+    == "Stretch | Transport minister to 2:15 | +0:15 | Trim | Weather to 1:05 | −0:15"
+  tab.click("Accept plan")
+  expect shown(tab, "#over, .fixed-start b, .part-hold") == "On time | on time"
+}
+
+// Regions is reached at 17:57:40, and is fixed at 17:58:00.
+fn early_for_the_regions() -> BrowserTab {
+  regions = titled("Regions", fixed(interview(2, 60), 120))
+  tab = open_programme(3, [titled("Open", spoken(1, 40)), regions, titled("Close", spoken(3, 60))])
+  start_and_pause(tab)
+  tab
+}
+
+const no_plan = ".no-plan :is(.headline, button, .later)"
+
+test "with no plan, the page says what's to fill before a fixed start, and Extend by lands it" {
+  tab = early_for_the_regions()
+  expect shown(tab, "#over, {no_plan}")
+    == "On time | 0:20 still to fill before Regions | Extend by 0:20"
+  tab.click("Extend by 0:20")
+  expect shown(tab, "#over, .fixed-start b") == "On time | on time"
+}
+
+test "a fixed story that's reached late starts late, and nothing is cut off" {
+  tab = early_for_the_regions()
+  tab.click("+1:00")
+  expect shown(tab, "#over, .fixed-start b, #story-2 .time")
+    == "0:40 over | 0:40 late | 1:00 | 17:58:40 | 17:58:00"
+  expect shown(tab, no_plan)
+    == "0:40 still to find before Regions | As things stand, 0:40 still to find before the hour"
+}
+
+fn move_down(tab: BrowserTab, id: Int) {
+  tab.press_in(css("li:has(#story-{id}) > button"), "space")
+  for key in ["down", "space"] { tab.press(key) }
+}
+
+test "during a hold, its story is on air, and only the clock gets past it" {
+  tab = early_for_the_regions()
+  tab.click("Wind on")
+  gallery = "#clock, #over, #next-up strong, #on-air footer span, .current .title"
+  held = "17:57:40 | On time | Regions | Holding caption | 0:20 left | Regions"
+  expect shown(tab, gallery) == held
+  expect tab.is_disabled("+0:05") and tab.is_disabled("Take")
+  for key in ["e", "t"] { tab.press(key) }
+
+  tab.press_in(css("li:has(#story-3) > button"), "space")
+  for key in ["up", "space"] { tab.press(key) }
+
+  expect shown(tab, gallery) == held and shown(tab, ".story .title") == "Open | Regions | Close"
+  tab.click("Wind on")
+  expect shown(tab, "#clock, #on-air strong, #on-air footer span")
+    == "17:58:00 | Regions | Live segment | 1:00 left"
+}
+
+fn late_for_the_regions() -> BrowserTab {
+  extra = titled("Extra", spoken(2, 30, can_drop: true))
+  regions = titled("Regions", fixed(interview(3, 60), 180))
+  tab = open_programme(4, [spoken(1, 60), extra, regions, spoken(4, 90)])
+  start_and_pause(tab)
+  tab
+}
+
+test "a plan gives up the hour for a fixed start, and Extend by waits for the last part" {
+  tab = late_for_the_regions()
+  expect shown(tab, "#over, .fixed-start b") == "On time | 0:30 late"
+  expect shown(tab, ".changes span, #outcome")
+    == "Drop | Extra | −0:30 | With this plan: Regions on time, the programme 0:30 under"
+  tab.click("Accept plan")
+  expect shown(tab, ".no-plan > *")
+    == "0:30 still to fill before the hour | Nothing that's left can stretch,"
+      + " so someone on air has to keep talking once Regions has started."
+  tab.click("Wind on")
+  expect shown(tab, no_plan) == "0:30 still to fill before the hour | Extend by 0:30"
+}
+
+test "moving a story past the fixed start meets both deadlines" {
+  tab = late_for_the_regions()
+  move_down(tab, 2)
+  expect shown(tab, "#over, {no_plan}, .fixed-start b")
+    == "On time | On course for 18:00:00 | on time"
+}
+
+test "each part makes up what it can of the lateness that it's handed" {
+  tab = open_programme(5, [
+    spoken(1, 60),
+    titled("Second", spoken(2, 60, shortest: 50)),
+    titled("Line", fixed(interview(3, 60, shortest: 55), 180)),
+    titled("Regions", fixed(interview(4, 60), 120)),
+    titled("Close", spoken(5, 60, shortest: 30)),
+  ])
+  start_and_pause(tab)
+  for label in ["+0:20", each("Trim first", "Drop first")] { tab.click(label) }
+
+  expect shown(tab, ".changes .what") == "Second to 0:50 | Line to 0:55 | Close to 0:55"
+  expect shown(tab, "#outcome")
+    == "With this plan: Line 0:10 late, Regions 0:05 late, the programme on time"
+}
+
+test "a plan for one part warns of a tape that it makes late in the next" {
+  stories = [
+    report(1, 10, 50, 5),
+    report(2, 0, 10, 5),
+    spoken(3, 20, can_drop: true),
+    fixed(report(4, 5, 85, 35), 90),
+  ]
+  tab = open_programme(3, stories)
+  start_and_pause(tab)
+  tab.click("+0:20")
+  expect shown(tab, ".late-tapes strong, .changes .what")
+    == "With this plan, Report 4 would have no time to load. | Read 3"
+  expect shown(tab, "#outcome")
+    == "With this plan: Report 4 on time, the programme 0:20 over, counting +0:20 of waiting"
 }

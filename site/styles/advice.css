@@ -12,6 +12,9 @@
   border-top: 1px solid var(--line);
 }
 
+/* However many fixed starts it gives, the outcome leaves room for the list of changes. */
+#outcome { max-height: 6.2em; overflow-y: auto; overflow-wrap: anywhere; scrollbar-width: thin }
+
 .advice .accept { flex: none; background: var(--next); color: #04150c; font-weight: 700 }
 
 .steps {
@@ -41,6 +44,7 @@
   margin: auto;
   padding: 8px 0 20px;
   color: var(--dim);
+  overflow-wrap: anywhere;
   text-align: center;
 }
 

@@ -2,7 +2,7 @@
 // record of what has gone out and the forecast of the rest.
 import ./playout { Activity, Shot }
 import ./running_order { RunningOrder, Setup }
-import ./timeline { Item, Slot, Timeline, backdates_no_load }
+import ./timeline { Deadline, Item, Slot, Timeline, backdates_no_load }
 
 pub type Rehearsal {
   pub readonly setup: Setup,
@@ -176,6 +176,14 @@ pub fn Rehearsal.reached(self) -> Size {
 }
 
 pub fn Rehearsal.to_come(self) -> [Slot] { @timeline.slots[@reached()..] }
+
+// The fixed starts that the playhead hasn't reached, in order, and then the hour.
+pub fn Rehearsal.deadlines_to_come(self) -> List<Deadline> {
+  reached = @reached()
+  List
+    .filled_by(@timeline.slots.size + 1 - reached, i => reached + i)
+    .filter_map(position => @timeline.deadline_at(position))
+}
 
 // The tapes that will keep the viewers waiting, or are doing so now.
 pub fn Rehearsal.late_tapes(self) -> List<Slot> {

@@ -2,6 +2,7 @@
 import icons { Icon }
 import ../rules/recovery { Change, Plan, Strategy }
 import ../rules/timecode
+import ../rules/timeline { Deadline }
 import ../state/desk
 import ../state/gallery
 import ./clocks { tone }
@@ -116,13 +117,22 @@ fn extent(change: Change) -> Text {
 }
 
 view Outcome(plan: Plan) {
+  live end = timecode.over_or_under(plan.outcome.over())
   live added_wait = plan.outcome.timeline.total_wait() - gallery.rehearsal.timeline.total_wait()
 
   <footer>
     <p id="outcome">
       "With this plan: "
+      for deadline in plan.outcome.deadlines_to_come() {
+        if deadline.story is some(story) {
+          "{story.title} "
+          <strong class={tone(deadline.over)}>{timecode.early_or_late(deadline.over)}</strong>
+          ", "
+        }
+      }
+      if gallery.has_fixed_starts { "the programme " }
       <strong class={tone(plan.outcome.over())}>
-        {timecode.over_or_under(plan.outcome.over())}
+        {if gallery.has_fixed_starts { @end.lower_ascii() } else { @end }}
       </strong>
       if @added_wait != 0 { ", counting {timecode.signed(@added_wait)} of waiting" }
     </p>
@@ -133,23 +143,43 @@ view Outcome(plan: Plan) {
 }
 
 view NoPlan() {
-  live over = gallery.rehearsal.over()
+  live missed = gallery.rehearsal.deadlines_to_come().filter(deadline => deadline.over != 0)
 
   <div class="no-plan">
-    if @over == 0 {
-      <p class="headline on-time">"On course for {gallery.rehearsal.setup.top_of_hour()}"</p>
-      <p>"Extend whoever is talking, and a set of cuts will appear here."</p>
-    } else if @over > 0 {
-      <p class="headline over">"{timecode.length(@over)} still to find"</p>
-      <p>"No cut that's left would help. Press Take to come out of something early."</p>
-    } else {
-      <p class="headline under">"{timecode.length(-@over)} still to fill"</p>
-      <p>"Nothing that's left can stretch, so someone on air has to keep talking."</p>
+    if @missed.first() is some(first) {
+      <p class="headline {tone(first.over)}">{shortfall(first)}</p>
+      <p>{remedy(first)}</p>
       if recovery.extension_to_fill(gallery.rehearsal) is some(seconds) {
         <button on.click={gallery.extend(seconds)}>"Extend by {timecode.length(seconds)}"</button>
       }
+      for later in @missed[1..] {
+        <p class="later {tone(later.over)}">"As things stand, {shortfall(later)}"</p>
+      }
+    } else {
+      <p class="headline on-time">"On course for {gallery.rehearsal.setup.top_of_hour()}"</p>
+      <p>"Extend whoever is talking, and a set of cuts will appear here."</p>
     }
   </div>
+}
+
+fn shortfall(deadline: Deadline) -> Text {
+  amount = "{timecode.length(deadline.over.abs())} still to {if deadline.over > 0 { "find" } else { "fill" }}"
+  if gallery.has_fixed_starts {
+    "{amount} before {deadline.story?.title else "the hour"}"
+  } else {
+    amount
+  }
+}
+
+// Only the part on air can be taken or extended, so a later one has to wait its turn.
+fn remedy(deadline: Deadline) -> Text {
+  opener = gallery.rehearsal.deadlines_to_come().last_where(it => it.position < deadline.position)
+  when = if opener?.story is some(story) { " once {story.title} has started" } else { "" }
+  if deadline.over > 0 {
+    "No cut that's left would help. Press Take to come out of something early{when}."
+  } else {
+    "Nothing that's left can stretch, so someone on air has to keep talking{when}."
+  }
 }
 
 view Spared() {
