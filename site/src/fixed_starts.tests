@@ -189,3 +189,21 @@ test "a plan for one part warns of a tape that it makes late in the next" {
   expect shown(tab, "#outcome")
     == "With this plan: Report 4 on time, the programme 0:20 over, counting +0:20 of waiting"
 }
+
+test "the clocks count down to each fixed start in turn, through a hold and past its time" {
+  tab = open_programme(3, [
+    spoken(1, 40), fixed(spoken(2, 50), 120), spoken(3, 30), fixed(spoken(4, 40), 80),
+  ])
+  next = "#next-fixed > *"
+  expect shown(tab, next) == "Read 2 at 17:58:00 | in 1:00 0:20 early"
+  start_and_pause(tab)
+  for figures in [
+    "Read 2 at 17:58:00 | in 0:20 0:20 early",
+    "Read 4 at 17:58:40 | in 0:40 0:40 late",
+    "Read 4 at 17:58:40 | 0:10 ago 0:40 late",
+    "",
+  ] {
+    tab.click("Wind on")
+    expect shown(tab, next) == figures
+  }
+}

@@ -67,6 +67,21 @@
   color: #000;
 }
 
+.block.part-hold {
+  background: repeating-linear-gradient(135deg, #566178 0 4px, #3b4458 0 8px);
+  color: #fff;
+}
+
+#fixed-lane .track { background: none }
+
+.block.fixed {
+  min-width: 4px;
+  border-left: 4px solid #fff;
+  border-radius: 0;
+  box-shadow: none;
+  color: #fff;
+}
+
 .block.cued { background: linear-gradient(#5d4f8f 0 0) center / 100% 2px no-repeat }
 .block.cued span { display: none }
 @container (width < 36px) { .block span { display: none } }
@@ -83,6 +98,8 @@
   background: #12172266;
   border-right: 2px solid var(--on-air);
 }
+
+.fixed-line { position: absolute; height: 100%; border-left: 1px dashed #fff }
 
 .past-the-hour {
   position: absolute;

@@ -18,6 +18,14 @@
   border-color: currentcolor;
 }
 
+.clocks:has(#next-fixed) { flex-wrap: wrap; justify-content: center }
+#next-fixed { min-width: 0; max-width: 300px; border-color: currentcolor }
+#next-fixed dt { display: flex; justify-content: center; white-space: pre }
+#next-fixed .title { overflow: hidden; color: var(--foreground); text-overflow: ellipsis }
+#next-fixed dd { font-size: 18px; line-height: 1.6 }
+#next-fixed .countdown { margin-right: 0.4em }
+#next-fixed .countdown:not(.over) { color: var(--foreground) }
+
 .panel.transport {
   flex: none;
   flex-flow: row wrap;

@@ -22,6 +22,20 @@
   .clocks > div, .clocks > .verdict { flex: auto; min-width: 0; padding-inline: 4px }
   .clocks dd { font-size: 18px }
 
+  /* The next fixed start has a line to itself. */
+  .clocks > #next-fixed {
+    display: flex;
+    flex-basis: 100%;
+    align-items: center;
+    justify-content: space-between;
+    gap: 8px;
+    max-width: 100%;
+    padding: 0 8px;
+  }
+
+  .clocks > #next-fixed dt { min-width: 0 }
+  .clocks > #next-fixed dd { font-size: 14px }
+
   .monitors { gap: 6px }
 
   .monitor footer {

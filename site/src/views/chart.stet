@@ -11,11 +11,27 @@ live span = max(gallery.rehearsal.setup.length(), gallery.rehearsal.timeline.end
 
 fn percent(seconds: Int) -> F64 { F64(seconds) * 100.0 / F64(@span) }
 
+data Mark { key id: Int, at: Int, label: Text }
+
+// The fixed times, from left to right. One that's before the programme's start is at the edge.
+live marks = gallery.rehearsal.timeline.slots
+  .filter_map(slot => {
+    due = try slot.due
+    label = "{gallery.rehearsal.setup.clock(due)} {slot.item.story.title}"
+    Mark { id: slot.item.story.id, at: max(due, 0), label }
+  })
+  .sorted_by(mark => mark.at)
+
 pub view Chart() {
   live rehearsal = gallery.rehearsal
 
   <section class="panel chart" aria-label="Timeline and channels">
     <div class="lane ruler" aria-hidden="true"><Ruler/></div>
+    if gallery.has_fixed_starts {
+      <div class="lane" id="fixed-lane">
+        <span class="lane-name">"Fixed starts"</span><FixedTrack/>
+      </div>
+    }
     <div class="lane" id="programme-lane">
       <span class="lane-name">"As it stands"</span>
       <ShotTrack label="As it stands" timeline={@rehearsal.timeline}/>
@@ -32,6 +48,9 @@ pub view Chart() {
       </div>
     }
     <div class="markers" aria-hidden="true">
+      for mark in @marks {
+        <div class="fixed-line" style.left="{percent(mark.at)}%"></div>
+      }
       <div class="past-the-hour" style.left="{percent(@rehearsal.setup.length())}%"></div>
       <div class="playhead" style.width="{percent(@rehearsal.now)}%"></div>
     </div>
@@ -71,6 +90,25 @@ fn go_along(event: KeyEvent) {
   Window.focus_match(selector, next)
 }
 
+// Each label has the room up to the next mark.
+view FixedTrack() {
+  <Track label="Fixed starts">
+    for i, mark in @marks {
+      <div
+        class="block fixed"
+        role="img"
+        tabindex="-1"
+        aria-label={mark.label}
+        style.left="{percent(mark.at)}%"
+        style.width="{percent((@marks.get(i + 1)?.at else @span) - mark.at)}%"
+        data-tip="{mark.label}"
+      >
+        <span>{mark.label}</span>
+      </div>
+    }
+  </Track>
+}
+
 view ShotTrack(label: Str, timeline: Timeline) {
   <Track label={label}>
     for shot in playout.shots(timeline) key (shot.story.id, shot.part) {
@@ -78,7 +116,7 @@ view ShotTrack(label: Str, timeline: Timeline) {
         class="block kind-{shot.story.kind.name} part-{shot.part.name}"
         from={shot.from}
         to={shot.to}
-        label={shot.story.title}
+        label={if shot.part == :hold { "Hold for {shot.story.title}" } else { shot.story.title }}
       />
     }
   </Track>

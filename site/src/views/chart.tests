@@ -1,5 +1,7 @@
 import test_tabs { BrowserTab, css, open_tab, wait }
-import ../helpers { click_times, open_programme, paused_at_start, shown, start_and_pause }
+import ../helpers {
+  click_times, fix_start, open_programme, paused_at_start, shown, start_and_pause,
+}
 import ../rules/examples { spoken }
 
 with test_tabs
@@ -93,4 +95,15 @@ test "the keyboard can find out how long a later tape takes to load" {
 
   wait(1s)
   expect shown(tab, "[role=tooltip]") == "Load, 1:00"
+}
+
+test "the chart marks a fixed time, and the hold that leads up to it" {
+  tab = open_tab("/")
+  fix_start(tab, "Empty offices", "17:53:30")
+  expect shown(tab, "#fixed-lane .block, .part-hold")
+    == "17:53:30 Empty offices | Hold for Empty offices"
+  expect seconds_covered(tab, ".part-hold") == "465-510"
+  for mark in [".fixed-line", "#fixed-lane .block"] {
+    expect seconds_covered(tab, mark).starts_with("510-")
+  }
 }
