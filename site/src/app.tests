@@ -1,7 +1,7 @@
 import json
 import test_tabs { BrowserTab, css, open_tab, wait }
 import ./helpers { click_times, open_programme, shown }
-import ./rules/examples { report, spoken }
+import ./rules/examples { fixed, report, spoken }
 import ./rules/running_order { RunningOrder, Setup }
 import ./rules/sample
 import ./rules/story { Story }
@@ -79,6 +79,26 @@ test "every panel fits, at every stage, however long the titles and captions are
   while not tab.is_visible("Debrief") { tab.press("w") }
 
   expect_to_fit(tab)
+}
+
+test "so does all that's said of fixed starts" {
+  set_time_limit(240s)
+  title = "W".repeat(90)
+  stories = [spoken(1, 40), fixed(spoken(2, 70, shortest: 60), 120), fixed(spoken(3, 70), 60)]
+  tab = open_programme(3, stories.map(story => Story { ..story, title }))
+
+  // This goes through a plan, what's still to fill, a hold and the debrief.
+  for (labels, selector) in [
+    (["Start rehearsal", "Pause"].list(), "#outcome"),
+    (["Accept plan"].list(), ".later"),
+    (["Wind on"].list(), ".current .fixed-start"),
+    (["Wind on", "Wind on", "Wind on"].list(), ".debrief"),
+  ] {
+    for label in labels { tab.click(label) }
+
+    expect tab.is_visible(css(selector))
+    expect_to_fit(tab)
+  }
 }
 
 test "whatever has a tooltip can take the focus" {

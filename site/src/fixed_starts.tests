@@ -207,3 +207,43 @@ test "the clocks count down to each fixed start in turn, through a hold and past
     expect shown(tab, next) == figures
   }
 }
+
+test "the debrief says how a fixed start was met" {
+  (button, verdict, met, figures) = each(
+    (
+      "Trim first",
+      "You hit the bulletin on the second.",
+      "was reached 0:20 early, and held until",
+      "0:00 | 0:00 | 0:00 | 0:20 | 0",
+    ),
+    (
+      "+0:20",
+      "You hit the bulletin on the second.",
+      "started on time, at",
+      "0:20 | 0:00 | 0:00 | 0:00 | 0",
+    ),
+    (
+      "+1:00",
+      "You reached the bulletin 0:40 late.",
+      "started 0:40 late, and was due at",
+      "1:00 | 0:00 | 0:00 | 0:00 | 0",
+    ),
+  )
+  tab = early_for_the_regions()
+  tab.click(button)
+  while not tab.is_disabled("Wind on") { tab.click("Wind on") }
+
+  expect shown(tab, ".headline, .met") == "{verdict} | Regions {met} 17:58:00."
+  expect shown(tab, ".debrief dd") == figures
+}
+
+test "the debrief keeps a story's hold apart from its wait" {
+  r = titled("R", fixed(report(3, 5, 45, 60), 110))
+  tab = open_programme(3, [report(1, 5, 20, 10), report(2, 5, 20, 10), r, spoken(4, 50)])
+  start_and_pause(tab)
+  while not tab.is_disabled("Wind on") { tab.click("Wind on") }
+
+  expect shown(tab, ".debrief dl > div > *").contains("Waiting for tapes | 0:10 | Holds | 0:20")
+  expect shown(tab, ".as-run td")
+    .contains("17:58:10 | R + wait 0:10 after a hold of 0:20 | 0:50 | 0:50")
+}

@@ -103,6 +103,8 @@
 
 .advice .unruly { margin-top: 14px }
 
+.debrief .met { overflow-wrap: anywhere }
+
 .debrief dl {
   display: grid;
   grid-template-columns: repeat(auto-fit, minmax(130px, 1fr));

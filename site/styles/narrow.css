@@ -10,6 +10,7 @@
   }
 
   .app .advice { flex: none }
+  .app #outcome { max-height: none }
   .rundown { order: 1 }
 }
 

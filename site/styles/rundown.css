@@ -101,3 +101,4 @@
 .rundown .as-run { min-height: 0; margin: 0 0 8px; border: 0; font-variant-numeric: tabular-nums }
 .as-run tr { --row-background: var(--panel) }
 .as-run th { background: var(--panel) }
+.as-run .hold { display: block }

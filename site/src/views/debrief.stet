@@ -2,12 +2,22 @@
 import fields
 import extra/data_table
 import ../rules/timecode
-import ../rules/timeline { Slot }
+import ../rules/timeline { Deadline, Slot }
 import ../state/gallery
 import ./clocks { tone }
 
-// The lengths leave out any wait for a tape.
-data Entry { id: Int, title: Text, start: Int, planned: Int, ran: Int, change: Int, wait: Int }
+// The lengths leave out any hold, and any wait for a tape.
+data Entry {
+  id: Int,
+  title: Text,
+  start: Int,
+  planned: Int,
+  ran: Int,
+  change: Int,
+  hold: Int,
+  wait: Int,
+}
+
 pub Entry is fields.Fields
 
 fn Entry.new(slot: Slot) -> Entry {
@@ -16,10 +26,11 @@ fn Entry.new(slot: Slot) -> Entry {
   Entry {
     id: story.id,
     title: story.title,
-    start: slot.start,
+    start: slot.talk_start(),
     planned,
     ran,
     change: ran - planned,
+    hold: slot.hold(),
     wait: slot.wait(),
   }
 }
@@ -31,12 +42,29 @@ fn verdict(over: Int) -> Text {
   "You reached the bulletin {timecode.length(over.abs())} {if over > 0 { "late" } else { "early" }}."
 }
 
+fn how_it_was_met(deadline: Deadline) -> Text {
+  due = gallery.rehearsal.setup.clock(deadline.due)
+  if deadline.over == 0 { return "started on time, at {due}." }
+  miss = timecode.early_or_late(deadline.over)
+  if deadline.over < 0 {
+    "was reached {miss}, and held until {due}."
+  } else {
+    "started {miss}, and was due at {due}."
+  }
+}
+
 pub view Debrief() {
   live over = gallery.rehearsal.over()
+  live timeline = gallery.rehearsal.timeline
 
   <header><h2>"Debrief"</h2></header>
   <div class="scroller debrief">
     <p class="headline {tone(@over)}">{verdict(@over)}</p>
+    for position in 0..@timeline.slots.size {
+      if @timeline.deadline_at(position) is some(deadline) and deadline.story is some(story) {
+        <p class="met {tone(deadline.over)}">"{story.title} {how_it_was_met(deadline)}"</p>
+      }
+    }
     <dl>
       <Figure label="Time added">
         {timecode.length(@entries.sum(entry => max(entry.change, 0)))}
@@ -47,6 +75,9 @@ pub view Debrief() {
       <Figure label="Waiting for tapes">
         {timecode.length(@entries.sum(entry => entry.wait))}
       </Figure>
+      if gallery.has_fixed_starts {
+        <Figure label="Holds">{timecode.length(@entries.sum(entry => entry.hold))}</Figure>
+      }
       <Figure label="Stories dropped">{@entries.count(entry => entry.ran == 0)}</Figure>
     </dl>
     <p class="muted">
@@ -82,6 +113,9 @@ pub view AsRunLog() {
           "{entry.title}"
           if entry.wait > 0 {
             <small class="under">" + wait {timecode.length(entry.wait)}"</small>
+          }
+          if entry.hold > 0 {
+            <small class="under hold">" after a hold of {timecode.length(entry.hold)}"</small>
           }
         }
       }
