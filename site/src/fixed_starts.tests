@@ -190,6 +190,17 @@ test "a plan for one part warns of a tape that it makes late in the next" {
     == "With this plan: Report 4 on time, the programme 0:20 over, counting +0:20 of waiting"
 }
 
+// Dropping the news in brief would land too, but would leave the cup final waiting for 0:15.
+test "but it makes none late if another way of landing doesn't" {
+  tab = open_tab("/")
+  fix_start(tab, "Cup final", "17:55:30")
+  start_and_pause(tab)
+  for label in ["Drop first", "+0:20", "+0:20"] { tab.click(label) }
+
+  expect shown(tab, ".late-tapes p, .changes .what") == "Transport minister to 1:45 | Markets"
+  expect shown(tab, "#outcome") == "With this plan: Cup final on time, the programme on time"
+}
+
 test "the clocks count down to each fixed start in turn, through a hold and past its time" {
   tab = open_programme(3, [
     spoken(1, 40), fixed(spoken(2, 50), 120), spoken(3, 30), fixed(spoken(4, 40), 80),

@@ -29,13 +29,18 @@ fn unpadded(was: Item) -> List<Item> {
 // changes to earlier parts.
 data Part { rehearsal: Rehearsal, given: Timeline, from: Int, to: Int }
 
-data Ending { over: Int, adds_wait: Bool }
+data Ending { over: Int, adds_wait: Bool, adds_later_wait: Bool = false }
 
 fn Part.ending(self, timeline: Timeline) -> Ending {
   next = timeline.slots.get(@to)
   due = 60 - (next?.item.story.fixed_before_hour else 0)
   waits = [@given, timeline].map(it => it.slots[..@to].sum(slot => slot.wait()))
-  Ending { over: (next?.start else timeline.end) - due, adds_wait: waits[1] > waits[0] }
+  later = [@given, timeline].map(it => it.slots[@to..].sum(slot => slot.wait()))
+  Ending {
+    over: (next?.start else timeline.end) - due,
+    adds_wait: waits[1] > waits[0],
+    adds_later_wait: later[1] > later[0],
+  }
 }
 
 // How the part ends for each combination of `ways` to play its coming stories.
@@ -122,12 +127,16 @@ fn compare(rehearsal: Rehearsal, spared: [Int]) {
     for to in rehearsal.reached()..=was.size {
       if to < was.size and was[to].story.fixed_before_hour is none { continue }
       given = rehearsal.forecast(outcome.items()[..from] + was[from..])
-      Part { rehearsal, given, from, to }.compare(outcome, spared)
+      planned = rehearsal.forecast(outcome.items()[..to] + was[to..])
+      part = Part { rehearsal, given, from, to }
+      expect part.ending(planned).over == part.ending(outcome).over
+      part.compare(planned, spared)
       from = to
     }
   }
 }
 
+// `outcome` has the plan's changes up to the end of this part.
 fn Part.compare(self, outcome: Timeline, spared: [Int]) {
   all = @endings(spared, was => allowed(was))
   distance = all.map(it => it.over.abs()).min() else panic("Doing nothing is allowed.")
@@ -135,13 +144,24 @@ fn Part.compare(self, outcome: Timeline, spared: [Int]) {
   expect @ending(outcome).over == nearest
   expect (outcome.items()[@from..@to] == @given.items()[@from..@to])
     == (@ending(@given).over == nearest)
-  if @ending(outcome).adds_wait {
+
+  ending = @ending(outcome)
+  if ending.adds_wait {
+    expect not all.any(it => it.over == nearest and not it.adds_wait)
+  }
+
+  // Later waits are avoided for certain only if no tape is late already.
+  is_clear = @given.slots[@from..].all(slot => slot.wait() == 0)
+  if ending.adds_later_wait and is_clear {
     expect not all.has(Ending { over: nearest, adds_wait: false })
   }
 
-  if @endings(spared, was => unpadded(was)).has(Ending { over: 0, adds_wait: false }) {
-    for i in @from..@to {
-      expect unpadded(@given.slots[i].item).has(outcome.slots[i].item)
-    }
+  // Padding goes first, unless another plan avoids a wait that it adds to a later part.
+  landings = @endings(spared, was => unpadded(was)).filter(it => it.over == 0 and not it.adds_wait)
+  if not landings.is_empty() and any i in @from..@to {
+    not unpadded(@given.slots[i].item).has(outcome.slots[i].item)
+  } {
+    expect not ending.adds_later_wait and landings.any(it => it.adds_later_wait)
+    expect not is_clear or landings.all(it => it.adds_later_wait)
   }
 }

@@ -32,12 +32,42 @@ pub fn Outline.new(
   deadline: Deadline,
   drops: [Bool],
 ) -> Outline {
+  Outline { legs: legs_of(rehearsal, before, drops[..deadline.position]), due: deadline.due }
+}
+
+// Such an outline can end `over` past the deadline only if it leaves the later parts' tapes time to
+// load. Each of those becomes a leg that takes no time, whose lag is what the later stories don't
+// cover.
+pub fn Outline.with_later_tapes(
+  rehearsal: Rehearsal,
+  before: Timeline,
+  deadline: Deadline,
+  drops: [Bool],
+  over: Int,
+) -> Outline {
+  all = legs_of(rehearsal, before, drops)
+  part_end = deadline.due + over
+  var legs = all[..deadline.position].list(), end = part_end
+  for position in deadline.position..all.size {
+    (leg, slot) = (all[position], before.slots[position])
+    end = max(end, slot.due else end) + slot.item.airtime() + slot.wait()
+    lag = leg.lag - (end - part_end)
+    if lag > 0 and leg.after <= deadline.position {
+      legs.push(Leg { ..leg, is_dropped: true, lag })
+    }
+  }
+
+  Outline { legs, due: deadline.due }
+}
+
+// There's a leg for each of the `drops`.
+fn legs_of(rehearsal: Rehearsal, before: Timeline, drops: [Bool]) -> List<Leg> {
   (now, channels) = (rehearsal.now, rehearsal.setup.channels)
 
   // The positions of the tapes that have yet to finish, which take the channels in turn.
   var tapes = List<Int>()
   var legs = List<Leg>()
-  for position, slot in rehearsal.timeline.slots[..deadline.position] {
+  for position, slot in rehearsal.timeline.slots[..drops.size] {
     var leg = Leg {
       is_dropped: drops[position],
       hold: before.slots[position].hold(),
@@ -62,7 +92,7 @@ pub fn Outline.new(
     legs.push(leg)
   }
 
-  Outline { legs, due: deadline.due }
+  legs
 }
 
 // How many seconds past its deadline the part ends, if each story has this much talk.

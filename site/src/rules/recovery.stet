@@ -168,7 +168,13 @@ fn best_items(rehearsal: Rehearsal, strategy: Strategy, spared: [Int]) -> List<I
     if deadline.over == 0 { continue }
 
     var draft = Draft { rehearsal, before: planned, deadline, items, open }
+    var careful = Draft { ..draft, minds_later_tapes: true }
     draft.land(strategy)
+    if draft.adds_later_wait() {
+      careful.land(strategy)
+      if not careful.adds_later_wait() and careful.faults() <= draft.faults() { draft = careful }
+    }
+
     if miss(draft.over()) < miss(deadline.over) { planned = draft.forecast() }
   }
 
@@ -184,6 +190,8 @@ type Draft {
   deadline: Deadline,
   items: List<Item>,
   open: List<Int>,
+  // Whether waiting that it adds to the later parts counts against it, as its own part's does.
+  minds_later_tapes: Bool = false,
 }
   claim @items.size == @before.slots.size
   claim every i in @open { 0 <= i < @items.size }
@@ -212,14 +220,26 @@ fn Draft.talks(self) -> List<Int> { @items.map(item => item.talk) }
 
 fn Draft.outline(self, drops: [Bool]) -> Outline { Outline(@rehearsal, @before, @deadline, drops) }
 
+// The outline with which to find talks that end at `over`, and add no waiting.
+fn Draft.outline_for(self, drops: [Bool], over: Int) -> Outline {
+  if not @minds_later_tapes { return @outline(drops) }
+  Outline.with_later_tapes(@rehearsal, @before, @deadline, drops, over)
+}
+
 // All the waiting for tapes up to the part's end.
 fn Draft.wait_in(self, timeline: Timeline) -> Int { timeline.wait_before(@deadline.position) }
+
+fn Draft.adds_later_wait(self) -> Bool {
+  forecast = @forecast()
+  forecast.total_wait() - @wait_in(forecast) > @before.total_wait() - @wait_in(@before)
+}
 
 fn Draft.over(self) -> Int { @outline(@drops()).over(@talks()) }
 
 // How far it misses, and then whether it adds waiting. A better plan's faults are less.
 fn Draft.faults(self) -> ((Int, Bool), Bool) {
-  (miss(@over()), @wait_in(@forecast()) > @wait_in(@before))
+  adds_wait = @wait_in(@forecast()) > @wait_in(@before)
+  (miss(@over()), adds_wait or (@minds_later_tapes and @adds_later_wait()))
 }
 
 fn Draft.droppable(self) -> List<Int> { @open.filter(i => @items[i].story.can_drop) }
@@ -247,9 +267,9 @@ fn Draft.land_by_unstretching(edit self) -> Bool {
 
   leeway = Leeway { shortest, longest: @talks() }
   goal = Goal { over: 0, wait: @wait_in(@before) }
-  if not @outline(@drops()).can_meet(goal, leeway.shortest, leeway.longest) { return false }
+  if not @outline_for(@drops(), 0).can_meet(goal, leeway.shortest, leeway.longest) { return false }
 
-  @adopt(@drops(), leeway)
+  @adopt(@drops(), leeway, 0)
   true
 }
 
@@ -391,10 +411,10 @@ fn Draft.search(edit self, strategy: Strategy, usual_drops: [Bool]) {
 
   goal = Goal { over: nearest, wait: @wait_in(@before) }
   (_, best) = ranked.first_where(((_, i)) => {
-    @outline(choices[i]).can_meet(goal, leeway.shortest, leeway.longest)
+    @outline_for(choices[i], nearest).can_meet(goal, leeway.shortest, leeway.longest)
   }) else ranked[0]
 
-  @adopt(choices[best], leeway)
+  @adopt(choices[best], leeway, nearest)
 }
 
 // The first choice keeps the drops as they are. Past the limit, the others are just the usual
@@ -431,10 +451,10 @@ fn Draft.reluctance(self, strategy: Strategy, drops: [Bool], over: Int) -> (Int,
   }
 }
 
-fn Draft.adopt(edit self, drops: [Bool], leeway: Leeway) {
+fn Draft.adopt(edit self, drops: [Bool], leeway: Leeway, over: Int) {
   proved require @permits(leeway)
 
-  talks = @outline(drops).best_talks(leeway, @items, @wait_in(@before))
+  talks = @outline_for(drops, over).best_talks(leeway, @items, @wait_in(@before))
   for position in @open {
     @items[position].talk = talks[position]
     if @items[position].story.can_drop { @items[position].is_dropped = drops[position] }
