@@ -169,3 +169,26 @@ test "an hour of 50 stories, ten of them droppable, is replanned while the clock
   wait(3s)
   expect shown(tab, "#clock, #outcome strong") == "17:01:00 | {end}"
 }
+
+// The ten drops are all in the first part. Every choice of them lands it, but makes tapes wait both
+// there and in the next part, so all of them are tried.
+fn hour_with_fixed_starts() -> List<Story> {
+  tight = tightly_loaded_hour()
+  first_part =
+    [report(99, 850, 60, 0)] + tight[1..34] + [spoken(98, 200, shortest: 1)] + tight[40..]
+  first_part + List.filled_by(
+    5,
+    i => fixed(report(50 + i, 0, 72, if i == 0 { 290 } else { 0 }), 360 - 72 * i),
+  )
+}
+
+test "so is one that has five fixed starts too" {
+  set_time_limit(120s)
+  tab = open_programme(60, hour_with_fixed_starts())
+  for label in ["20×", "Start rehearsal", "+1:00"] { tab.click(label) }
+
+  wait(3s)
+  expect shown(tab, "#clock, #next-fixed dd") == "17:01:00 | in 53:00 6:00 late"
+  expect shown(tab, "#outcome").starts_with("With this plan: Report 50 on time, Report 51 ")
+  expect shown(tab, ".late-tapes").contains("With this plan, Report 50 would have no time to load.")
+}

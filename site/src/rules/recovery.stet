@@ -170,9 +170,11 @@ fn best_items(rehearsal: Rehearsal, strategy: Strategy, spared: [Int]) -> List<I
     var draft = Draft { rehearsal, before: planned, deadline, items, open }
     var careful = Draft { ..draft, minds_later_tapes: true }
     draft.land(strategy)
-    if draft.adds_later_wait() {
+
+    // A plan that can't even avoid waits in its own part isn't worth a second search.
+    if draft.adds_later_wait() and not draft.adds_own_wait() {
       careful.land(strategy)
-      if not careful.adds_later_wait() and careful.faults() <= draft.faults() { draft = careful }
+      if careful.faults() <= draft.faults() { draft = careful }
     }
 
     if miss(draft.over()) < miss(deadline.over) { planned = draft.forecast() }
@@ -229,6 +231,8 @@ fn Draft.outline_for(self, drops: [Bool], over: Int) -> Outline {
 // All the waiting for tapes up to the part's end.
 fn Draft.wait_in(self, timeline: Timeline) -> Int { timeline.wait_before(@deadline.position) }
 
+fn Draft.adds_own_wait(self) -> Bool { @wait_in(@forecast()) > @wait_in(@before) }
+
 fn Draft.adds_later_wait(self) -> Bool {
   forecast = @forecast()
   forecast.total_wait() - @wait_in(forecast) > @before.total_wait() - @wait_in(@before)
@@ -238,8 +242,7 @@ fn Draft.over(self) -> Int { @outline(@drops()).over(@talks()) }
 
 // How far it misses, and then whether it adds waiting. A better plan's faults are less.
 fn Draft.faults(self) -> ((Int, Bool), Bool) {
-  adds_wait = @wait_in(@forecast()) > @wait_in(@before)
-  (miss(@over()), adds_wait or (@minds_later_tapes and @adds_later_wait()))
+  (miss(@over()), @adds_own_wait() or (@minds_later_tapes and @adds_later_wait()))
 }
 
 fn Draft.droppable(self) -> List<Int> { @open.filter(i => @items[i].story.can_drop) }
