@@ -49,7 +49,7 @@ pub fn propose(rehearsal: Rehearsal, strategy: Strategy, spared: [Int]) -> Plan 
   spec before = rehearsal.timeline
   spec after = result.outcome.timeline
   claim every position in 0..=before.slots.size {
-    if every earlier in 0..position { over_at(after, earlier) == over_at(before, earlier) } {
+    if agree_before(before, after, position) {
       over_at(after, position) == over_at(before, position) or comes_nearer(before, after, position)
     }
   }
@@ -107,7 +107,15 @@ fn miss(over: Int) -> (Int, Bool) { (over.abs(), over > 0) }
 
 // The first deadline at which they differ decides.
 fn is_nearer(outcome: Timeline, was: Timeline) -> Bool {
+  proved require outcome.slots.size == was.slots.size
+  proved require every i, slot in was.slots { outcome.slots[i].item.story == slot.item.story }
+  claim result == any position in 0..=was.slots.size {
+    comes_nearer(was, outcome, position) and agree_before(was, outcome, position)
+  }
+
   for position in 0..=was.slots.size {
+    invariant agree_before(was, outcome, position)
+
     (some(before), some(after)) =
       (was.deadline_at(position), outcome.deadline_at(position)) else continue
     if after.over != before.over { return miss(after.over) < miss(before.over) }
@@ -120,6 +128,10 @@ fn is_nearer(outcome: Timeline, was: Timeline) -> Bool {
 spec fn over_at(timeline: Timeline, position: Int) -> Int? {
   slot = timeline.slots.get(position) else return timeline.end - timeline.hour
   slot.start - (timeline.hour - try slot.item.story.fixed_before_hour)
+}
+
+spec fn agree_before(before: Timeline, after: Timeline, position: Int) -> Bool {
+  every earlier in 0..position { over_at(after, earlier) == over_at(before, earlier) }
 }
 
 spec fn comes_nearer(before: Timeline, after: Timeline, position: Int) -> Bool {
@@ -160,6 +172,15 @@ fn best_items(rehearsal: Rehearsal, strategy: Strategy, spared: [Int]) -> List<I
 
   var planned = copy rehearsal.timeline, first = rehearsal.reached()
   for position in rehearsal.reached()..=rehearsal.timeline.slots.size {
+    invariant first >= rehearsal.reached() and planned.slots.size == rehearsal.timeline.slots.size
+    invariant every i, slot in rehearsal.timeline.slots {
+      item = planned.slots[i].item
+      item == slot.item
+        or (slot.start > rehearsal.now
+          and not spared.has(slot.item.story.id)
+          and is_within_limits(item, slot.item))
+    }
+
     deadline = planned.deadline_at(position) else continue
     items = planned.items()
     open =
@@ -196,7 +217,9 @@ type Draft {
   minds_later_tapes: Bool = false,
 }
   claim @items.size == @before.slots.size
-  claim every i in @open { 0 <= i < @items.size }
+  claim every i in @open {
+    0 <= i < @items.size and @before.slots[i].item.talk >= @before.slots[i].item.story.shortest_talk
+  }
   claim every i, slot in @before.slots {
     if @open.has(i) { is_within_limits(@items[i], slot.item) } else { @items[i] == slot.item }
   }

@@ -20,6 +20,12 @@ pub type Rehearsal {
   claim every slot in @timeline.slots {
     if slot.start > @now { is_as_marked(slot.item) }
   }
+  // A fixed story is never dropped or cut to nothing, so a hold always leads to it.
+  claim every slot in @timeline.slots {
+    if slot.item.story.fixed_before_hour is not none {
+      not slot.item.is_dropped and slot.item.talk + slot.item.tape > 0
+    }
+  }
   claim every method { carries_on(old self, self) }
 
 spec fn is_as_marked(item: Item) -> Bool {
@@ -179,10 +185,21 @@ pub fn Rehearsal.to_come(self) -> [Slot] { @timeline.slots[@reached()..] }
 
 // The fixed starts that the playhead hasn't reached, in order, and then the hour.
 pub fn Rehearsal.deadlines_to_come(self) -> List<Deadline> {
-  reached = @reached()
-  List
-    .filled_by(@timeline.slots.size + 1 - reached, i => reached + i)
-    .filter_map(position => @timeline.deadline_at(position))
+  claim every deadline in result {
+    @reached() <= deadline.position <= @timeline.slots.size
+      and @timeline.deadline_at(deadline.position) == deadline
+  }
+
+  claim every position in @reached()..=@timeline.slots.size {
+    if @timeline.deadline_at(position) is some(deadline) { result.has(deadline) }
+  }
+
+  var found = List<Deadline>()
+  for position in @reached()..=@timeline.slots.size {
+    if @timeline.deadline_at(position) is some(deadline) { found.push(deadline) }
+  }
+
+  found
 }
 
 // The tapes that will keep the viewers waiting, or are doing so now.
