@@ -10,6 +10,8 @@ It's written in Stet, whose pages are experimental, and it has been tried only i
 
 ## What the owner has decided
 
+These speak of a programme with no fixed starts. The next section says how fixed starts change them.
+
 - **A plan ends as near the hour as any could,** under either strategy, using the drops, restores, trims and stretches that the marks and Leave allow. Of two ends that are equally near, under beats over. If no plan beats doing nothing, none is offered, and the page says what's still to find or fill.
 - **Of the plans that end equally near, it prefers one that adds no waiting for tapes,** and that comes before Trim first or Drop first. If the nearest end needs a wait, it's offered with a warning.
 - **Those two are promised while ten or fewer coming stories are marked as droppable.** With more, a plan may miss the best choice of drops, but it never ends further from the hour than doing nothing.
@@ -32,11 +34,15 @@ It's written in Stet, whose pages are experimental, and it has been tried only i
 
 ## Using it
 
-1. **Arrange** presenter reads, taped reports and live segments by dragging them. Edit one to mark that it can shrink or be dropped. Each shows when it starts and, until then, its *back-time*: when it has to start for the programme to end on the hour, if any waits for tapes stay as they are. **Programme** sets the hour, the length, and two to four channels.
+1. **Arrange** presenter reads, taped reports and live segments by dragging them. Edit one to mark that it can shrink or be dropped, or to fix its start. Each shows when it starts and, until then, its *back-time*: when it has to start for the programme to make the next fixed start or the hour, if any waits for tapes stay as they are. **Programme** sets the hour, the length, and two to four channels.
 2. **Start rehearsal.** The monitors show what's on air and next up, and the chart shows each channel loading and playing. **Extend** whoever is talking, or **Take** the next shot early. For a harder run, let live guests overrun without warning.
 3. **Recover.** When you're over or under, the page proposes trims, drops or stretches. Accept them, tell it to **Leave** a story alone, or cut and reorder by hand. A debrief follows the last story.
 
-To see a load warning, start the sample, press **+1:00** twice, choose **Drop first**, and press **Leave** on the sheep. Press `?` for the keys. In the chart, Tab picks a lane and the arrows go along it.
+To see a load warning, start the sample, press **+1:00** twice, choose **Drop first**, and press **Leave** on the sheep.
+
+To try a fixed start, edit the sample's **Empty offices**, and type 17:53:00 in **Must start at**. It's now reached 0:15 early. Start the rehearsal, and accept the plan that meets both deadlines, or **Wind on** until you see the hold. Empty the field to unfix it.
+
+Press `?` for the keys. In the chart, Tab picks a lane and the arrows go along it.
 
 ## What it decides where the brief is silent
 
@@ -47,6 +53,12 @@ To see a load warning, start the sample, press **+1:00** twice, choose **Drop fi
 - A plan "adds waiting" if the programme's waits come to more in all, so it may swap one wait for another that's no longer. It warns of that too.
 - Where the owner's rules leave a choice, Trim first drops a story only if trims aren't enough, and Drop first trims only if drops aren't. Time is filled by undoing cuts, and then by stretching from the last story backward.
 - A dropped tape loses its load. So if a plan drops one and still misses the hour, a second plan may follow that brings it back with a wait.
+- For a part, "adds waiting" means the part's own waits, given the plan's changes to earlier parts. If it adds none there, it also tries not to add to the later parts' waits, as those parts stand. That too comes before padding first, Trim first and Drop first. It's promised only while no tape is late already, and the plan warns of any wait that it does add.
+- The next fixed start is the next in the running order. It stays beside the clocks through its hold, and until it starts if it's late. A plan's outcome leaves it out once it's reached.
+- With no plan, the page lists each coming deadline that's missed, as things stand. So lateness that carries over is given for each of them.
+- A fixed story's row starts when its hold ends, and its length leaves the hold out.
+- A fixed time can be typed without its seconds. If the settings leave one before the programme's start, the chart marks it at the left edge, and the editor won't save that story until the time is changed or emptied.
+- A guest overruns while talking, and never during a hold.
 - Take lets the current second finish, so it moves the clock on by one even while paused.
 - The running order is saved in the browser.
 - The clock runs on while Back to planning waits for its answer.
@@ -59,19 +71,21 @@ These are proved for every call that returns. It isn't proved that no call panic
 
 | Rule | What's proved | Where |
 |-|-|-|
-| A recovery plan changes nothing behind the playhead | After a plan, a cut by hand or a move, every story that has started keeps its place, times, lengths and channel. That includes the one on air. | rehearsal, recovery, gallery |
-| Nothing else does either | Whatever a handler or the clock does to a rehearsal, the playhead never goes back, each second that has gone out keeps its shot, and no tape is given a load that began in the past. That covers handlers that are added later. Only Back to planning can throw away an unfinished rehearsal, and only after a yes. | rehearsal, playhead, and app.stet |
-| Extend and Take change one length | Extend adds just the seconds asked for to the talk on air. Take removes just the seconds of the talk or tape that hadn't gone out. The story keeps its start, channel and load, and no other story's talk or tape changes. | rehearsal |
+| A recovery plan changes nothing behind the playhead | After a plan, a cut by hand or a move, every story that has started keeps its place, times, lengths and channel. That includes the one on air, even during its hold. | rehearsal, recovery, gallery |
+| Nothing else does either | Whatever a handler or the clock does to a rehearsal, the playhead never goes back, each second that has gone out keeps its shot or its hold, and no tape is given a load that began in the past. That covers handlers that are added later. Only Back to planning can throw away an unfinished rehearsal, and only after a yes. | rehearsal, playhead, and app.stet |
+| Extend and Take change one length | Extend adds just the seconds asked for to the talk on air. Take removes just the seconds of the talk or tape that hadn't gone out. The story keeps its start, channel and load, and no other story's talk or tape changes. During a hold or a wait, they do nothing. | rehearsal |
 | A move only reorders | A coming story goes to the coming place that's asked for, and the others keep their order. None is lost, doubled or cut. Any other move changes nothing. | rehearsal |
 | Cuts keep to the producer's marks | A plan or a cut by hand never drops a story that isn't marked, trims one below its shortest length, or shortens a tape. A cut by hand changes no story but the one that was chosen. The planner never makes a plan that would be refused. | rehearsal, recovery, gallery |
 | A plan does just what it lists | Its list has every story that it drops, restores, trims or stretches, and no other. Every drop is called a drop. It does none of those to a story that it was told to leave. It stretches none past twice its planned talk, and no introduction or fixed-length story at all. Accepting it gives exactly the outcome that was offered. | recovery, gallery |
-| A plan never leaves you further from the hour | It has no changes unless it ends nearer than doing nothing, or as far under as you were over. This is checked on every call, by timing the plan before it's offered. | recovery |
+| The first deadline that a plan changes comes nearer | It comes nearer, or goes from late to equally early, and a plan has no changes unless one does. A plan ends further from the hour only if a fixed start comes nearer. This is checked on every call, by timing the plan before it's offered. | recovery |
+| No fixed story starts before its time | In any rehearsal, a story's hold is on air from when it's reached until its fixed time, and never otherwise. None of its talk or tape is on air before that time, and it's never dropped. The editor's form accepts only a time inside the programme. | rehearsal, timeline, story_form |
+| How early or late it's reached is exact | It's the sum of all the holds, talk, waits and tapes before it, less its time, which is counted back from the hour. The coming deadlines are each fixed story that hasn't been reached, and the hour. | timeline, rehearsal |
 | A channel never loads one clip while playing another | Every tape that will play has one of the programme's channels. While a tape is on air, it has finished loading, and its channel is neither loading nor holding another. | timeline, playout, rehearsal |
 | Only the first tapes get a head start | A rehearsal starts with the first tapes loaded, one in each channel from A onward. No other load begins before the programme does. | rehearsal |
-| The channels and monitors are told the truth | A channel is reported as loading, cued or playing, with the tape that's in it and the second when that ends, and as empty only if it is. That agrees with what's on air. Next up is the following shot, or the first one before the start, skipping only a wait. | playout, rehearsal |
+| The channels and monitors are told the truth | A channel is reported as loading, cued or playing, with the tape that's in it and the second when that ends, and as empty only if it is. That agrees with what's on air. Next up is the following shot, or the first one before the start, skipping only a hold or a wait. | playout, rehearsal |
 | A tape with no time to load is warned of | The late tapes are exactly those whose load ends after their introduction, and hasn't ended yet. A plan's warnings add each tape that it would make late, or late by a different amount. | rehearsal |
 | Dropping a report drops its introduction | No part of a dropped story is ever on air, and it takes no time. | timeline, playout |
-| The time over or under is exact | It's the sum of all talk, waits and tapes, less the programme's length. A rehearsal starts with the planned lengths, and a wait is what's left of the load when the introduction ends. Something is on air for every second up to that end and for none after it, and advancing the playhead doesn't move the end. A back-time plus all that's left from there is the hour. | timeline, rehearsal, playout |
+| The time over or under is exact | It's the sum of all holds, talk, waits and tapes, less the programme's length. A rehearsal starts with the planned lengths, and a wait is what's left of the load when the introduction ends. Something is on air for every second up to that end and for none after it, and advancing the playhead doesn't move the end. A back-time plus all that's left of its part, apart from the story's own hold, is that part's deadline. | timeline, rehearsal, playout |
 | Planning loses no story | Saving a story keeps it, and replaces nothing but the version that the editor opened. Deleting one leaves the others as they were. A move puts one where it's asked to, and keeps the rest in order. No two share an id. Clear all stories and Load the sample wait for a yes if the page finds work of your own. Finding that is only tested. | running_order, and app.stet |
 
 The proofs about handlers rest on Stet's experimental model of a page, and on the three one-line functions in state/playhead.stet being all that write the rehearsal. The proofs stop at the values that the views read, since no claim can say what's drawn.
@@ -79,18 +93,18 @@ The proofs about handlers rest on Stet's experimental model of a page, and on th
 These are only tested:
 
 - **Which channel a later tape gets, and that it starts loading as early as it can.** The waits follow from that, and so does how far an Extend, a Take or a cut moves the end. They're compared, on generated programmes and actions, with a separate gallery that counts every second (model.tests). That gallery carries out a plan from its list of changes alone.
-- **That a plan ends as near the hour as any could, adds no wait that it could avoid, and only takes back stretches if that's enough.** A planner that proposed nothing would meet the claims. So on tiny generated rehearsals it's compared with every allowed plan, second by second (every_plan.tests), and on full ones its end is compared with every set of drops (recovery.tests). Those spare stories, and follow earlier plans, cuts, moves and takes. Which of the nearest plans each strategy picks has only examples.
-- **That Extend by… ends on the hour,** which is tried all through generated rehearsals.
+- **That a plan ends each part as near its deadline as any could, leaves alone one that it can't bring nearer, adds no wait that it could avoid, and only takes back stretches if that's enough.** A planner that proposed nothing would meet the claims. So on tiny generated rehearsals it's compared with every allowed plan, second by second (every_plan.tests), with and without fixed starts. On full ones with none, its end is compared with every set of drops (recovery.tests). Those spare stories, and follow earlier plans, cuts, moves and takes. Which of the nearest plans each strategy picks has only examples.
+- **That Extend by… lands the part on air,** which is tried all through generated rehearsals.
 - **That a cut by hand is made at all,** and that later plans then leave its story alone.
-- **All that the page shows,** including the wording of plans and warnings, and the rows behind the playhead before and after a plan, is read back by page tests. So are which action each button and key takes, the clock, guests' overruns, the editor, saving and undo. No test hears the pips or checks the monitors' drawings.
+- **All that the page shows,** including the wording of plans and warnings, and the rows behind the playhead before and after a plan, is read back by page tests. So are which action each button and key takes, the clock, guests' overruns, the editor and how it reads a fixed time, saving and undo. No test hears the pips or checks the monitors' drawings.
 
-A saved running order is checked at run time, as it's read. If it repeats an id or has an impossible length, the page says that it couldn't be read, and shows the sample.
+A saved running order is checked at run time, as it's read. If it repeats an id, has an impossible length, or fixes a story that can be dropped, the page says that it couldn't be read, and shows the sample.
 
 ## The code
 
 site/src/rules has the plain types and functions, site/src/state the saved order and the rehearsal under way, and site/src/views the page. saved/ records the layout of what's saved.
 
-In rules/, recovery.stet makes the plans. It times its choices with outline.stet, a quick copy of the timeline's arithmetic, so a change to how tapes get channels belongs in both. outline.tests compares them.
+In rules/, recovery.stet makes the plans, a part at a time. It times its choices with outline.stet, a quick copy of the timeline's arithmetic, so a change to holds or to how tapes get channels belongs in both. outline.tests compares them.
 
 It uses Stet's look, icons, sortable, data_table, undo, dialog, menus, toasts, tooltips, shortcuts and list_keys. These parts were left:
 
