@@ -10,7 +10,7 @@ It's written in Stet, whose pages are experimental, and it has been tried only i
 
 ## What the owner has decided
 
-These speak of a programme with no fixed starts. The next section says how fixed starts change them.
+Where these speak of the hour, a fixed start may take its place, as the next section says.
 
 - **A plan ends as near the hour as any could,** under either strategy, using the drops, restores, trims and stretches that the marks and Leave allow. Of two ends that are equally near, under beats over. If no plan beats doing nothing, none is offered, and the page says what's still to find or fill.
 - **Of the plans that end equally near, it prefers one that adds no waiting for tapes,** and that comes before Trim first or Drop first. If the nearest end needs a wait, it's offered with a warning.
@@ -52,7 +52,7 @@ Press `?` for the keys. In the chart, Tab picks a lane and the arrows go along i
 - A tape that isn't ready puts a holding caption on air, and that wait counts in the time over or under.
 - A plan "adds waiting" if the programme's waits come to more in all, so it may swap one wait for another that's no longer. It warns of that too.
 - Where the owner's rules leave a choice, Trim first drops a story only if trims aren't enough, and Drop first trims only if drops aren't. Time is filled by undoing cuts, and then by stretching from the last story backward.
-- A dropped tape loses its load. So if a plan drops one and still misses the hour, a second plan may follow that brings it back with a wait.
+- A dropped tape loses its load. So if a plan drops one and still misses a deadline, a second plan may follow that brings it back with a wait.
 - For a part, "adds waiting" means the part's own waits, given the plan's changes to earlier parts. If it adds none there, it also tries not to add to the later parts' waits, as those parts stand. That too comes before padding first, Trim first and Drop first. It's promised only while no tape is late already, and the plan warns of any wait that it does add.
 - The next fixed start is the next in the running order. It stays beside the clocks through its hold, and until it starts if it's late. A plan's outcome leaves it out once it's reached.
 - With no plan, the page lists each coming deadline that's missed, as things stand. So lateness that carries over is given for each of them.
