@@ -32,6 +32,14 @@ Where these speak of the hour, a fixed start may take its place, as the next sec
 - **The first deadline whose result a plan changes comes nearer,** or goes from late to equally early. So a plan may end further from the hour, but only to bring a fixed start nearer.
 - **Extend by… is offered only for the part on air,** and lands that part.
 
+### Undo plan
+
+- **Undo plan reverses the last accepted plan's drops, trims, restores and stretches.** Its stories go back to how they were just before that plan, which may not be how they were planned. It changes the talk or the drop of no other story, and never moves the clock, reorders stories or touches the saved running order.
+- **What you've done since stays:** Extends, Takes, moves, and any story that you've trimmed, dropped or restored by hand.
+- **Leave doesn't stop it,** and it neither sets nor clears Leave. So the same plan may be offered again.
+- **There's one step, and no redo.** The button is in the recovery panel, running or paused, from when a plan is accepted until it's used. During a rehearsal Undo's key does the same, and with no button it does nothing.
+- **It's not offered in planning or the debrief,** and a new rehearsal starts without it.
+
 ## Using it
 
 1. **Arrange** presenter reads, taped reports and live segments by dragging them. Edit one to mark that it can shrink or be dropped, or to fix its start. Each shows when it starts and, until then, its *back-time*: when it has to start for the programme to make the next fixed start or the hour, if any waits for tapes stay as they are. **Programme** sets the hour, the length, and two to four channels.
@@ -59,6 +67,8 @@ Press `?` for the keys. In the chart, Tab picks a lane and the arrows go along i
 - A fixed story's row starts when its hold ends, and its length leaves the hold out.
 - A fixed time can be typed without its seconds. If the settings leave one before the programme's start, the chart marks it at the left edge, and the editor won't save that story until the time is changed or emptied.
 - A guest overruns while talking, and never during a hold.
+- Undo plan changes nothing behind the playhead. A story that has started, or is in its hold, stays as the plan left it, and so does a dropped one whose place has gone by. The button stays even if that leaves nothing to reverse.
+- A tape that Undo plan brings back has to load again, as after any restore, and the page warns if it's late. So the programme may end later than it would have without the plan.
 - Take lets the current second finish, so it moves the clock on by one even while paused.
 - The running order is saved in the browser.
 - The clock runs on while Back to planning waits for its answer.
