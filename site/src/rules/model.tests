@@ -1,6 +1,7 @@
 // Compares a rehearsal with a plain gallery that has no timeline, and only counts seconds down.
-import random
+import random { Rng }
 import ./examples { Sketch }
+import ./plan_undo { PlanUndo }
 import ./playout { Part }
 import ./recovery { Change }
 import ./rehearsal { Rehearsal }
@@ -8,7 +9,17 @@ import ./running_order { ChannelCount, RunningOrder, Setup }
 import ./steps { Step, follow }
 import ./story { Story }
 
-data Remaining { story: Story, talk: Int, tape: Int, load: Int, is_dropped: Bool = false }
+data Remaining {
+  story: Story,
+  talk: Int,
+  tape: Int,
+  load: Int,
+  is_dropped: Bool = false,
+  // The talk and the drop that Undo plan would give it.
+  before_plan: (Int, Bool)? = none,
+}
+
+type Action = step(Step) | undo_plan
 
 // The first story in the queue is on air.
 data Gallery { queue: List<Remaining>, channels: Int, hour: Int, now: Int = 0 }
@@ -69,11 +80,26 @@ fn Gallery.end(take self) -> Int {
 
 // The gallery is told only the changes that the producer reads, and never sees a plan's outcome.
 fn Gallery.carry_out(edit self, changes: [Change]) {
+  if changes.is_empty() { return }
+  for edit it in @queue { it.before_plan = none }
+
   for change in changes {
     at = @queue.find_where(it => it.story.id == change.item.story.id) else panic("It has gone out.")
+    @queue[at].before_plan = (@queue[at].talk, @queue[at].is_dropped)
     @queue[at].is_dropped = change.action() == :drop
     @queue[at].talk = change.item.talk
   }
+}
+
+fn Gallery.undo_plan(edit self) {
+  for at in 0..@queue.size {
+    (talk, is_dropped) = @queue[at].before_plan.take() else continue
+    if at == 0 { continue }
+    @queue[at].talk = talk
+    @queue[at].is_dropped = is_dropped
+  }
+
+  @eject()
 }
 
 fn Gallery.follow(edit self, step: Step, on_screen: Rehearsal) {
@@ -88,8 +114,10 @@ fn Gallery.follow(edit self, step: Step, on_screen: Rehearsal) {
     }
     :toggle_drop(at) => if 0 < at < @queue.size and @queue[at].story.can_drop {
       @queue[at].is_dropped = not @queue[at].is_dropped
+      @queue[at].before_plan = none
     }
     :set_talk(at, talk) => if 0 < at < @queue.size and talk >= @queue[at].story.shortest_talk {
+      if talk != @queue[at].talk { @queue[at].before_plan = none }
       @queue[at].talk = talk
     }
     :move(from, to) => if 0 < from < @queue.size and 0 < to < @queue.size {
@@ -106,7 +134,7 @@ fn Gallery.follow(edit self, step: Step, on_screen: Rehearsal) {
 test "a rehearsal agrees with a gallery that counts every second" (
   sketches: [Sketch],
   channels: ChannelCount,
-  history: [Step],
+  history: [Action],
 ) {
   compare(RunningOrder(Setup { minutes: 1, channels }, examples.from_sketches(sketches)), history)
 }
@@ -114,16 +142,38 @@ test "a rehearsal agrees with a gallery that counts every second" (
 test "they still agree through a long run of a full programme" (seed: u64) {
   var rng = random.new(seed)
   order = steps.random_order(edit rng)
-  compare(order, List.filled_by(60, _ => steps.random_step(edit rng)))
+  compare(order, random_history(edit rng))
 }
 
 test "and through one that has fixed starts" (seed: u64) {
   var rng = random.new(seed)
   order = steps.with_fixed_starts(steps.random_order(edit rng), edit rng)
-  compare(order, List.filled_by(60, _ => steps.random_step(edit rng)))
+  compare(order, random_history(edit rng))
 }
 
-fn compare(order: RunningOrder, history: [Step]) {
+// Has 60 steps, with Undo plan pressed after some of them.
+fn random_history(edit rng: Rng) -> List<Action> {
+  var history = List<Action>()
+  for _ in 0..60 {
+    history.push(:step(steps.random_step(edit rng)))
+    if rng.below(5) == 0 { history.push(:undo_plan) }
+  }
+
+  history
+}
+
+// Follows a step, and keeps the plan's undo up to date as the page does.
+fn follow_with_undo(edit rehearsal: Rehearsal, edit undo: PlanUndo?, step: Step) {
+  before = copy rehearsal
+  follow(edit rehearsal, step)
+  changed = rehearsal.timeline.items().filter(item => not before.timeline.items().has(item))
+  if step is :accept_plan(_, _) and not changed.is_empty() { undo = PlanUndo(before, rehearsal) }
+  if step is :toggle_drop(_) | :set_talk(_, _) and edit undo is some(it) {
+    for item in changed { it.forget(item.story.id) }
+  }
+}
+
+fn compare(order: RunningOrder, history: [Action]) {
   channels = order.setup.channels
   var rehearsal = Rehearsal(order)
   queue = order.stories.map(story => Remaining {
@@ -135,10 +185,20 @@ fn compare(order: RunningOrder, history: [Step]) {
 
   var gallery = Gallery { queue, channels, hour: 60 * order.setup.minutes }
   gallery.cue_first_tapes()
-  for step in history {
+  var undo: PlanUndo? = none
+  for pressed in history {
     earlier = copy rehearsal
-    follow(edit rehearsal, step)
-    gallery.follow(step, earlier)
+    match pressed {
+      :step(step) => {
+        follow_with_undo(edit rehearsal, edit undo, step)
+        gallery.follow(step, earlier)
+      }
+      :undo_plan => {
+        if undo.take() is some(it) { it.apply(edit rehearsal) }
+        gallery.undo_plan()
+      }
+    }
+
     expect rehearsal.now == gallery.now
     expect rehearsal.on_air().map(shot => (shot.story.id, shot.part)) == gallery.on_air()
     expect rehearsal.over() == gallery.end() - 60 * order.setup.minutes

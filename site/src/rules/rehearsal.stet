@@ -28,7 +28,7 @@ pub type Rehearsal {
   }
   claim every method { carries_on(old self, self) }
 
-spec fn is_as_marked(item: Item) -> Bool {
+pub spec fn is_as_marked(item: Item) -> Bool {
   item.talk >= item.story.shortest_talk
     and item.tape == item.story.tape
     and (item.story.can_drop or not item.is_dropped)
