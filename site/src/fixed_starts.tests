@@ -1,8 +1,7 @@
 // Follows fixed starts through the whole page.
 import test_tabs { BrowserTab, css, open_tab }
-import ./helpers { click_times, fix_start, open_programme, shown, start_and_pause }
-import ./rules/examples { fixed, interview, report, spoken }
-import ./rules/story { Story }
+import ./helpers { click_times, fix_start, move_down, open_programme, shown, start_and_pause }
+import ./rules/examples { fixed, interview, report, spoken, titled }
 
 with test_tabs
 
@@ -11,8 +10,6 @@ fn sample_with_offices_at(time: Str) -> BrowserTab {
   fix_start(tab, "Empty offices", time)
   tab
 }
-
-fn titled(title: Str, story: Story) -> Story { Story { ..story, title } }
 
 test "planning shows a fixed story reached early, and back-times each part" {
   tab = sample_with_offices_at("17:53:00")
@@ -105,11 +102,6 @@ test "a fixed story that's reached late starts late, and nothing is cut off" {
     == "0:40 over | 0:40 late | 1:00 | 17:58:40 | 17:58:00"
   expect shown(tab, no_plan)
     == "0:40 still to find before Regions | As things stand, 0:40 still to find before the hour"
-}
-
-fn move_down(tab: BrowserTab, id: Int) {
-  tab.press_in(css("li:has(#story-{id}) > button"), "space")
-  for key in ["down", "space"] { tab.press(key) }
 }
 
 test "during a hold, its story is on air, and only the clock gets past it" {

@@ -30,6 +30,11 @@ pub fn fix_start(tab: BrowserTab, title: Str, time: Str) {
   tab.click("Save")
 }
 
+pub fn move_down(tab: BrowserTab, id: Int) {
+  tab.press_in(css("li:has(#story-{id}) > button"), "space")
+  for key in ["down", "space"] { tab.press(key) }
+}
+
 pub fn click_times(tab: BrowserTab, label: Str, times: Int) {
   for _ in 0..times { tab.click(label) }
 }

@@ -41,6 +41,8 @@ pub fn fixed(story: Story, before_hour: Length) -> Story {
   Story { ..story, can_drop: false, fixed_before_hour: before_hour }
 }
 
+pub fn titled(title: Str, story: Story) -> Story { Story { ..story, title } }
+
 // The longest that a plan may make this story's talk.
 pub fn most_talk(was: Item) -> Int {
   can_stretch = was.story.can_shrink() and was.story.kind != :report

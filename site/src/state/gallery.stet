@@ -1,6 +1,7 @@
 // The rehearsal that's under way, and the clock that drives it.
 import widgets/toasts
 import ../rules/guests { Overrun }
+import ../rules/plan_undo { PlanUndo }
 import ../rules/recovery { Plan, Strategy }
 import ../rules/rehearsal { Rehearsal, keeps_the_past, keeps_to_the_marks }
 import ../rules/timecode
@@ -19,6 +20,9 @@ var pending_overruns: List<Overrun> = []
 // The ids of the stories that plans have to leave alone.
 pub var spared: List<Int> = []
 
+// How to take back the last plan that was accepted, until that has been done.
+var undo: PlanUndo? = none
+
 // Before the start, this is the programme as it would go if nothing went wrong.
 pub live rehearsal: Rehearsal = playhead.run else Rehearsal(desk.order)
 
@@ -32,6 +36,7 @@ pub live is_on_air = @stage is :running | :paused
 pub live on_air = if @is_on_air { @rehearsal.on_air() } else { none }
 pub live reached = if @stage == :planning { 0 } else { @rehearsal.reached() }
 pub live has_fixed_starts = @rehearsal.timeline.slots.any(slot => slot.due is not none)
+pub live can_undo_plan = @is_on_air and @undo is not none
 
 // The plan is worked out again whenever the playhead moves, so it can't go stale on the screen.
 pub live plan: Plan? = if @is_on_air {
@@ -77,6 +82,7 @@ fn start() {
   playhead.start(desk.order)
   @is_paused = false
   @spared = []
+  @undo = none
   unruly = desk.order.stories.filter(story => @guests_overrun and story.kind == :interview)
   @pending_overruns =
     unruly.map(story => Overrun { story, seconds: 10 + Random.below(story.talk / 2 + 1) })
@@ -124,7 +130,17 @@ pub fn accept_plan() {
     playhead.run is some(run) and keeps_the_past(was, run) and keeps_to_the_marks(was, run)
   }
 
-  if @plan is some(plan) { playhead.carry_on(plan.outcome) }
+  if @plan is some(plan) {
+    @undo = PlanUndo(@rehearsal, plan.outcome)
+    playhead.carry_on(plan.outcome)
+  }
+}
+
+pub fn undo_plan() {
+  if not @can_undo_plan { return }
+  var run = playhead.run else return
+  if @undo.take() is some(undo) { undo.apply(edit run) }
+  playhead.carry_on(run)
 }
 
 // The story is then spared, or else the next plan would offer to undo what the producer just did.
@@ -147,6 +163,7 @@ pub fn change_by_hand(item: Item) {
   if not run.revise(items) { return }
   playhead.carry_on(run)
   spare(item.story.id)
+  if edit @undo is some(undo) { undo.forget(item.story.id) }
 }
 
 // `to` counts from the first story that the playhead hasn't reached.

@@ -60,16 +60,27 @@ view Recovery() {
       "Recovery plan"
       if gallery.plan is some(plan) { ": {plan.changes.size.with_noun("change", "changes")}" }
     </h2>
-    <div class="segmented" role="group" aria-label="How to cut">
-      for strategy in Strategy.all {
+    <div class="buttons">
+      if gallery.can_undo_plan {
         <button
           class="small"
-          aria-pressed={gallery.strategy == strategy}
-          on.click={gallery.set_strategy(strategy)}
+          data-tip="Take back the last plan's changes to the stories that are still to come"
+          on.click={gallery.undo_plan()}
         >
-          {strategy.label}
+          "Undo plan"
         </button>
       }
+      <div class="segmented" role="group" aria-label="How to cut">
+        for strategy in Strategy.all {
+          <button
+            class="small"
+            aria-pressed={gallery.strategy == strategy}
+            on.click={gallery.set_strategy(strategy)}
+          >
+            {strategy.label}
+          </button>
+        }
+      </div>
     </div>
   </header>
   <div class="scroller">

@@ -1,0 +1,141 @@
+// Follows Undo plan through the whole page.
+import test_tabs { BrowserTab, open_tab, wait }
+import ./helpers {
+  click_times, fix_start, move_down, open_programme, paused_at_start, shown, start_and_pause,
+}
+import ./rules/examples { interview, report, spoken, titled }
+
+with test_tabs
+
+fn click_each(tab: BrowserTab, labels: [Str]) {
+  for label in labels { tab.click(label) }
+}
+
+test "a plan's trims are undone, the overrun stays, and the same plan is offered again" {
+  tab = paused_at_start()
+  tab.click("+1:00")
+  expect not tab.is_visible("Undo plan")
+  plan = "Transport minister to 1:30 | Weather to 0:55 | Goodbye to 0:25"
+  expect shown(tab, ".changes .what") == plan
+  click_each(tab, ["Accept plan", "Undo plan"])
+  expect shown(tab, "#over, :is(#story-1, #story-5, #story-12, #story-13) .length")
+    == "1:00 over | 1:20 | 2:00 | 1:20 | 0:30"
+  expect shown(tab, ".changes .what, .spared") == plan
+  expect not tab.is_visible("Undo plan")
+}
+
+test "only the last plan is undone, and Leave neither stops that nor is cleared" {
+  guest = titled("Guest", interview(2, 60, shortest: 20))
+  tab = open_programme(3, [titled("Open", spoken(1, 60)), guest, titled("Close", spoken(3, 60))])
+  start_and_pause(tab)
+  click_each(tab, ["+0:20", "Accept plan", "+0:05", "Accept plan"])
+  expect shown(tab, "#story-2 .length") == "0:35"
+  click_each(tab, ["+0:05", "Leave Guest alone", "Undo plan"])
+  expect shown(tab, "#over, .spared span, #story-2 .length") == "0:10 over | Guest | 0:40"
+  expect not tab.is_visible("Undo plan")
+}
+
+test "a story that the plan restored is dropped again, and a Take stays" {
+  tab = open_programme(3, [
+    titled("Open", spoken(1, 60)),
+    titled("Second", spoken(2, 30)),
+    titled("Extra", spoken(3, 30, can_drop: true)),
+    titled("Close", spoken(4, 60)),
+  ])
+  start_and_pause(tab)
+  click_each(tab, ["+0:20", "Accept plan", "Take", "Accept plan"])
+  expect shown(tab, "#over, .dropped .title") == "0:59 under"
+  tab.click("Undo plan")
+  expect shown(tab, "#clock, #over, .dropped .title") == "17:57:01 | 1:29 under | Extra"
+}
+
+fn with_one_and_two_trimmed() -> BrowserTab {
+  tab = open_programme(4, [
+    titled("Open", spoken(1, 60)),
+    titled("One", spoken(2, 60, shortest: 50)),
+    titled("Two", spoken(3, 60, shortest: 50)),
+    titled("Close", spoken(4, 60)),
+  ])
+  start_and_pause(tab)
+  click_each(tab, ["+0:20", "Accept plan"])
+  tab
+}
+
+test "a cut by hand stays, even if it's just what the plan did, and so does a move" {
+  tab = with_one_and_two_trimmed()
+  click_each(tab, ["Restore One", "Trim One"])
+  if each(false, true) { tab.click("Let plans change One") }
+  move_down(tab, 3)
+  tab.click("Undo plan")
+  expect shown(tab, "#over, .story :is(.title, .length)")
+    == "0:10 over | Open | 1:20 | One | 0:50 | Close | 1:00 | Two | 1:00"
+}
+
+test "a cut by hand that came before the plan is what its story goes back to" {
+  tab = paused_at_start()
+  click_each(tab, ["Trim Weather", "Let plans change Weather", "Accept plan"])
+  expect shown(tab, "#story-12 .length") == "1:20"
+  tab.click("Undo plan")
+  expect shown(tab, "#over, #story-12 .length") == "0:25 under | 0:55"
+}
+
+test "a story that has started stays as the plan left it" {
+  (shots, figures) =
+    each((1, "0:10 over | 1:20 | 0:50 | 1:00 | 1:00"), (3, "On time | 1:20 | 0:50 | 0:50 | 1:00"))
+  tab = with_one_and_two_trimmed()
+  click_times(tab, "Wind on", shots)
+  tab.click("Undo plan")
+  expect shown(tab, "#over, .story .length") == figures and not tab.is_visible("Undo plan")
+}
+
+test "a plan for two deadlines is undone, and the fixed start and the saved order stay" {
+  tab = open_tab("/")
+  fix_start(tab, "Empty offices", "17:53:00")
+  saved = tab.stored(:local, "running-order")
+  start_and_pause(tab)
+  tab.click("Accept plan")
+  expect shown(tab, "#over, .fixed-start b") == "On time | on time"
+  tab.click("Undo plan")
+  rows = "#over, #story-5 .length, .fixed-start, #story-12 .length"
+  as_planned = "0:15 over | 2:00 | Fixed at 17:53:00, 0:15 early | 1:20"
+  expect shown(tab, rows) == as_planned
+  click_each(tab, ["Back to planning", "End rehearsal"])
+  expect shown(tab, rows) == as_planned and tab.stored(:local, "running-order") == saved
+}
+
+test "it isn't offered in planning, the debrief or a new rehearsal" {
+  tab = paused_at_start()
+  click_each(tab, ["+1:00", "Accept plan", "Back to planning", "End rehearsal"])
+  expect not tab.is_visible("Undo plan")
+  start_and_pause(tab)
+  expect not tab.is_visible("Undo plan")
+  click_each(tab, ["+1:00", "Accept plan"])
+  while not tab.is_visible("Debrief") {
+    expect tab.is_visible("Undo plan")
+    tab.click("Wind on")
+  }
+
+  expect not tab.is_visible("Undo plan")
+  tab.click("Rehearse again")
+  expect not tab.is_visible("Undo plan")
+}
+
+test "it works while the clock runs, and comes back with the next plan" {
+  tab = open_tab("/")
+  click_each(tab, ["Start rehearsal", "+1:00", "Accept plan"])
+  wait(2.5s)
+  tab.click("Undo plan")
+  wait(1s)
+  expect shown(tab, "#clock, #over, .play") == "17:45:03 | 1:00 over | Pause"
+  tab.click("Accept plan")
+  expect tab.is_visible("Undo plan")
+}
+
+test "a tape that it brings back too late to load is warned of" {
+  tab = open_programme(3, [spoken(1, 60), report(2, 5, 15, 90, can_drop: true), spoken(3, 100)])
+  start_and_pause(tab)
+  click_each(tab, ["+0:20", "Accept plan", "Undo plan"])
+  expect shown(tab, "#over, .late-tapes p")
+    == "0:25 over | Report 2 has no time to load."
+      + " Channel A needs 1:30 and gets 1:25, so viewers wait 0:05."
+}
