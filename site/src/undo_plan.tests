@@ -24,6 +24,19 @@ test "a plan's trims are undone, the overrun stays, and the same plan is offered
   expect not tab.is_visible("Undo plan")
 }
 
+test "Undo's key brings back a drop and takes back a stretch, and leaves the clock and an Extend" {
+  tab = paused_at_start()
+  click_each(tab, ["+1:00", "Drop first", "Accept plan"])
+  expect shown(tab, ".dropped .title, #story-13 .length") == "And finally: sheep | 0:45"
+  click_each(tab, ["Wind on", "+0:05"])
+  tab.press("ctrl+z")
+  expect shown(tab, "#clock, #over, .current .parts, .dropped")
+    == "17:46:20 | 1:05 over | Intro 0:20 + tape 1:25"
+  expect shown(tab, "#story-11 :is(.parts, .length), #story-13 .length")
+    == "Intro 0:10 + tape 1:05 | 1:15 | 0:30"
+  expect not tab.is_visible("Undo plan")
+}
+
 test "only the last plan is undone, and Leave neither stops that nor is cleared" {
   guest = titled("Guest", interview(2, 60, shortest: 20))
   tab = open_programme(3, [titled("Open", spoken(1, 60)), guest, titled("Close", spoken(3, 60))])
@@ -33,6 +46,13 @@ test "only the last plan is undone, and Leave neither stops that nor is cleared"
   click_each(tab, ["+0:05", "Leave Guest alone", "Undo plan"])
   expect shown(tab, "#over, .spared span, #story-2 .length") == "0:10 over | Guest | 0:40"
   expect not tab.is_visible("Undo plan")
+
+  // There's no second step, and no redo.
+  screen = tab.screen()
+  for key in ["ctrl+z", "ctrl+shift+z"] {
+    tab.press(key)
+    expect tab.screen() == screen
+  }
 }
 
 test "a story that the plan restored is dropped again, and a Take stays" {

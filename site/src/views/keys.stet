@@ -14,7 +14,11 @@ const commands: List<Command<Shortcut>> = [
   Command { id: :extend, label: "Extend by five seconds", keys: "e" },
   Command { id: :take_next, label: "Take the next shot now", keys: "t" },
   Command { id: :accept, label: "Accept the recovery plan", keys: "a" },
-  Command { id: :undo, label: "Undo, while planning", keys: "mod+z" },
+  Command {
+    id: :undo,
+    label: "Undo while planning, or Undo plan during a rehearsal",
+    keys: "mod+z",
+  },
   Command { id: :redo, label: "Redo, while planning", keys: "mod+shift+z" },
   Command { id: :help, label: "Show these keys", keys: "?" },
 ]
@@ -32,7 +36,7 @@ pub fn press(event: KeyEvent) {
     :extend => gallery.extend(5)
     :take_next => gallery.take_next()
     :accept => gallery.accept_plan()
-    :undo => if gallery.stage == :planning { desk.undo_change() }
+    :undo => if gallery.stage == :planning { desk.undo_change() } else { gallery.undo_plan() }
     :redo => if gallery.stage == :planning { desk.redo_change() }
     :help => @shows_help = true
   }

@@ -28,6 +28,36 @@ test "undo waits until the rehearsal is over" {
   expect shown(tab, "#over") == "On time"
 }
 
+test "in a rehearsal, Undo's key undoes the plan and not the running order, and the list says so" {
+  tab = open_tab("/")
+  tab.click("Delete Markets")
+  saved = tab.stored(:local, "running-order")
+
+  // The second A finds no plan to accept, so the first is still the one to undo.
+  for key in ["p", "p", "a", "a"] { tab.press(key) }
+
+  expect shown(tab, "#over") == "On time"
+  for key in ["ctrl+z", "ctrl+z"] { tab.press(key) }
+
+  expect shown(tab, "#over") == "0:25 under" and tab.stored(:local, "running-order") == saved
+  tab.press("?")
+  expect tab.is_visible("Undo while planning, or Undo plan during a rehearsal")
+}
+
+test "in the debrief, Undo's key does nothing" {
+  tab = open_tab("/")
+  tab.click("Delete Markets")
+  for key in ["p", "p", "a"] { tab.press(key) }
+
+  while not tab.is_visible("Debrief") { tab.press("w") }
+
+  screen = tab.screen()
+  tab.press("ctrl+z")
+  expect tab.screen() == screen
+  tab.click("Back to planning")
+  expect shown(tab, "#over") == "0:25 under"
+}
+
 test "letters that are typed in a menu or the editor aren't shortcuts" {
   tab = open_tab("/")
   tab.click(each("Add story", "Edit Weather"))
