@@ -44,10 +44,14 @@ test "the page fits a phone, a tablet and a laptop" {
   tab.click("Start rehearsal")
   tab.click("+1:00")
   expect_to_fit(tab)
+  for label in ["Accept plan", "+1:00"] { tab.click(label) }
+
+  expect tab.is_visible("Undo plan") and tab.is_visible("Accept plan")
+  expect_to_fit(tab)
 }
 
 fn expect_to_fit(tab: BrowserTab) {
-  for width in [360, 700, 1100] {
+  for width in [320, 360, 700, 1100] {
     tab.resize(width, 800)
     expect not tab.overflows_horizontally(css("html"))
     expect not tab.overflows_horizontally(css(".panel, .scroller"))

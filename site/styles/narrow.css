@@ -49,8 +49,11 @@
   .monitor .source { flex-basis: 100%; order: 1 }
   .monitor .time { font-size: 12px }
 
-  .transport .buttons { flex: 1 1 100% }
-  .transport :is(.play, .extend, .take) { flex: 1; min-width: 0 }
+  .transport .buttons { flex: 1 1 100%; flex-wrap: wrap }
+  .transport .buttons :is(.extend, .take) { flex: 1; min-width: 0; padding-inline: 4px }
+
+  /* Pause asks for as much room as Resume, so the speeds don't jump between lines. */
+  .transport .play { flex: 1 1 112px; min-width: max-content }
   .transport .hint { text-align: left }
 
   /* A story's times go on a second line. */

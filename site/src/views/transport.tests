@@ -1,4 +1,4 @@
-import test_tabs { open_tab, wait }
+import test_tabs { css, open_blank_tab, open_tab, wait }
 import ../helpers { click_times, open_programme, paused_at_start, shown }
 import ../rules/examples { spoken }
 
@@ -41,6 +41,21 @@ test "nothing can be extended before the start, or during a tape" {
   tab.click("Start rehearsal")
   click_times(tab, "Wind on", 2)
   expect tab.is_disabled("+0:20") and tab.is_visible("Tapes can't run on")
+}
+
+test "on the narrowest phone, each control stays in its panel and has room for its label" {
+  set_time_limit(120s)
+  tab = open_blank_tab()
+  if each(false, true) { tab.add_touch_screen() }
+  tab.resize(320, 700)
+  tab.visit("/")
+  for label in ["Start rehearsal", "Wind on", "Wind on", "Pause"] {
+    panel = tab.bounding_box(css(".transport"))
+    boxes = tab.bounding_boxes(css(".transport button"))
+    expect boxes.all(box => box.x + box.width < panel.x + panel.width)
+    expect not tab.overflows_horizontally(css(".transport :is(button, .hint)"))
+    tab.click(label)
+  }
 }
 
 test "a programme that's over runs past the hour, and can be rehearsed afresh" {
