@@ -36,7 +36,19 @@
 
 /* rundown.stet counts on this height when it scrolls to the story on air. */
 .stories.reached > li { height: 43px; padding-left: 32px }
-.stories.reached .details { flex-wrap: nowrap; overflow: hidden; white-space: nowrap }
+
+/* That leaves one line for the details, so a fixed start or a wait runs on under the times. */
+@media (width >= 680px) {
+  .reached .details { flex-wrap: nowrap; overflow: hidden; white-space: nowrap }
+
+  .reached .story:has(.fixed-start, .waits) {
+    align-content: center;
+
+    & .kind { grid-row: span 2 }
+    & .about { display: contents }
+    & .details { grid-area: 2 / 2 / 3 / -1 }
+  }
+}
 
 .story { min-height: 42px; padding: 3px 0; line-height: 1.25 }
 

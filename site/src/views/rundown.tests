@@ -1,7 +1,8 @@
 import random
 import test_tabs { BrowserTab, css, open_tab, wait }
 import ../helpers { click_times, open_programme, paused_at_start, shown, start_and_pause }
-import ../rules/examples { report, spoken }
+import ../rules/examples { fixed, report, spoken }
+import ../rules/sample
 import ../rules/story { Story }
 
 with test_tabs
@@ -154,4 +155,26 @@ test "wherever a plan is accepted, the page says the same of all that has starte
   }
 
   expect accepted > 0
+}
+
+// In the second programme, the fixed report is reached early and also waits for its tape.
+test "a row that has been reached shows all of its figures, at any width" {
+  set_time_limit(120s)
+  (stories, shots) = each(
+    (sample.order().stories.map(it => if it.id == 7 { fixed(it, 420) } else { it }), 9),
+    ([report(1, 0, 20, 0), report(2, 0, 20, 0), fixed(report(3, 600, 600, 1900), 200)].list(), 3),
+  )
+  tab = open_programme(15, stories)
+  start_and_pause(tab)
+  click_times(tab, "Wind on", shots)
+  expect tab.is_visible(css(".current .fixed-start"))
+  for width in [320, 680, 1100, 1440] {
+    tab.resize(width, 900)
+    expect not tab.overflows_horizontally(css(".reached .details"))
+    details = tab.bounding_box(css(".current .details"))
+    expect not tab.bounding_boxes(css(".current .time")).any(box => box.overlaps(details))
+  }
+
+  // The list counts on this height when it follows the playhead.
+  expect tab.bounding_boxes(css(".reached > li")).all(box => box.height == F64(reached_row_height))
 }
