@@ -1,5 +1,5 @@
 // Follows Undo plan through the whole page.
-import test_tabs { BrowserTab, open_tab, wait }
+import test_tabs { BrowserTab, open_blank_tab, open_tab, wait }
 import ./helpers {
   click_times, fix_start, move_down, open_programme, paused_at_start, shown, start_and_pause,
 }
@@ -158,4 +158,20 @@ test "a tape that it brings back too late to load is warned of" {
   expect shown(tab, "#over, .late-tapes p")
     == "0:25 over | Report 2 has no time to load."
       + " Channel A needs 1:30 and gets 1:25, so viewers wait 0:05."
+}
+
+test "on a phone it's in reach, and doesn't take the place of another button" {
+  set_time_limit(120s)
+  tab = open_blank_tab()
+  tab.add_touch_screen()
+  tab.resize(each(320, 390), 1000)
+  tab.visit("/")
+  for label in ["Start rehearsal", "Pause", "+1:00"] { tab.tap(label) }
+
+  others = ["Trim first", "Drop first", "Accept plan"].map(label => tab.bounding_box(label))
+  tab.tap("Accept plan")
+  button = tab.bounding_box("Undo plan")
+  expect not others.any(other => other.overlaps(button))
+  tab.tap("Undo plan")
+  expect shown(tab, "#over") == "1:00 over"
 }

@@ -3,6 +3,9 @@
 .advice .scroller { display: flex; flex: 1; flex-direction: column; padding: 0 12px 10px }
 .advice .headline { font-size: 20px; font-weight: 700 }
 
+/* Undo plan has no redo, so it mustn't turn up where Trim first was a moment ago. */
+.advice > header .buttons { margin-left: auto }
+
 .advice > footer {
   display: flex;
   align-items: center;
