@@ -1,7 +1,7 @@
 // The rehearsal that's under way, and the clock that drives it.
 import widgets/toasts
 import ../rules/guests { Overrun }
-import ../rules/plan_undo { PlanUndo }
+import ../rules/plan_undo { PlanUndo, records, reverses }
 import ../rules/recovery { Plan, Strategy }
 import ../rules/rehearsal { Rehearsal, keeps_the_past, keeps_to_the_marks }
 import ../rules/timecode
@@ -130,6 +130,12 @@ pub fn accept_plan() {
     playhead.run is some(run) and keeps_the_past(was, run) and keeps_to_the_marks(was, run)
   }
 
+  claim if old @plan is some(plan) {
+    @undo is some(undo) and records(undo, old @rehearsal, plan.outcome)
+  } else {
+    @undo == old @undo
+  }
+
   if @plan is some(plan) {
     @undo = PlanUndo(@rehearsal, plan.outcome)
     playhead.carry_on(plan.outcome)
@@ -137,6 +143,17 @@ pub fn accept_plan() {
 }
 
 pub fn undo_plan() {
+  claim if old @can_undo_plan and old @undo is some(undo) {
+    playhead.run is some(run) and reverses(undo, old @rehearsal, run)
+  } else {
+    playhead.run == old playhead.run
+  }
+
+  claim not @can_undo_plan and @spared == old @spared
+
+  // It doesn't touch the saved running order.
+  claim never uses Storage
+
   if not @can_undo_plan { return }
   var run = playhead.run else return
   if @undo.take() is some(undo) { undo.apply(edit run) }
@@ -155,6 +172,13 @@ pub fn change_by_hand(item: Item) {
       run.timeline.slots[i].item == slot.item
         or (slot.item.story.id == item.story.id and run.timeline.slots[i].item == item)
     }
+  }
+
+  // Undo plan won't take it back, but still has the plan's other stories.
+  claim if old @undo is some(was) {
+    @undo is some(undo)
+      and (undo.earlier == was.earlier.filter(it => it.story.id != item.story.id)
+        or (undo == was and playhead.run == old playhead.run))
   }
 
   items =
