@@ -147,6 +147,8 @@ test "a whole hour that's far too full is cut to the second while the clock runs
   expect tab.texts(css(".clocks dd")) == ["17:01:00", "59:00", "30:00 over"]
   tab.click("Accept plan")
   expect tab.texts(css("#over")) == ["On time"]
+  tab.click("Undo plan")
+  expect shown(tab, "#clock, #over, .dropped") == "17:01:00 | 30:00 over"
 }
 
 // No choice of its ten drops lands, so every one of them is tried on every second.

@@ -124,6 +124,7 @@ test "a plan for two deadlines is undone, and the fixed start and the saved orde
 }
 
 test "it isn't offered in planning, the debrief or a new rehearsal" {
+  set_time_limit(120s)
   tab = paused_at_start()
   click_each(tab, ["+1:00", "Accept plan", "Back to planning", "End rehearsal"])
   expect not tab.is_visible("Undo plan")

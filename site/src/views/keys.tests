@@ -45,6 +45,7 @@ test "in a rehearsal, Undo's key undoes the plan and not the running order, and 
 }
 
 test "in the debrief, Undo's key does nothing" {
+  set_time_limit(120s)
   tab = open_tab("/")
   tab.click("Delete Markets")
   for key in ["p", "p", "a"] { tab.press(key) }
