@@ -44,7 +44,7 @@ Where these speak of the hour, a fixed start may take its place, as the next sec
 
 1. **Arrange** presenter reads, taped reports and live segments by dragging them. Edit one to mark that it can shrink or be dropped, or to fix its start. Each shows when it starts and, until then, its *back-time*: when it has to start for the programme to make the next fixed start or the hour, if any waits for tapes stay as they are. **Programme** sets the hour, the length, and two to four channels.
 2. **Start rehearsal.** The monitors show what's on air and next up, and the chart shows each channel loading and playing. **Extend** whoever is talking, or **Take** the next shot early. For a harder run, let live guests overrun without warning.
-3. **Recover.** When you're over or under, the page proposes trims, drops or stretches. Accept them, tell it to **Leave** a story alone, or cut and reorder by hand. A debrief follows the last story.
+3. **Recover.** When you're over or under, the page proposes trims, drops or stretches. Accept them, tell it to **Leave** a story alone, or cut and reorder by hand. If you regret a plan, press **Undo plan**. A debrief follows the last story.
 
 To see a load warning, start the sample, press **+1:00** twice, choose **Drop first**, and press **Leave** on the sheep.
 
@@ -81,12 +81,13 @@ These are proved for every call that returns. It isn't proved that no call panic
 
 | Rule | What's proved | Where |
 |-|-|-|
-| A recovery plan changes nothing behind the playhead | After a plan, a cut by hand or a move, every story that has started keeps its place, times, lengths and channel. That includes the one on air, even during its hold. | rehearsal, recovery, gallery |
+| A recovery plan changes nothing behind the playhead | After a plan, Undo plan, a cut by hand or a move, every story that has started keeps its place, times, lengths and channel. That includes the one on air, even during its hold. | rehearsal, recovery, plan_undo, gallery |
 | Nothing else does either | Whatever a handler or the clock does to a rehearsal, the playhead never goes back, each second that has gone out keeps its shot or its hold, and no tape is given a load that began in the past. That covers handlers that are added later. Only Back to planning can throw away an unfinished rehearsal, and only after a yes. | rehearsal, playhead, and app.stet |
 | Extend and Take change one length | Extend adds just the seconds asked for to the talk on air. Take removes just the seconds of the talk or tape that hadn't gone out. The story keeps its start, channel and load, and no other story's talk or tape changes. During a hold or a wait, they do nothing. | rehearsal |
 | A move only reorders | A coming story goes to the coming place that's asked for, and the others keep their order. None is lost, doubled or cut. Any other move changes nothing. | rehearsal |
 | Cuts keep to the producer's marks | A plan or a cut by hand never drops a story that isn't marked, trims one below its shortest length, or shortens a tape. A cut by hand changes no story but the one that was chosen. The planner never makes a plan that would be refused. | rehearsal, recovery, gallery |
 | A plan does just what it lists | Its list has every story that it drops, restores, trims or stretches, and no other. Every drop is called a drop. It does none of those to a story that it was told to leave. It stretches none past twice its planned talk, and no introduction or fixed-length story at all. Accepting it gives exactly the outcome that was offered. | recovery, gallery |
+| Undo plan reverses just the last plan | Accepting a plan records each story that it changes, as it was just before, and no other. A cut by hand takes its own story off that record, and leaves the rest. Undo plan gives each recorded story that's still to come its old talk and drop, and changes those of no other story. It leaves the clock, the order and Leave as they are, can't reach the saved running order, and is then no longer offered. When it isn't offered, it leaves the rehearsal as it is. That nothing else changes the record is only tested. | plan_undo, gallery |
 | The first deadline that a plan changes comes nearer | It comes nearer, or goes from late to equally early, and a plan has no changes unless one does. A plan ends further from the hour only if a fixed start comes nearer. This is checked on every call, by timing the plan before it's offered. | recovery |
 | No fixed story starts before its time | In any rehearsal, a story's hold is on air from when it's reached until its fixed time, and never otherwise. None of its talk or tape is on air before that time, and it's never dropped. The editor's form accepts only a time inside the programme. | rehearsal, timeline, story_form |
 | How early or late it's reached is exact | It's the sum of all the holds, talk, waits and tapes before it, less its time, which is counted back from the hour. The coming deadlines are each fixed story that hasn't been reached, and the hour. | timeline, rehearsal |
@@ -102,10 +103,11 @@ The proofs about handlers rest on Stet's experimental model of a page, and on th
 
 These are only tested:
 
-- **Which channel a later tape gets, and that it starts loading as early as it can.** The waits follow from that, and so does how far an Extend, a Take or a cut moves the end. They're compared, on generated programmes and actions, with a separate gallery that counts every second (model.tests). That gallery carries out a plan from its list of changes alone.
+- **Which channel a later tape gets, and that it starts loading as early as it can.** The waits follow from that, and so does how far an Extend, a Take, a cut or Undo plan moves the end. They're compared, on generated programmes and actions, with a separate gallery that counts every second (model.tests). That gallery carries out a plan from its list of changes alone.
 - **That a plan ends each part as near its deadline as any could, leaves alone one that it can't bring nearer, adds no wait that it could avoid, and only takes back stretches if that's enough.** A planner that proposed nothing would meet the claims. So on tiny generated rehearsals it's compared with every allowed plan, second by second (every_plan.tests), with and without fixed starts. On full ones with none, its end is compared with every set of drops (recovery.tests). Those spare stories, and follow earlier plans, cuts, moves and takes. Which of the nearest plans each strategy picks has only examples.
 - **That Extend by… lands the part on air,** which is tried all through generated rehearsals.
 - **That a cut by hand is made at all,** and that later plans then leave its story alone.
+- **When Undo plan is offered:** that it lasts through Extends, Takes, moves and Leave, and that a new rehearsal starts without it.
 - **All that the page shows,** including the wording of plans and warnings, and the rows behind the playhead before and after a plan, is read back by page tests. So are which action each button and key takes, the clock, guests' overruns, the editor and how it reads a fixed time, saving and undo. No test hears the pips or checks the monitors' drawings.
 
 A saved running order is checked at run time, as it's read. If it repeats an id, has an impossible length, or fixes a story that can be dropped, the page says that it couldn't be read, and shows the sample.
@@ -114,11 +116,12 @@ A saved running order is checked at run time, as it's read. If it repeats an id,
 
 site/src/rules has the plain types and functions, site/src/state the saved order and the rehearsal under way, and site/src/views the page. saved/ records the layout of what's saved.
 
-In rules/, recovery.stet makes the plans, a part at a time. It times its choices with outline.stet, a quick copy of the timeline's arithmetic, so a change to holds or to how tapes get channels belongs in both. outline.tests compares them.
+In rules/, recovery.stet makes the plans, a part at a time. It times its choices with outline.stet, a quick copy of the timeline's arithmetic, so a change to holds or to how tapes get channels belongs in both. outline.tests compares them. plan_undo.stet takes an accepted plan back.
 
 It uses Stet's look, icons, sortable, data_table, undo, dialog, menus, toasts, tooltips, shortcuts and list_keys. These parts were left:
 
 - **data_table, for the running order,** whose rows have to be dragged, which sortable can't do in a table. The as-run log does use it.
+- **undo, for Undo plan,** since it goes back to a whole earlier value, and would take the clock and all that you've done since with it. Undo in planning does use it.
 - **panes,** since the panels have to stack and scroll as one page on a phone.
 - **zoomable,** since the chart is there to show the playhead and the hour together.
 - **tabs,** since a producer needs every panel in sight at once.
