@@ -77,38 +77,38 @@ Press `?` for the keys. In the chart, Tab picks a lane and the arrows go along i
 
 ## The rules, and what's proved
 
-These are proved for every call that returns. It isn't proved that no call panics, or that every call ends. The last column names files in site/src/rules and site/src/state.
+These are proved of the rules behind the page. What the page draws, and how it turns a click, a key or a drag into an action, are only tested, except where a row says otherwise. It isn't proved that the code never panics or hangs. The last column names files in site/src/rules and site/src/state.
 
 | Rule | What's proved | Where |
 |-|-|-|
 | A recovery plan changes nothing behind the playhead | After a plan, Undo plan, a cut by hand or a move, every story that has started keeps its place, times, lengths and channel. That includes the one on air, even during its hold. | rehearsal, recovery, plan_undo, gallery |
-| Nothing else does either | Whatever a handler or the clock does to a rehearsal, the playhead never goes back, each second that has gone out keeps its shot or its hold, and no tape is given a load that began in the past. That covers handlers that are added later. Only Back to planning can throw away an unfinished rehearsal, and only after a yes. | rehearsal, playhead, and app.stet |
+| Nothing else rewrites what has gone out | Whatever a button, a key or the clock does to a rehearsal, the playhead never goes back, each second that has gone out keeps its shot or its hold, and no tape is given a load that began in the past. That covers buttons and keys that are added later. Only Back to planning can throw away an unfinished rehearsal, and only after a yes. | rehearsal, playhead, and app.stet |
 | Extend and Take change one length | Extend adds just the seconds asked for to the talk on air. Take removes just the seconds of the talk or tape that hadn't gone out. The story keeps its start, channel and load, and no other story's talk or tape changes. During a hold or a wait, they do nothing. | rehearsal |
-| A move only reorders | A coming story goes to the coming place that's asked for, and the others keep their order. None is lost, doubled or cut. Any other move changes nothing. | rehearsal |
-| Cuts keep to the producer's marks | A plan or a cut by hand never drops a story that isn't marked, trims one below its shortest length, or shortens a tape. A cut by hand changes no story but the one that was chosen. The planner never makes a plan that would be refused. | rehearsal, recovery, gallery |
-| A plan does just what it lists | Its list has every story that it drops, restores, trims or stretches, and no other. Every drop is called a drop. It does none of those to a story that it was told to leave. It stretches none past twice its planned talk, and no introduction or fixed-length story at all. Accepting it gives exactly the outcome that was offered. | recovery, gallery |
-| Undo plan reverses just the last plan | Accepting a plan records each story that it changes, as it was just before, and no other. A cut by hand takes its own story off that record, and leaves the rest. Undo plan gives each recorded story that's still to come its old talk and drop, and changes those of no other story. It leaves the clock, the order and Leave as they are, can't reach the saved running order, and is then no longer offered. When it isn't offered, it leaves the rehearsal as it is. That nothing else changes the record is only tested. | plan_undo, gallery |
-| The first deadline that a plan changes comes nearer | It comes nearer, or goes from late to equally early, and a plan has no changes unless one does. A plan ends further from the hour only if a fixed start comes nearer. This is checked on every call, by timing the plan before it's offered. | recovery |
+| A move only reorders | Given a coming story and a coming place, it puts the story there, and the others keep their order. None is lost, doubled or cut. Any other move changes nothing. That this is the place you chose isn't proved, and it can be wrong if another story goes on air while you're choosing (REVIEWS.md). | rehearsal |
+| Cuts keep to the producer's marks | A plan or a cut by hand never drops a story that isn't marked, trims one below its shortest length, or shortens a tape. A cut by hand changes the talk or the drop of no story but the one that was chosen. | rehearsal, recovery, gallery |
+| A plan does just what it lists | Its list has every story that it drops, restores, trims or stretches, and no other. Every drop is called a drop. It changes no story that it's told to leave alone. It stretches none past twice its planned talk, and no introduction or fixed-length story at all. Accepting it gives exactly the outcome that was offered. | recovery, gallery |
+| Undo plan reverses just the last plan | Accepting a plan records just the stories that it changes, and a cut by hand takes its own story off that record. Undo plan gives each recorded story that's still to come the talk and the drop that it had before the plan, and changes those of no other story. Loads aren't put back, so waits and times may differ. It leaves the clock, the order, Leave and the saved running order alone. Once it's used it's no longer offered, and then does nothing. | plan_undo, gallery |
+| The first deadline that a plan changes comes nearer | That deadline is missed by less, or goes from late to equally early. A plan is offered only if it improves a deadline. A plan ends further from the hour only if a fixed start comes nearer. This is checked on every call, by timing the plan before it's offered. | recovery |
 | No fixed story starts before its time | In any rehearsal, a story's hold is on air from when it's reached until its fixed time, and never otherwise. None of its talk or tape is on air before that time, and it's never dropped. The editor's form accepts only a time inside the programme. | rehearsal, timeline, story_form |
-| How early or late it's reached is exact | It's the sum of all the holds, talk, waits and tapes before it, less its time, which is counted back from the hour. The coming deadlines are each fixed story that hasn't been reached, and the hour. | timeline, rehearsal |
+| How early or late a fixed story is reached is exact | It's the sum of all the holds, talk, waits and tapes before it, less its time, which is counted back from the hour. The coming deadlines are each fixed story that hasn't been reached, and the hour. | timeline, rehearsal |
 | A channel never loads one clip while playing another | Every tape that will play has one of the programme's channels. While a tape is on air, it has finished loading, and its channel is neither loading nor holding another. | timeline, playout, rehearsal |
 | Only the first tapes get a head start | A rehearsal starts with the first tapes loaded, one in each channel from A onward. No other load begins before the programme does. | rehearsal |
 | The channels and monitors are told the truth | A channel is reported as loading, cued or playing, with the tape that's in it and the second when that ends, and as empty only if it is. That agrees with what's on air. Next up is the following shot, or the first one before the start, skipping only a hold or a wait. | playout, rehearsal |
 | A tape with no time to load is warned of | The late tapes are exactly those whose load ends after their introduction, and hasn't ended yet. A plan's warnings add each tape that it would make late, or late by a different amount. | rehearsal |
 | Dropping a report drops its introduction | No part of a dropped story is ever on air, and it takes no time. | timeline, playout |
 | The time over or under is exact | It's the sum of all holds, talk, waits and tapes, less the programme's length. A rehearsal starts with the planned lengths, and a wait is what's left of the load when the introduction ends. Something is on air for every second up to that end and for none after it, and advancing the playhead doesn't move the end. A back-time plus all that's left of its part, apart from the story's own hold, is that part's deadline. | timeline, rehearsal, playout |
-| Planning loses no story | Saving a story keeps it, and replaces nothing but the version that the editor opened. Deleting one leaves the others as they were. A move puts one where it's asked to, and keeps the rest in order. No two share an id. Clear all stories and Load the sample wait for a yes if the page finds work of your own. Finding that is only tested. | running_order, and app.stet |
+| Planning loses no story | Saving a story keeps it, and replaces nothing but the version that the editor opened. Deleting one leaves the others as they were. A move puts one at the place that it's given, and keeps the rest in order. Clear all stories and Load the sample wait for a yes if the page finds work of your own. Finding that is only tested, and so are Undo, Redo and keeping the running order in the browser. | running_order, and app.stet |
 
-The proofs about handlers rest on Stet's experimental model of a page, and on the three one-line functions in state/playhead.stet being all that write the rehearsal. The proofs stop at the values that the views read, since no claim can say what's drawn.
+The proofs about buttons and keys rest on Stet's experimental model of a page. They also assume that the rehearsal is changed only by the three one-line functions in state/playhead.stet.
 
 These are only tested:
 
 - **Which channel a later tape gets, and that it starts loading as early as it can.** The waits follow from that, and so does how far an Extend, a Take, a cut or Undo plan moves the end. They're compared, on generated programmes and actions, with a separate gallery that counts every second (model.tests). That gallery carries out a plan from its list of changes alone.
-- **That a plan ends each part as near its deadline as any could, leaves alone one that it can't bring nearer, adds no wait that it could avoid, and only takes back stretches if that's enough.** A planner that proposed nothing would meet the claims. So on tiny generated rehearsals it's compared with every allowed plan, second by second (every_plan.tests), with and without fixed starts. On full ones with none, its end is compared with every set of drops (recovery.tests). Those spare stories, and follow earlier plans, cuts, moves and takes. Which of the nearest plans each strategy picks has only examples.
+- **That a plan ends each part as near its deadline as any could, leaves alone one that it can't bring nearer, adds no wait that it could avoid, and only takes back stretches if that's enough.** A planner that proposed nothing would meet the claims. So on tiny generated rehearsals it's compared with every allowed plan, second by second (every_plan.tests), with and without fixed starts. On longer ones without fixed starts, its end is compared with every set of drops (recovery.tests). Both comparisons include Leave, and earlier plans, cuts, moves and Takes. Which of the nearest plans each strategy picks has only examples.
 - **That Extend by… lands the part on air,** which is tried all through generated rehearsals.
-- **That a cut by hand is made at all,** and that later plans then leave its story alone.
-- **When Undo plan is offered:** that it lasts through Extends, Takes, moves and Leave, and that a new rehearsal starts without it.
-- **All that the page shows,** including the wording of plans and warnings, and the rows behind the playhead before and after a plan, is read back by page tests. So are which action each button and key takes, the clock, guests' overruns, the editor and how it reads a fixed time, saving and undo. No test hears the pips or checks the monitors' drawings.
+- **That a cut by hand is made at all,** and that such a cut, or Leave, tells later plans to leave its story alone.
+- **That Undo plan and its record last** through Extends, Takes, moves and Leave, and that a new rehearsal starts without them.
+- **What the page shows and does.** Page tests read back the wording of plans and warnings, and the rows behind the playhead before and after a plan. They also try the buttons and keys, moving a story, the clock, guests' overruns, and how the editor reads lengths and times. No test hears the pips or checks the monitors' drawings.
 
 A saved running order is checked at run time, as it's read. If it repeats an id, has an impossible length, or fixes a story that can be dropped, the page says that it couldn't be read, and shows the sample.
 
