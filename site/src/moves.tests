@@ -1,7 +1,12 @@
 // Holds a story while the playhead or the running order changes, and sees where it lands.
-import test_tabs { BrowserTab, css, open_tab, wait }
-import ./helpers { fix_start, shown }
+import json
+import random { Rng }
+import test_tabs { BrowserTab, css, open_blank_tab, open_tab, wait }
+import ./helpers { fix_start, open_programme, shown, start_and_pause }
+import ./rules/examples { spoken }
+import ./rules/running_order { RunningOrder, Setup }
 import ./rules/sample
+import ./rules/story { Story }
 
 with test_tabs
 
@@ -50,4 +55,158 @@ test "Undo doesn't make a story that's in hand slip" {
   expect titles(tab) == sample_titles()
   tab.reload()
   expect titles(tab) == sample_titles()
+}
+
+test "a story stays in hand as the rehearsal starts, and through another tab's edit after that" {
+  tab = open_tab("/")
+  tab.press_in("Move Transport minister", "space")
+  for key in ["down", "p"] { tab.press(key) }
+
+  tab.store(:local, "running-order", json.encode(RunningOrder(Setup {}, reads(3))))
+  tab.press("space")
+  expect titles(tab)[3..7] == ["Rail bill passes", "Markets", "Transport minister", "Empty offices"]
+  expect shown(tab, ".reached .title") == "Headlines"
+}
+
+fn reads(count: Size) -> List<Story> { List.filled_by(count, i => spoken(i + 1, 10)) }
+
+fn reached(tab: BrowserTab) -> Int { tab.count(css(".story:is(.aired, .current)")) }
+
+// The story that's drawn just below this one, once the rows have slid. It's none below the last.
+fn shown_after(tab: BrowserTab, title: Str) -> Text? {
+  wait(0.3s)
+  (order, boxes) = (titles(tab), tab.bounding_boxes(css(".story .title")))
+  y = boxes[try order.find(title)].y
+  order[try List.filled_by(order.size, i => i).filter(i => boxes[i].y > y).min_by(i => boxes[i].y)]
+}
+
+// The order that's right once `held` has been put before `next`, or last.
+fn put_before(order: [Text], held: Str, next: Text?, reached: Int = 0) -> List<Text> {
+  if order[..reached].has(held) { return order }
+  var others = order.filter(title => title != held)
+  others.insert(max(others.find_where(title => title == next) else others.size, reached), held)
+  others
+}
+
+// Picks a story up, or puts it down.
+fn press_handle(tab: BrowserTab, title: Str, edit rng: Rng) {
+  if rng.below(2) == 0 { tab.click("Move {title}") } else { tab.press_in("Move {title}", "space") }
+}
+
+test "whatever goes on air while it's held, a story lands where the keys last put it" {
+  set_time_limit(240s)
+  var rng = random.new(each(1..=4))
+  tab = open_programme(2, reads(12))
+  start_and_pause(tab)
+  while reached(tab) < 10 {
+    order = titles(tab)
+    held = order[reached(tab) + rng.below(min(order.size - reached(tab), 5))]
+    var next = shown_after(tab, held)
+    press_handle(tab, held, edit rng)
+    for _ in 0..rng.below(6) {
+      key = ["up", "up", "down", "down", "w", "t"][rng.below(6)]
+      if reached(tab) < 11 { tab.press(key) }
+      if key is "up" | "down" { next = shown_after(tab, held) }
+    }
+
+    if order[..reached(tab)].has(held) {
+      tab.press("space")
+    } else {
+      press_handle(tab, held, edit rng)
+    }
+
+    expect titles(tab) == put_before(order, held, next, reached: reached(tab))
+  }
+}
+
+type Hand = tap | mouse | finger
+
+fn take_towards(tab: BrowserTab, hand: Hand, held: Str, target: Str) {
+  (from, to) = (tab.bounding_box("Move {held}"), tab.bounding_box("Move {target}"))
+  y = to.y - from.y + from.height / 2.0 + if to.y < from.y { -10.0 } else { 10.0 }
+  match hand {
+    :tap => tab.tap("Move {held}")
+    :mouse => {
+      tab.point_at("Move {held}", 5.0, 5.0)
+      tab.pointer_down()
+      tab.point_at("Move {held}", 5.0, y)
+    }
+    :finger => {
+      tab.finger_down("Move {held}", 5.0, 5.0)
+      wait(0.5s)
+      tab.finger_move("Move {held}", 5.0, y)
+    }
+  }
+
+  wait(0.5s)
+}
+
+// Three more stories go on air while one is held. In turn, it's given no new place, a later one, an
+// earlier one, one that goes behind the playhead, and the last. Then it goes on air itself.
+test "so does one that's tapped, or dragged by a mouse or a finger" {
+  set_time_limit(240s)
+  (hand, width) = each((Hand.tap, 390), (Hand.mouse, 1280), (Hand.finger, 390))
+  (from, to) = each((6, 6), (5, 6), (7, 5), (6, 2), (6, 8), (3, 6))
+  tab = open_blank_tab()
+  tab.add_touch_screen()
+  tab.resize(width, 1800)
+  tab.visit("/")
+  tab.store(:local, "running-order", json.encode(RunningOrder(Setup { minutes: 2 }, reads(8))))
+  order = titles(tab)
+  (held, target) = ("Read {from}", "Read {to}")
+  for label in ["5×", "Start rehearsal"] { tab.click(label) }
+
+  take_towards(tab, hand, held, target)
+  expect reached(tab) == 1
+  tab.set_frame_rate(4)
+  wait(5.5s)
+  match hand {
+    :tap => tab.tap(css(".story .title", text: target))
+    :mouse => tab.pointer_up()
+    :finger => tab.finger_up()
+  }
+
+  expect reached(tab) == 4
+  next = order.get(if to < from { to - 1 } else { to })
+  expect titles(tab) == put_before(order, held, next, reached: 4)
+}
+
+fn saved_titles(tab: BrowserTab) -> List<Text> {
+  text = tab.stored(:local, "running-order") else panic("Nothing has been saved.")
+  json.decode<RunningOrder>(text).stories.map(story => story.title)
+}
+
+test "if the running order changes while it's held, it lands where it was put, or doesn't move" {
+  set_time_limit(240s)
+  var rng = random.new(each(1..=3))
+  tab = open_programme(2, reads(8))
+  for upset in 0..8 {
+    tab.store(:local, "running-order", json.encode(RunningOrder(Setup { minutes: 2 }, reads(8))))
+    for label in ["Delete Read 2", "Delete Read 4", "Undo"] { tab.click(label) }
+
+    held = titles(tab)[rng.below(7)]
+    press_handle(tab, held, edit rng)
+    (arrow, times) = (["up", "down"][rng.below(2)], rng.below(3))
+    for _ in 0..times { tab.press(arrow) }
+
+    next = shown_after(tab, held)
+    var elsewhere = RunningOrder(Setup { minutes: 2 }, reads(8))
+    elsewhere.remove(1 + rng.below(8))
+    if rng.below(2) == 0 {
+      elsewhere = RunningOrder(elsewhere.setup, elsewhere.stories.reversed())
+    }
+
+    match upset % 4 {
+      0 => tab.press("ctrl+z")
+      1 => tab.press("ctrl+shift+z")
+      2 => tab.store(:local, "running-order", json.encode(elsewhere))
+      else => tab.store(:local, "running-order", json.encode(elsewhere), is_heard: false)
+    }
+
+    order = saved_titles(tab)
+    tab.press("space")
+    is_placed = times > 0 and order.has(held) and (next is none or order.any(it => it == next))
+    expect saved_titles(tab) == order
+      or (is_placed and saved_titles(tab) == put_before(order, held, next))
+  }
 }
