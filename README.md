@@ -17,10 +17,17 @@ Where these speak of the hour, a fixed start may take its place, as the next sec
 - **Those two are promised while ten or fewer coming stories are marked as droppable.** With more, a plan may miss the best choice of drops, but it never ends further from the hour than doing nothing.
 - **Padding goes first.** If taking back stretches from coming stories is enough to land, and adds no waiting, the plan does only that, under either strategy.
 - **The first tapes are cued.** The first in the running order, one for each channel from A onward, are ready when the programme starts, however long they take to load. Once the rehearsal has started, even while it's paused on its first second, every other load takes its full time. That includes reloading a cued tape that has lost its channel.
+- **Tapes go on alternating.** After the first tapes, each one gets the channel that's free first. So a moved tape takes that channel even if it throws out a cued one, which then has to load again.
 - **Back to planning asks first** while a rehearsal is unfinished. Saying no leaves it running or paused, as it was. From the debrief it doesn't ask.
 - **"Can shrink" also lets a plan stretch** a read or a live segment to twice its planned length, and the editor says so.
 - **A back-time counts waits as they stand.** A later start can shorten a wait, so a story can start on its back-time and the programme still miss the hour.
 - **A reload loses** a rehearsal, a half-written story and Undo. Escape closes the editor without asking.
+
+### Moving a story
+
+- **It lands just before the story that you put it before,** or last if you put it last, whatever has gone on air meanwhile. That holds by key, click, tap or drag. If you chose no new place, nothing moves.
+- **It never goes behind the playhead.** If your place has gone by, the story becomes the next to come. If it has itself gone on air, it stays.
+- **The move is called off** if Undo, Redo or another tab changes the running order while you hold the story. Another tab doesn't disturb a rehearsal.
 
 ### Fixed starts
 
@@ -56,7 +63,8 @@ Press `?` for the keys. In the chart, Tab picks a lane and the arrows go along i
 
 - A report and its introduction are one story. Once the introduction is on air, the report can't be dropped.
 - Only talk can shrink or overrun. A tape has a fixed length, though Take can leave it early.
-- After the first tapes, each one gets the channel that's free first, so they alternate. After a drop or a move, a loaded tape stays where it is unless an earlier one needs its channel.
+- After a drop or a move, a loaded tape stays where it is unless an earlier one takes its channel.
+- While you hold a story, the list keeps still. Stories that go on air are marked where they are, and the list catches up with the playhead once you let go.
 - A tape that isn't ready puts a holding caption on air, and that wait counts in the time over or under.
 - A plan "adds waiting" if the programme's waits come to more in all, so it may swap one wait for another that's no longer. It warns of that too.
 - Where the owner's rules leave a choice, Trim first drops a story only if trims aren't enough, and Drop first trims only if drops aren't. Time is filled by undoing cuts, and then by stretching from the last story backward.
@@ -84,7 +92,7 @@ These are proved of the rules behind the page. What the page draws, and how it t
 | A recovery plan changes nothing behind the playhead | After a plan, Undo plan, a cut by hand or a move, every story that has started keeps its place, times, lengths and channel. That includes the one on air, even during its hold. | rehearsal, recovery, plan_undo, gallery |
 | Nothing else rewrites what has gone out | Whatever a button, a key or the clock does to a rehearsal, the playhead never goes back, each second that has gone out keeps its shot or its hold, and no tape is given a load that began in the past. That covers buttons and keys that are added later. Only Back to planning can throw away an unfinished rehearsal, and only after a yes. | rehearsal, playhead, and app.stet |
 | Extend and Take change one length | Extend adds just the seconds asked for to the talk on air. Take removes just the seconds of the talk or tape that hadn't gone out. The story keeps its start, channel and load, and no other story's talk or tape changes. During a hold or a wait, they do nothing. | rehearsal |
-| A move only reorders | Given a coming story and a coming place, it puts the story there, and the others keep their order. None is lost, doubled or cut. Any other move changes nothing. That this is the place you chose isn't proved, and it can be wrong if another story goes on air while you're choosing (REVIEWS.md). | rehearsal |
+| A move only reorders | Given a coming story and the one to put it before, it puts it just there, or last if there's none, or next to come if that one has been reached. The others keep their order, and none is lost, doubled or cut. Any other move changes nothing. Which two stories a key, a tap or a drag means is only tested. | rehearsal |
 | Cuts keep to the producer's marks | A plan or a cut by hand never drops a story that isn't marked, trims one below its shortest length, or shortens a tape. A cut by hand changes the talk or the drop of no story but the one that was chosen. | rehearsal, recovery, gallery |
 | A plan does just what it lists | Its list has every story that it drops, restores, trims or stretches, and no other. Every drop is called a drop. It changes no story that it's told to leave alone. It stretches none past twice its planned talk, and no introduction or fixed-length story at all. Accepting it gives exactly the outcome that was offered. | recovery, gallery |
 | Undo plan reverses just the last plan | Accepting a plan records just the stories that it changes, and a cut by hand takes its own story off that record. Undo plan gives each recorded story that's still to come the talk and the drop that it had before the plan, and changes those of no other story. Loads aren't put back, so waits and times may differ. It leaves the clock, the order, Leave and the saved running order alone. Once it's used it's no longer offered, and then does nothing. | plan_undo, gallery |
@@ -97,7 +105,7 @@ These are proved of the rules behind the page. What the page draws, and how it t
 | A tape with no time to load is warned of | The late tapes are exactly those whose load ends after their introduction, and hasn't ended yet. A plan's warnings add each tape that it would make late, or late by a different amount. | rehearsal |
 | Dropping a report drops its introduction | No part of a dropped story is ever on air, and it takes no time. | timeline, playout |
 | The time over or under is exact | It's the sum of all holds, talk, waits and tapes, less the programme's length. A rehearsal starts with the planned lengths, and a wait is what's left of the load when the introduction ends. Something is on air for every second up to that end and for none after it, and advancing the playhead doesn't move the end. A back-time plus all that's left of its part, apart from the story's own hold, is that part's deadline. | timeline, rehearsal, playout |
-| Planning loses no story | Saving a story keeps it, and replaces nothing but the version that the editor opened. Deleting one leaves the others as they were. A move puts one at the place that it's given, and keeps the rest in order. Clear all stories and Load the sample wait for a yes if the page finds work of your own. Finding that is only tested, and so are Undo, Redo and keeping the running order in the browser. | running_order, and app.stet |
+| Planning loses no story | Saving a story keeps it, and replaces nothing but the version that the editor opened. Deleting one leaves the others as they were. A move puts one just before the story that it's given, or last, and keeps the rest in order. Clear all stories and Load the sample wait for a yes if the page finds work of your own. Finding that is only tested, and so are Undo, Redo and keeping the running order in the browser. | running_order, and app.stet |
 
 The proofs about buttons and keys rest on Stet's experimental model of a page. They also assume that the rehearsal is changed only by the three one-line functions in state/playhead.stet.
 
@@ -108,7 +116,8 @@ These are only tested:
 - **That Extend by… lands the part on air,** which is tried all through generated rehearsals.
 - **That a cut by hand is made at all,** and that such a cut, or Leave, tells later plans to leave its story alone.
 - **That Undo plan and its record last** through Extends, Takes, moves and Leave, and that a new rehearsal starts without them.
-- **What the page shows and does.** Page tests read back the wording of plans and warnings, and the rows behind the playhead before and after a plan. They also try the buttons and keys, moving a story, the clock, guests' overruns, and how the editor reads lengths and times. No test hears the pips or checks the monitors' drawings.
+- **That a story lands where you put it,** by key, click, tap, mouse and finger, while others go on air or the running order changes (moves.tests).
+- **What the page shows and does.** Page tests read back the wording of plans and warnings, and the rows behind the playhead before and after a plan. They also try the buttons and keys, the clock, guests' overruns, and how the editor reads lengths and times. No test hears the pips or checks the monitors' drawings.
 
 A saved running order is checked at run time, as it's read. If it repeats an id, has an impossible length, or fixes a story that can be dropped, the page says that it couldn't be read, and shows the sample.
 

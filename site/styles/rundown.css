@@ -34,6 +34,9 @@
 
 .stories > li > button { flex: none; width: 26px; min-width: 0; margin: 0 }
 
+/* A story that goes on air while another is in hand stays in the same list, but can't be moved. */
+.stories > li:has(.current, .aired) > button { visibility: hidden }
+
 /* rundown.stet counts on this height when it scrolls to the story on air. */
 .stories.reached > li { height: 43px; padding-left: 32px }
 

@@ -120,9 +120,10 @@ fn Gallery.follow(edit self, step: Step, on_screen: Rehearsal) {
       if talk != @queue[at].talk { @queue[at].before_plan = none }
       @queue[at].talk = talk
     }
-    :move(from, to) => if 0 < from < @queue.size and 0 < to < @queue.size {
+    :move(from, before) => if 0 < from < @queue.size and before != from {
+      next = @queue.get(before)?.story.id
       moved = @queue.remove(from)
-      @queue.insert(to, moved)
+      @queue.insert(max(@queue.find_where(it => it.story.id == next) else @queue.size, 1), moved)
     }
     :accept_plan(strategy, spared) =>
       @carry_out(recovery.propose(on_screen, strategy, spared).changes)

@@ -324,8 +324,9 @@ spec fn differs_only_in_length(slot: Slot, was: Slot) -> Bool {
   slot == Slot { ..was, item: Item { ..was.item, talk: slot.item.talk, tape: slot.item.tape } }
 }
 
-// Moves a story that's still to come, so that it ends up at the position `to`.
-pub fn Rehearsal.move(edit self, id: Int, to: Size) {
+// Puts a story that's still to come just before the one whose id is `before`, or last if that's
+// none. If the playhead has reached that one, the story becomes the next to come.
+pub fn Rehearsal.move(edit self, id: Int, before: Int?) {
   spec was = old @timeline.items()
   spec reached = old @reached()
   claim keeps_the_past(old self, self)
@@ -333,23 +334,46 @@ pub fn Rehearsal.move(edit self, id: Int, to: Size) {
   // No story is lost, doubled or cut.
   claim is_permutation(@timeline.items(), was)
 
-  // A move that's ahead of the playhead is made, and the other stories keep their order.
+  // The move is made, and the other stories keep their order.
   claim every from, item in was {
-    if item.story.id == id and reached <= from and reached <= to < was.size {
-      @timeline.slots[to].item == item and without(@timeline.items(), to) == without(was, from)
+    if item.story.id == id and reached <= from and before is none {
+      is_moved(was, @timeline.items(), from, was.size - 1)
+    }
+  }
+
+  claim every from, item in was {
+    every at, next in was {
+      to = if from < at { at - 1 } else { max(at, reached) }
+      if item.story.id == id and reached <= from and next.story.id == before and at != from {
+        is_moved(was, @timeline.items(), from, to)
+          and (at < reached or @timeline.slots[to + 1].item == next)
+      }
     }
   }
 
   claim identical(self, old self)
-    or (reached <= to < was.size and any item in was[reached..] { item.story.id == id })
+    or (was[reached..].any(it => it.story.id == id)
+      and (before is none or was.any(it => it.story.id == before)))
 
   var items = @timeline.items()
   from = items.find_where(item => item.story.id == id) else return
-  if from < @reached() or not (@reached() <= to < items.size) { return }
+  at = match before {
+    some(next) => items.find_where(item => item.story.id == next) else return
+    none => items.size
+  }
+
+  if from < @reached() { return }
+  to = if from < at { at - 1 } else { max(at, @reached()) }
   moved = items.remove(from)
   items.insert(to, moved)
   @timeline = @forecast(items)
   prove @timeline.items() == items
+}
+
+spec fn is_moved(was: [Item], items: [Item], from: Int, to: Int) -> Bool {
+  require 0 <= from < was.size
+
+  items.get(to) == was[from] and without(items, to) == without(was, from)
 }
 
 spec fn without(items: [Item], position: Int) -> [Item] {

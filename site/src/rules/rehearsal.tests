@@ -77,12 +77,13 @@ test "a cut has to keep to the marks, and leave the story on air alone" {
   expect rehearsal.tries(2, item => item.talk = 25)
 }
 
-test "only stories that are still to come can be moved" {
+test "only stories that are still to come can be moved, and never behind the playhead" {
   var rehearsal = three_minutes()
-  rehearsal.move(1, 2)
-  rehearsal.move(3, 0)
+  rehearsal.move(1, none)
+  rehearsal.move(3, 9)
+  rehearsal.move(2, 1)
   expect rehearsal == three_minutes()
-  rehearsal.move(3, 1)
+  rehearsal.move(3, each(1, 2))
   expect rehearsal.timeline.items().map(item => item.story.id) == [1, 3, 2]
 }
 

@@ -91,22 +91,37 @@ pub fn RunningOrder.remove(edit self, id: Int) {
   _ = @stories.remove(position)
 }
 
-// Moves a story so that it ends up at the position `to`.
-pub fn RunningOrder.move(edit self, id: Int, to: Size) {
+// Puts a story just before the one whose id is `before`, or last if that's none.
+pub fn RunningOrder.move(edit self, id: Int, before: Int?) {
+  spec was = old @stories
   claim @setup == old @setup
-  claim is_permutation(@stories, old @stories)
+  claim is_permutation(@stories, was)
 
   // The move is made, and the other stories keep their order.
-  claim every from, story in old @stories {
-    if story.id == id and to < @stories.size {
-      @stories[to] == story
-        and @stories[..to] + @stories[to + 1..]
-          == (old @stories)[..from] + (old @stories)[from + 1..]
+  claim every from, story in was {
+    if story.id == id and before is none { @stories == was[..from] + was[from + 1..] + [story] }
+  }
+
+  claim every from, story in was {
+    every at, next in was {
+      to = if from < at { at - 1 } else { at }
+      if story.id == id and next.id == before and at != from {
+        @stories[to] == story
+          and @stories[to + 1] == next
+          and @stories[..to] + @stories[to + 1..] == was[..from] + was[from + 1..]
+      }
     }
   }
 
+  claim @stories == was
+    or (was.any(it => it.id == id) and (before is none or was.any(it => it.id == before)))
+
   from = @stories.find_where(story => story.id == id) else return
-  if to >= @stories.size { return }
+  at = match before {
+    some(next) => @stories.find_where(story => story.id == next) else return
+    none => @stories.size
+  }
+
   moved = @stories.remove(from)
-  @stories.insert(to, moved)
+  @stories.insert(if from < at { at - 1 } else { at }, moved)
 }

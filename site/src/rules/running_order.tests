@@ -19,9 +19,9 @@ test "a story is replaced where it is, and a new one goes last" {
 
 test "stories move in both directions, and are removed by id" {
   var order = three_stories()
-  order.move(1, 2)
+  order.move(1, none)
   expect order.stories.map(story => story.id) == [2, 3, 1]
-  order.move(3, 0)
+  order.move(3, 2)
   order.remove(2)
   expect order.stories.map(story => story.id) == [3, 1]
 }
@@ -29,8 +29,8 @@ test "stories move in both directions, and are removed by id" {
 test "a story or a place that isn't there changes nothing" {
   var order = three_stories()
   order.remove(9)
-  order.move(9, 0)
-  order.move(1, 3)
+  order.move(9, 1)
+  order.move(1, 9)
   expect order == three_stories()
 }
 

@@ -5,7 +5,7 @@ import ./recovery { Strategy }
 import ./rehearsal { Rehearsal }
 import ./running_order { RunningOrder, Setup }
 
-// A step's positions count from the story that's on air.
+// A step's positions count from the story that's on air. A move puts the first before the second.
 pub type Step =
   | play(Few)
   | extend(Few)
@@ -30,8 +30,8 @@ pub fn follow(edit rehearsal: Rehearsal, step: Step) {
       items[on_air + at].talk = talk
       _ = rehearsal.revise(items)
     }
-    :move(from, to) => if items.get(on_air + from) is some(item) {
-      rehearsal.move(item.story.id, on_air + to)
+    :move(from, before) => if items.get(on_air + from) is some(item) {
+      rehearsal.move(item.story.id, items.get(on_air + before)?.story.id)
     }
     :accept_plan(strategy, spared) =>
       rehearsal = recovery.propose(rehearsal, strategy, spared).outcome

@@ -24,7 +24,11 @@ fn change<R: Owned>(make_change: pure fn(edit RunningOrder) -> R) -> R {
 
 pub fn save(story: Story, opened: Story?) -> Int { change(it => it.save(story, opened)) }
 
-pub fn move(id: Int, to: Size) { change(it => it.move(id, to)) }
+// The place was chosen in the order that this tab knows, so a newer save calls the move off.
+pub fn move(id: Int, before: Int?) {
+  known = copy @order
+  change(it => if it == known { it.move(id, before) })
+}
 
 pub fn remove(id: Int) { change(it => it.remove(id)) }
 

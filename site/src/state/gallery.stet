@@ -190,9 +190,9 @@ pub fn change_by_hand(item: Item) {
   if edit @undo is some(undo) { undo.forget(item.story.id) }
 }
 
-// `to` counts from the first story that the playhead hasn't reached.
-pub fn move(id: Int, to: Size) {
-  var run = playhead.run else return desk.move(id, to)
-  run.move(id, run.reached() + to)
+// Puts a story just before the one whose id is `before`, or last.
+pub fn move(id: Int, before: Int?) {
+  var run = playhead.run else return desk.move(id, before)
+  run.move(id, before)
   playhead.carry_on(run)
 }

@@ -1,7 +1,8 @@
 // The running order, with each story's times.
 import icons { Icon }
-import extra/sortable { Sortable }
+import extra/sortable
 import widgets/dialog
+import ../rules/story { Story }
 import ../state/gallery
 import ./debrief { AsRunLog }
 import ./planning_buttons { PlanningButtons }
@@ -20,6 +21,8 @@ live rows = List.filled_by(gallery.rehearsal.timeline.slots.size, position => {
     fixed_start: gallery.rehearsal.timeline.deadline_at(position),
   }
 })
+
+live stories_in_order = @rows.map(row => row.slot.item.story)
 
 pub view Rundown() {
   <section class="panel rundown" aria-label="Running order" tabindex="-1">
@@ -59,17 +62,26 @@ view BackToPlanning() {
   </button>
 }
 
+// How things stood when the story that's in hand was picked up.
+data Pickup { stories: List<Story>, reached: Size }
+
 view Stories() {
   var has_pointer = false
+  var pickup: Pickup? = none
+  var moves_called_off = 0
+
+  // A sortable list knows the chosen place only by how many rows are above it. So while a story is
+  // in hand, those that go on air stay in that list.
+  live split = @pickup?.reached else gallery.reached
   live target = if gallery.has_fixed_starts {
     "the next fixed start or the hour"
   } else {
     "the hour"
   }
 
-  // The list follows the playhead, but not from under someone's pointer.
+  // The list follows the playhead, but not from under someone's pointer or a story that's in hand.
   task follow_playhead {
-    restart on gallery.reached
+    restart on @split
 
     await next_draw()
     if not @has_pointer {
@@ -95,19 +107,50 @@ view Stories() {
       <p class="empty">"There are no stories yet. Add one to begin."</p>
     }
     <ul class="stories reached" aria-label="Stories so far">
-      for row in @rows[..gallery.reached] {
+      for row in @rows.filter(row => row.position < @split) {
         <li><StoryRow row={row}/></li>
       }
     </ul>
-    <Sortable
-      class="stories"
-      label="Stories to come"
-      items={@rows[gallery.reached..]}
-      id={row => row.id}
-      name={row => row.slot.item.story.title}
-      on.move={gallery.move(value.id, value.to.index)}
-    >
-      view row(row) { <StoryRow row={row}/> }
-    </Sortable>
+    // A sortable list can't be told to let go, but a new one has nothing in hand.
+    <StoriesToCome
+      key={@moves_called_off}
+      listed={@rows.filter(row => row.position >= @split)}
+      pickup={edit @pickup}
+      on.call_off={@moves_called_off += 1}
+    />
   </div>
+}
+
+view StoriesToCome(listed: List<Row>, edit pickup: Pickup?, on.call_off) {
+  live board = sortable.board(
+    [listed],
+    row => row.id,
+    row => row.slot.item.story.title,
+    on.move: gallery.move(value.id, value.before),
+  )
+  live is_holding = @board.holding is not none
+  live has_gone_on_air =
+    listed.any(row => row.id == @board.planned?.id and row.position < gallery.reached)
+
+  task note_pickup {
+    restart on @is_holding
+
+    @pickup = if @is_holding {
+      Pickup { stories: @stories_in_order, reached: gallery.reached }
+    } else {
+      none
+    }
+  }
+
+  task call_off {
+    run while @is_holding
+      and @pickup is some(was)
+      and (was.stories != @stories_in_order or @has_gone_on_air)
+
+    on.call_off()
+  }
+
+  <sortable.Column class="stories" label="Stories to come" board={@board} index={0}>
+    view row(row) { <StoryRow row={row}/> }
+  </sortable.Column>
 }
