@@ -55,3 +55,16 @@ test "it goes only if she agrees, and can then be brought back" {
   tab.click("Undo")
   expect shown(tab, "#over") == undone
 }
+
+test "the question says what would keep Undo from bringing it back" {
+  tab = open_tab("/")
+  for label in ["Delete Markets", "Programme", "Load the sample"] { tab.click(label) }
+
+  expect tab.is_visible(
+    "Undo can bring it back, but not after you close or reload the page,"
+      + " or after a change in another tab."
+  )
+  for label in ["Throw it away", "Undo"] { tab.click(label) }
+
+  expect shown(tab, "#over, #story-6") == "0:25 under"
+}
