@@ -1,4 +1,4 @@
-import test_tabs { css, open_tab }
+import test_tabs { BrowserTab, css, open_tab, wait }
 import ../helpers { shown }
 
 with test_tabs
@@ -67,4 +67,65 @@ test "the question says what would keep Undo from bringing it back" {
   for label in ["Throw it away", "Undo"] { tab.click(label) }
 
   expect shown(tab, "#over, #story-6") == "0:25 under"
+}
+
+// What may happen between a yes and Undo, and the words with which the question could warn of it.
+table Interlude         | warning: Str {
+  edit_here             | "edit"
+  rehearse              | "rehears"
+  hide                  | "hid"
+  look_in_another_tab   | "open another tab"
+  change_in_another_tab | "change in another tab"
+  reload                | "reload"
+  close                 | "close"
+}
+
+// Returns the tab in which she goes on.
+fn Interlude.happen(self, tab: BrowserTab) -> BrowserTab {
+  match self {
+    :edit_here => add_a_story(tab)
+    :rehearse => for label in ["Start rehearsal", "Back to planning", "End rehearsal"] {
+      tab.click(label)
+    }
+    :hide => {
+      tab.hide()
+      tab.show()
+    }
+    :look_in_another_tab => open_tab("/").click("Start rehearsal")
+    :change_in_another_tab => add_a_story(open_tab("/"))
+    :reload => tab.reload()
+    :close => {
+      tab.close()
+      return open_tab("/")
+    }
+  }
+
+  wait(1s)
+  tab
+}
+
+fn add_a_story(tab: BrowserTab) {
+  for label in ["Add story", "Presenter read"] { tab.click(label) }
+
+  tab.type("Title", "Late news")
+  tab.click("Save")
+}
+
+test "Undo brings it back after just those things that the question doesn't warn of" {
+  set_time_limit(120s)
+  interlude = Interlude.all[each(0..Interlude.all.size)]
+  first = open_tab("/")
+  first.click("Delete Markets")
+  work = shown(first, ".story .title")
+  for label in ["Programme", "Load the sample"] { first.click(label) }
+
+  question = shown(first, "dialog")
+  first.click("Throw it away")
+  tab = interlude.happen(first)
+  while tab.is_enabled("Undo") and shown(tab, ".story .title") != work { tab.click("Undo") }
+
+  expect (shown(tab, ".story .title") == work) == not question.contains(interlude.warning)
+
+  // Nor does it erase the other tab's work.
+  expect shown(tab, ".story .title").contains("Late news") == (interlude == :change_in_another_tab)
 }
