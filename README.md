@@ -81,7 +81,7 @@ Press `?` for the keys. In the chart, Tab picks a lane and the arrows go along i
 - The running order is saved in the browser.
 - The clock runs on while Back to planning waits for its answer.
 - If another tab changes a story while it's open in the editor, Save keeps both versions, and says so.
-- Clear all stories and Load the sample ask first, unless the running order is empty or is just the sample.
+- Clear all stories and Load the sample ask first, unless the running order is empty or is just the sample. The question says that Undo can't bring it back once the page is closed or reloaded, or after a change in another tab. Undo never erases another tab's work.
 
 ## The rules, and what's proved
 

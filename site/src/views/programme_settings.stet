@@ -12,7 +12,8 @@ action start_afresh(fresh: RunningOrder) {
   if desk.has_own_work() {
     agrees = await dialog.confirm(
       "Throw away your running order?",
-      detail: "Undo can bring it back, but not after you close or reload the page.",
+      detail: "Undo can bring it back, but not after you close or reload the page,"
+        + " or after a change in another tab.",
       accept: "Throw it away",
       is_destructive: true,
     )
