@@ -71,6 +71,25 @@ test "a plan takes back its own padding before it cuts anything else" {
     == "Trim | Goodbye to 0:45 | −0:05 | With this plan: On time"
 }
 
+test "a plan brings back a report that fits before it pads anything" {
+  tab = paused_at_start()
+  for label in ["Drop first", "+1:00", "Accept plan", "+1:00", "Accept plan"] { tab.click(label) }
+
+  cuts = ".dropped .title, :is(#story-5, #story-12, #story-13) .length"
+  expect shown(tab, cuts) == "1:55 | Markets | And finally: sheep | 1:20 | 0:15"
+  tab.click("Resume")
+  wait(59.5s)
+  for label in ["Pause", "Take", each("Drop first", "Trim first")] { tab.click(label) }
+
+  expect shown(tab, "#clock, #over") == "17:46:00 | 1:20 under"
+  expect shown(tab, ".changes span")
+    == "Restore | Transport minister to 2:00 | +0:05"
+      + " | Restore | And finally: sheep with its introduction | +1:15"
+  tab.click("Accept plan")
+  expect shown(tab, cuts) == "2:00 | Markets | 1:20 | 0:15"
+  expect shown(tab, "#over, .waits, .headline") == "On time | On course for 18:00:00"
+}
+
 test "a story can be kept out of the plan, and let back in" {
   tab = paused_at_start()
   tab.click("+0:20")
