@@ -16,6 +16,7 @@ Where these speak of the hour, a fixed start may take its place, as the next sec
 - **Of the plans that end equally near, it prefers one that adds no waiting for tapes,** and that comes before Trim first or Drop first. If the nearest end needs a wait, it's offered with a warning.
 - **Those two are promised while ten or fewer coming stories are marked as droppable.** With more, a plan may miss the best choice of drops, but it never ends further from the hour than doing nothing.
 - **Padding goes first.** If taking back stretches from coming stories is enough to land, and adds no waiting, the plan does only that, under either strategy.
+- **So does undoing cuts.** If the programme is under, and restoring dropped stories and giving back trims, wholly or partly, is enough to land and adds no waiting, the plan does only that, under either strategy. Leave and the limit of ten apply.
 - **The first tapes are cued.** The first in the running order, one for each channel from A onward, are ready when the programme starts, however long they take to load. Once the rehearsal has started, even while it's paused on its first second, every other load takes its full time. That includes reloading a cued tape that has lost its channel.
 - **Tapes go on alternating.** After the first tapes, each one gets the channel that's free first. So a moved tape takes that channel even if it throws out a cued one, which then has to load again.
 - **Back to planning asks first** while a rehearsal is unfinished. Saying no leaves it running or paused, as it was. From the debrief it doesn't ask.
@@ -67,9 +68,10 @@ Press `?` for the keys. In the chart, Tab picks a lane and the arrows go along i
 - While you hold a story, the list keeps still. Stories that go on air are marked where they are, and the list catches up with the playhead once you let go.
 - A tape that isn't ready puts a holding caption on air, and that wait counts in the time over or under.
 - A plan "adds waiting" if the programme's waits come to more in all, so it may swap one wait for another that's no longer. It warns of that too.
-- Where the owner's rules leave a choice, Trim first drops a story only if trims aren't enough, and Drop first trims only if drops aren't. Time is filled by undoing cuts, and then by stretching from the last story backward.
+- Where the owner's rules leave a choice, Trim first drops a story only if trims aren't enough, and Drop first trims only if drops aren't. If undoing cuts can't land, time is filled by undoing what fits, and then by stretching from the last story backward.
+- Undoing a drop brings a story back at the length that it had, as it was planned, or in between. Any shorter would be a trim.
 - A dropped tape loses its load. So if a plan drops one and still misses a deadline, a second plan may follow that brings it back with a wait.
-- For a part, "adds waiting" means the part's own waits, given the plan's changes to earlier parts. If it adds none there, it also tries not to add to the later parts' waits, as those parts stand. That too comes before padding first, Trim first and Drop first. It's promised only while no tape is late already, and the plan warns of any wait that it does add.
+- For a part, "adds waiting" means the part's own waits, given the plan's changes to earlier parts. If it adds none there, it also tries not to add to the later parts' waits, as those parts stand. That too comes before padding first, undoing cuts, Trim first and Drop first. It's promised only while no tape is late already, and the plan warns of any wait that it does add. If one of the part's own tapes is late, undoing cuts comes first.
 - The next fixed start is the next in the running order. It stays beside the clocks through its hold, and until it starts if it's late. A plan's outcome leaves it out once it's reached.
 - With no plan, the page lists each coming deadline that's missed, as things stand. So lateness that carries over is given for each of them.
 - A fixed story's row starts when its hold ends, and its length leaves the hold out.
@@ -112,7 +114,7 @@ The proofs about buttons and keys rest on Stet's experimental model of a page. T
 These are only tested:
 
 - **Which channel a later tape gets, and that it starts loading as early as it can.** The waits follow from that, and so does how far an Extend, a Take, a cut or Undo plan moves the end. They're compared, on generated programmes and actions, with a separate gallery that counts every second (model.tests). That gallery carries out a plan from its list of changes alone.
-- **That a plan ends each part as near its deadline as any could, leaves alone one that it can't bring nearer, adds no wait that it could avoid, and only takes back stretches if that's enough.** A planner that proposed nothing would meet the claims. So on tiny generated rehearsals it's compared with every allowed plan, second by second (every_plan.tests), with and without fixed starts. On longer ones without fixed starts, its end is compared with every set of drops (recovery.tests). Both comparisons include Leave, and earlier plans, cuts, moves and Takes. Which of the nearest plans each strategy picks has only examples.
+- **That a plan ends each part as near its deadline as any could, leaves alone one that it can't bring nearer, adds no wait that it could avoid, and only takes back stretches, or only undoes cuts, if that's enough.** A planner that proposed nothing would meet the claims. So on tiny generated rehearsals it's compared with every allowed plan, second by second (every_plan.tests), with and without fixed starts. On longer ones without fixed starts, its end is compared with every set of drops (recovery.tests). Both comparisons include Leave, and earlier plans, cuts, moves and Takes. Which of the nearest plans each strategy picks has only examples.
 - **That Extend by… lands the part on air,** which is tried all through generated rehearsals.
 - **That a cut by hand is made at all,** and that such a cut, or Leave, tells later plans to leave its story alone.
 - **That Undo plan and its record last** through Extends, Takes, moves and Leave, and that a new rehearsal starts without them.

@@ -37,27 +37,46 @@ pub fn Outline.new(
 
 // Such an outline can end `over` past the deadline only if it leaves the later parts' tapes time to
 // load. Each of those becomes a leg that takes no time, whose lag is what the later stories don't
-// cover.
+// cover. With `may_swap`, a tape can also be late by as much as a later wait would make up for.
 pub fn Outline.with_later_tapes(
   rehearsal: Rehearsal,
   before: Timeline,
   deadline: Deadline,
   drops: [Bool],
   over: Int,
+  may_swap: Bool,
 ) -> Outline {
   all = legs_of(rehearsal, before, drops)
+  slack = if may_swap { slack_in(before) } else { List.filled(all.size, 0) }
   part_end = deadline.due + over
   var legs = all[..deadline.position].list(), end = part_end
   for position in deadline.position..all.size {
     (leg, slot) = (all[position], before.slots[position])
     end = max(end, slot.due else end) + slot.item.airtime() + slot.wait()
-    lag = leg.lag - (end - part_end)
+    lag = leg.lag - (end - part_end) - slack[position]
     if lag > 0 and leg.after <= deadline.position {
       legs.push(Leg { ..leg, is_dropped: true, lag })
     }
   }
 
   Outline { legs, due: deadline.due }
+}
+
+// How much later each story could end, and only shorten later waits by as much. That's until it
+// would move the programme's end, or eat into a hold.
+fn slack_in(timeline: Timeline) -> List<Int> {
+  var slacks = List.filled(timeline.slots.size, 0), slack = 0, of_next_load = Map<Int, Int>()
+  for position, slot in reverse timeline.slots {
+    if slot.booking is some(booking) and slot.loaded_at() is some(ready) {
+      if of_next_load.get(booking.channel) is some(most) { slack = min(slack, most) }
+      of_next_load[booking.channel] = slack + slot.tape_start() - ready
+    }
+
+    slacks[position] = slack
+    slack = if slot.hold() > 0 { 0 } else { slack + slot.wait() }
+  }
+
+  slacks
 }
 
 // There's a leg for each of the `drops`.

@@ -185,19 +185,12 @@ fn best_items(rehearsal: Rehearsal, strategy: Strategy, spared: [Int]) -> List<I
     items = planned.items()
     open =
       List.filled_by(position, i => i).filter(i => i >= first and not spared.has(items[i].story.id))
+    has_late_tape = planned.wait_before(position) > planned.wait_before(first)
     first = position
     if deadline.over == 0 { continue }
 
     var draft = Draft { rehearsal, before: planned, deadline, items, open }
-    var careful = Draft { ..draft, minds_later_tapes: true }
-    draft.land(strategy)
-
-    // A plan that can't even avoid waits in its own part isn't worth a second search.
-    if draft.adds_later_wait() and not draft.adds_own_wait() {
-      careful.land(strategy)
-      if careful.faults() <= draft.faults() { draft = careful }
-    }
-
+    draft.land_with_care(strategy, has_late_tape)
     if miss(draft.over()) < miss(deadline.over) { planned = draft.forecast() }
   }
 
@@ -215,6 +208,8 @@ type Draft {
   open: List<Int>,
   // Whether waiting that it adds to the later parts counts against it, as its own part's does.
   minds_later_tapes: Bool = false,
+  // Whether it looks for plans in which one of those waits only takes the place of another.
+  swaps_later_waits: Bool = false,
 }
   claim @items.size == @before.slots.size
   claim every i in @open {
@@ -248,7 +243,7 @@ fn Draft.outline(self, drops: [Bool]) -> Outline { Outline(@rehearsal, @before, 
 // The outline with which to find talks that end at `over`, and add no waiting.
 fn Draft.outline_for(self, drops: [Bool], over: Int) -> Outline {
   if not @minds_later_tapes { return @outline(drops) }
-  Outline.with_later_tapes(@rehearsal, @before, @deadline, drops, over)
+  Outline.with_later_tapes(@rehearsal, @before, @deadline, drops, over, @swaps_later_waits)
 }
 
 // All the waiting for tapes up to the part's end.
@@ -272,9 +267,26 @@ fn Draft.droppable(self) -> List<Int> { @open.filter(i => @items[i].story.can_dr
 
 fn Draft.tries_every_choice(self) -> Bool { @droppable().size <= most_droppable }
 
+// Lands the part, and tries again if that makes a later part's tapes wait. `has_late_tape` says
+// whether any of the part's own coming tapes is late already.
+fn Draft.land_with_care(edit self, strategy: Strategy, has_late_tape: Bool) {
+  var careful = Draft { ..self, minds_later_tapes: true }
+  @land(strategy)
+
+  // A plan that can't even avoid waits in its own part isn't worth a second search.
+  if not @adds_later_wait() or @adds_own_wait() { return }
+  careful.land(strategy)
+
+  // With a late tape, that search may miss a way to land by undoing cuts. So it can't show that
+  // anything more is needed.
+  if has_late_tape and @lands_by_undoing_cuts() and not careful.lands_by_undoing_cuts() { return }
+  if careful.faults() <= @faults() { @items = careful.items }
+}
+
 // Brings the part as near its deadline as it can.
 fn Draft.land(edit self, strategy: Strategy) {
   if @land_by_unstretching() { return }
+  var uncut = Draft { ..self, swaps_later_waits: true }
   @improve(strategy)
 
   // Past the limit, one round may leave room for another, which shouldn't come as a second plan.
@@ -283,6 +295,39 @@ fn Draft.land(edit self, strategy: Strategy) {
     @improve(strategy)
     if @faults() == faults { break }
   }
+
+  // That brings back whatever fits first, and so may pad where other restores would have done.
+  if @deadline.over < 0 and not @lands_by_undoing_cuts() {
+    dropped = uncut.droppable().filter(i => uncut.items[i].is_dropped)
+    uncut.search(strategy, uncut.leeway_to_undo_cuts(), uncut.choices_of_drops(dropped, @drops()))
+    if uncut.lands_by_undoing_cuts() { @items = uncut.items }
+  }
+}
+
+// Whether it lands with no more waiting, and does nothing but restore stories and give back trims.
+fn Draft.lands_by_undoing_cuts(self) -> Bool {
+  @faults() == (miss(0), false) and every i, item in @items {
+    was = @before.slots[i].item
+    (shortest, longest) = uncut_talks(was)
+    item == was or (not item.is_dropped and shortest <= item.talk <= longest)
+  }
+}
+
+// The shortest and longest talk that a story may have as its cuts are undone. One that was
+// stretched and then dropped needn't bring its padding back.
+fn uncut_talks(was: Item) -> (Int, Int) {
+  shortest = if was.is_dropped { min(was.talk, was.story.talk) } else { was.talk }
+  (shortest, max(was.talk, was.story.talk))
+}
+
+fn Draft.leeway_to_undo_cuts(self) -> Leeway {
+  claim @permits(result)
+
+  ranges = List.filled_by(@items.size, i => {
+    if @open.has(i) { uncut_talks(@items[i]) } else { (@items[i].talk, @items[i].talk) }
+  })
+
+  Leeway { shortest: ranges.map(range => range.0), longest: ranges.map(range => range.1) }
 }
 
 // Takes back stretches, if that's enough to land and adds no waiting. Returns whether it is.
@@ -306,7 +351,7 @@ fn Draft.improve(edit self, strategy: Strategy) {
   if best.over() < 0 { best.fill() }
   if best.faults() != (miss(0), false) {
     var searched = copy self
-    searched.search(strategy, best.drops())
+    searched.search(strategy, @leeway(), @choices_of_drops(@droppable(), best.drops()))
     if searched.faults() < best.faults() { best = searched }
   }
 
@@ -423,10 +468,10 @@ spec fn Draft.permits(self, leeway: Leeway) -> Bool {
   }
 }
 
-// Takes the drops that can end nearest the deadline, without more waiting if any can.
-fn Draft.search(edit self, strategy: Strategy, usual_drops: [Bool]) {
-  leeway = @leeway()
-  choices = @choices_of_drops(usual_drops)
+// Takes the choice of drops that can end nearest the deadline, without more waiting if any can.
+fn Draft.search(edit self, strategy: Strategy, leeway: Leeway, choices: [List<Bool>]) {
+  proved require @permits(leeway)
+
   overs = choices.map(drops => @outline(drops).nearest_over(leeway))
   nearest = overs.min_by(miss) else panic("Keeping the drops as they are is a choice.")
   ranked = List
@@ -443,12 +488,12 @@ fn Draft.search(edit self, strategy: Strategy, usual_drops: [Bool]) {
   @adopt(choices[best], leeway, nearest)
 }
 
-// The first choice keeps the drops as they are. Past the limit, the others are just the usual
-// plan's, and each single drop or restore.
-fn Draft.choices_of_drops(self, usual_drops: [Bool]) -> List<List<Bool>> {
-  tries_all = @tries_every_choice()
+// The ways to drop or restore the stories at these positions. The first keeps the drops as they
+// are. Past the limit, the others are just the usual plan's, and each single drop or restore.
+fn Draft.choices_of_drops(self, positions: [Int], usual_drops: [Bool]) -> List<List<Bool>> {
+  tries_all = positions.size <= most_droppable
   var choices: List<List<Bool>> = [@drops()]
-  for position in @droppable() {
+  for position in positions {
     for earlier in 0..(if tries_all { choices.size } else { 1 }) {
       var drops = choices[earlier]
       drops[position] = not drops[position]

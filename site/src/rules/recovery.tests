@@ -59,6 +59,52 @@ test "time that's won back undoes the earlier cuts" {
   expect summary(propose(rehearsal, :trim_first, [])) == ([(3, 30), (4, 15)], 0)
 }
 
+fn with_drops(stories: [Story], ids: [Int]) -> Rehearsal {
+  var rehearsal = overrun(stories, 0)
+  items =
+    rehearsal.timeline.items().map(item => Item { ..item, is_dropped: ids.has(item.story.id) })
+  _ = rehearsal.revise(items)
+  rehearsal
+}
+
+// Only the three reads of 0:07 add up to the shortfall, and the first read that fits is longer.
+test "it finds the restores that land among ten, and pads only if Leave or the limit stops that" {
+  (dropped, spared, changes) = each(
+    (10, 0, [(8, 7), (9, 7), (10, 7)].list()),
+    (10, 9, [(1, 20), (99, 1)].list()),
+    (11, 0, [(1, 20), (99, 1)].list()),
+  )
+  reads =
+    List.filled_by(dropped, i => spoken(i + 1, if 7 <= i < 10 { 7 } else { 20 }, can_drop: true))
+  stories = [spoken(0, 249)] + reads + [spoken(99, 30, shortest: 20)]
+  rehearsal = with_drops(stories, reads.map(story => story.id))
+  expect summary(propose(rehearsal, each(:trim_first, :drop_first), [spared])) == (changes, 0)
+}
+
+// The fixed start is 0:20 early, and story 10 waits 0:40. Bringing back story 5 would add 0:20 to
+// that. Giving back story 3's trim makes story 9 wait 0:20, but takes as much off story 10's wait.
+test "undoing cuts comes before a stretch, unless it would add to a later part's waits" {
+  (spared, changes) = each((0, [(3, 20)].list()), (3, [(6, 20)].list()))
+  stories = [
+    spoken(1, 60),
+    report(2, 0, 20, 0),
+    spoken(3, 30, shortest: 10),
+    report(4, 0, 20, 0),
+    report(5, 0, 20, 0, can_drop: true),
+    spoken(6, 20, shortest: 10),
+    fixed(spoken(7, 10), 150),
+    report(8, 0, 10, 70),
+    report(9, 0, 10, 60),
+    report(10, 0, 80, 50),
+  ]
+  var rehearsal = with_drops(stories, [5])
+  var items = rehearsal.timeline.items()
+  items[2].talk = 10
+  expect rehearsal.revise(items)
+  plan = propose(rehearsal, each(:trim_first, :drop_first), [spared])
+  expect summary(plan) == (changes, 0) and plan.outcome.timeline.total_wait() == 40
+}
+
 // Story 5 needs 60 of the 80 seconds that stories 3 and 4 and its introduction give it to load.
 fn tight() -> List<Story> {
   [
