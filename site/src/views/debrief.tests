@@ -1,5 +1,7 @@
-import test_tabs { BrowserTab, css }
-import ../helpers { click_times, paused_at_start, shown }
+import test_tabs { BoundingBox, BrowserTab, css }
+import ../helpers { click_times, open_programme, paused_at_start, shown, start_and_pause }
+import ../rules/sample
+import ../rules/story { Story }
 
 with test_tabs
 
@@ -31,4 +33,37 @@ test "the debrief says by how much the hour was missed" {
   tab.click(button)
   wind_to_the_end(tab)
   expect shown(tab, ".headline") == "You reached the bulletin {miss}."
+}
+
+fn is_within(inner: BoundingBox, outer: BoundingBox) -> Bool {
+  outer.x <= inner.x
+    and inner.x + inner.width <= outer.x + outer.width
+    and outer.y <= inner.y
+    and inner.y + inner.height <= outer.y + outer.height
+}
+
+// No wait or hold is cut off by its cell, or has to be scrolled to sideways.
+fn expect_notes_in_full(tab: BrowserTab, widths: [Int]) {
+  for width in widths {
+    tab.resize(width, 1400)
+    (log, cells) = (tab.bounding_box(css(".as-run")), tab.bounding_boxes(css(".as-run td")))
+    for note in tab.bounding_boxes(css(".as-run small")) {
+      expect is_within(note, log) and cells.any(cell => is_within(note, cell))
+    }
+
+    expect not tab.overflows_horizontally(css(".as-run small"))
+  }
+}
+
+test "the log shows all of a wait, after a long title" {
+  set_time_limit(120s)
+  title = "The long investigation into water"
+  stories = sample.order().stories
+    .map(it => if it.id == 11 { Story { ..it, title, load_time: 180 } } else { it })
+  tab = open_programme(15, stories)
+  start_and_pause(tab)
+  wind_to_the_end(tab)
+  expect shown(tab, ".headline") == "You reached the bulletin 0:45 late."
+  expect shown(tab, ".as-run td:has(small)") == "{title} + wait 0:45"
+  expect_notes_in_full(tab, [1440, 390, 320])
 }
