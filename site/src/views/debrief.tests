@@ -1,5 +1,6 @@
 import test_tabs { BoundingBox, BrowserTab, css }
 import ../helpers { click_times, open_programme, paused_at_start, shown, start_and_pause }
+import ../rules/examples { fixed, report, spoken, titled }
 import ../rules/sample
 import ../rules/story { Story }
 
@@ -66,4 +67,23 @@ test "the log shows all of a wait, after a long title" {
   expect shown(tab, ".headline") == "You reached the bulletin 0:45 late."
   expect shown(tab, ".as-run td:has(small)") == "{title} + wait 0:45"
   expect_notes_in_full(tab, [1440, 390, 320])
+}
+
+// The rows have a hold, a wait, and then both, and each of those is ten minutes or more.
+test "it shows all of every wait and hold, whatever the title and the width" {
+  set_time_limit(240s)
+  title = each("R", "Talks collapse ", "W").repeat(each(1, 90))
+  stories = [
+    report(1, 0, 20, 0),
+    fixed(report(2, 0, 20, 0), 2900),
+    report(3, 0, 20, 1400),
+    fixed(report(4, 0, 20, 3600), 600),
+    spoken(5, 10),
+  ]
+  tab = open_programme(60, stories.map(story => titled(title, story)))
+  start_and_pause(tab)
+  wind_to_the_end(tab)
+  expect shown(tab, ".as-run small")
+    == "after a hold of 11:20 | + wait 11:40 | + wait 22:00 | after a hold of 26:00"
+  expect_notes_in_full(tab, [320, 390, 679, 680, 1099, 1100, 1440, 1920])
 }
