@@ -76,6 +76,7 @@ Press `?` for the keys. In the chart, Tab picks a lane and the arrows go along i
 - With no plan, the page lists each coming deadline that's missed, as things stand. So lateness that carries over is given for each of them.
 - A fixed story's row starts when its hold ends, and its length leaves the hold out.
 - A fixed time can be typed without its seconds. If the settings leave one before the programme's start, the chart marks it at the left edge, and the editor won't save that story until the time is changed or emptied.
+- In the as-run log, a long title is cut short, but a row's wait and hold never are.
 - A guest overruns while talking, and never during a hold.
 - Undo plan changes nothing behind the playhead. A story that has started, or is in its hold, stays as the plan left it, and so does a dropped one whose place has gone by. The button stays even if that leaves nothing to reverse.
 - A tape that Undo plan brings back has to load again, as after any restore, and the page warns if it's late. So the programme may end later than it would have without the plan.

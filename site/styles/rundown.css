@@ -116,4 +116,6 @@
 .rundown .as-run { min-height: 0; margin: 0 0 8px; border: 0; font-variant-numeric: tabular-nums }
 .as-run tr { --row-background: var(--panel) }
 .as-run th { background: var(--panel) }
-.as-run .hold { display: block }
+
+/* A long title is cut short, so a wait or a hold has a line to itself. */
+.as-run small { display: block; white-space: normal }

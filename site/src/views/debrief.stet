@@ -115,7 +115,7 @@ pub view AsRunLog() {
             <small class="under">" + wait {timecode.length(entry.wait)}"</small>
           }
           if entry.hold > 0 {
-            <small class="under hold">" after a hold of {timecode.length(entry.hold)}"</small>
+            <small class="under">" after a hold of {timecode.length(entry.hold)}"</small>
           }
         }
       }
