@@ -176,3 +176,21 @@ test "on a phone it's in reach, and doesn't take the place of another button" {
   tab.tap("Undo plan")
   expect shown(tab, "#over") == "1:00 over"
 }
+
+test "it says when it's too late for a story, and otherwise says nothing" {
+  set_time_limit(120s)
+  (shots, figures, notice) = each(
+    (0, "17:45:00 | 1:00 over | 0:30", ""),
+    (
+      15,
+      "17:57:55 | 0:15 under | And finally: sheep | 0:30",
+      "It was too late to undo the plan for “And finally: sheep”.",
+    ),
+  )
+  tab = paused_at_start()
+  click_each(tab, ["+1:00", "Drop first", "Accept plan"])
+  click_times(tab, "Wind on", shots)
+  tab.click("Undo plan")
+  expect shown(tab, "#clock, #over, .dropped .title, #story-13 .length") == figures
+  expect shown(tab, ".toast") == notice
+}
