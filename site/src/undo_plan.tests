@@ -1,5 +1,6 @@
 // Follows Undo plan through the whole page.
-import test_tabs { BrowserTab, open_blank_tab, open_tab, wait }
+import random
+import test_tabs { BrowserTab, css, open_blank_tab, open_tab, wait }
 import ./helpers {
   click_times, fix_start, move_down, open_programme, paused_at_start, shown, start_and_pause,
 }
@@ -193,4 +194,34 @@ test "it says when it's too late for a story, and otherwise says nothing" {
   tab.click("Undo plan")
   expect shown(tab, "#clock, #over, .dropped .title, #story-13 .length") == figures
   expect shown(tab, ".toast") == notice
+}
+
+// The plan trims or drops each of the stories from 2 to 7 that it isn't told to leave alone.
+test "it names each story that it's too late for, and no other, whatever has been done since" {
+  set_time_limit(240s)
+  var rng = random.new(each(1..=8))
+  middle = List.filled_by(6, i => {
+    if rng.below(2) == 0 {
+      spoken(i + 2, 20, shortest: 10)
+    } else {
+      spoken(i + 2, 10, can_drop: true)
+    }
+  })
+
+  tab = open_programme(1, [spoken(1, 60)] + middle + [spoken(8, 10), spoken(9, 10)])
+  start_and_pause(tab)
+  tab.click("Leave Read {2 + rng.below(6)} alone")
+  var changed = tab.texts(css(".story:has(.verb) .title"))
+  by_hand = changed.remove(rng.below(changed.size))
+  click_each(tab, ["Accept plan", "Restore {by_hand}"])
+  move_down(tab, 2 + rng.below(6))
+  for _ in 0..rng.below(7) {
+    if not tab.is_visible(css("#story-9.current")) { tab.press(["w", "w", "t", "e"][rng.below(4)]) }
+  }
+
+  missed = tab.texts(css(".reached .title")).filter(title => changed.has(title))
+  if rng.below(2) == 0 { tab.click("Undo plan") } else { tab.press("ctrl+z") }
+  notice = shown(tab, ".toast")
+  expect notice.contains("too late") == not missed.is_empty()
+  expect tab.texts(css(".story .title")).filter(title => notice.contains(title)) == missed
 }

@@ -151,6 +151,14 @@ pub fn undo_plan() {
 
   claim not @can_undo_plan and @spared == old @spared
 
+  // She's told if the playhead has reached one of the plan's stories, and otherwise hears nothing.
+  claim (toasts.show called)
+    == (old @can_undo_plan
+      and old @undo is some(undo)
+      and any slot in (old @rehearsal).timeline.slots {
+        slot.start <= (old @rehearsal).now and undo.earlier.any(it => it.story == slot.item.story)
+      })
+
   // It doesn't touch the saved running order.
   claim never uses Storage
 
