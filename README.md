@@ -44,6 +44,7 @@ Where these speak of the hour, a fixed start may take its place, as the next sec
 
 - **Undo plan reverses the last accepted plan's drops, trims, restores and stretches.** Its stories go back to how they were just before that plan, which may not be how they were planned. It changes the talk or the drop of no other story, and never moves the clock, reorders stories or touches the saved running order.
 - **What you've done since stays:** Extends, Takes, moves, and any story that you've trimmed, dropped or restored by hand.
+- **It says when it's too late,** naming each story that it would have reversed but for the playhead, and no other. If there's none, it says nothing.
 - **Leave doesn't stop it,** and it neither sets nor clears Leave. So the same plan may be offered again.
 - **There's one step, and no redo.** The button is in the recovery panel, running or paused, from when a plan is accepted until it's used. During a rehearsal Undo's key does the same, and with no button it does nothing.
 - **It's not offered in planning or the debrief,** and a new rehearsal starts without it.
@@ -78,7 +79,7 @@ Press `?` for the keys. In the chart, Tab picks a lane and the arrows go along i
 - A fixed time can be typed without its seconds. If the settings leave one before the programme's start, the chart marks it at the left edge, and the editor won't save that story until the time is changed or emptied.
 - In the as-run log, a long title is cut short, but a row's wait and hold never are.
 - A guest overruns while talking, and never during a hold.
-- Undo plan changes nothing behind the playhead. A story that has started, or is in its hold, stays as the plan left it, and so does a dropped one whose place has gone by. The button stays even if that leaves nothing to reverse.
+- Undo plan changes nothing behind the playhead. A story that has started, or is in its hold, stays as the plan left it, and so does a dropped one whose place has gone by. The button stays even if that leaves nothing to reverse. The notice that names them is a toast, which stays for longer the more it names.
 - A tape that Undo plan brings back has to load again, as after any restore, and the page warns if it's late. So the programme may end later than it would have without the plan.
 - Take lets the current second finish, so it moves the clock on by one even while paused.
 - The running order is saved in the browser.
@@ -98,7 +99,7 @@ These are proved of the rules behind the page. What the page draws, and how it t
 | A move only reorders | Given a coming story and the one to put it before, it puts it just there, or last if there's none, or next to come if that one has been reached. The others keep their order, and none is lost, doubled or cut. Any other move changes nothing. Which two stories a key, a tap or a drag means is only tested. | rehearsal |
 | Cuts keep to the producer's marks | A plan or a cut by hand never drops a story that isn't marked, trims one below its shortest length, or shortens a tape. A cut by hand changes the talk or the drop of no story but the one that was chosen. | rehearsal, recovery, gallery |
 | A plan does just what it lists | Its list has every story that it drops, restores, trims or stretches, and no other. Every drop is called a drop. It changes no story that it's told to leave alone. It stretches none past twice its planned talk, and no introduction or fixed-length story at all. Accepting it gives exactly the outcome that was offered. | recovery, gallery |
-| Undo plan reverses just the last plan | Accepting a plan records just the stories that it changes, and a cut by hand takes its own story off that record. Undo plan gives each recorded story that's still to come the talk and the drop that it had before the plan, and changes those of no other story. Loads aren't put back, so waits and times may differ. It leaves the clock, the order, Leave and the saved running order alone. Once it's used it's no longer offered, and then does nothing. | plan_undo, gallery |
+| Undo plan reverses just the last plan | Accepting a plan records just the stories that it changes, and a cut by hand takes its own story off that record. Undo plan gives each recorded story that's still to come the talk and the drop that it had before the plan, and changes those of no other story. Loads aren't put back, so waits and times may differ. It leaves the clock, the order, Leave and the saved running order alone. Once it's used it's no longer offered, and then does nothing. It shows a notice just if the playhead has reached a recorded story, and finds just those stories. Putting their names in the notice is only tested. | plan_undo, gallery |
 | The first deadline that a plan changes comes nearer | That deadline is missed by less, or goes from late to equally early. A plan is offered only if it improves a deadline. A plan ends further from the hour only if a fixed start comes nearer. This is checked on every call, by timing the plan before it's offered. | recovery |
 | No fixed story starts before its time | In any rehearsal, a story's hold is on air from when it's reached until its fixed time, and never otherwise. None of its talk or tape is on air before that time, and it's never dropped. The editor's form accepts only a time inside the programme. | rehearsal, timeline, story_form |
 | How early or late a fixed story is reached is exact | It's the sum of all the holds, talk, waits and tapes before it, less its time, which is counted back from the hour. The coming deadlines are each fixed story that hasn't been reached, and the hour. | timeline, rehearsal |

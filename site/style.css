@@ -120,6 +120,9 @@ html, body { background: var(--room) }
   }
 }
 
+/* A toast may name many stories, whose titles may be long. */
+.toast { max-height: 40dvh; align-items: start; overflow-y: auto; overflow-wrap: anywhere }
+
 dialog.editor { width: 34rem; background: var(--panel) }
 
 .fields {

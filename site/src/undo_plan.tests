@@ -185,7 +185,7 @@ test "it says when it's too late for a story, and otherwise says nothing" {
     (
       15,
       "17:57:55 | 0:15 under | And finally: sheep | 0:30",
-      "It was too late to undo the plan for “And finally: sheep”.",
+      "It was too late to undo the plan for “And finally: sheep”. ×",
     ),
   )
   tab = paused_at_start()
@@ -224,4 +224,18 @@ test "it names each story that it's too late for, and no other, whatever has bee
   notice = shown(tab, ".toast")
   expect notice.contains("too late") == not missed.is_empty()
   expect tab.texts(css(".story .title")).filter(title => notice.contains(title)) == missed
+}
+
+test "a long list of long titles fits on a phone" {
+  set_time_limit(120s)
+  title = each("Talks collapse ", "W").repeat(90)
+  dropped = List.filled_by(20, i => titled(title, spoken(i + 2, 10, can_drop: true)))
+  tab = open_programme(1, [spoken(1, 30)] + dropped + [spoken(22, 30)])
+  tab.resize(320, 600)
+  start_and_pause(tab)
+  click_each(tab, ["Accept plan", "Wind on", "Undo plan"])
+  wait(30s)
+  box = tab.bounding_box(css(".toast"))
+  expect box.x >= 0.0 and box.x + box.width <= 320.0 and box.y >= 0.0
+  expect not tab.overflows_horizontally(css(".toast"))
 }

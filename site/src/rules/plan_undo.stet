@@ -1,6 +1,6 @@
 // Takes back a recovery plan that has been accepted.
 import ./rehearsal { Rehearsal, is_as_marked, keeps_the_past, keeps_to_the_marks }
-import ./timeline { Item }
+import ./timeline { Item, Slot }
 
 // The stories that the plan changed, each as it was just before. A copy of the whole rehearsal
 // wouldn't do, since the clock has run on and the producer has done other things.
@@ -47,6 +47,19 @@ pub fn PlanUndo.apply(self, edit rehearsal: Rehearsal) {
   })
 
   _ = rehearsal.revise(items)
+}
+
+// The stories that `apply` would put back but for the playhead, in the order that they ran.
+pub fn PlanUndo.too_late_for(self, rehearsal: Rehearsal) -> List<Slot> {
+  claim every slot in result { rehearsal.timeline.slots.has(slot) }
+  claim every slot in rehearsal.timeline.slots {
+    result.has(slot)
+      == (slot.start <= rehearsal.now and any item in @earlier { item.story == slot.item.story })
+  }
+
+  rehearsal.timeline.slots[..rehearsal.reached()].filter(
+    slot => @earlier.any(item => item.story == slot.item.story)
+  )
 }
 
 // Each coming story that `undo` has is as it has it. No other changes, and nor do the clock and the

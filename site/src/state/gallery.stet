@@ -143,14 +143,6 @@ pub fn accept_plan() {
 }
 
 pub fn undo_plan() {
-  claim if old @can_undo_plan and old @undo is some(undo) {
-    playhead.run is some(run) and reverses(undo, old @rehearsal, run)
-  } else {
-    playhead.run == old playhead.run
-  }
-
-  claim not @can_undo_plan and @spared == old @spared
-
   // She's told if the playhead has reached one of the plan's stories, and otherwise hears nothing.
   claim (toasts.show called)
     == (old @can_undo_plan
@@ -159,8 +151,34 @@ pub fn undo_plan() {
         slot.start <= (old @rehearsal).now and undo.earlier.any(it => it.story == slot.item.story)
       })
 
+  claim take_back_plan.calls.size == 1
+  claim never uses playhead.carry_on except [take_back_plan]
+
   // It doesn't touch the saved running order.
   claim never uses Storage
+
+  missed = if @can_undo_plan and @undo is some(undo) { undo.too_late_for(@rehearsal) } else { [] }
+  take_back_plan()
+  if missed.is_empty() { return }
+  titles = missed.map(slot => "“{slot.item.story.title}”").join(", ")
+
+  // A longer list takes longer to read.
+  toasts.show(
+    "It was too late to undo the plan for {titles}.",
+    kind: :warning,
+    duration: 5s * (1 + missed.size),
+  )
+}
+
+// These claims can't go on `undo_plan`, since a proof knows nothing of a var once a toast is shown.
+fn take_back_plan() {
+  claim if old @can_undo_plan and old @undo is some(undo) {
+    playhead.run is some(run) and reverses(undo, old @rehearsal, run)
+  } else {
+    playhead.run == old playhead.run
+  }
+
+  claim not @can_undo_plan and @spared == old @spared
 
   if not @can_undo_plan { return }
   var run = playhead.run else return
