@@ -111,7 +111,7 @@ These are proved of the rules behind the page. What the page draws, and how it t
 | The time over or under is exact | It's the sum of all holds, talk, waits and tapes, less the programme's length. A rehearsal starts with the planned lengths, and a wait is what's left of the load when the introduction ends. Something is on air for every second up to that end and for none after it, and advancing the playhead doesn't move the end. A back-time plus all that's left of its part, apart from the story's own hold, is that part's deadline. | timeline, rehearsal, playout |
 | Planning loses no story | Saving a story keeps it, and replaces nothing but the version that the editor opened. Deleting one leaves the others as they were. A move puts one just before the story that it's given, or last, and keeps the rest in order. Clear all stories and Load the sample wait for a yes if the page finds work of your own. Finding that is only tested, and so are Undo, Redo and keeping the running order in the browser. | running_order, and app.stet |
 
-The proofs about buttons and keys rest on Stet's experimental model of a page. They also assume that the rehearsal is changed only by the three one-line functions in state/playhead.stet.
+The proofs about buttons and keys rest on Stet's experimental model of a page. They also assume that the rehearsal is changed only by the three one-line functions in state/playhead.stet, and that `undo_plan` in state/gallery.stet changes no var but through `take_back_plan`.
 
 These are only tested:
 

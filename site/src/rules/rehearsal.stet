@@ -353,7 +353,7 @@ pub fn Rehearsal.move(edit self, id: Int, before: Int?) {
 
   claim identical(self, old self)
     or (was[reached..].any(it => it.story.id == id)
-      and (before is none or was.any(it => it.story.id == before)))
+      and (before is none or (before != id and was.any(it => it.story.id == before))))
 
   var items = @timeline.items()
   from = items.find_where(item => item.story.id == id) else return
@@ -362,7 +362,7 @@ pub fn Rehearsal.move(edit self, id: Int, before: Int?) {
     none => items.size
   }
 
-  if from < @reached() { return }
+  if from < @reached() or at == from { return }
   to = if from < at { at - 1 } else { max(at, @reached()) }
   moved = items.remove(from)
   items.insert(to, moved)

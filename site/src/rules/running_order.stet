@@ -114,7 +114,9 @@ pub fn RunningOrder.move(edit self, id: Int, before: Int?) {
   }
 
   claim @stories == was
-    or (was.any(it => it.id == id) and (before is none or was.any(it => it.id == before)))
+    or (was.any(it => it.id == id)
+      and before != id
+      and (before is none or was.any(it => it.id == before)))
 
   from = @stories.find_where(story => story.id == id) else return
   at = match before {
