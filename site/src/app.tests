@@ -1,6 +1,6 @@
 import json
 import test_tabs { BrowserTab, css, open_tab, wait }
-import ./helpers { click_times, open_programme, shown }
+import ./helpers { click_each, click_times, open_programme, shown, start_and_pause }
 import ./rules/examples { fixed, report, spoken }
 import ./rules/running_order { RunningOrder, Setup }
 import ./rules/sample
@@ -27,8 +27,7 @@ test "the warning, the monitors and the chart all name a tape's own channel" {
   order = RunningOrder(Setup { minutes: 1, channels: 3 }, stories)
   tab = open_tab("/")
   tab.store(:local, "running-order", json.encode(order))
-  for label in ["Start rehearsal", "Pause"] { tab.click(label) }
-
+  start_and_pause(tab)
   expect shown(tab, ".late-tapes p")
     == "Report 6 has no time to load. Channel C needs 0:35 and gets 0:20, so viewers wait 0:15."
   click_times(tab, "Wind on", 4)
@@ -44,8 +43,7 @@ test "the page fits a phone, a tablet and a laptop" {
   tab.click("Start rehearsal")
   tab.click("+1:00")
   expect_to_fit(tab)
-  for label in ["Accept plan", "+1:00"] { tab.click(label) }
-
+  click_each(tab, ["Accept plan", "+1:00"])
   expect tab.is_visible("Undo plan") and tab.is_visible("Accept plan")
   expect_to_fit(tab)
 }
@@ -98,8 +96,7 @@ test "so does all that's said of fixed starts" {
     (["Wind on"].list(), ".current .fixed-start"),
     (["Wind on", "Wind on", "Wind on"].list(), ".debrief"),
   ] {
-    for label in labels { tab.click(label) }
-
+    click_each(tab, labels)
     expect tab.is_visible(css(selector))
     expect_to_fit(tab)
   }
@@ -111,8 +108,7 @@ test "whatever has a tooltip can take the focus" {
   always(
     () => tab.count(mouse_only) == 0,
     () => {
-      for label in ["Programme", "Programme", "Start rehearsal", "+1:00"] { tab.click(label) }
-
+      click_each(tab, ["Programme", "Programme", "Start rehearsal", "+1:00"])
       click_times(tab, "Wind on", 19)
     },
   )
@@ -170,8 +166,7 @@ test "an hour of 50 stories, ten of them droppable, is replanned while the clock
   set_time_limit(120s)
   (stories, end) = each((tightly_loaded_hour(), "On time"), (unlandable_hour(), "0:12 under"))
   tab = open_programme(60, stories)
-  for label in ["20×", "Start rehearsal", "+1:00"] { tab.click(label) }
-
+  click_each(tab, ["20×", "Start rehearsal", "+1:00"])
   wait(3s)
   expect shown(tab, "#clock, #outcome strong") == "17:01:00 | {end}"
 }
@@ -191,8 +186,7 @@ fn hour_with_fixed_starts() -> List<Story> {
 test "so is one that has five fixed starts too" {
   set_time_limit(120s)
   tab = open_programme(60, hour_with_fixed_starts())
-  for label in ["20×", "Start rehearsal", "+1:00"] { tab.click(label) }
-
+  click_each(tab, ["20×", "Start rehearsal", "+1:00"])
   wait(3s)
   expect shown(tab, "#clock, #next-fixed dd") == "17:01:00 | in 53:00 6:00 late"
   expect shown(tab, "#outcome").starts_with("With this plan: Report 50 on time, Report 51 ")

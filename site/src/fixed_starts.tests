@@ -1,6 +1,8 @@
 // Follows fixed starts through the whole page.
 import test_tabs { BrowserTab, css, open_tab }
-import ./helpers { click_times, fix_start, move_down, open_programme, shown, start_and_pause }
+import ./helpers {
+  click_each, click_times, fix_start, move_down, open_programme, press_each, shown, start_and_pause,
+}
 import ./rules/examples { fixed, interview, report, spoken, titled }
 
 with test_tabs
@@ -111,11 +113,9 @@ test "during a hold, its story is on air, and only the clock gets past it" {
   held = "17:57:40 | On time | Regions | Holding caption | 0:20 left | Regions"
   expect shown(tab, gallery) == held
   expect tab.is_disabled("+0:05") and tab.is_disabled("Take")
-  for key in ["e", "t"] { tab.press(key) }
-
+  press_each(tab, ["e", "t"])
   tab.press_in(css("li:has(#story-3) > button"), "space")
-  for key in ["up", "space"] { tab.press(key) }
-
+  press_each(tab, ["up", "space"])
   expect shown(tab, gallery) == held and shown(tab, ".story .title") == "Open | Regions | Close"
   tab.click("Wind on")
   expect shown(tab, "#clock, #on-air strong, #on-air footer span")
@@ -159,8 +159,7 @@ test "each part makes up what it can of the lateness that it's handed" {
     titled("Close", spoken(5, 60, shortest: 30)),
   ])
   start_and_pause(tab)
-  for label in ["+0:20", each("Trim first", "Drop first")] { tab.click(label) }
-
+  click_each(tab, ["+0:20", each("Trim first", "Drop first")])
   expect shown(tab, ".changes .what") == "Second to 0:50 | Line to 0:55 | Close to 0:55"
   expect shown(tab, "#outcome")
     == "With this plan: Line 0:10 late, Regions 0:05 late, the programme on time"
@@ -187,8 +186,7 @@ test "but it makes none late if another way of landing doesn't" {
   tab = open_tab("/")
   fix_start(tab, "Cup final", "17:55:30")
   start_and_pause(tab)
-  for label in ["Drop first", "+0:20", "+0:20"] { tab.click(label) }
-
+  click_each(tab, ["Drop first", "+0:20", "+0:20"])
   expect shown(tab, ".late-tapes p, .changes .what") == "Transport minister to 1:45 | Markets"
   expect shown(tab, "#outcome") == "With this plan: Cup final on time, the programme on time"
 }

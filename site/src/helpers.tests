@@ -32,7 +32,15 @@ pub fn fix_start(tab: BrowserTab, title: Str, time: Str) {
 
 pub fn move_down(tab: BrowserTab, id: Int) {
   tab.press_in(css("li:has(#story-{id}) > button"), "space")
-  for key in ["down", "space"] { tab.press(key) }
+  press_each(tab, ["down", "space"])
+}
+
+pub fn click_each(tab: BrowserTab, labels: [Str]) {
+  for label in labels { tab.click(label) }
+}
+
+pub fn press_each(tab: BrowserTab, keys: [Str]) {
+  for key in keys { tab.press(key) }
 }
 
 pub fn click_times(tab: BrowserTab, label: Str, times: Int) {

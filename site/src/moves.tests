@@ -2,7 +2,7 @@
 import json
 import random { Rng }
 import test_tabs { BrowserTab, css, open_blank_tab, open_tab, wait }
-import ./helpers { fix_start, open_programme, shown, start_and_pause }
+import ./helpers { click_each, fix_start, open_programme, press_each, shown, start_and_pause }
 import ./rules/examples { spoken }
 import ./rules/running_order { RunningOrder, Setup }
 import ./rules/sample
@@ -18,8 +18,7 @@ fn sample_titles() -> List<Text> { sample.order().stories.map(story => story.tit
 fn hold_until_storm(tab: BrowserTab, title: Str, arrows: [Str]) {
   tab.click("Start rehearsal")
   tab.press_in("Move {title}", "space")
-  for arrow in arrows { tab.press(arrow) }
-
+  press_each(tab, arrows)
   wait(22.5s)
   tab.press("space")
   expect shown(tab, "#clock, .current .title") == "17:45:22 | Storm hits the coast"
@@ -48,8 +47,7 @@ test "a story whose place has gone behind the playhead is the next to come" {
 
 test "Undo doesn't make a story that's in hand slip" {
   tab = open_tab("/")
-  for label in ["Delete Headlines", "Move Markets"] { tab.click(label) }
-
+  click_each(tab, ["Delete Headlines", "Move Markets"])
   tab.press("ctrl+z")
   tab.click("Move Markets")
   expect titles(tab) == sample_titles()
@@ -60,8 +58,7 @@ test "Undo doesn't make a story that's in hand slip" {
 test "a story stays in hand as the rehearsal starts, and through another tab's edit after that" {
   tab = open_tab("/")
   tab.press_in("Move Transport minister", "space")
-  for key in ["down", "p"] { tab.press(key) }
-
+  press_each(tab, ["down", "p"])
   tab.store(:local, "running-order", json.encode(RunningOrder(Setup {}, reads(3))))
   tab.press("space")
   expect titles(tab)[3..7] == ["Rail bill passes", "Markets", "Transport minister", "Empty offices"]
@@ -154,8 +151,7 @@ test "so does one that's tapped, or dragged by a mouse or a finger" {
   tab.store(:local, "running-order", json.encode(RunningOrder(Setup { minutes: 2 }, reads(8))))
   order = titles(tab)
   (held, target) = ("Read {from}", "Read {to}")
-  for label in ["5×", "Start rehearsal"] { tab.click(label) }
-
+  click_each(tab, ["5×", "Start rehearsal"])
   take_towards(tab, hand, held, target)
   expect reached(tab) == 1
   tab.set_frame_rate(4)
@@ -182,8 +178,7 @@ test "if the running order changes while it's held, it lands where it was put, o
   tab = open_programme(2, reads(8))
   for upset in 0..8 {
     tab.store(:local, "running-order", json.encode(RunningOrder(Setup { minutes: 2 }, reads(8))))
-    for label in ["Delete Read 2", "Delete Read 4", "Undo"] { tab.click(label) }
-
+    click_each(tab, ["Delete Read 2", "Delete Read 4", "Undo"])
     held = titles(tab)[rng.below(7)]
     press_handle(tab, held, edit rng)
     (arrow, times) = (["up", "down"][rng.below(2)], rng.below(3))

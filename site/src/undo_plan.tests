@@ -2,15 +2,12 @@
 import random
 import test_tabs { BrowserTab, css, open_blank_tab, open_tab, wait }
 import ./helpers {
-  click_times, fix_start, move_down, open_programme, paused_at_start, shown, start_and_pause,
+  click_each, click_times, fix_start, move_down, open_programme, paused_at_start, shown,
+  start_and_pause,
 }
 import ./rules/examples { interview, report, spoken, titled }
 
 with test_tabs
-
-fn click_each(tab: BrowserTab, labels: [Str]) {
-  for label in labels { tab.click(label) }
-}
 
 test "a plan's trims are undone, the overrun stays, and the same plan is offered again" {
   tab = paused_at_start()

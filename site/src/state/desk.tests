@@ -1,6 +1,6 @@
 import json
 import test_tabs { BrowserTab, open_tab }
-import ../helpers { shown }
+import ../helpers { click_each, shown }
 import ../rules/examples { spoken }
 
 with test_tabs
@@ -14,8 +14,7 @@ fn add_a_story_unheard(tab: BrowserTab) {
 
 test "no change erases a save that this tab hasn't heard of" {
   tab = open_tab("/")
-  for label in ["Delete Markets", "Delete Weather", "Undo"] { tab.click(label) }
-
+  click_each(tab, ["Delete Markets", "Delete Weather", "Undo"])
   add_a_story_unheard(tab)
   tab.click(each("Delete Goodbye", "Undo", "Redo"))
   while tab.is_enabled("Undo") { tab.click("Undo") }
@@ -27,8 +26,7 @@ test "no change erases a save that this tab hasn't heard of" {
 test "with no room to save, the page says so, and changes and Undo still work" {
   tab = open_tab("/")
   tab.set_storage_full(true)
-  for label in ["Delete Markets", "Delete Weather", "Delete Goodbye", "Undo"] { tab.click(label) }
-
+  click_each(tab, ["Delete Markets", "Delete Weather", "Delete Goodbye", "Undo"])
   expect shown(tab, "#over") == "1:45 under"
   expect tab.is_visible("Your changes couldn't be saved on this device.")
 }

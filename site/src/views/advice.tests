@@ -1,6 +1,8 @@
 import json
 import test_tabs { open_tab, wait }
-import ../helpers { click_times, open_programme, paused_at_start, shown, start_and_pause }
+import ../helpers {
+  click_each, click_times, open_programme, paused_at_start, shown, start_and_pause,
+}
 import ../rules/examples { report, spoken }
 import ../rules/running_order { RunningOrder, Setup }
 import ../rules/story { Story }
@@ -62,25 +64,21 @@ test "a plan warns of a tape that it would leave with no time to load" {
 
 test "a plan takes back its own padding before it cuts anything else" {
   tab = paused_at_start()
-  for label in ["Drop first", "+0:05"] { tab.click(label) }
-
+  click_each(tab, ["Drop first", "+0:05"])
   expect shown(tab, ".changes span") == "Drop | Markets | −0:25 | Stretch | Goodbye to 0:50 | +0:20"
-  for label in ["Accept plan", "+0:05", each("Drop first", "Trim first")] { tab.click(label) }
-
+  click_each(tab, ["Accept plan", "+0:05", each("Drop first", "Trim first")])
   expect shown(tab, ".changes span, #outcome")
     == "Trim | Goodbye to 0:45 | −0:05 | With this plan: On time"
 }
 
 test "a plan brings back a report that fits before it pads anything" {
   tab = paused_at_start()
-  for label in ["Drop first", "+1:00", "Accept plan", "+1:00", "Accept plan"] { tab.click(label) }
-
+  click_each(tab, ["Drop first", "+1:00", "Accept plan", "+1:00", "Accept plan"])
   cuts = ".dropped .title, :is(#story-5, #story-12, #story-13) .length"
   expect shown(tab, cuts) == "1:55 | Markets | And finally: sheep | 1:20 | 0:15"
   tab.click("Resume")
   wait(59.5s)
-  for label in ["Pause", "Take", each("Drop first", "Trim first")] { tab.click(label) }
-
+  click_each(tab, ["Pause", "Take", each("Drop first", "Trim first")])
   expect shown(tab, "#clock, #over") == "17:46:00 | 1:20 under"
   expect shown(tab, ".changes span")
     == "Restore | Transport minister to 2:00 | +0:05"
@@ -115,8 +113,7 @@ test "a trim that lands is offered, and not a drop that ends far under" {
   trimmable = Story { ..report(3, 15, 45, 10), shortest_talk: 10 }
   tab = open_programme(4, [spoken(1, 60), spoken(2, 120, can_drop: true), trimmable])
   start_and_pause(tab)
-  for label in ["+0:05", each("Drop first", "Trim first")] { tab.click(label) }
-
+  click_each(tab, ["+0:05", each("Drop first", "Trim first")])
   expect shown(tab, ".changes span, #outcome")
     == "Trim | Report 3 introduction to 0:10 | −0:05 | With this plan: On time"
 }
@@ -124,8 +121,7 @@ test "a trim that lands is offered, and not a drop that ends far under" {
 test "a dropped story is offered back, shortened to fit" {
   tab = open_programme(3, [spoken(1, 120), spoken(2, 60, shortest: 30, can_drop: true)])
   start_and_pause(tab)
-  for label in ["Drop Read 2", "+0:20", "Let plans change Read 2"] { tab.click(label) }
-
+  click_each(tab, ["Drop Read 2", "+0:20", "Let plans change Read 2"])
   tab.click(each("Drop first", "Trim first"))
   expect shown(tab, "#over, .changes span, #outcome")
     == "0:40 under | Restore | Read 2 to 0:40 | +0:40 | With this plan: On time"
@@ -138,8 +134,7 @@ test "a plan is offered only if it beats doing nothing, and under beats over" {
   )
   tab = open_programme(3, [spoken(1, 60), spoken(2, 120, can_drop: true)])
   start_and_pause(tab)
-  for label in [extension, each("Drop first", "Trim first")] { tab.click(label) }
-
+  click_each(tab, [extension, each("Drop first", "Trim first")])
   expect shown(tab, ".no-plan .headline, .changes span, #outcome") == advice
 }
 
@@ -177,8 +172,7 @@ test "a plan that brings a story back at another length says so" {
   stories = [spoken(1, 90), spoken(3, 60), spoken(2, 30, shortest: 20, can_drop: true)]
   tab = open_tab("/")
   tab.store(:local, "running-order", json.encode(RunningOrder(Setup { minutes: 3 }, stories)))
-  for label in ["Start rehearsal", "+1:00", "Accept plan"] { tab.click(label) }
-
+  click_each(tab, ["Start rehearsal", "+1:00", "Accept plan"])
   wait(1s * takes_at + 500ms)
   tab.click("Take")
   expect shown(tab, ".changes span") == "Restore | {row}"
@@ -198,10 +192,7 @@ test "a change to a report says what becomes of its introduction" {
 // only replace the wait.
 test "the extension that's offered reaches the hour even if a tape is late" {
   tab = open_programme(1, [spoken(1, 10), report(2, 5, 10, 30, can_drop: true)])
-  for label in ["Start rehearsal", "Pause", "Drop Report 2", "Restore Report 2"] {
-    tab.click(label)
-  }
-
+  click_each(tab, ["Start rehearsal", "Pause", "Drop Report 2", "Restore Report 2"])
   expect shown(tab, "#over, .no-plan button") == "0:20 under | Extend by 0:35"
   tab.click("Extend by 0:35")
   expect shown(tab, "#over") == "On time"

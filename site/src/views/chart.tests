@@ -1,6 +1,6 @@
 import test_tabs { BrowserTab, css, open_tab, wait }
 import ../helpers {
-  click_times, fix_start, open_programme, paused_at_start, shown, start_and_pause,
+  click_times, fix_start, open_programme, paused_at_start, press_each, shown, start_and_pause,
 }
 import ../rules/examples { spoken }
 
@@ -91,8 +91,7 @@ test "the times are inside the panel and clear of each other, at any width and l
 test "the keyboard can find out how long a later tape takes to load" {
   tab = paused_at_start()
   tab.focus("Trim Goodbye")
-  for key in ["tab", "tab", "end", "left", "left"] { tab.press(key) }
-
+  press_each(tab, ["tab", "tab", "end", "left", "left"])
   wait(1s)
   expect shown(tab, "[role=tooltip]") == "Load, 1:00"
 }

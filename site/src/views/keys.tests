@@ -1,12 +1,11 @@
 import test_tabs { open_tab }
-import ../helpers { shown }
+import ../helpers { press_each, shown }
 
 with test_tabs
 
 test "a rehearsal can be run from the keyboard" {
   tab = open_tab("/")
-  for key in ["p", "p", "e", "e", "w"] { tab.press(key) }
-
+  press_each(tab, ["p", "p", "e", "e", "w"])
   expect shown(tab, "#clock, #over, .play") == "17:45:30 | 0:10 over | Resume"
   tab.press("a")
   expect shown(tab, "#over") == "On time"
@@ -34,11 +33,9 @@ test "in a rehearsal, Undo's key undoes the plan and not the running order, and 
   saved = tab.stored(:local, "running-order")
 
   // The second A finds no plan to accept, so the first is still the one to undo.
-  for key in ["p", "p", "a", "a"] { tab.press(key) }
-
+  press_each(tab, ["p", "p", "a", "a"])
   expect shown(tab, "#over") == "On time"
-  for key in ["ctrl+z", "ctrl+z"] { tab.press(key) }
-
+  press_each(tab, ["ctrl+z", "ctrl+z"])
   expect shown(tab, "#over") == "0:25 under" and tab.stored(:local, "running-order") == saved
   tab.press("?")
   expect tab.is_visible("Undo while planning, or Undo plan during a rehearsal")
@@ -48,8 +45,7 @@ test "in the debrief, Undo's key does nothing" {
   set_time_limit(120s)
   tab = open_tab("/")
   tab.click("Delete Markets")
-  for key in ["p", "p", "a"] { tab.press(key) }
-
+  press_each(tab, ["p", "p", "a"])
   while not tab.is_visible("Debrief") { tab.press("w") }
 
   screen = tab.screen()

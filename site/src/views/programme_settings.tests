@@ -1,5 +1,5 @@
 import test_tabs { BrowserTab, css, open_tab, wait }
-import ../helpers { shown }
+import ../helpers { click_each, shown }
 
 with test_tabs
 
@@ -37,8 +37,7 @@ test "an empty programme can't be rehearsed, and the sample can be brought back"
 
 test "one click can't throw away a running order that the producer has worked on" {
   tab = open_tab("/")
-  for label in ["Delete Markets", "Programme"] { tab.click(label) }
-
+  click_each(tab, ["Delete Markets", "Programme"])
   tab.click(each("Load the sample", "Clear all stories"))
   tab.reload()
   expect shown(tab, "#over") == "0:25 under"
@@ -46,8 +45,7 @@ test "one click can't throw away a running order that the producer has worked on
 
 test "it goes only if she agrees, and can then be brought back" {
   tab = open_tab("/")
-  for label in ["Delete Markets", "Programme", "Clear all stories"] { tab.click(label) }
-
+  click_each(tab, ["Delete Markets", "Programme", "Clear all stories"])
   (answer, over, undone) =
     each(("Cancel", "0:25 under", "On time"), ("Throw it away", "15:00 under", "0:25 under"))
   tab.click(answer)
@@ -58,14 +56,12 @@ test "it goes only if she agrees, and can then be brought back" {
 
 test "the question says what would keep Undo from bringing it back" {
   tab = open_tab("/")
-  for label in ["Delete Markets", "Programme", "Load the sample"] { tab.click(label) }
-
+  click_each(tab, ["Delete Markets", "Programme", "Load the sample"])
   expect tab.is_visible(
     "Undo can bring it back, but not after you close or reload the page,"
       + " or after a change in another tab."
   )
-  for label in ["Throw it away", "Undo"] { tab.click(label) }
-
+  click_each(tab, ["Throw it away", "Undo"])
   expect shown(tab, "#over, #story-6") == "0:25 under"
 }
 
@@ -84,9 +80,7 @@ table Interlude         | warning: Str {
 fn Interlude.happen(self, tab: BrowserTab) -> BrowserTab {
   match self {
     :edit_here => add_a_story(tab)
-    :rehearse => for label in ["Start rehearsal", "Back to planning", "End rehearsal"] {
-      tab.click(label)
-    }
+    :rehearse => click_each(tab, ["Start rehearsal", "Back to planning", "End rehearsal"])
     :hide => {
       tab.hide()
       tab.show()
@@ -105,8 +99,7 @@ fn Interlude.happen(self, tab: BrowserTab) -> BrowserTab {
 }
 
 fn add_a_story(tab: BrowserTab) {
-  for label in ["Add story", "Presenter read"] { tab.click(label) }
-
+  click_each(tab, ["Add story", "Presenter read"])
   tab.type("Title", "Late news")
   tab.click("Save")
 }
@@ -117,8 +110,7 @@ test "Undo brings it back after just those things that the question doesn't warn
   first = open_tab("/")
   first.click("Delete Markets")
   work = shown(first, ".story .title")
-  for label in ["Programme", "Load the sample"] { first.click(label) }
-
+  click_each(first, ["Programme", "Load the sample"])
   question = shown(first, "dialog")
   first.click("Throw it away")
   tab = interlude.happen(first)

@@ -1,6 +1,8 @@
 import random
 import test_tabs { BrowserTab, css, open_tab, wait }
-import ../helpers { click_times, open_programme, paused_at_start, shown, start_and_pause }
+import ../helpers {
+  click_times, open_programme, paused_at_start, press_each, shown, start_and_pause,
+}
 import ../rules/examples { fixed, report, spoken }
 import ../rules/sample
 import ../rules/story { Story }
@@ -70,8 +72,7 @@ test "a story that the playhead has reached has no buttons" {
 test "a move in rehearsal stays ahead of the playhead, and isn't saved" {
   tab = paused_at_start()
   lift(tab, 3)
-  for key in ["up", "up", "up", "space"] { tab.press(key) }
-
+  press_each(tab, ["up", "up", "up", "space"])
   expect first_titles(tab) == "Headlines | Harbour master | Storm hits the coast"
   tab.click("Back to planning")
   tab.click("End rehearsal")
@@ -85,7 +86,7 @@ fn three_reports() -> BrowserTab {
 
 fn move_r_ahead_of_p(tab: BrowserTab) {
   lift(tab, 4)
-  for key in ["up", "up", "space"] { tab.press(key) }
+  press_each(tab, ["up", "up", "space"])
 }
 
 test "a tape that's moved up on the first second takes its full time to load" {

@@ -1,5 +1,5 @@
 import test_tabs { css, open_blank_tab, open_tab, wait }
-import ../helpers { click_times, open_programme, paused_at_start, shown }
+import ../helpers { click_each, click_times, open_programme, paused_at_start, press_each, shown }
 import ../rules/examples { spoken }
 
 with test_tabs
@@ -85,27 +85,23 @@ test "going back to planning forgets the rehearsal, but only if she agrees" {
 
 test "a rehearsal runs on behind the question, and no shortcut reaches it" {
   tab = open_tab("/")
-  for label in ["Start rehearsal", "Back to planning"] { tab.click(label) }
-
+  click_each(tab, ["Start rehearsal", "Back to planning"])
   wait(2.5s)
-  for key in ["p", "e", "escape"] { tab.press(key) }
-
+  press_each(tab, ["p", "e", "escape"])
   wait(2s)
   expect shown(tab, "#clock, #over, .play") == "17:45:04 | On time | Pause"
 }
 
 test "from the debrief, going back to planning asks nothing" {
   tab = open_programme(1, [spoken(1, 60)])
-  for label in ["Start rehearsal", "Wind on", "Back to planning"] { tab.click(label) }
-
+  click_each(tab, ["Start rehearsal", "Wind on", "Back to planning"])
   expect shown(tab, ".play, dialog") == "Start rehearsal"
 }
 
 test "the question still stands if the rehearsal ends behind it" {
   (answer, play) = each(("Cancel", "Rehearse again"), ("End rehearsal", "Start rehearsal"))
   tab = open_programme(1, [spoken(1, 5)])
-  for label in ["Start rehearsal", "Back to planning"] { tab.click(label) }
-
+  click_each(tab, ["Start rehearsal", "Back to planning"])
   wait(6s)
   tab.click(answer)
   expect shown(tab, ".play") == play
