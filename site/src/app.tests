@@ -1,8 +1,8 @@
-import json
 import test_tabs { BrowserTab, css, open_tab, wait }
-import ./helpers { click_each, click_times, open_programme, shown, start_and_pause }
+import ./helpers {
+  click_each, click_times, open_programme, shown, start_and_pause, wind_to_the_end,
+}
 import ./rules/examples { fixed, report, spoken }
-import ./rules/running_order { RunningOrder, Setup }
 import ./rules/sample
 import ./rules/story { Story }
 
@@ -24,9 +24,7 @@ test "the sample programme is timed back from six o'clock" {
 // The sixth tape gets its channel 20 seconds before it's due, and takes 35 to load.
 test "the warning, the monitors and the chart all name a tape's own channel" {
   stories = List.filled_by(5, i => report(i + 1, 0, 10, 5)) + [report(6, 0, 10, 35)]
-  order = RunningOrder(Setup { minutes: 1, channels: 3 }, stories)
-  tab = open_tab("/")
-  tab.store(:local, "running-order", json.encode(order))
+  tab = open_programme(1, stories, channels: 3)
   start_and_pause(tab)
   expect shown(tab, ".late-tapes p")
     == "Report 6 has no time to load. Channel C needs 0:35 and gets 0:20, so viewers wait 0:15."
@@ -70,16 +68,14 @@ test "every panel fits, at every stage, however long the titles and captions are
   set_time_limit(240s)
   title = each("Talks collapse ", "W").repeat(90)
   stories = sample.order().stories.map(story => Story { ..story, title, caption: title })
-  tab = open_tab("/")
-  tab.store(:local, "running-order", json.encode(RunningOrder(Setup {}, stories)))
+  tab = open_programme(15, stories)
   expect_to_fit(tab)
 
   // This brings up a warning, a plan, and a story that plans leave alone.
   tab.click("Start rehearsal")
   tab.click(css("#story-9 .actions button"))
   expect_to_fit(tab)
-  while not tab.is_visible("Debrief") { tab.press("w") }
-
+  wind_to_the_end(tab)
   expect_to_fit(tab)
 }
 
@@ -127,16 +123,14 @@ test "no run of clicks, keys and reloads makes the page panic" {
 }
 
 // Six copies of the sample make 78 stories, and 90 minutes of them.
-fn overfull_hour() -> RunningOrder {
+fn overfull_hour() -> List<Story> {
   originals = sample.order().stories
-  stories = List.filled_by(78, id => Story { ..originals[id % originals.size], id, can_drop: true })
-  RunningOrder(Setup { minutes: 60 }, stories)
+  List.filled_by(78, id => Story { ..originals[id % originals.size], id, can_drop: true })
 }
 
 test "a whole hour that's far too full is cut to the second while the clock runs" {
   set_time_limit(120s)
-  tab = open_tab("/")
-  tab.store(:local, "running-order", json.encode(overfull_hour()))
+  tab = open_programme(60, overfull_hour())
   tab.click("20×")
   tab.click("Start rehearsal")
   wait(3s)

@@ -2,6 +2,7 @@
 import test_tabs { BrowserTab, css, open_tab }
 import ./helpers {
   click_each, click_times, fix_start, move_down, open_programme, press_each, shown, start_and_pause,
+  wind_to_the_end,
 }
 import ./rules/examples { fixed, interview, report, spoken, titled }
 
@@ -232,8 +233,7 @@ test "the debrief says how a fixed start was met" {
   )
   tab = early_for_the_regions()
   tab.click(button)
-  while not tab.is_disabled("Wind on") { tab.click("Wind on") }
-
+  wind_to_the_end(tab)
   expect shown(tab, ".headline, .met") == "{verdict} | Regions {met} 17:58:00."
   expect shown(tab, ".debrief dd") == figures
 }
@@ -242,8 +242,7 @@ test "the debrief keeps a story's hold apart from its wait" {
   r = titled("R", fixed(report(3, 5, 45, 60), 110))
   tab = open_programme(3, [report(1, 5, 20, 10), report(2, 5, 20, 10), r, spoken(4, 50)])
   start_and_pause(tab)
-  while not tab.is_disabled("Wind on") { tab.click("Wind on") }
-
+  wind_to_the_end(tab)
   expect shown(tab, ".debrief dl > div > *").contains("Waiting for tapes | 0:10 | Holds | 0:20")
   expect shown(tab, ".as-run td")
     .contains("17:58:10 | R + wait 0:10 after a hold of 0:20 | 0:50 | 0:50")

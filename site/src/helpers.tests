@@ -1,7 +1,7 @@
 // Steps and questions that the page tests share.
 import json
 import test_tabs { BrowserTab, css, open_tab }
-import ./rules/running_order { Minutes, RunningOrder, Setup }
+import ./rules/running_order { ChannelCount, Minutes, RunningOrder, Setup }
 import ./rules/story { Story }
 
 // Opens the sample programme, paused on its first second.
@@ -16,11 +16,27 @@ pub fn start_and_pause(tab: BrowserTab) {
   tab.click("Pause")
 }
 
-// Opens a programme that has two channels, in planning.
-pub fn open_programme(minutes: Minutes, stories: [Story]) -> BrowserTab {
+// Opens a programme in planning.
+pub fn open_programme(
+  minutes: Minutes,
+  stories: [Story],
+  channels: ChannelCount = 2,
+) -> BrowserTab {
   tab = open_tab("/")
-  tab.store(:local, "running-order", json.encode(RunningOrder(Setup { minutes }, stories)))
+  store_order(tab, RunningOrder(Setup { minutes, channels }, stories))
   tab
+}
+
+// Saves a running order, as another tab would.
+pub fn store_order(tab: BrowserTab, order: RunningOrder, is_heard: Bool = true) {
+  tab.store(:local, "running-order", json.encode(order), is_heard: is_heard)
+}
+
+// This uses the key, and so leaves the focus where the page still hears the other keys.
+pub fn wind_to_the_end(tab: BrowserTab) {
+  while not tab.is_disabled("Wind on") { tab.press("w") }
+
+  expect tab.is_visible("Debrief")
 }
 
 // Types a story's fixed start into the editor, and presses Save.

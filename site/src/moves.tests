@@ -2,7 +2,9 @@
 import json
 import random { Rng }
 import test_tabs { BrowserTab, css, open_blank_tab, open_tab, wait }
-import ./helpers { click_each, fix_start, open_programme, press_each, shown, start_and_pause }
+import ./helpers {
+  click_each, fix_start, open_programme, press_each, shown, start_and_pause, store_order,
+}
 import ./rules/examples { spoken }
 import ./rules/running_order { RunningOrder, Setup }
 import ./rules/sample
@@ -59,7 +61,7 @@ test "a story stays in hand as the rehearsal starts, and through another tab's e
   tab = open_tab("/")
   tab.press_in("Move Transport minister", "space")
   press_each(tab, ["down", "p"])
-  tab.store(:local, "running-order", json.encode(RunningOrder(Setup {}, reads(3))))
+  store_order(tab, RunningOrder(Setup {}, reads(3)))
   tab.press("space")
   expect titles(tab)[3..7] == ["Rail bill passes", "Markets", "Transport minister", "Empty offices"]
   expect shown(tab, ".reached .title") == "Headlines"
@@ -148,7 +150,7 @@ test "so does one that's tapped, or dragged by a mouse or a finger" {
   tab.add_touch_screen()
   tab.resize(width, 1800)
   tab.visit("/")
-  tab.store(:local, "running-order", json.encode(RunningOrder(Setup { minutes: 2 }, reads(8))))
+  store_order(tab, RunningOrder(Setup { minutes: 2 }, reads(8)))
   order = titles(tab)
   (held, target) = ("Read {from}", "Read {to}")
   click_each(tab, ["5×", "Start rehearsal"])
@@ -177,7 +179,7 @@ test "if the running order changes while it's held, it lands where it was put, o
   var rng = random.new(each(1..=3))
   tab = open_programme(2, reads(8))
   for upset in 0..8 {
-    tab.store(:local, "running-order", json.encode(RunningOrder(Setup { minutes: 2 }, reads(8))))
+    store_order(tab, RunningOrder(Setup { minutes: 2 }, reads(8)))
     click_each(tab, ["Delete Read 2", "Delete Read 4", "Undo"])
     held = titles(tab)[rng.below(7)]
     press_handle(tab, held, edit rng)
@@ -194,8 +196,8 @@ test "if the running order changes while it's held, it lands where it was put, o
     match upset % 4 {
       0 => tab.press("ctrl+z")
       1 => tab.press("ctrl+shift+z")
-      2 => tab.store(:local, "running-order", json.encode(elsewhere))
-      else => tab.store(:local, "running-order", json.encode(elsewhere), is_heard: false)
+      2 => store_order(tab, elsewhere)
+      else => store_order(tab, elsewhere, is_heard: false)
     }
 
     order = saved_titles(tab)

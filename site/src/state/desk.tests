@@ -1,6 +1,5 @@
-import json
 import test_tabs { BrowserTab, open_tab }
-import ../helpers { click_each, shown }
+import ../helpers { click_each, shown, store_order }
 import ../rules/examples { spoken }
 
 with test_tabs
@@ -9,7 +8,7 @@ with test_tabs
 fn add_a_story_unheard(tab: BrowserTab) {
   var newer = sample.order()
   _ = newer.save(spoken(20, 30), none)
-  tab.store(:local, "running-order", json.encode(newer), is_heard: false)
+  store_order(tab, newer, is_heard: false)
 }
 
 test "no change erases a save that this tab hasn't heard of" {

@@ -1,10 +1,8 @@
-import json
-import test_tabs { open_tab, wait }
+import test_tabs { wait }
 import ../helpers {
   click_each, click_times, open_programme, paused_at_start, shown, start_and_pause,
 }
 import ../rules/examples { report, spoken }
-import ../rules/running_order { RunningOrder, Setup }
 import ../rules/story { Story }
 import ../rules/timeline { Item }
 
@@ -170,8 +168,7 @@ test "a new rehearsal spares nothing" {
 test "a plan that brings a story back at another length says so" {
   (takes_at, row) = each((89, "Read 2 | +0:30"), (69, "Read 2 to 0:50 | +0:50"))
   stories = [spoken(1, 90), spoken(3, 60), spoken(2, 30, shortest: 20, can_drop: true)]
-  tab = open_tab("/")
-  tab.store(:local, "running-order", json.encode(RunningOrder(Setup { minutes: 3 }, stories)))
+  tab = open_programme(3, stories)
   click_each(tab, ["Start rehearsal", "+1:00", "Accept plan"])
   wait(1s * takes_at + 500ms)
   tab.click("Take")

@@ -1,14 +1,12 @@
 import test_tabs { BoundingBox, BrowserTab, css }
-import ../helpers { click_times, open_programme, paused_at_start, shown, start_and_pause }
+import ../helpers {
+  click_times, open_programme, paused_at_start, shown, start_and_pause, wind_to_the_end,
+}
 import ../rules/examples { fixed, report, spoken, titled }
 import ../rules/sample
 import ../rules/story { Story }
 
 with test_tabs
-
-fn wind_to_the_end(tab: BrowserTab) {
-  while not tab.is_disabled("Wind on") { tab.click("Wind on") }
-}
 
 test "the debrief accounts for every second of a recovery" {
   set_time_limit(120s)

@@ -1,5 +1,5 @@
 import test_tabs { open_tab }
-import ../helpers { press_each, shown }
+import ../helpers { press_each, shown, wind_to_the_end }
 
 with test_tabs
 
@@ -46,8 +46,7 @@ test "in the debrief, Undo's key does nothing" {
   tab = open_tab("/")
   tab.click("Delete Markets")
   press_each(tab, ["p", "p", "a"])
-  while not tab.is_visible("Debrief") { tab.press("w") }
-
+  wind_to_the_end(tab)
   screen = tab.screen()
   tab.press("ctrl+z")
   expect tab.screen() == screen

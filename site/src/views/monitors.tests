@@ -1,8 +1,6 @@
-import json
 import test_tabs { open_tab, wait }
 import ../helpers { click_times, open_programme, paused_at_start, shown, start_and_pause }
 import ../rules/examples { fixed, report, spoken }
-import ../rules/running_order { RunningOrder, Setup }
 
 with test_tabs
 
@@ -13,8 +11,7 @@ test "before the start, the first story is next up" {
 }
 
 test "a programme that opens on a tape has that next up" {
-  tab = open_tab("/")
-  tab.store(:local, "running-order", json.encode(RunningOrder(Setup {}, [report(1, 0, 30, 10)])))
+  tab = open_programme(15, [report(1, 0, 30, 10)])
   expect shown(tab, "#next-up strong, #next-up footer span")
     == "Report 1 | Tape on channel A | 0:30"
 }
