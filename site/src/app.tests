@@ -1,7 +1,5 @@
 import test_tabs { BrowserTab, css, open_tab, wait }
-import ./helpers {
-  click_each, click_times, open_programme, shown, start_and_pause, wind_to_the_end,
-}
+import ./helpers { click_each, click_times, open_programme, shown, start_and_pause, wind_to_the_end }
 import ./rules/examples { fixed, report, spoken }
 import ./rules/sample
 import ./rules/story { Story }

@@ -1,8 +1,8 @@
 // Follows fixed starts through the whole page.
-import test_tabs { BrowserTab, css, open_tab }
+import test_tabs { BrowserTab, open_tab }
 import ./helpers {
-  click_each, click_times, fix_start, move_down, open_programme, press_each, shown, start_and_pause,
-  wind_to_the_end,
+  click_each, click_times, fix_start, move_story, open_programme, press_each, shown,
+  start_and_pause, wind_to_the_end,
 }
 import ./rules/examples { fixed, interview, report, spoken, titled }
 
@@ -115,8 +115,7 @@ test "during a hold, its story is on air, and only the clock gets past it" {
   expect shown(tab, gallery) == held
   expect tab.is_disabled("+0:05") and tab.is_disabled("Take")
   press_each(tab, ["e", "t"])
-  tab.press_in(css("li:has(#story-3) > button"), "space")
-  press_each(tab, ["up", "space"])
+  move_story(tab, "Close", ["up"])
   expect shown(tab, gallery) == held and shown(tab, ".story .title") == "Open | Regions | Close"
   tab.click("Wind on")
   expect shown(tab, "#clock, #on-air strong, #on-air footer span")
@@ -146,7 +145,7 @@ test "a plan gives up the hour for a fixed start, and Extend by waits for the la
 
 test "moving a story past the fixed start meets both deadlines" {
   tab = late_for_the_regions()
-  move_down(tab, 2)
+  move_story(tab, "Extra", ["down"])
   expect shown(tab, "#over, {no_plan}, .fixed-start b")
     == "On time | On course for 18:00:00 | on time"
 }

@@ -46,9 +46,16 @@ pub fn fix_start(tab: BrowserTab, title: Str, time: Str) {
   tab.click("Save")
 }
 
-pub fn move_down(tab: BrowserTab, id: Int) {
-  tab.press_in(css("li:has(#story-{id}) > button"), "space")
-  press_each(tab, ["down", "space"])
+// Picks a story up, or puts it down, by Space or else by a click.
+pub fn press_handle(tab: BrowserTab, title: Str, clicks: Bool = false) {
+  if clicks { tab.click("Move {title}") } else { tab.press_in("Move {title}", "space") }
+}
+
+// Picks a story up, presses the arrows, and puts it down.
+pub fn move_story(tab: BrowserTab, title: Str, arrows: [Str]) {
+  press_handle(tab, title)
+  press_each(tab, arrows)
+  tab.press("space")
 }
 
 pub fn click_each(tab: BrowserTab, labels: [Str]) {

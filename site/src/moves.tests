@@ -1,11 +1,13 @@
-// Holds a story while the playhead or the running order changes, and sees where it lands.
+// Moves a story and sees where it lands, even if the playhead or the running order changes while
+// it's in hand.
 import json
-import random { Rng }
+import random
 import test_tabs { BrowserTab, css, open_blank_tab, open_tab, wait }
 import ./helpers {
-  click_each, fix_start, open_programme, press_each, shown, start_and_pause, store_order,
+  click_each, fix_start, move_story, open_programme, paused_at_start, press_each, press_handle,
+  shown, start_and_pause, store_order,
 }
-import ./rules/examples { spoken }
+import ./rules/examples { report, spoken }
 import ./rules/running_order { RunningOrder, Setup }
 import ./rules/sample
 import ./rules/story { Story }
@@ -16,10 +18,65 @@ fn titles(tab: BrowserTab) -> List<Text> { tab.texts(css(".story .title")) }
 
 fn sample_titles() -> List<Text> { sample.order().stories.map(story => story.title) }
 
+test "a story that's moved is retimed and saved, and the move can be undone" {
+  tab = open_tab("/")
+  move_story(tab, "Storm hits the coast", ["up"])
+  expect titles(tab)[..3] == ["Storm hits the coast", "Headlines", "Harbour master"]
+  expect shown(tab, "#over, .late-tapes strong, #story-1 .start") == "On time | 17:46:40"
+  tab.click("Undo")
+  expect shown(tab, "#story-1 .start") == "17:45:00" and tab.is_disabled("Undo")
+  tab.click("Redo")
+  tab.reload()
+  expect titles(tab)[..3] == ["Storm hits the coast", "Headlines", "Harbour master"]
+}
+
+test "a move in rehearsal stays ahead of the playhead, and isn't saved" {
+  tab = paused_at_start()
+  move_story(tab, "Harbour master", ["up"; 3])
+  expect titles(tab)[..3] == ["Headlines", "Harbour master", "Storm hits the coast"]
+  tab.click("Back to planning")
+  tab.click("End rehearsal")
+  expect titles(tab)[..3] == ["Headlines", "Storm hits the coast", "Harbour master"]
+}
+
+fn three_reports() -> BrowserTab {
+  reports = List.filled_by(3, i => Story { ..report(2 + i, 5, 45, 30), title: ["P", "Q", "R"][i] })
+  open_programme(3, [spoken(1, 10)] + reports + [spoken(5, 20)])
+}
+
+test "a tape that's moved up on the first second takes its full time to load" {
+  tab = three_reports()
+  start_and_pause(tab)
+  expect shown(tab, "#over, .deck div span")
+    == "On time | P | Cued, plays in 0:15 | Q | Cued, plays in 1:05"
+  move_story(tab, "R", ["up", "up"])
+  expect shown(tab, "#clock, #over, .deck div span")
+    == "17:57:00 | 0:15 over | P | Cued, plays in 1:20 | R | Loading, ready in 0:30"
+  expect shown(tab, ".late-tapes p")
+    == "R has no time to load. Channel B needs 0:30 and gets 0:15, so viewers wait 0:15."
+}
+
+test "a tape that's moved up in planning is cued" {
+  tab = three_reports()
+  move_story(tab, "R", ["up", "up"])
+  expect shown(tab, "#over, .deck div span")
+    == "On time | R | Cued, plays in 0:15 | P | Cued, plays in 1:05"
+}
+
+test "a story that goes on air while it's being moved stays where it was" {
+  tab = open_tab("/")
+  tab.click("Start rehearsal")
+  press_handle(tab, "Storm hits the coast")
+  tab.press("down")
+  wait(21s)
+  tab.press("space")
+  expect titles(tab)[..3] == ["Headlines", "Storm hits the coast", "Harbour master"]
+}
+
 // Starts the clock, picks a story up, presses the arrows, and puts it down once Storm is on air.
 fn hold_until_storm(tab: BrowserTab, title: Str, arrows: [Str]) {
   tab.click("Start rehearsal")
-  tab.press_in("Move {title}", "space")
+  press_handle(tab, title)
   press_each(tab, arrows)
   wait(22.5s)
   tab.press("space")
@@ -59,7 +116,7 @@ test "Undo doesn't make a story that's in hand slip" {
 
 test "a story stays in hand as the rehearsal starts, and through another tab's edit after that" {
   tab = open_tab("/")
-  tab.press_in("Move Transport minister", "space")
+  press_handle(tab, "Transport minister")
   press_each(tab, ["down", "p"])
   store_order(tab, RunningOrder(Setup {}, reads(3)))
   tab.press("space")
@@ -87,11 +144,6 @@ fn put_before(order: [Text], held: Str, next: Text?, reached: Int = 0) -> List<T
   others
 }
 
-// Picks a story up, or puts it down.
-fn press_handle(tab: BrowserTab, title: Str, edit rng: Rng) {
-  if rng.below(2) == 0 { tab.click("Move {title}") } else { tab.press_in("Move {title}", "space") }
-}
-
 test "whatever goes on air while it's held, a story lands where the keys last put it" {
   set_time_limit(240s)
   var rng = random.new(each(1..=4))
@@ -101,7 +153,7 @@ test "whatever goes on air while it's held, a story lands where the keys last pu
     order = titles(tab)
     held = order[reached(tab) + rng.below(min(order.size - reached(tab), 5))]
     var next = shown_after(tab, held)
-    press_handle(tab, held, edit rng)
+    press_handle(tab, held, clicks: rng.below(2) == 0)
     for _ in 0..rng.below(6) {
       key = ["up", "up", "down", "down", "w", "t"][rng.below(6)]
       if reached(tab) < 11 { tab.press(key) }
@@ -111,7 +163,7 @@ test "whatever goes on air while it's held, a story lands where the keys last pu
     if order[..reached(tab)].has(held) {
       tab.press("space")
     } else {
-      press_handle(tab, held, edit rng)
+      press_handle(tab, held, clicks: rng.below(2) == 0)
     }
 
     expect titles(tab) == put_before(order, held, next, reached: reached(tab))
@@ -182,7 +234,7 @@ test "if the running order changes while it's held, it lands where it was put, o
     store_order(tab, RunningOrder(Setup { minutes: 2 }, reads(8)))
     click_each(tab, ["Delete Read 2", "Delete Read 4", "Undo"])
     held = titles(tab)[rng.below(7)]
-    press_handle(tab, held, edit rng)
+    press_handle(tab, held, clicks: rng.below(2) == 0)
     (arrow, times) = (["up", "down"][rng.below(2)], rng.below(3))
     for _ in 0..times { tab.press(arrow) }
 

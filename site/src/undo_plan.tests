@@ -2,7 +2,7 @@
 import random
 import test_tabs { BrowserTab, css, open_blank_tab, open_tab, wait }
 import ./helpers {
-  click_each, click_times, fix_start, move_down, open_programme, paused_at_start, shown,
+  click_each, click_times, fix_start, move_story, open_programme, paused_at_start, shown,
   start_and_pause,
 }
 import ./rules/examples { interview, report, spoken, titled }
@@ -83,7 +83,7 @@ test "a cut by hand stays, even if it's just what the plan did, and so does a mo
   tab = with_one_and_two_trimmed()
   click_each(tab, ["Restore One", "Trim One"])
   if each(false, true) { tab.click("Let plans change One") }
-  move_down(tab, 3)
+  move_story(tab, "Two", ["down"])
   tab.click("Undo plan")
   expect shown(tab, "#over, .story :is(.title, .length)")
     == "0:10 over | Open | 1:20 | One | 0:50 | Close | 1:00 | Two | 1:00"
@@ -211,7 +211,7 @@ test "it names each story that it's too late for, and no other, whatever has bee
   var changed = tab.texts(css(".story:has(.verb) .title"))
   by_hand = changed.remove(rng.below(changed.size))
   click_each(tab, ["Accept plan", "Restore {by_hand}"])
-  move_down(tab, 2 + rng.below(6))
+  move_story(tab, "Read {2 + rng.below(6)}", ["down"])
   for _ in 0..rng.below(7) {
     if not tab.is_visible(css("#story-9.current")) { tab.press(["w", "w", "t", "e"][rng.below(4)]) }
   }

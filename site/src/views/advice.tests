@@ -1,7 +1,5 @@
 import test_tabs { wait }
-import ../helpers {
-  click_each, click_times, open_programme, paused_at_start, shown, start_and_pause,
-}
+import ../helpers { click_each, click_times, open_programme, paused_at_start, shown, start_and_pause }
 import ../rules/examples { report, spoken }
 import ../rules/story { Story }
 import ../rules/timeline { Item }

@@ -1,7 +1,5 @@
 import test_tabs { BrowserTab, css, open_tab, wait }
-import ../helpers {
-  click_times, fix_start, open_programme, paused_at_start, press_each, shown, start_and_pause,
-}
+import ../helpers { click_times, fix_start, open_programme, paused_at_start, press_each, shown, start_and_pause }
 import ../rules/examples { spoken }
 
 with test_tabs

@@ -1,7 +1,5 @@
 import test_tabs { BoundingBox, BrowserTab, css }
-import ../helpers {
-  click_times, open_programme, paused_at_start, shown, start_and_pause, wind_to_the_end,
-}
+import ../helpers { click_times, open_programme, paused_at_start, shown, start_and_pause, wind_to_the_end }
 import ../rules/examples { fixed, report, spoken, titled }
 import ../rules/sample
 import ../rules/story { Story }

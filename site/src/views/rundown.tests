@@ -1,31 +1,10 @@
 import random
-import test_tabs { BrowserTab, css, open_tab, wait }
-import ../helpers {
-  click_times, open_programme, paused_at_start, press_each, shown, start_and_pause,
-}
-import ../rules/examples { fixed, report, spoken }
+import test_tabs { css, open_tab, wait }
+import ../helpers { click_times, open_programme, paused_at_start, shown, start_and_pause }
+import ../rules/examples { fixed, report }
 import ../rules/sample
-import ../rules/story { Story }
 
 with test_tabs
-
-fn first_titles(tab: BrowserTab) -> Text { tab.texts(css(".story .title"))[..3].join(" | ") }
-
-fn lift(tab: BrowserTab, id: Int) { tab.press_in(css("li:has(#story-{id}) > button"), "space") }
-
-test "a story that's moved is retimed and saved, and the move can be undone" {
-  tab = open_tab("/")
-  lift(tab, 2)
-  tab.press("up")
-  tab.press("space")
-  expect first_titles(tab) == "Storm hits the coast | Headlines | Harbour master"
-  expect shown(tab, "#over, .late-tapes strong, #story-1 .start") == "On time | 17:46:40"
-  tab.click("Undo")
-  expect shown(tab, "#story-1 .start") == "17:45:00" and tab.is_disabled("Undo")
-  tab.click("Redo")
-  tab.reload()
-  expect first_titles(tab) == "Storm hits the coast | Headlines | Harbour master"
-}
 
 test "deleting a report leaves the programme under, and the other tapes swap channels" {
   tab = open_tab("/")
@@ -67,55 +46,6 @@ test "a story that the playhead has reached has no buttons" {
   expect tab.count(css("li:has(#story-2) button")) == 2
   tab.click("Wind on")
   expect tab.count(css("li:has(#story-2) button")) == 0
-}
-
-test "a move in rehearsal stays ahead of the playhead, and isn't saved" {
-  tab = paused_at_start()
-  lift(tab, 3)
-  press_each(tab, ["up", "up", "up", "space"])
-  expect first_titles(tab) == "Headlines | Harbour master | Storm hits the coast"
-  tab.click("Back to planning")
-  tab.click("End rehearsal")
-  expect first_titles(tab) == "Headlines | Storm hits the coast | Harbour master"
-}
-
-fn three_reports() -> BrowserTab {
-  reports = List.filled_by(3, i => Story { ..report(2 + i, 5, 45, 30), title: ["P", "Q", "R"][i] })
-  open_programme(3, [spoken(1, 10)] + reports + [spoken(5, 20)])
-}
-
-fn move_r_ahead_of_p(tab: BrowserTab) {
-  lift(tab, 4)
-  press_each(tab, ["up", "up", "space"])
-}
-
-test "a tape that's moved up on the first second takes its full time to load" {
-  tab = three_reports()
-  start_and_pause(tab)
-  expect shown(tab, "#over, .deck div span")
-    == "On time | P | Cued, plays in 0:15 | Q | Cued, plays in 1:05"
-  move_r_ahead_of_p(tab)
-  expect shown(tab, "#clock, #over, .deck div span")
-    == "17:57:00 | 0:15 over | P | Cued, plays in 1:20 | R | Loading, ready in 0:30"
-  expect shown(tab, ".late-tapes p")
-    == "R has no time to load. Channel B needs 0:30 and gets 0:15, so viewers wait 0:15."
-}
-
-test "a tape that's moved up in planning is cued" {
-  tab = three_reports()
-  move_r_ahead_of_p(tab)
-  expect shown(tab, "#over, .deck div span")
-    == "On time | R | Cued, plays in 0:15 | P | Cued, plays in 1:05"
-}
-
-test "a story that goes on air while it's being moved stays where it was" {
-  tab = open_tab("/")
-  tab.click("Start rehearsal")
-  lift(tab, 2)
-  tab.press("down")
-  wait(21s)
-  tab.press("space")
-  expect first_titles(tab) == "Headlines | Storm hits the coast | Harbour master"
 }
 
 test "the list scrolls to keep the story on air in sight" {
