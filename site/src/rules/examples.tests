@@ -1,4 +1,6 @@
-// Short ways to write the stories that tests need.
+// Short ways to write the stories and rehearsals that tests need.
+import ./rehearsal { Rehearsal }
+import ./running_order { Minutes, RunningOrder, Setup }
 import ./story { Story }
 import ./timecode { Length }
 import ./timeline { Item }
@@ -42,6 +44,13 @@ pub fn fixed(story: Story, before_hour: Length) -> Story {
 }
 
 pub fn titled(title: Str, story: Story) -> Story { Story { ..story, title } }
+
+// A rehearsal on its first second, whose opening talk has been extended by this many seconds.
+pub fn overrun(stories: [Story], seconds: Size, minutes: Minutes = 5) -> Rehearsal {
+  var rehearsal = Rehearsal(RunningOrder(Setup { minutes }, stories))
+  rehearsal.extend(seconds)
+  rehearsal
+}
 
 // The longest that a plan may make this story's talk.
 pub fn most_talk(was: Item) -> Int {

@@ -1,13 +1,5 @@
-import ./examples { fixed, report, spoken }
+import ./examples { fixed, overrun, report, spoken }
 import ./recovery
-import ./running_order { RunningOrder, Setup }
-import ./story { Story }
-
-fn overrun(minutes: Int, stories: [Story], seconds: Size) -> Rehearsal {
-  var rehearsal = Rehearsal(RunningOrder(Setup { minutes }, stories))
-  rehearsal.extend(seconds)
-  rehearsal
-}
 
 fn accept_plan(edit rehearsal: Rehearsal) -> PlanUndo {
   before = copy rehearsal
@@ -22,7 +14,7 @@ fn airtimes(rehearsal: Rehearsal) -> List<Int> {
 test "a trim can be undone until the second that its story starts" {
   (second, lengths) = each((79, [80, 60, 60]), (80, [80, 50, 60]), (130, [80, 50, 50]))
   stories = [spoken(1, 60), spoken(2, 60, shortest: 50), spoken(3, 60, shortest: 50)]
-  var rehearsal = overrun(3, stories, 20)
+  var rehearsal = overrun(stories, 20, minutes: 3)
   undo = accept_plan(edit rehearsal)
   rehearsal.advance(second)
   undo.apply(edit rehearsal)
@@ -31,7 +23,8 @@ test "a trim can be undone until the second that its story starts" {
 
 test "a drop can be undone until the playhead passes its place" {
   (second, lengths) = each((89, [90, 30, 90]), (90, [90, 0, 90]))
-  var rehearsal = overrun(3, [spoken(1, 60), spoken(2, 30, can_drop: true), spoken(3, 90)], 30)
+  var rehearsal =
+    overrun([spoken(1, 60), spoken(2, 30, can_drop: true), spoken(3, 90)], 30, minutes: 3)
   undo = accept_plan(edit rehearsal)
   rehearsal.advance(second)
   undo.apply(edit rehearsal)
@@ -40,7 +33,7 @@ test "a drop can be undone until the playhead passes its place" {
 
 test "a story that's in its hold has started, so it keeps its trim" {
   (second, lengths) = each((39, [40, 130]), (40, [40, 120]))
-  var rehearsal = overrun(3, [spoken(1, 40), fixed(spoken(2, 130, shortest: 100), 120)], 0)
+  var rehearsal = overrun([spoken(1, 40), fixed(spoken(2, 130, shortest: 100), 120)], 0, minutes: 3)
   undo = accept_plan(edit rehearsal)
   rehearsal.advance(second)
   undo.apply(edit rehearsal)
@@ -50,7 +43,7 @@ test "a story that's in its hold has started, so it keeps its trim" {
 // The tape was cued. Now it loads from 70 to 110, and its introduction ends at 95.
 test "a tape that's brought back has to load again" {
   stories = [spoken(1, 60), report(2, 5, 25, 40, can_drop: true), spoken(3, 90)]
-  var rehearsal = overrun(3, stories, 30)
+  var rehearsal = overrun(stories, 30, minutes: 3)
   undo = accept_plan(edit rehearsal)
   rehearsal.advance(70)
   undo.apply(edit rehearsal)

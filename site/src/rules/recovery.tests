@@ -1,14 +1,8 @@
 import random
-import ./examples { Few, Sketch, fixed, interview, most_talk, report, spoken }
+import ./examples { Few, Sketch, fixed, interview, most_talk, overrun, report, spoken }
 import ./running_order { ChannelCount, RunningOrder, Setup }
 import ./steps { Step, follow }
 import ./story { Story }
-
-fn overrun(stories: [Story], seconds: Size) -> Rehearsal {
-  var rehearsal = Rehearsal(RunningOrder(Setup { minutes: 5 }, stories))
-  rehearsal.extend(seconds)
-  rehearsal
-}
 
 fn five_minutes() -> List<Story> {
   [
