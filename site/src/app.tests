@@ -1,5 +1,7 @@
 import test_tabs { BrowserTab, css, open_tab, wait }
-import ./helpers { click_each, click_times, open_programme, shown, start_and_pause, wind_to_the_end }
+import ./helpers {
+  click_each, click_times, open_programme, shown, start_and_pause, wind_to_the_end,
+}
 import ./rules/examples { fixed, report, spoken }
 import ./rules/sample
 import ./rules/story { Story }
@@ -77,7 +79,7 @@ test "every panel fits, at every stage, however long the titles and captions are
   expect_to_fit(tab)
 }
 
-test "so does all that's said of fixed starts" {
+test "all that's said of fixed starts fits its panel, however long the titles are" {
   set_time_limit(240s)
   title = "W".repeat(90)
   stories = [spoken(1, 40), fixed(spoken(2, 70, shortest: 60), 120), fixed(spoken(3, 70), 60)]
@@ -175,7 +177,7 @@ fn hour_with_fixed_starts() -> List<Story> {
   )
 }
 
-test "so is one that has five fixed starts too" {
+test "an hour with ten droppable stories and five fixed starts is replanned while the clock runs" {
   set_time_limit(120s)
   tab = open_programme(60, hour_with_fixed_starts())
   click_each(tab, ["20×", "Start rehearsal", "+1:00"])

@@ -182,7 +182,7 @@ test "a plan for one part warns of a tape that it makes late in the next" {
 }
 
 // Dropping the news in brief would land too, but would leave the cup final waiting for 0:15.
-test "but it makes none late if another way of landing doesn't" {
+test "a plan for one part makes no tape late in the next if another way of landing doesn't" {
   tab = open_tab("/")
   fix_start(tab, "Cup final", "17:55:30")
   start_and_pause(tab)

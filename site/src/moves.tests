@@ -144,7 +144,7 @@ fn put_before(order: [Text], held: Str, next: Text?, reached: Int = 0) -> List<T
   others
 }
 
-test "whatever goes on air while it's held, a story lands where the keys last put it" {
+test "a story lands where the keys last put it, whatever goes on air while it's in hand" {
   set_time_limit(240s)
   var rng = random.new(each(1..=4))
   tab = open_programme(2, reads(12))
@@ -194,7 +194,7 @@ fn take_towards(tab: BrowserTab, hand: Hand, held: Str, target: Str) {
 
 // Three more stories go on air while one is held. In turn, it's given no new place, a later one, an
 // earlier one, one that goes behind the playhead, and the last. Then it goes on air itself.
-test "so does one that's tapped, or dragged by a mouse or a finger" {
+test "a story lands where a tap, a mouse or a finger put it, though others go on air meanwhile" {
   set_time_limit(240s)
   (hand, width) = each((Hand.tap, 390), (Hand.mouse, 1280), (Hand.finger, 390))
   (from, to) = each((6, 6), (5, 6), (7, 5), (6, 2), (6, 8), (3, 6))
@@ -226,7 +226,7 @@ fn saved_titles(tab: BrowserTab) -> List<Text> {
   json.decode<RunningOrder>(text).stories.map(story => story.title)
 }
 
-test "if the running order changes while it's held, it lands where it was put, or doesn't move" {
+test "if the running order changes, a story in hand lands where it was put, or doesn't move" {
   set_time_limit(240s)
   var rng = random.new(each(1..=3))
   tab = open_programme(2, reads(8))

@@ -53,7 +53,7 @@ test "only the last plan is undone, and Leave neither stops that nor is cleared"
   }
 }
 
-test "a story that the plan restored is dropped again, and a Take stays" {
+test "Undo plan drops again a story that the plan restored, and keeps a Take" {
   tab = open_programme(3, [
     titled("Open", spoken(1, 60)),
     titled("Second", spoken(2, 30)),
@@ -79,7 +79,7 @@ fn with_one_and_two_trimmed() -> BrowserTab {
   tab
 }
 
-test "a cut by hand stays, even if it's just what the plan did, and so does a move" {
+test "Undo plan keeps a move, and a cut by hand even if that's just what the plan did" {
   tab = with_one_and_two_trimmed()
   click_each(tab, ["Restore One", "Trim One"])
   if each(false, true) { tab.click("Let plans change One") }
@@ -89,7 +89,7 @@ test "a cut by hand stays, even if it's just what the plan did, and so does a mo
     == "0:10 over | Open | 1:20 | One | 0:50 | Close | 1:00 | Two | 1:00"
 }
 
-test "a cut by hand that came before the plan is what its story goes back to" {
+test "Undo plan takes a story back to a cut by hand that came before the plan" {
   tab = paused_at_start()
   click_each(tab, ["Trim Weather", "Let plans change Weather", "Accept plan"])
   expect shown(tab, "#story-12 .length") == "1:20"
@@ -97,7 +97,7 @@ test "a cut by hand that came before the plan is what its story goes back to" {
   expect shown(tab, "#over, #story-12 .length") == "0:25 under | 0:55"
 }
 
-test "a story that has started stays as the plan left it" {
+test "after Undo plan, a story that has started stays as the plan left it" {
   (shots, figures) =
     each((1, "0:10 over | 1:20 | 0:50 | 1:00 | 1:00"), (3, "On time | 1:20 | 0:50 | 0:50 | 1:00"))
   tab = with_one_and_two_trimmed()
@@ -121,7 +121,7 @@ test "a plan for two deadlines is undone, and the fixed start and the saved orde
   expect shown(tab, rows) == as_planned and tab.stored(:local, "running-order") == saved
 }
 
-test "it isn't offered in planning, the debrief or a new rehearsal" {
+test "Undo plan isn't offered in planning, the debrief or a new rehearsal" {
   set_time_limit(120s)
   tab = paused_at_start()
   click_each(tab, ["+1:00", "Accept plan", "Back to planning", "End rehearsal"])
@@ -139,7 +139,7 @@ test "it isn't offered in planning, the debrief or a new rehearsal" {
   expect not tab.is_visible("Undo plan")
 }
 
-test "it works while the clock runs, and comes back with the next plan" {
+test "Undo plan works while the clock runs, and comes back with the next plan" {
   tab = open_tab("/")
   click_each(tab, ["Start rehearsal", "+1:00", "Accept plan"])
   wait(2.5s)
@@ -150,7 +150,7 @@ test "it works while the clock runs, and comes back with the next plan" {
   expect tab.is_visible("Undo plan")
 }
 
-test "a tape that it brings back too late to load is warned of" {
+test "a tape that Undo plan brings back too late to load is warned of" {
   tab = open_programme(3, [spoken(1, 60), report(2, 5, 15, 90, can_drop: true), spoken(3, 100)])
   start_and_pause(tab)
   click_each(tab, ["+0:20", "Accept plan", "Undo plan"])
@@ -159,7 +159,7 @@ test "a tape that it brings back too late to load is warned of" {
       + " Channel A needs 1:30 and gets 1:25, so viewers wait 0:05."
 }
 
-test "on a phone it's in reach, and doesn't take the place of another button" {
+test "on a phone, Undo plan is in reach, and doesn't take the place of another button" {
   set_time_limit(120s)
   tab = open_blank_tab()
   tab.add_touch_screen()
@@ -175,7 +175,7 @@ test "on a phone it's in reach, and doesn't take the place of another button" {
   expect shown(tab, "#over") == "1:00 over"
 }
 
-test "it says when it's too late for a story, and otherwise says nothing" {
+test "Undo plan says when it's too late for a story, and otherwise says nothing" {
   set_time_limit(120s)
   (shots, figures, notice) = each(
     (0, "17:45:00 | 1:00 over | 0:30", ""),
@@ -194,7 +194,7 @@ test "it says when it's too late for a story, and otherwise says nothing" {
 }
 
 // The plan trims or drops each of the stories from 2 to 7 that it isn't told to leave alone.
-test "it names each story that it's too late for, and no other, whatever has been done since" {
+test "Undo plan names just the stories that it's too late for, whatever has been done since" {
   set_time_limit(240s)
   var rng = random.new(each(1..=8))
   middle = List.filled_by(6, i => {
@@ -223,7 +223,7 @@ test "it names each story that it's too late for, and no other, whatever has bee
   expect tab.texts(css(".story .title")).filter(title => notice.contains(title)) == missed
 }
 
-test "a long list of long titles fits on a phone" {
+test "Undo plan's notice fits on a phone, even with a long list of long titles" {
   set_time_limit(120s)
   title = each("Talks collapse ", "W").repeat(90)
   dropped = List.filled_by(20, i => titled(title, spoken(i + 2, 10, can_drop: true)))

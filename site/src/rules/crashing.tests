@@ -10,7 +10,7 @@ fn end(tasks: [Task], lengths: [Int], last: Size) -> Int {
 }
 
 // Cutting the middle task saves the first second, but the two outer ones save two without it.
-test "a cut that helps at first may not be needed in the end" {
+test "a cut to a network that helps at first may not be needed in the end" {
   tasks = [
     Task { from: 0, to: 1, shortest: 1, longest: 3 },
     Task { from: 1, to: 2, shortest: 1, longest: 3 },
@@ -21,7 +21,7 @@ test "a cut that helps at first may not be needed in the end" {
   expect [9, 8, 7, 6].filter_map(deadline => least_cut(tasks, 3, deadline, 9)) == [0, 1, 2, 4]
 }
 
-test "no way of cutting a small network is less" (seed: u64) {
+test "no way of cutting a small network is less than the one that's found" (seed: u64) {
   var rng = random.new(seed), tasks = List<Task>(), combinations = 1
   for to in 1..=7 {
     (shortest, slack, fixed) = (rng.below(3), rng.below(3), rng.below(9))

@@ -117,7 +117,7 @@ test "no plan that's allowed is better than the one that's offered" (seed: u64) 
   }
 }
 
-test "nor is any after a plan has been accepted, and the programme has overrun again" (seed: u64) {
+test "no allowed plan beats the offer after an accepted plan and another overrun" (seed: u64) {
   set_time_limit(240s)
   var rng = random.new(seed)
   var rehearsal = tiny_rehearsal(edit rng)
@@ -128,7 +128,7 @@ test "nor is any after a plan has been accepted, and the programme has overrun a
   }
 }
 
-test "nor is any for each part, given what the plan does to the earlier parts" (seed: u64) {
+test "no allowed plan beats the offer in any part, given its changes to earlier parts" (seed: u64) {
   set_time_limit(240s)
   var rng = random.new(seed)
   var rehearsal = tiny_rehearsal(edit rng, has_fixed_starts: true)
@@ -188,7 +188,7 @@ test "no plan stretches, trims or drops in a part that undoing cuts could land" 
 
 // Story 5 is late, and story 8 can't be, which leaves very few ways to land. Generated rehearsals
 // are seldom like this.
-test "nor does one for a part that has a late tape of its own" {
+test "a plan only undoes cuts if that lands a part that has a late tape of its own" {
   stories = [
     spoken(0, 4),
     report(1, 0, 3, 5),

@@ -140,13 +140,13 @@ test "a rehearsal agrees with a gallery that counts every second" (
   compare(RunningOrder(Setup { minutes: 1, channels }, examples.from_sketches(sketches)), history)
 }
 
-test "they still agree through a long run of a full programme" (seed: u64) {
+test "a rehearsal agrees with the counting gallery through a long, full programme" (seed: u64) {
   var rng = random.new(seed)
   order = steps.random_order(edit rng)
   compare(order, random_history(edit rng))
 }
 
-test "and through one that has fixed starts" (seed: u64) {
+test "a rehearsal agrees with the counting gallery through fixed starts" (seed: u64) {
   var rng = random.new(seed)
   order = steps.with_fixed_starts(steps.random_order(edit rng), edit rng)
   compare(order, random_history(edit rng))

@@ -19,7 +19,7 @@ test "an outline ends when the timeline would, whatever is dropped or retimed" (
   }
 }
 
-test "so does each part, whatever becomes of the parts before and after it" (seed: u64) {
+test "a part's outline ends when the timeline would, whatever becomes of other parts" (seed: u64) {
   var rng = random.new(seed)
   var rehearsal = Rehearsal(steps.with_fixed_starts(steps.random_order(edit rng), edit rng))
   while not rehearsal.is_finished() {

@@ -37,11 +37,11 @@ test "a drop that saves too much is made up by the last story that can stretch" 
   expect summary(propose(overrun(five_minutes(), 25), :drop_first, [])) == ([(3, -30), (5, 5)], 0)
 }
 
-test "a spared story is left alone" {
+test "a plan leaves alone a story that it's told to" {
   expect summary(propose(overrun(five_minutes(), 35), :trim_first, [4])) == ([(3, -30), (5, -5)], 0)
 }
 
-test "if no cuts are enough, it proposes them all" {
+test "if no cuts are enough, a plan proposes them all" {
   plan = propose(overrun(five_minutes(), 150), :drop_first, [])
   expect summary(plan) == ([(2, -70), (3, -30), (4, -30), (5, -10)], 10)
 }
@@ -62,7 +62,7 @@ fn with_drops(stories: [Story], ids: [Int]) -> Rehearsal {
 }
 
 // Only the three reads of 0:07 add up to the shortfall, and the first read that fits is longer.
-test "it finds the restores that land among ten, and pads only if Leave or the limit stops that" {
+test "a plan finds the restores that land among ten, unless Leave or the limit stops it" {
   (dropped, spared, changes) = each(
     (10, 0, [(8, 7), (9, 7), (10, 7)].list()),
     (10, 9, [(1, 20), (99, 1)].list()),
@@ -112,11 +112,11 @@ fn tight() -> List<Story> {
   ]
 }
 
-test "it prefers a drop that leaves every tape time to load" {
+test "a plan prefers a drop that leaves every tape time to load" {
   expect summary(propose(overrun(tight(), 12), :trim_first, [])) == ([(6, -30), (7, 18)], 0)
 }
 
-test "but it makes a tape late if that ends nearer the hour" {
+test "a plan makes a tape late if that ends nearer the hour" {
   expect summary(propose(overrun(tight(), 20), each(:trim_first, :drop_first), [7]))
     == ([(4, -30)], 0)
 }
@@ -181,7 +181,7 @@ test "a load that a plan throws away can open the way to a nearer plan" {
 }
 
 // Only the three reads of 0:07 add up to the overrun.
-test "it finds the drops that land among ten, and does no harm among more" {
+test "a plan finds the drops that land among ten, and does no harm among more" {
   (droppable, over) = each((10, 0), (11, -4))
   reads = List.filled_by(droppable, i => spoken(i + 1, if i < 3 { 7 } else { 25 }, can_drop: true))
   opening = spoken(0, 300 - reads.sum(story => story.talk))
@@ -190,7 +190,7 @@ test "it finds the drops that land among ten, and does no harm among more" {
   expect summary(propose(overrun([opening] + reads, 3), strategy, [])) == ([], 3)
 }
 
-test "past the limit, it still finds a trim or a small drop that the usual plan passes over" {
+test "past the limit of ten, a search finds a trim or a small drop that the usual plan misses" {
   (last, changes) = each(
     (spoken(12, 10, shortest: 5), ([(12, -5)], 0)),
     (spoken(12, 4, can_drop: true), ([(12, -4)], 1)),
@@ -266,7 +266,7 @@ test "a plan gets to the hour whenever any could" (
   check_plan(rehearsal, strategy, [])
 }
 
-test "so does a plan that spares stories, after earlier plans, cuts, moves and takes" (
+test "a plan gets to the hour whenever any could, after Leave, plans, cuts, moves and takes" (
   sketches: [Sketch],
   channels: ChannelCount,
   history: [Step],
@@ -281,7 +281,7 @@ test "so does a plan that spares stories, after earlier plans, cuts, moves and t
 }
 
 // Generated lists are mostly short, and far from the hour. These programmes are full and near it.
-test "so does each plan on the way through a whole programme" (seed: u64) {
+test "all through a full programme, a plan gets to the hour whenever any could" (seed: u64) {
   var rng = random.new(seed)
   var rehearsal = Rehearsal(steps.random_order(edit rng))
   while not rehearsal.is_finished() {
@@ -306,7 +306,9 @@ test "an extension is offered whenever one can fill the time, and it ends on the
   }
 }
 
-test "with fixed starts, one is offered only for the part on air, and lands that part" (seed: u64) {
+test "with fixed starts, an extension is offered only for the part on air, and lands it" (
+  seed: u64,
+) {
   var rng = random.new(seed)
   var rehearsal = Rehearsal(steps.with_fixed_starts(steps.random_order(edit rng), edit rng))
   while rehearsal.on_air() is some(shot) {

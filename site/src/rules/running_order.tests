@@ -26,7 +26,7 @@ test "stories move in both directions, and are removed by id" {
   expect order.stories.map(story => story.id) == [3, 1]
 }
 
-test "a story or a place that isn't there changes nothing" {
+test "moving or removing a story that isn't there, or moving to no such place, changes nothing" {
   var order = three_stories()
   order.remove(9)
   order.move(9, 1)

@@ -1,5 +1,7 @@
 import test_tabs { wait }
-import ../helpers { click_each, click_times, open_programme, paused_at_start, shown, start_and_pause }
+import ../helpers {
+  click_each, click_times, open_programme, paused_at_start, shown, start_and_pause,
+}
 import ../rules/examples { report, spoken }
 import ../rules/story { Story }
 import ../rules/timeline { Item }
@@ -134,7 +136,7 @@ test "a plan is offered only if it beats doing nothing, and under beats over" {
   expect shown(tab, ".no-plan .headline, .changes span, #outcome") == advice
 }
 
-test "it says when the cuts aren't enough" {
+test "the page says when the cuts aren't enough" {
   tab = paused_at_start()
   click_times(tab, "+1:00", 4)
 
@@ -152,7 +154,7 @@ test "time that's left at the end is filled by whoever is on air" {
   expect shown(tab, "#over") == "On time"
 }
 
-test "a new rehearsal spares nothing" {
+test "a new rehearsal forgets which stories plans had to leave alone" {
   tab = paused_at_start()
   tab.click("+0:20")
   tab.click("Leave Transport minister alone")

@@ -1,5 +1,7 @@
 import test_tabs { BrowserTab, css, open_tab, wait }
-import ../helpers { click_times, fix_start, open_programme, paused_at_start, press_each, shown, start_and_pause }
+import ../helpers {
+  click_times, fix_start, open_programme, paused_at_start, press_each, shown, start_and_pause,
+}
 import ../rules/examples { spoken }
 
 with test_tabs
@@ -68,7 +70,7 @@ test "on a phone, the first time is inside the chart's panel" {
     >= tab.bounding_box(css(".chart")).x + 1.0
 }
 
-test "the times are inside the panel and clear of each other, at any width and length" {
+test "the chart's times are inside its panel and clear of each other, at any width and length" {
   set_time_limit(120s)
   (minutes, talk) = each((1, 60), (5, 200), (15, 900), (31, 1860), (60, 3600), (1, 3600))
   tab = open_programme(minutes, [spoken(1, talk), spoken(2, talk / 2)])

@@ -1,5 +1,7 @@
 import test_tabs { BoundingBox, BrowserTab, css }
-import ../helpers { click_times, open_programme, paused_at_start, shown, start_and_pause, wind_to_the_end }
+import ../helpers {
+  click_times, open_programme, paused_at_start, shown, start_and_pause, wind_to_the_end,
+}
 import ../rules/examples { fixed, report, spoken, titled }
 import ../rules/sample
 import ../rules/story { Story }
@@ -66,7 +68,7 @@ test "the log shows all of a wait, after a long title" {
 }
 
 // The rows have a hold, a wait, and then both, and each of those is ten minutes or more.
-test "it shows all of every wait and hold, whatever the title and the width" {
+test "the log shows all of every wait and hold, whatever the title and the width" {
   set_time_limit(240s)
   title = each("R", "Talks collapse ", "W").repeat(each(1, 90))
   stories = [

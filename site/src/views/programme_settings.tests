@@ -43,7 +43,7 @@ test "one click can't throw away a running order that the producer has worked on
   expect shown(tab, "#over") == "0:25 under"
 }
 
-test "it goes only if she agrees, and can then be brought back" {
+test "her running order is thrown away only if she agrees, and can then be brought back" {
   tab = open_tab("/")
   click_each(tab, ["Delete Markets", "Programme", "Clear all stories"])
   (answer, over, undone) =
@@ -54,7 +54,7 @@ test "it goes only if she agrees, and can then be brought back" {
   expect shown(tab, "#over") == undone
 }
 
-test "the question says what would keep Undo from bringing it back" {
+test "the question about throwing a running order away says what would keep Undo from working" {
   tab = open_tab("/")
   click_each(tab, ["Delete Markets", "Programme", "Load the sample"])
   expect tab.is_visible(
@@ -104,7 +104,7 @@ fn add_a_story(tab: BrowserTab) {
   tab.click("Save")
 }
 
-test "Undo brings it back after just those things that the question doesn't warn of" {
+test "Undo brings a thrown-away order back after just the things that she wasn't warned of" {
   set_time_limit(120s)
   interlude = Interlude.all[each(0..Interlude.all.size)]
   first = open_tab("/")

@@ -83,7 +83,7 @@ test "going back to planning forgets the rehearsal, but only if she agrees" {
   expect shown(tab, "#over") == "On time" and tab.is_visible("Start rehearsal")
 }
 
-test "a rehearsal runs on behind the question, and no shortcut reaches it" {
+test "a rehearsal runs on behind Back to planning's question, and no shortcut reaches it" {
   tab = open_tab("/")
   click_each(tab, ["Start rehearsal", "Back to planning"])
   wait(2.5s)
@@ -98,7 +98,7 @@ test "from the debrief, going back to planning asks nothing" {
   expect shown(tab, ".play, dialog") == "Start rehearsal"
 }
 
-test "the question still stands if the rehearsal ends behind it" {
+test "Back to planning's question still stands if the rehearsal ends behind it" {
   (answer, play) = each(("Cancel", "Rehearse again"), ("End rehearsal", "Start rehearsal"))
   tab = open_programme(1, [spoken(1, 5)])
   click_each(tab, ["Start rehearsal", "Back to planning"])
