@@ -1,5 +1,5 @@
 // Follows fixed starts through the whole page.
-import test_tabs { BrowserTab, open_tab }
+import test_tabs { BrowserTab, css, open_tab }
 import ./helpers {
   click_each, click_times, fix_start, move_story, open_programme, press_each, shown,
   start_and_pause, wind_to_the_end,
@@ -30,6 +30,22 @@ test "a fixed start keeps its distance from the hour, even if that's before the 
   tab.click("Programme")
   tab.type("Minutes on air", minutes)
   expect shown(tab, "#over, .fixed-start, #story-7 .start") == figures
+}
+
+test "a fixed time that's left before the start is charted at the edge, and can't be saved" {
+  tab = sample_with_offices_at("17:53")
+  expect shown(tab, ".fixed-start") == "Fixed at 17:53:00, 0:15 early"
+  tab.click("Programme")
+  tab.type("Minutes on air", "5")
+  tab.click("Programme")
+  expect shown(tab, ".fixed-start") == "Fixed at 17:53:00, 9:45 late"
+  expect tab.bounding_box(css("#fixed-lane .block")).x
+    == tab.bounding_box(css("#fixed-lane .track")).x
+  click_each(tab, ["Edit Empty offices", "Save"])
+  expect shown(tab, "#mistake-fixed_start") == "Enter a time after 17:55:00 and before 18:00:00."
+  tab.type("Must start at", "")
+  tab.click("Save")
+  expect shown(tab, ".fixed-start, .editor") == ""
 }
 
 test "a tape loads through a hold, and waits only for what's left" {
@@ -245,4 +261,17 @@ test "the debrief keeps a story's hold apart from its wait" {
   expect shown(tab, ".debrief dl > div > *").contains("Waiting for tapes | 0:10 | Holds | 0:20")
   expect shown(tab, ".as-run td")
     .contains("17:58:10 | R + wait 0:10 after a hold of 0:20 | 0:50 | 0:50")
+}
+
+test "the debrief says how fixed starts that were out of order were met" {
+  set_time_limit(120s)
+  tab = sample_with_offices_at("17:54:00")
+  fix_start(tab, "Cup final", "17:53:00")
+  start_and_pause(tab)
+  wind_to_the_end(tab)
+  expect shown(tab, ".headline, .met")
+    == "You reached the bulletin 1:15 late."
+      + " | Empty offices was reached 1:15 early, and held until 17:54:00."
+      + " | Cup final started 3:45 late, and was due at 17:53:00."
+  expect shown(tab, ".debrief dl > div > *").contains("Waiting for tapes | 0:00 | Holds | 1:15")
 }

@@ -56,6 +56,19 @@ test "a tape that's moved up on the first second takes its full time to load" {
     == "R has no time to load. Channel B needs 0:30 and gets 0:15, so viewers wait 0:15."
 }
 
+test "a dropped tape that's moved up takes a channel only once it's restored" {
+  tab = paused_at_start()
+  tab.click("Drop And finally: sheep")
+  move_story(tab, "And finally: sheep", ["up"; 9])
+  expect titles(tab)[..3] == ["Headlines", "And finally: sheep", "Storm hits the coast"]
+  expect shown(tab, "#over, #channel-1 .deck div span")
+    == "1:15 under | Rail bill passes | Cued, plays in 3:45"
+  tab.click("Restore And finally: sheep")
+  expect shown(tab, ".deck div span")
+    == "Storm hits the coast | Cued, plays in 1:50 | And finally: sheep | Loading, ready in 0:30"
+  expect shown(tab, "#over, .waits, .late-tapes p") == "On time"
+}
+
 test "a tape that's moved up in planning is cued" {
   tab = three_reports()
   move_story(tab, "R", ["up", "up"])

@@ -5,7 +5,7 @@ import ./helpers {
   click_each, click_times, fix_start, move_story, open_programme, paused_at_start, shown,
   start_and_pause,
 }
-import ./rules/examples { interview, report, spoken, titled }
+import ./rules/examples { fixed, interview, report, spoken, titled }
 
 with test_tabs
 
@@ -87,6 +87,19 @@ test "Undo plan keeps a move, and a cut by hand even if that's just what the pla
   tab.click("Undo plan")
   expect shown(tab, "#over, .story :is(.title, .length)")
     == "0:10 over | Open | 1:20 | One | 0:50 | Close | 1:00 | Two | 1:00"
+}
+
+test "Undo plan leaves a stretched story as it was trimmed and restored by hand" {
+  tab = paused_at_start()
+  click_each(tab, ["Drop first", "+1:00", "Accept plan"])
+  figures = "#over, .dropped .title, #story-13 .length"
+  expect shown(tab, figures) == "On time | And finally: sheep | 0:45"
+  tab.click("Trim Goodbye")
+  expect shown(tab, figures) == "0:30 under | And finally: sheep | 0:15"
+  tab.click("Restore Goodbye")
+  expect shown(tab, figures) == "0:15 under | And finally: sheep | 0:30"
+  tab.click("Undo plan")
+  expect shown(tab, figures) == "1:00 over | 0:30"
 }
 
 test "Undo plan takes a story back to a cut by hand that came before the plan" {
@@ -191,6 +204,33 @@ test "Undo plan says when it's too late for a story, and otherwise says nothing"
   tab.click("Undo plan")
   expect shown(tab, "#clock, #over, .dropped .title, #story-13 .length") == figures
   expect shown(tab, ".toast") == notice
+}
+
+test "Undo plan's notice names two stories in order, and stays for 15 seconds" {
+  set_time_limit(120s)
+  tab = paused_at_start()
+  click_each(tab, ["+1:00", "Accept plan"])
+  click_times(tab, "Wind on", 17)
+  expect shown(tab, "#clock, .current .title") == "17:58:40 | Weather"
+  tab.click("Undo plan")
+  expect shown(tab, "#over, :is(#story-5, #story-12, #story-13) .length")
+    == "0:05 over | 1:30 | 0:55 | 0:30"
+  wait(14s)
+  expect shown(tab, ".toast")
+    == "It was too late to undo the plan for “Transport minister”, “Weather”. ×"
+  wait(2s)
+  expect shown(tab, ".toast") == ""
+}
+
+test "Undo plan is too late for a story that's in its hold, and says so" {
+  regions = titled("Regions", fixed(interview(2, 130, shortest: 100), 120))
+  tab = open_programme(3, [titled("Open", spoken(1, 40)), regions])
+  start_and_pause(tab)
+  expect shown(tab, ".changes .what") == "Regions to 2:00"
+  click_each(tab, ["Accept plan", "Wind on", "Undo plan"])
+  expect shown(tab, "#over, #on-air .source, #story-2 .length")
+    == "On time | Holding caption | 2:00"
+  expect shown(tab, ".toast") == "It was too late to undo the plan for “Regions”. ×"
 }
 
 // The plan trims or drops each of the stories from 2 to 7 that it isn't told to leave alone.

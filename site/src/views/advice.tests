@@ -2,7 +2,7 @@ import test_tabs { wait }
 import ../helpers {
   click_each, click_times, open_programme, paused_at_start, shown, start_and_pause,
 }
-import ../rules/examples { report, spoken }
+import ../rules/examples { report, spoken, titled }
 import ../rules/story { Story }
 import ../rules/timeline { Item }
 
@@ -175,6 +175,27 @@ test "a plan that brings a story back at another length says so" {
   expect shown(tab, ".changes span") == "Restore | {row}"
   tab.click("Accept plan")
   expect shown(tab, "#over") == "On time"
+}
+
+test "a story that was stretched and then dropped comes back at the length that lands" {
+  tab = open_programme(3, [
+    titled("Open", spoken(1, 30)),
+    titled("Second", spoken(2, 30)),
+    titled("Filler", spoken(3, 30, shortest: 20, can_drop: true)),
+    titled("Close", spoken(4, 70)),
+  ])
+  start_and_pause(tab)
+  tab.click(each("Trim first", "Drop first"))
+  expect shown(tab, ".changes span") == "Stretch | Filler to 0:50 | +0:20"
+  click_each(tab, ["Accept plan", "+1:00", "Accept plan"])
+  expect shown(tab, "#over, .dropped .title") == "0:10 over | Filler"
+  tab.click("Resume")
+  wait(39.5s)
+  tab.click("Pause")
+  expect shown(tab, "#clock") == "17:57:39"
+  tab.click("Take")
+  expect shown(tab, "#over, .changes span, #outcome")
+    == "0:40 under | Restore | Filler to 0:40 | +0:40 | With this plan: On time"
 }
 
 test "a change to a report says what becomes of its introduction" {

@@ -1,5 +1,5 @@
 import test_tabs { BrowserTab, css, open_tab, wait }
-import ../helpers { click_each, shown }
+import ../helpers { click_each, shown, start_and_pause }
 
 with test_tabs
 
@@ -22,6 +22,19 @@ test "a third channel gives a slow tape time to load" {
   tab.type("Playback channels", "3")
   expect shown(tab, "#over, .waits") == "0:40 under"
   expect shown(tab, ".story .channel") == "A | B | C | A | B | C"
+}
+
+test "four channels are all cued at the start, and cover a drop that two wouldn't" {
+  tab = open_tab("/")
+  tab.click("Programme")
+  tab.type("Playback channels", "4")
+  tab.click("Programme")
+  start_and_pause(tab)
+  expect shown(tab, ".story .channel") == "A | B | C | D | A | B"
+  expect tab.texts(css(".activity"))
+    == ["0:35", "3:45", "8:00", "9:30"].map(time => "Cued, plays in {time}")
+  tab.click("Drop News in brief")
+  expect shown(tab, "#over, .waits, .late-tapes p") == "0:40 under"
 }
 
 test "an empty programme can't be rehearsed, and the sample can be brought back" {
