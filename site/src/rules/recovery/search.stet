@@ -1,0 +1,87 @@
+// Tries the choices of drops, and finds the best talks for the best of them.
+part of recovery
+
+// All that the marks and the limits on stretching allow.
+fn Draft.leeway(self) -> Leeway {
+  claim @permits(result)
+
+  ranges = List.filled_by(@items.size, i => {
+    Item { story, talk, .. } = @before.slots[i].item
+    if not @open.has(i) { return (talk, talk) }
+    times = if story.can_shrink() and story.kind != :report { 2 } else { 1 }
+    (story.shortest_talk, max(talk, times * story.talk))
+  })
+
+  Leeway { shortest: ranges.map(range => range.0), longest: ranges.map(range => range.1) }
+}
+
+spec fn Draft.permits(self, leeway: Leeway) -> Bool {
+  leeway.holds(@talks()) and every i in @open {
+    was = @before.slots[i].item
+    was.story.shortest_talk <= leeway.shortest[i] and leeway.longest[i] <= longest_talk(was)
+  }
+}
+
+// Takes the choice of drops that can end nearest the deadline, without more waiting if any can.
+fn Draft.search(edit self, strategy: Strategy, leeway: Leeway, choices: [List<Bool>]) {
+  proved require @permits(leeway)
+
+  overs = choices.map(drops => @outline(drops).nearest_over(leeway))
+  nearest = overs.min_by(miss) else panic("Keeping the drops as they are is a choice.")
+  ranked = List
+    .filled_by(choices.size, i => i)
+    .filter(i => overs[i] == nearest)
+    .map(i => (@reluctance(strategy, choices[i], nearest), i))
+    .sorted()
+
+  goal = Goal { over: nearest, wait: @wait_in(@before) }
+  (_, best) = ranked.first_where(((_, i)) => {
+    @outline_for(choices[i], nearest).can_meet(goal, leeway.shortest, leeway.longest)
+  }) else ranked[0]
+
+  @adopt(choices[best], leeway, nearest)
+}
+
+// The ways to drop or restore the stories at these positions. The first keeps the drops as they
+// are. Past the limit, the others are just the usual plan's, and each single drop or restore.
+fn Draft.choices_of_drops(self, positions: [Int], usual_drops: [Bool]) -> List<List<Bool>> {
+  tries_all = positions.size <= most_droppable
+  var choices: List<List<Bool>> = [@drops()]
+  for position in positions {
+    for earlier in 0..(if tries_all { choices.size } else { 1 }) {
+      var drops = choices[earlier]
+      drops[position] = not drops[position]
+      choices.push(drops)
+    }
+  }
+
+  if not tries_all { choices.push(usual_drops) }
+  choices
+}
+
+// Orders the choices of drops that can all end at `over`, with the strategy's favourite first.
+fn Draft.reluctance(self, strategy: Strategy, drops: [Bool], over: Int) -> (Int, Int, Int) {
+  var dropped = 0, restored = 0
+  for i, item in @items {
+    if drops[i] and not item.is_dropped { dropped += 1 }
+    if item.is_dropped and not drops[i] { restored += 1 }
+  }
+
+  excess = @outline(drops).over(@talks()) - over
+  (to_trim, to_fill) = (max(excess, 0), max(-excess, 0))
+  if @deadline.over < 0 { return (dropped, to_trim, to_fill) }
+  match strategy {
+    :trim_first => (dropped, restored, -excess)
+    :drop_first => (to_trim, dropped, to_fill)
+  }
+}
+
+fn Draft.adopt(edit self, drops: [Bool], leeway: Leeway, over: Int) {
+  proved require @permits(leeway)
+
+  talks = @outline_for(drops, over).best_talks(leeway, @items, @wait_in(@before))
+  for position in @open {
+    @items[position].talk = talks[position]
+    if @items[position].story.can_drop { @items[position].is_dropped = drops[position] }
+  }
+}
