@@ -44,7 +44,7 @@ pub fn Outline.with_later_tapes(
   deadline: Deadline,
   drops: [Bool],
   over: Int,
-  may_swap: Bool,
+  may_swap: Bool = false,
 ) -> Outline {
   all = legs_of(rehearsal, before, drops)
   slack = if may_swap { slack_in(before) } else { List.filled(all.size, 0) }

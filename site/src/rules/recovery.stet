@@ -101,9 +101,6 @@ pub fn propose(rehearsal: Rehearsal, strategy: Strategy, spared: [Int]) -> Plan 
   Plan { changes: changes.filter(change => change.item != change.was), outcome }
 }
 
-// A nearer end is less than a further one, and of two that are equally near, under is less.
-fn miss(over: Int) -> (Int, Bool) { (over.abs(), over > 0) }
-
 // The first deadline at which they differ decides.
 fn is_nearer(outcome: Timeline, was: Timeline) -> Bool {
   proved require outcome.slots.size == was.slots.size
@@ -117,7 +114,7 @@ fn is_nearer(outcome: Timeline, was: Timeline) -> Bool {
 
     (some(before), some(after)) =
       (was.deadline_at(position), outcome.deadline_at(position)) else continue
-    if after.over != before.over { return miss(after.over) < miss(before.over) }
+    if after.over != before.over { return Miss(after.over) < Miss(before.over) }
   }
 
   false
@@ -190,7 +187,7 @@ fn best_items(rehearsal: Rehearsal, strategy: Strategy, spared: [Int]) -> List<I
 
     var draft = Draft { rehearsal, before: planned, deadline, items, open }
     draft.land_with_care(strategy, has_late_tape)
-    if miss(draft.over()) < miss(deadline.over) { planned = draft.forecast() }
+    if Miss(draft.over()) < Miss(deadline.over) { planned = draft.forecast() }
   }
 
   planned.items()

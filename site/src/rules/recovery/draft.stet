@@ -4,6 +4,14 @@ part of recovery
 // With more droppable stories than this, there are too many choices to try them all.
 const most_droppable = 10
 
+// The waits for tapes that a draft minds adding to. It always minds its own part's.
+type Waits =
+  | own
+  // It looks only for plans that make no later tape any later.
+  | each_later
+  // It also looks for plans in which one later wait takes the place of another.
+  | later_in_all
+
 // The plan for one part, as it's being worked out. `before` has the changes to the earlier parts,
 // and `open` has the positions of the stories that it may change. It's always timed from
 // `rehearsal`, since a tape keeps its load unless the plan as a whole takes its channel.
@@ -13,10 +21,7 @@ type Draft {
   deadline: Deadline,
   items: List<Item>,
   open: List<Int>,
-  // Whether waiting that it adds to the later parts counts against it, as its own part's does.
-  minds_later_tapes: Bool = false,
-  // Whether it looks for plans in which one of those waits only takes the place of another.
-  swaps_later_waits: Bool = false,
+  minds: Waits = :own,
 }
   claim @items.size == @before.slots.size
   claim every i in @open {
@@ -49,8 +54,12 @@ fn Draft.outline(self, drops: [Bool]) -> Outline { Outline(@rehearsal, @before, 
 
 // The outline with which to find talks that end at `over`, and add no waiting.
 fn Draft.outline_for(self, drops: [Bool], over: Int) -> Outline {
-  if not @minds_later_tapes { return @outline(drops) }
-  Outline.with_later_tapes(@rehearsal, @before, @deadline, drops, over, @swaps_later_waits)
+  match @minds {
+    :own => @outline(drops)
+    :each_later => Outline.with_later_tapes(@rehearsal, @before, @deadline, drops, over)
+    :later_in_all =>
+      Outline.with_later_tapes(@rehearsal, @before, @deadline, drops, over, may_swap: true)
+  }
 }
 
 // All the waiting for tapes up to the part's end.
@@ -63,12 +72,12 @@ fn Draft.adds_later_wait(self) -> Bool {
   forecast.total_wait() - @wait_in(forecast) > @before.total_wait() - @wait_in(@before)
 }
 
+// Whether it adds to any of the waits that it minds.
+fn Draft.adds_wait(self) -> Bool { @adds_own_wait() or (@minds != :own and @adds_later_wait()) }
+
 fn Draft.over(self) -> Int { @outline(@drops()).over(@talks()) }
 
-// How far it misses, and then whether it adds waiting. A better plan's faults are less.
-fn Draft.faults(self) -> ((Int, Bool), Bool) {
-  (miss(@over()), @adds_own_wait() or (@minds_later_tapes and @adds_later_wait()))
-}
+fn Draft.lands_without_adding_wait(self) -> Bool { @over() == 0 and not @adds_wait() }
 
 fn Draft.droppable(self) -> List<Int> { @open.filter(i => @items[i].story.can_drop) }
 

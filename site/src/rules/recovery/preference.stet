@@ -1,10 +1,22 @@
 // Chooses one part's plan.
 part of recovery
 
+// A nearer end is less than a further one, and of two that are equally near, under is less.
+data Miss { seconds: Int, is_over: Bool }
+Miss is Ordered
+
+fn Miss.new(over: Int) -> Miss { Miss { seconds: over.abs(), is_over: over > 0 } }
+
+// A better plan's faults are less. Its miss counts first.
+data Faults { miss: Miss, adds_wait: Bool }
+Faults is Ordered
+
+fn Draft.faults(self) -> Faults { Faults { miss: Miss(@over()), adds_wait: @adds_wait() } }
+
 // Lands the part, and tries again if that makes a later part's tapes wait. `has_late_tape` says
 // whether any of the part's own coming tapes is late already.
 fn Draft.land_with_care(edit self, strategy: Strategy, has_late_tape: Bool) {
-  var careful = Draft { ..self, minds_later_tapes: true }
+  var careful = Draft { ..self, minds: :each_later }
   @land(strategy)
 
   // A plan that can't even avoid waits in its own part isn't worth a second search.
@@ -20,7 +32,7 @@ fn Draft.land_with_care(edit self, strategy: Strategy, has_late_tape: Bool) {
 // Brings the part as near its deadline as it can.
 fn Draft.land(edit self, strategy: Strategy) {
   if @land_by_unstretching() { return }
-  var uncut = Draft { ..self, swaps_later_waits: true }
+  var uncut = Draft { ..self, minds: if @minds == :own { :own } else { :later_in_all } }
   @improve(strategy)
 
   // Past the limit, one round may leave room for another, which shouldn't come as a second plan.
@@ -40,7 +52,7 @@ fn Draft.land(edit self, strategy: Strategy) {
 
 // Whether it lands with no more waiting, and does nothing but restore stories and give back trims.
 fn Draft.lands_by_undoing_cuts(self) -> Bool {
-  @faults() == (miss(0), false) and every i, item in @items {
+  @lands_without_adding_wait() and every i, item in @items {
     was = @before.slots[i].item
     (shortest, longest) = uncut_talks(was)
     item == was or (not item.is_dropped and shortest <= item.talk <= longest)
@@ -83,7 +95,7 @@ fn Draft.improve(edit self, strategy: Strategy) {
   var best = copy self
   if best.over() > 0 { best.cut(strategy) }
   if best.over() < 0 { best.fill() }
-  if best.faults() != (miss(0), false) {
+  if not best.lands_without_adding_wait() {
     var searched = copy self
     searched.search(strategy, @leeway(), @choices_of_drops(@droppable(), best.drops()))
     if searched.faults() < best.faults() { best = searched }

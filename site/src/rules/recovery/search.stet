@@ -27,7 +27,8 @@ fn Draft.search(edit self, strategy: Strategy, leeway: Leeway, choices: [List<Bo
   proved require @permits(leeway)
 
   overs = choices.map(drops => @outline(drops).nearest_over(leeway))
-  nearest = overs.min_by(miss) else panic("Keeping the drops as they are is a choice.")
+  nearest =
+    overs.min_by(over => Miss(over)) else panic("Keeping the drops as they are is a choice.")
   ranked = List
     .filled_by(choices.size, i => i)
     .filter(i => overs[i] == nearest)
@@ -59,20 +60,42 @@ fn Draft.choices_of_drops(self, positions: [Int], usual_drops: [Bool]) -> List<L
   choices
 }
 
-// Orders the choices of drops that can all end at `over`, with the strategy's favourite first.
-fn Draft.reluctance(self, strategy: Strategy, drops: [Bool], over: Int) -> (Int, Int, Int) {
-  var dropped = 0, restored = 0
+// Orders the choices of drops that can all end equally near, with the favourite least. The first
+// field counts most, and one that doesn't matter to the strategy stays at 0.
+data Reluctance {
+  // Drop first would rather drop any number of stories than trim a second.
+  seconds_left_to_trim: Int = 0,
+  stories_dropped: Int,
+  stories_restored: Int = 0,
+  seconds_trimmed: Int = 0,
+  // For Trim first this may be negative, since the more that's trimmed, the less has been dropped.
+  seconds_added: Int,
+}
+
+Reluctance is Ordered
+
+fn Draft.reluctance(self, strategy: Strategy, drops: [Bool], over: Int) -> Reluctance {
+  var stories_dropped = 0, stories_restored = 0
   for i, item in @items {
-    if drops[i] and not item.is_dropped { dropped += 1 }
-    if item.is_dropped and not drops[i] { restored += 1 }
+    if drops[i] and not item.is_dropped { stories_dropped += 1 }
+    if item.is_dropped and not drops[i] { stories_restored += 1 }
   }
 
   excess = @outline(drops).over(@talks()) - over
   (to_trim, to_fill) = (max(excess, 0), max(-excess, 0))
-  if @deadline.over < 0 { return (dropped, to_trim, to_fill) }
+
+  // A part that's under is filled in the same way by both strategies.
+  if @deadline.over < 0 {
+    return Reluctance { stories_dropped, seconds_trimmed: to_trim, seconds_added: to_fill }
+  }
+
   match strategy {
-    :trim_first => (dropped, restored, -excess)
-    :drop_first => (to_trim, dropped, to_fill)
+    :trim_first => Reluctance { stories_dropped, stories_restored, seconds_added: -excess }
+    :drop_first => Reluctance {
+      seconds_left_to_trim: to_trim,
+      stories_dropped,
+      seconds_added: to_fill,
+    }
   }
 }
 
