@@ -5,7 +5,7 @@ import ./outline { Goal, Leeway, Outline }
 import ./rehearsal { Rehearsal, keeps_the_past, keeps_to_the_marks }
 import ./timeline { Deadline, Item, Timeline }
 
-part recovery/preference, recovery/draft, recovery/usual_plan, recovery/search
+part recovery/preference, recovery/candidates, recovery/draft, recovery/usual_plan, recovery/search
 
 pub table Strategy | label: Str {
   trim_first       | "Trim first"
@@ -158,6 +158,7 @@ pub fn extension_to_fill(rehearsal: Rehearsal) -> Size? {
   ample - extended.timeline.deadline_after(position).over
 }
 
+// Takes the parts in order, and leaves alone any that it can't bring nearer its deadline.
 fn best_items(rehearsal: Rehearsal, strategy: Strategy, spared: [Int]) -> List<Item> {
   // `revise` never refuses a plan.
   claim rehearsal.allows(result)
@@ -178,15 +179,15 @@ fn best_items(rehearsal: Rehearsal, strategy: Strategy, spared: [Int]) -> List<I
     }
 
     deadline = planned.deadline_at(position) else continue
-    items = planned.items()
-    open =
-      List.filled_by(position, i => i).filter(i => i >= first and not spared.has(items[i].story.id))
+    open = List
+      .filled_by(position, i => i)
+      .filter(i => i >= first and not spared.has(planned.slots[i].item.story.id))
     has_late_tape = planned.wait_before(position) > planned.wait_before(first)
     first = position
     if deadline.over == 0 { continue }
 
-    var draft = Draft { rehearsal, before: planned, deadline, items, open }
-    draft.land_with_care(strategy, has_late_tape)
+    part = Part { rehearsal, before: planned, deadline, open, has_late_tape }
+    draft = part.best_plan(strategy)
     if Miss(draft.over()) < Miss(deadline.over) { planned = draft.forecast() }
   }
 

@@ -1,8 +1,35 @@
-// One part's plan while it's being worked out, and the ways to measure it.
+// One part of the programme, and a plan for it while that's being worked out.
 part of recovery
 
 // With more droppable stories than this, there are too many choices to try them all.
 const most_droppable = 10
+
+// The stories up to one deadline. `before` has the plan's changes to the earlier parts, and `open`
+// has the positions of the stories that it may change in this one. A draft is always timed from
+// `rehearsal`, since a tape keeps its load unless the plan as a whole takes its channel.
+type Part {
+  rehearsal: read Rehearsal,
+  before: read Timeline,
+  deadline: Deadline,
+  open: List<Int>,
+  // Whether any of its own coming tapes is late already.
+  has_late_tape: Bool,
+}
+  claim every i in @open {
+    0 <= i < @before.slots.size
+      and @before.slots[i].item.talk >= @before.slots[i].item.story.shortest_talk
+  }
+
+fn Part.droppable(self) -> List<Int> { @open.filter(i => @before.slots[i].item.story.can_drop) }
+
+fn Part.is_past_the_limit(self) -> Bool { @droppable().size > most_droppable }
+
+fn Part.outline(self, drops: [Bool]) -> Outline { Outline(@rehearsal, @before, @deadline, drops) }
+
+// All the waiting for tapes up to the part's end.
+fn Part.wait_in(self, timeline: Timeline) -> Int { timeline.wait_before(@deadline.position) }
+
+fn Part.wait_as_it_stands(self) -> Int { @wait_in(@before) }
 
 // The waits for tapes that a draft minds adding to. It always minds its own part's.
 type Waits =
@@ -12,23 +39,11 @@ type Waits =
   // It also looks for plans in which one later wait takes the place of another.
   | later_in_all
 
-// The plan for one part, as it's being worked out. `before` has the changes to the earlier parts,
-// and `open` has the positions of the stories that it may change. It's always timed from
-// `rehearsal`, since a tape keeps its load unless the plan as a whole takes its channel.
-type Draft {
-  rehearsal: Rehearsal,
-  before: Timeline,
-  deadline: Deadline,
-  items: List<Item>,
-  open: List<Int>,
-  minds: Waits = :own,
-}
-  claim @items.size == @before.slots.size
-  claim every i in @open {
-    0 <= i < @items.size and @before.slots[i].item.talk >= @before.slots[i].item.story.shortest_talk
-  }
-  claim every i, slot in @before.slots {
-    if @open.has(i) { is_within_limits(@items[i], slot.item) } else { @items[i] == slot.item }
+// `items` has every story in the programme, as this plan would play it.
+type Draft { part: read Part, minds: Waits, items: List<Item> }
+  claim @items.size == @part.before.slots.size
+  claim every i, slot in @part.before.slots {
+    if @part.open.has(i) { is_within_limits(@items[i], slot.item) } else { @items[i] == slot.item }
   }
   claim every method { identical(self, Draft { ..old self, items: @items }) }
 
@@ -44,41 +59,39 @@ spec fn longest_talk(was: Item) -> Int {
   max(was.talk, if can_stretch { 2 * was.story.talk } else { was.story.talk })
 }
 
-fn Draft.forecast(self) -> Timeline { @rehearsal.forecast(@items) }
+// A draft that changes nothing yet.
+fn Draft.new(part: Part, minds: Waits) -> Draft {
+  Draft { part, minds, items: part.before.items() }
+}
+
+fn Draft.forecast(self) -> Timeline { @part.rehearsal.forecast(@items) }
 
 fn Draft.drops(self) -> List<Bool> { @items.map(item => item.is_dropped) }
 
 fn Draft.talks(self) -> List<Int> { @items.map(item => item.talk) }
 
-fn Draft.outline(self, drops: [Bool]) -> Outline { Outline(@rehearsal, @before, @deadline, drops) }
+fn Draft.over(self) -> Int { @part.outline(@drops()).over(@talks()) }
 
 // The outline with which to find talks that end at `over`, and add no waiting.
 fn Draft.outline_for(self, drops: [Bool], over: Int) -> Outline {
+  Part { rehearsal, before, deadline, .. } = @part
   match @minds {
-    :own => @outline(drops)
-    :each_later => Outline.with_later_tapes(@rehearsal, @before, @deadline, drops, over)
+    :own => @part.outline(drops)
+    :each_later => Outline.with_later_tapes(rehearsal, before, deadline, drops, over)
     :later_in_all =>
-      Outline.with_later_tapes(@rehearsal, @before, @deadline, drops, over, may_swap: true)
+      Outline.with_later_tapes(rehearsal, before, deadline, drops, over, may_swap: true)
   }
 }
 
-// All the waiting for tapes up to the part's end.
-fn Draft.wait_in(self, timeline: Timeline) -> Int { timeline.wait_before(@deadline.position) }
-
-fn Draft.adds_own_wait(self) -> Bool { @wait_in(@forecast()) > @wait_in(@before) }
+fn Draft.adds_own_wait(self) -> Bool { @part.wait_in(@forecast()) > @part.wait_as_it_stands() }
 
 fn Draft.adds_later_wait(self) -> Bool {
   forecast = @forecast()
-  forecast.total_wait() - @wait_in(forecast) > @before.total_wait() - @wait_in(@before)
+  forecast.total_wait() - @part.wait_in(forecast)
+    > @part.before.total_wait() - @part.wait_as_it_stands()
 }
 
 // Whether it adds to any of the waits that it minds.
 fn Draft.adds_wait(self) -> Bool { @adds_own_wait() or (@minds != :own and @adds_later_wait()) }
 
-fn Draft.over(self) -> Int { @outline(@drops()).over(@talks()) }
-
 fn Draft.lands_without_adding_wait(self) -> Bool { @over() == 0 and not @adds_wait() }
-
-fn Draft.droppable(self) -> List<Int> { @open.filter(i => @items[i].story.can_drop) }
-
-fn Draft.tries_every_choice(self) -> Bool { @droppable().size <= most_droppable }

@@ -6,8 +6,8 @@ fn Draft.leeway(self) -> Leeway {
   claim @permits(result)
 
   ranges = List.filled_by(@items.size, i => {
-    Item { story, talk, .. } = @before.slots[i].item
-    if not @open.has(i) { return (talk, talk) }
+    Item { story, talk, .. } = @part.before.slots[i].item
+    if not @part.open.has(i) { return (talk, talk) }
     times = if story.can_shrink() and story.kind != :report { 2 } else { 1 }
     (story.shortest_talk, max(talk, times * story.talk))
   })
@@ -16,8 +16,8 @@ fn Draft.leeway(self) -> Leeway {
 }
 
 spec fn Draft.permits(self, leeway: Leeway) -> Bool {
-  leeway.holds(@talks()) and every i in @open {
-    was = @before.slots[i].item
+  leeway.holds(@talks()) and every i in @part.open {
+    was = @part.before.slots[i].item
     was.story.shortest_talk <= leeway.shortest[i] and leeway.longest[i] <= longest_talk(was)
   }
 }
@@ -26,7 +26,7 @@ spec fn Draft.permits(self, leeway: Leeway) -> Bool {
 fn Draft.search(edit self, strategy: Strategy, leeway: Leeway, choices: [List<Bool>]) {
   proved require @permits(leeway)
 
-  overs = choices.map(drops => @outline(drops).nearest_over(leeway))
+  overs = choices.map(drops => @part.outline(drops).nearest_over(leeway))
   nearest =
     overs.min_by(over => Miss(over)) else panic("Keeping the drops as they are is a choice.")
   ranked = List
@@ -35,7 +35,7 @@ fn Draft.search(edit self, strategy: Strategy, leeway: Leeway, choices: [List<Bo
     .map(i => (@reluctance(strategy, choices[i], nearest), i))
     .sorted()
 
-  goal = Goal { over: nearest, wait: @wait_in(@before) }
+  goal = Goal { over: nearest, wait: @part.wait_as_it_stands() }
   (_, best) = ranked.first_where(((_, i)) => {
     @outline_for(choices[i], nearest).can_meet(goal, leeway.shortest, leeway.longest)
   }) else ranked[0]
@@ -81,11 +81,11 @@ fn Draft.reluctance(self, strategy: Strategy, drops: [Bool], over: Int) -> Reluc
     if item.is_dropped and not drops[i] { stories_restored += 1 }
   }
 
-  excess = @outline(drops).over(@talks()) - over
+  excess = @part.outline(drops).over(@talks()) - over
   (to_trim, to_fill) = (max(excess, 0), max(-excess, 0))
 
   // A part that's under is filled in the same way by both strategies.
-  if @deadline.over < 0 {
+  if @part.deadline.over < 0 {
     return Reluctance { stories_dropped, seconds_trimmed: to_trim, seconds_added: to_fill }
   }
 
@@ -102,8 +102,8 @@ fn Draft.reluctance(self, strategy: Strategy, drops: [Bool], over: Int) -> Reluc
 fn Draft.adopt(edit self, drops: [Bool], leeway: Leeway, over: Int) {
   proved require @permits(leeway)
 
-  talks = @outline_for(drops, over).best_talks(leeway, @items, @wait_in(@before))
-  for position in @open {
+  talks = @outline_for(drops, over).best_talks(leeway, @items, @part.wait_as_it_stands())
+  for position in @part.open {
     @items[position].talk = talks[position]
     if @items[position].story.can_drop { @items[position].is_dropped = drops[position] }
   }

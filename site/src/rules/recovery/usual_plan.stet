@@ -2,6 +2,11 @@
 // miss the deadline or add a wait where another plan wouldn't.
 part of recovery
 
+fn Draft.follow_usual_plan(edit self, strategy: Strategy) {
+  if @over() > 0 { @cut(strategy) }
+  if @over() < 0 { @fill() }
+}
+
 // Cuts more than enough, and then gives back all that still fits.
 fn Draft.cut(edit self, strategy: Strategy) {
   uncut = copy @items
@@ -12,7 +17,7 @@ fn Draft.cut(edit self, strategy: Strategy) {
   @drop_enough()
 
   // Giving back the small trims first leaves a few large ones, which are easier to call.
-  for position in @open.sorted_by(i => uncut[i].talk - @items[i].talk) {
+  for position in @part.open.sorted_by(i => uncut[i].talk - @items[i].talk) {
     @lengthen(position, uncut[position].talk)
   }
 }
@@ -29,9 +34,9 @@ fn Draft.drop_enough(edit self) {
 
 // Undoes earlier cuts, and then stretches the stories that can shrink, from the last one backward.
 fn Draft.fill(edit self) {
-  for position in copy @open { @bring_back_if_it_fits(position) }
+  for position in @part.open { @bring_back_if_it_fits(position) }
 
-  flexible = @open.filter(i => @items[i].story.can_shrink() and not @items[i].is_dropped)
+  flexible = @part.open.filter(i => @items[i].story.can_shrink() and not @items[i].is_dropped)
   for position in flexible { @lengthen(position, @items[position].story.talk) }
 
   // An introduction is scripted to its tape, and nobody can more than double what they had to say.
@@ -42,27 +47,27 @@ fn Draft.fill(edit self) {
 }
 
 fn Draft.trim_all(edit self) {
-  for position in @open { @items[position].talk = @items[position].story.shortest_talk }
+  for position in @part.open { @items[position].talk = @items[position].story.shortest_talk }
 }
 
 // Prefers a drop that makes no tape late. Of those, it picks the smallest that saves enough, or
 // else the largest.
 fn Draft.best_drop(self) -> Int? {
-  claim if result is some(position) { @open.has(position) and @items[position].story.can_drop }
+  claim if result is some(position) { @part.open.has(position) and @items[position].story.can_drop }
 
-  wait = @wait_in(@forecast())
-  droppable = @open.filter(i => @items[i].story.can_drop and not @items[i].is_dropped)
+  wait = @part.wait_in(@forecast())
+  droppable = @part.open.filter(i => @items[i].story.can_drop and not @items[i].is_dropped)
   droppable.min_by(position => {
     var items = copy @items
     items[position].is_dropped = true
-    without = @rehearsal.forecast(items)
+    without = @part.rehearsal.forecast(items)
     over = without.deadline_after(position).over
-    (@wait_in(without) > wait, over > 0, over.abs())
+    (@part.wait_in(without) > wait, over > 0, over.abs())
   })
 }
 
 fn Draft.bring_back_if_it_fits(edit self, position: Int) {
-  proved require @open.has(position)
+  proved require @part.open.has(position)
 
   if not @items[position].is_dropped { return }
   allowed = max(@over(), 0)
@@ -72,8 +77,8 @@ fn Draft.bring_back_if_it_fits(edit self, position: Int) {
 
 // Brings a story's talk as near to `longest` as it can without adding to any overrun.
 fn Draft.lengthen(edit self, position: Int, longest: Int) {
-  proved require @open.has(position)
-  proved require longest <= longest_talk(@before.slots[position].item)
+  proved require @part.open.has(position)
+  proved require longest <= longest_talk(@part.before.slots[position].item)
 
   shortest = @items[position].talk
   if longest <= shortest { return }
