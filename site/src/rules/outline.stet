@@ -2,17 +2,9 @@
 // choice of drops. A plan has to try over a thousand such choices every second, and a whole
 // timeline is too slow for that.
 import ./crashing { Task }
+import ./leeway { Leeway }
 import ./rehearsal { Rehearsal }
 import ./timeline { Deadline, Item, Timeline }
-
-// Each story's talk may be anything from its shortest to its longest. The lists go by position.
-pub data Leeway { shortest: List<Int>, longest: List<Int> }
-
-pub spec fn Leeway.holds(self, talks: [Int]) -> Bool {
-  @shortest.size == talks.size
-    and @longest.size == talks.size
-    and every i, talk in talks { @shortest[i] <= talk <= @longest[i] }
-}
 
 // However short its talk is, a story ends at least `lag` seconds after the first `after` stories
 // have. That's how long its tape takes to load and play, from when its channel is free.
@@ -134,13 +126,14 @@ pub fn Outline.nearest_over(self, leeway: Leeway) -> Int {
 // An end, and the most that the programme may wait for tapes in all on the way to it.
 pub data Goal { over: Int, wait: Int }
 
-pub fn Outline.can_meet(self, goal: Goal, shortest: [Int], longest: [Int]) -> Bool {
-  @least_wait(goal, shortest, longest) is not none
+pub fn Outline.can_meet(self, goal: Goal, leeway: Leeway) -> Bool {
+  @least_wait(goal, leeway) is not none
 }
 
 // Whatever isn't a hold, talk or tape is waiting, so the least of that goes with cutting the least
 // talk. It's none if no talks meet the goal.
-fn Outline.least_wait(self, goal: Goal, shortest: [Int], longest: [Int]) -> Int? {
+fn Outline.least_wait(self, goal: Goal, leeway: Leeway) -> Int? {
+  Leeway { shortest, longest } = leeway
   if not (@over(shortest) <= goal.over <= @over(longest)) { return none }
   end = @due + goal.over
   var tasks = List<Task>(), uncut_wait = end
@@ -168,44 +161,48 @@ pub fn Outline.best_talks(self, leeway: Leeway, items: [Item], wait: Int) -> Lis
   claim leeway.holds(result)
 
   over = @nearest_over(leeway)
-  var shortest = copy leeway.shortest, longest = copy leeway.longest
-  needed = @least_wait(Goal { over, wait: @due + over }, shortest, longest)
+  needed = @least_wait(Goal { over, wait: @due + over }, leeway)
     else panic("It can't wait for longer than it lasts.")
   goal = Goal { over, wait: max(wait, needed) }
 
   // The last stories are the first to be stretched, and only once every trim has been undone.
+  var room = copy leeway
   for i, item in items {
-    unstretched = min(max(item.talk, item.story.talk), longest[i])
-    longest[i] = approach(longest, i, unstretched, talks => @can_meet(goal, shortest, talks))
+    unstretched = min(max(item.talk, item.story.talk), room.longest[i])
+    room.longest[i] =
+      approach(room.longest[i], unstretched, talk => @can_meet(goal, room.with_longest(i, talk)))
   }
 
   for i, item in reverse items {
-    invariant leeway.holds(longest)
+    invariant leeway.holds(room.longest)
 
-    longest[i] = approach(longest, i, item.talk, talks => @can_meet(goal, shortest, talks))
+    room.longest[i] =
+      approach(room.longest[i], item.talk, talk => @can_meet(goal, room.with_longest(i, talk)))
   }
 
   // Giving back the small trims first leaves a few large ones, which are easier to call.
-  for i in List.filled_by(items.size, i => i).sorted_by(i => longest[i] - shortest[i]) {
-    shortest[i] = approach(shortest, i, longest[i], talks => @can_meet(goal, talks, longest))
+  for i in List.filled_by(items.size, i => i).sorted_by(i => room.longest[i] - room.shortest[i]) {
+    room.shortest[i] = approach(
+      room.shortest[i],
+      room.longest[i],
+      talk => @can_meet(goal, room.with_shortest(i, talk)),
+    )
   }
 
-  shortest
+  room.shortest
 }
 
-// How near to `wanted` the talk at this position can go, with `will_do` still true of them all.
-fn approach(talks: [Int], position: Int, wanted: Int, will_do: fn([Int]) -> Bool) -> Int {
-  claim min(talks[position], wanted) <= result <= max(talks[position], wanted)
+// How near to `wanted` a talk can go from `talk`, with `will_do` still true of it.
+fn approach(talk: Int, wanted: Int, will_do: fn(Int) -> Bool) -> Int {
+  claim min(talk, wanted) <= result <= max(talk, wanted)
 
-  var good = talks[position], bad = wanted, tried = talks.list()
-  tried[position] = wanted
-  if good == wanted or will_do(tried) { return wanted }
+  if talk == wanted or will_do(wanted) { return wanted }
+  var good = talk, bad = wanted
   while (good - bad).abs() > 1 {
-    invariant talks[position] <= good <= bad <= wanted or wanted <= bad <= good <= talks[position]
+    invariant talk <= good <= bad <= wanted or wanted <= bad <= good <= talk
 
     middle = (good + bad) / 2
-    tried[position] = middle
-    if will_do(tried) { good = middle } else { bad = middle }
+    if will_do(middle) { good = middle } else { bad = middle }
   }
 
   good

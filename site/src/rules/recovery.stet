@@ -1,7 +1,8 @@
 // Proposes how to meet each fixed start in turn, and then the top of the hour. A cut can leave a
 // tape with no time to load, and so save less than its length. That's why each one is timed with
 // its loads, and not just added up.
-import ./outline { Goal, Leeway, Outline }
+import ./leeway { Leeway, Means, fully_stretched }
+import ./outline { Goal, Outline }
 import ./rehearsal { Rehearsal, keeps_the_past, keeps_to_the_marks }
 import ./timeline { Deadline, Item, Timeline }
 

@@ -5,20 +5,9 @@ fn Part.by_taking_back_padding(self, waits: Waits) -> Draft? {
   claim if result is some(plan) { identical(plan.part, self) }
 
   var plan = Draft(self, waits)
-  shortest = List.filled_by(plan.items.size, i => {
-    if @open.has(i) {
-      min(plan.items[i].talk, plan.items[i].story.talk)
-    } else {
-      plan.items[i].talk
-    }
-  })
-
-  leeway = Leeway { shortest, longest: plan.talks() }
+  leeway = plan.leeway(:taking_back_padding)
   goal = Goal { over: 0, wait: @wait_as_it_stands() }
-  if not plan.outline_for(plan.drops(), 0).can_meet(goal, leeway.shortest, leeway.longest) {
-    return none
-  }
-
+  if not plan.outline_for(plan.drops(), 0).can_meet(goal, leeway) { return none }
   plan.adopt(plan.drops(), leeway, 0)
   plan
 }
@@ -33,11 +22,8 @@ fn Part.by_undoing_cuts(self, take by_strategy: Draft, strategy: Strategy) -> Dr
   if by_strategy.lands_by_undoing_cuts() { return by_strategy }
   var plan = Draft(self, if by_strategy.minds == :own { :own } else { :later_in_all })
   dropped = @droppable().filter(i => plan.items[i].is_dropped)
-  plan.search(
-    strategy,
-    plan.leeway_to_undo_cuts(),
-    plan.choices_of_drops(dropped, by_strategy.drops()),
-  )
+  choices = plan.choices_of_drops(dropped, by_strategy.drops())
+  plan.search(strategy, plan.leeway(:undoing_cuts), choices)
   if plan.lands_by_undoing_cuts() { plan } else { none }
 }
 
@@ -45,26 +31,8 @@ fn Part.by_undoing_cuts(self, take by_strategy: Draft, strategy: Strategy) -> Dr
 fn Draft.lands_by_undoing_cuts(self) -> Bool {
   @lands_without_adding_wait() and every i, item in @items {
     was = @part.before.slots[i].item
-    (shortest, longest) = uncut_talks(was)
-    item == was or (not item.is_dropped and shortest <= item.talk <= longest)
+    item == was or (not item.is_dropped and Means.undoing_cuts.allows(was, item.talk))
   }
-}
-
-// The shortest and longest talk that a story may have as its cuts are undone. One that was
-// stretched and then dropped needn't bring its padding back.
-fn uncut_talks(was: Item) -> (Int, Int) {
-  shortest = if was.is_dropped { min(was.talk, was.story.talk) } else { was.talk }
-  (shortest, max(was.talk, was.story.talk))
-}
-
-fn Draft.leeway_to_undo_cuts(self) -> Leeway {
-  claim @permits(result)
-
-  ranges = List.filled_by(@items.size, i => {
-    if @part.open.has(i) { uncut_talks(@items[i]) } else { (@items[i].talk, @items[i].talk) }
-  })
-
-  Leeway { shortest: ranges.map(range => range.0), longest: ranges.map(range => range.1) }
 }
 
 fn Part.by_strategy(self, waits: Waits, strategy: Strategy) -> Draft {
@@ -90,7 +58,8 @@ fn Draft.improve(edit self, strategy: Strategy) {
   best.follow_usual_plan(strategy)
   if not best.lands_without_adding_wait() {
     var searched = copy self
-    searched.search(strategy, @leeway(), @choices_of_drops(@part.droppable(), best.drops()))
+    choices = @choices_of_drops(@part.droppable(), best.drops())
+    searched.search(strategy, @leeway(:any_change), choices)
     if searched.faults() < best.faults() { best = searched }
   }
 

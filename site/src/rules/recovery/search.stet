@@ -1,18 +1,12 @@
 // Tries the choices of drops, and finds the best talks for the best of them.
 part of recovery
 
-// All that the marks and the limits on stretching allow.
-fn Draft.leeway(self) -> Leeway {
+fn Draft.leeway(self, means: Means) -> Leeway {
+  // The narrower kinds may not take in the changes that a draft has made already.
+  proved require means == :any_change or @items == @part.before.items()
   claim @permits(result)
 
-  ranges = List.filled_by(@items.size, i => {
-    Item { story, talk, .. } = @part.before.slots[i].item
-    if not @part.open.has(i) { return (talk, talk) }
-    times = if story.can_shrink() and story.kind != :report { 2 } else { 1 }
-    (story.shortest_talk, max(talk, times * story.talk))
-  })
-
-  Leeway { shortest: ranges.map(range => range.0), longest: ranges.map(range => range.1) }
+  Leeway(@part.before, @part.open, means)
 }
 
 spec fn Draft.permits(self, leeway: Leeway) -> Bool {
@@ -37,7 +31,7 @@ fn Draft.search(edit self, strategy: Strategy, leeway: Leeway, choices: [List<Bo
 
   goal = Goal { over: nearest, wait: @part.wait_as_it_stands() }
   (_, best) = ranked.first_where(((_, i)) => {
-    @outline_for(choices[i], nearest).can_meet(goal, leeway.shortest, leeway.longest)
+    @outline_for(choices[i], nearest).can_meet(goal, leeway)
   }) else ranked[0]
 
   @adopt(choices[best], leeway, nearest)

@@ -39,11 +39,7 @@ fn Draft.fill(edit self) {
   flexible = @part.open.filter(i => @items[i].story.can_shrink() and not @items[i].is_dropped)
   for position in flexible { @lengthen(position, @items[position].story.talk) }
 
-  // An introduction is scripted to its tape, and nobody can more than double what they had to say.
-  for position in reverse flexible {
-    story = @items[position].story
-    if story.kind != :report { @lengthen(position, 2 * story.talk) }
-  }
+  for position in reverse flexible { @lengthen(position, fully_stretched(@items[position].story)) }
 }
 
 fn Draft.trim_all(edit self) {
