@@ -6,12 +6,15 @@ import ./leeway { Leeway }
 import ./rehearsal { Rehearsal }
 import ./timeline { Deadline, Item, Timeline }
 
-// However short its talk is, a story ends at least `lag` seconds after the first `after` stories
-// have. That's how long its tape takes to load and play, from when its channel is free.
-data Leg { is_dropped: Bool, hold: Int, tape: Int, after: Int = 0, lag: Int = 0 }
+// A leg is a story, or else it stands for a later part's tape. Neither one of those nor a dropped
+// story takes any time.
+//
+// However short its talk is, a leg ends at least `lag` seconds after the first `after` legs have.
+// That's how long its tape takes to load and play, from when its channel is free.
+data Leg { takes_time: Bool, hold: Int = 0, tape: Int = 0, after: Int = 0, lag: Int = 0 }
 
 fn Leg.airtime(self, talk: Int) -> Int {
-  if @is_dropped { 0 } else { @hold + talk + @tape }
+  if @takes_time { @hold + talk + @tape } else { 0 }
 }
 
 pub type Outline { legs: List<Leg>, due: Int }
@@ -47,7 +50,7 @@ pub fn Outline.with_later_tapes(
     end = max(end, slot.due else end) + slot.item.airtime() + slot.wait()
     lag = leg.lag - (end - part_end) - slack[position]
     if lag > 0 and leg.after <= deadline.position {
-      legs.push(Leg { ..leg, is_dropped: true, lag })
+      legs.push(Leg { takes_time: false, after: leg.after, lag })
     }
   }
 
@@ -72,6 +75,9 @@ fn slack_in(timeline: Timeline) -> List<Int> {
 }
 
 // There's a leg for each of the `drops`.
+//
+// This has to agree with `Timeline.best_booking` on when each tape starts to load, or plans won't
+// end where they were meant to. So change both or neither. outline.tests compares them.
 fn legs_of(rehearsal: Rehearsal, before: Timeline, drops: [Bool]) -> List<Leg> {
   (now, channels) = (rehearsal.now, rehearsal.setup.channels)
 
@@ -80,7 +86,7 @@ fn legs_of(rehearsal: Rehearsal, before: Timeline, drops: [Bool]) -> List<Leg> {
   var legs = List<Leg>()
   for position, slot in rehearsal.timeline.slots[..drops.size] {
     var leg = Leg {
-      is_dropped: drops[position],
+      takes_time: not drops[position],
       hold: before.slots[position].hold(),
       tape: slot.item.tape,
     }
@@ -88,7 +94,7 @@ fn legs_of(rehearsal: Rehearsal, before: Timeline, drops: [Bool]) -> List<Leg> {
     if slot.start <= now {
       leg.lag = slot.end()
       if slot.booking is not none and slot.end() > now { tapes.push(position) }
-    } else if leg.tape > 0 and not leg.is_dropped {
+    } else if leg.tape > 0 and leg.takes_time {
       leg.lag = slot.item.story.load_time + leg.tape
       if tapes.size >= channels {
         leg.after = tapes[tapes.size - channels] + 1

@@ -351,6 +351,9 @@ fn Timeline.loaded_by(self, now: Int) -> Map<Int, Booking> {
 
 // Books the first of the `coming` items. A tape stays in the channel that has it, unless an earlier
 // tape has taken that. Otherwise it gets the channel that's free first, which makes them alternate.
+//
+// The planner has a quick copy of this rule, `legs_of` in outline.stet, which has to agree on when
+// each tape starts to load. So change both or neither. outline.tests compares them.
 fn Timeline.best_booking(
   self,
   coming: [Item],
