@@ -3,7 +3,7 @@
 // its loads, and not just added up.
 import ./leeway { Leeway, Means, fully_stretched }
 import ./outline { Goal, Outline }
-import ./rehearsal { Rehearsal, keeps_the_past, keeps_to_the_marks }
+import ./rehearsal { Rehearsal, is_as_marked, keeps_the_past, keeps_to_the_marks }
 import ./timeline { Deadline, Item, Timeline }
 
 part recovery/preference, recovery/candidates, recovery/draft, recovery/usual_plan, recovery/search

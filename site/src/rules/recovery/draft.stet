@@ -16,8 +16,7 @@ type Part {
   has_late_tape: Bool,
 }
   claim every i in @open {
-    0 <= i < @before.slots.size
-      and @before.slots[i].item.talk >= @before.slots[i].item.story.shortest_talk
+    0 <= i < @before.slots.size and is_as_marked(@before.slots[i].item)
   }
 
 fn Part.droppable(self) -> List<Int> { @open.filter(i => @before.slots[i].item.story.can_drop) }
