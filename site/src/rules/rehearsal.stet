@@ -1,6 +1,7 @@
 // A run-through of the programme. It plays its timeline to the second, so the timeline is both the
 // record of what has gone out and the forecast of the rest.
 import ./playout { Activity, Shot }
+import ./reorder { asks_for_a_move, find_move, puts_before }
 import ./running_order { RunningOrder, Setup }
 import ./timeline { Deadline, Item, Slot, Timeline, backdates_no_load }
 
@@ -328,58 +329,21 @@ spec fn differs_only_in_length(slot: Slot, was: Slot) -> Bool {
 // none. If the playhead has reached that one, the story becomes the next to come.
 pub fn Rehearsal.move(edit self, id: Int, before: Int?) {
   spec was = old @timeline.items()
+  spec ids = was.map(item => item.story.id)
   spec reached = old @reached()
   claim keeps_the_past(old self, self)
 
   // No story is lost, doubled or cut.
   claim is_permutation(@timeline.items(), was)
 
-  // The move is made, and the other stories keep their order.
-  claim every from, item in was {
-    if item.story.id == id and reached <= from and before is none {
-      is_moved(was, @timeline.items(), from, was.size - 1)
-    }
-  }
-
-  claim every from, item in was {
-    every at, next in was {
-      to = if from < at { at - 1 } else { max(at, reached) }
-      if item.story.id == id and reached <= from and next.story.id == before and at != from {
-        is_moved(was, @timeline.items(), from, to)
-          and (at < reached or @timeline.slots[to + 1].item == next)
-      }
-    }
-  }
-
-  claim identical(self, old self)
-    or (was[reached..].any(it => it.story.id == id)
-      and (before is none or (before != id and was.any(it => it.story.id == before))))
+  claim puts_before(was, @timeline.items(), ids, id, before, reached)
+  claim identical(self, old self) or asks_for_a_move(ids, id, before, reached)
 
   var items = @timeline.items()
-  from = items.find_where(item => item.story.id == id) else return
-  at = match before {
-    some(next) => items.find_where(item => item.story.id == next) else return
-    none => items.size
-  }
-
-  if from < @reached() or at == from { return }
-  to = if from < at { at - 1 } else { max(at, @reached()) }
-  moved = items.remove(from)
-  items.insert(to, moved)
+  move = find_move(items.map(item => item.story.id), id, before, @reached()) else return
+  move.apply(edit items)
   @timeline = @forecast(items)
   prove @timeline.items() == items
-}
-
-spec fn is_moved(was: [Item], items: [Item], from: Int, to: Int) -> Bool {
-  require 0 <= from < was.size
-
-  items.get(to) == was[from] and without(items, to) == without(was, from)
-}
-
-spec fn without(items: [Item], position: Int) -> [Item] {
-  require 0 <= position < items.size
-
-  items[..position] + items[position + 1..]
 }
 
 // Carries out a recovery plan, or a cut that's made by hand. `items` has every story as it's to be

@@ -1,5 +1,6 @@
 // The programme as the producer planned it. This is what the page saves.
 import json { Json }
+import ./reorder { asks_for_a_move, find_move, puts_before }
 import ./story { Story }
 import ./timecode
 
@@ -94,36 +95,15 @@ pub fn RunningOrder.remove(edit self, id: Int) {
 // Puts a story just before the one whose id is `before`, or last if that's none.
 pub fn RunningOrder.move(edit self, id: Int, before: Int?) {
   spec was = old @stories
+  spec ids = was.map(story => story.id)
   claim @setup == old @setup
+
+  // No story is lost, doubled or cut.
   claim is_permutation(@stories, was)
 
-  // The move is made, and the other stories keep their order.
-  claim every from, story in was {
-    if story.id == id and before is none { @stories == was[..from] + was[from + 1..] + [story] }
-  }
+  claim puts_before(was, @stories, ids, id, before, 0)
+  claim @stories == was or asks_for_a_move(ids, id, before, 0)
 
-  claim every from, story in was {
-    every at, next in was {
-      to = if from < at { at - 1 } else { at }
-      if story.id == id and next.id == before and at != from {
-        @stories[to] == story
-          and @stories[to + 1] == next
-          and @stories[..to] + @stories[to + 1..] == was[..from] + was[from + 1..]
-      }
-    }
-  }
-
-  claim @stories == was
-    or (was.any(it => it.id == id)
-      and before != id
-      and (before is none or was.any(it => it.id == before)))
-
-  from = @stories.find_where(story => story.id == id) else return
-  at = match before {
-    some(next) => @stories.find_where(story => story.id == next) else return
-    none => @stories.size
-  }
-
-  moved = @stories.remove(from)
-  @stories.insert(if from < at { at - 1 } else { at }, moved)
+  move = find_move(@stories.map(story => story.id), id, before, 0) else return
+  move.apply(edit @stories)
 }
