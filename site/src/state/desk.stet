@@ -24,7 +24,8 @@ fn change<R: Owned>(make_change: pure fn(edit RunningOrder) -> R) -> R {
 
 pub fn save(story: Story, opened: Story?) -> Int { change(it => it.save(story, opened)) }
 
-// The place was chosen in the order that this tab knows, so a newer save calls the move off.
+// The place was chosen in the order that this tab knows, so a newer save calls the move off. For a
+// change that this tab has heard of, `must_call_off` in views/story_in_hand.stet does that.
 pub fn move(id: Int, before: Int?) {
   known = copy @order
   change(it => if it == known { it.move(id, before) })
