@@ -93,7 +93,7 @@ test "one plan stretches up to a fixed start, and trims after it" {
   expect shown(tab, ".changes span")
     == "Stretch | Transport minister to 2:15 | +0:15 | Trim | Weather to 1:05 | −0:15"
   tab.click("Accept plan")
-  expect shown(tab, "#over, .fixed-start b, .part-hold") == "On time | on time"
+  expect shown(tab, "#over, .fixed-start b, .phase-hold") == "On time | on time"
 }
 
 // Regions is reached at 17:57:40, and is fixed at 17:58:00.

@@ -28,9 +28,9 @@ test "Undo's key brings back a drop and takes back a stretch, and leaves the clo
   expect shown(tab, ".dropped .title, #story-13 .length") == "And finally: sheep | 0:45"
   click_each(tab, ["Wind on", "+0:05"])
   tab.press("ctrl+z")
-  expect shown(tab, "#clock, #over, .current .parts, .dropped")
+  expect shown(tab, "#clock, #over, .current .breakdown, .dropped")
     == "17:46:20 | 1:05 over | Intro 0:20 + tape 1:25"
-  expect shown(tab, "#story-11 :is(.parts, .length), #story-13 .length")
+  expect shown(tab, "#story-11 :is(.breakdown, .length), #story-13 .length")
     == "Intro 0:10 + tape 1:05 | 1:15 | 0:30"
   expect not tab.is_visible("Undo plan")
 }

@@ -55,19 +55,19 @@
   white-space: nowrap;
 }
 
-.block.kind-report.part-talk { background: #7a62b8 }
+.block.kind-report.phase-talk { background: #7a62b8 }
 
 .block.loading {
   background: repeating-linear-gradient(135deg, #4b3f75 0 4px, #2d2749 0 8px);
   color: #e2d7ff;
 }
 
-.block.part-wait, .block.late {
+.block.phase-wait, .block.late {
   background: repeating-linear-gradient(135deg, var(--caution) 0 4px, #d19417 0 8px);
   color: #000;
 }
 
-.block.part-hold {
+.block.phase-hold {
   background: repeating-linear-gradient(135deg, #566178 0 4px, #3b4458 0 8px);
   color: #fff;
 }

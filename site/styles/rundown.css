@@ -107,7 +107,7 @@
 }
 
 .story.aired { opacity: 0.55 }
-.story.dropped :is(.title, .parts) { color: var(--dim); text-decoration: line-through }
+.story.dropped :is(.title, .breakdown) { color: var(--dim); text-decoration: line-through }
 .story .title-line { display: flex; align-items: baseline; gap: 8px }
 .story .verb { font-size: 11.5px; text-transform: none }
 .story .gone { grid-column: 3 / -2; color: var(--dim); font-size: 12px; text-align: center }

@@ -12,7 +12,7 @@ pub fn advance(edit rehearsal: Rehearsal, edit pending: List<Overrun>, seconds: 
   for _ in 0..seconds {
     rehearsal.advance(1)
     shot = try rehearsal.on_air()
-    if shot.part == :hold or rehearsal.now < (shot.from + shot.to) / 2 { continue }
+    if shot.phase == :hold or rehearsal.now < (shot.from + shot.to) / 2 { continue }
     due = pending.find_where(overrun => overrun.story.id == shot.story.id) else continue
     rehearsal.extend(pending[due].seconds)
     return pending.remove(due)

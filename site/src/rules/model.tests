@@ -2,7 +2,7 @@
 import random { Rng }
 import ./examples { Sketch }
 import ./plan_undo { PlanUndo }
-import ./playout { Part }
+import ./playout { Phase }
 import ./recovery { Change }
 import ./rehearsal { Rehearsal }
 import ./running_order { ChannelCount, RunningOrder, Setup }
@@ -24,14 +24,14 @@ type Action = step(Step) | undo_plan
 // The first story in the queue is on air.
 data Gallery { queue: List<Remaining>, channels: Int, hour: Int, now: Int = 0 }
 
-fn Gallery.on_air(self) -> (Int, Part)? {
+fn Gallery.on_air(self) -> (Int, Phase)? {
   first = try @queue.first()
   if first.story.fixed_before_hour is some(seconds) and @hour - @now > seconds {
     return (first.story.id, :hold)
   }
 
-  part: Part = if first.talk > 0 { :talk } else if first.load > 0 { :wait } else { :tape }
-  (first.story.id, part)
+  phase: Phase = if first.talk > 0 { :talk } else if first.load > 0 { :wait } else { :tape }
+  (first.story.id, phase)
 }
 
 // The channels hold the next few tapes.
@@ -57,14 +57,14 @@ fn Gallery.eject(edit self) {
 }
 
 fn Gallery.tick(edit self) {
-  (_, part) = @on_air() else return
+  (_, phase) = @on_air() else return
   held = @in_channels()
   for edit it in @queue {
     if held.has(it.story.id) and it.load > 0 { it.load -= 1 }
   }
 
-  if part == :talk { @queue[0].talk -= 1 }
-  if part == :tape { @queue[0].tape -= 1 }
+  if phase == :talk { @queue[0].talk -= 1 }
+  if phase == :tape { @queue[0].tape -= 1 }
   while @queue.first() is some(it) and (it.is_dropped or it.talk + it.tape == 0) {
     _ = @queue.remove(0)
   }
@@ -103,14 +103,14 @@ fn Gallery.undo_plan(edit self) {
 }
 
 fn Gallery.follow(edit self, step: Step, on_screen: Rehearsal) {
-  part = @on_air()?.1
+  phase = @on_air()?.1
   match step {
     :play(seconds) => for _ in 0..seconds { @tick() }
-    :extend(seconds) => if part == :talk { @queue[0].talk += seconds }
+    :extend(seconds) => if phase == :talk { @queue[0].talk += seconds }
     :take_next => {
-      if part == :talk { @queue[0].talk = 1 }
-      if part == :tape { @queue[0].tape = 1 }
-      if part is some(:talk | :tape) { @tick() }
+      if phase == :talk { @queue[0].talk = 1 }
+      if phase == :tape { @queue[0].tape = 1 }
+      if phase is some(:talk | :tape) { @tick() }
     }
     :toggle_drop(at) => if 0 < at < @queue.size and @queue[at].story.can_drop {
       @queue[at].is_dropped = not @queue[at].is_dropped
@@ -201,7 +201,7 @@ fn compare(order: RunningOrder, history: [Action]) {
     }
 
     expect rehearsal.now == gallery.now
-    expect rehearsal.on_air().map(shot => (shot.story.id, shot.part)) == gallery.on_air()
+    expect rehearsal.on_air().map(shot => (shot.story.id, shot.phase)) == gallery.on_air()
     expect rehearsal.over() == gallery.end() - 60 * order.setup.minutes
 
     jobs = List.filled_by(
@@ -214,7 +214,7 @@ fn compare(order: RunningOrder, history: [Action]) {
 }
 
 // The shots that had started by this second.
-fn gone_out(rehearsal: Rehearsal, second: Int) -> List<(Int, Part, Int)> {
+fn gone_out(rehearsal: Rehearsal, second: Int) -> List<(Int, Phase, Int)> {
   started = playout.shots(rehearsal.timeline).filter(shot => shot.from <= second)
-  started.map(shot => (shot.story.id, shot.part, shot.from))
+  started.map(shot => (shot.story.id, shot.phase, shot.from))
 }

@@ -2,13 +2,13 @@
 import ./story { Story }
 import ./timeline { Slot, Timeline }
 
-pub type Part = hold | talk | wait | tape
+pub type Phase = hold | talk | wait | tape
 
 // One unbroken shot, which is on air from the second `from` until just before `to`.
-pub data Shot { position: Size, story: Story, part: Part, channel: Size?, from: Int, to: Int }
+pub data Shot { position: Size, story: Story, phase: Phase, channel: Size?, from: Int, to: Int }
 
 // A story is any hold, its talk, any wait, and then its tape, each for just its own length.
-pub spec fn exact_part_at(slot: Slot, second: Int) -> Part? {
+pub spec fn exact_phase_at(slot: Slot, second: Int) -> Phase? {
   elapsed = second - slot.start
   talk = if slot.item.is_dropped { 0 } else { slot.item.talk }
   if elapsed < 0 or elapsed >= slot.exact_length() { return none }
@@ -17,16 +17,16 @@ pub spec fn exact_part_at(slot: Slot, second: Int) -> Part? {
   if begun < talk { :talk } else if begun < talk + slot.exact_wait() { :wait } else { :tape }
 }
 
-// Which part of this story is going out during a second, if any is.
-pub fn part_at(slot: Slot, second: Int) -> Part? {
-  claim result == exact_part_at(slot, second)
+// Which phase of this story is going out during a second, if any is.
+pub fn phase_at(slot: Slot, second: Int) -> Phase? {
+  claim result == exact_phase_at(slot, second)
 
   if not (slot.start <= second < slot.end()) { return none }
   if second < slot.talk_start() { return :hold }
   if second < slot.talk_end() { :talk } else if second < slot.tape_start() { :wait } else { :tape }
 }
 
-// The shot is the whole of one part of one story, so the monitors count down to the right second.
+// The shot is the whole of one phase of one story, so the monitors count down to the right second.
 pub spec fn is_shot_of(shot: Shot, timeline: Timeline) -> Bool {
   slot = timeline.slots.get(shot.position) else return false
   talk_start = slot.start + slot.exact_hold()
@@ -36,7 +36,7 @@ pub spec fn is_shot_of(shot: Shot, timeline: Timeline) -> Bool {
     and shot.story == slot.item.story
     and shot.channel == slot.booking?.channel
     and shot.from < shot.to
-    and match shot.part {
+    and match shot.phase {
       :hold => shot.from == slot.start and shot.to == talk_start
       :talk => shot.from == talk_start and shot.to == talk_end
       :wait => shot.from == talk_end and shot.to == tape_start
@@ -47,10 +47,10 @@ pub spec fn is_shot_of(shot: Shot, timeline: Timeline) -> Bool {
 pub fn shot_at(timeline: Timeline, second: Int) -> Shot? {
   claim if result is some(shot) { is_shot_of(shot, timeline) and shot.from <= second < shot.to }
   claim if result is some(shot) {
-    exact_part_at(timeline.slots[shot.position], second) == shot.part
+    exact_phase_at(timeline.slots[shot.position], second) == shot.phase
   }
 
-  // No part of a dropped story is ever on air, and that includes a report's introduction.
+  // Nothing of a dropped story is ever on air, and that includes a report's introduction.
   claim if result is some(shot) { not timeline.slots[shot.position].item.is_dropped }
 
   // The programme fills every second up to the end that's forecast, and none after it.
@@ -59,15 +59,22 @@ pub fn shot_at(timeline: Timeline, second: Int) -> Shot? {
   for position, slot in timeline.slots {
     invariant second < 0 or second >= timeline.slots[..position].sum(it => it.exact_length())
 
-    part = part_at(slot, second) else continue
-    (from, to) = match part {
+    phase = phase_at(slot, second) else continue
+    (from, to) = match phase {
       :hold => (slot.start, slot.talk_start())
       :talk => (slot.talk_start(), slot.talk_end())
       :wait => (slot.talk_end(), slot.tape_start())
       :tape => (slot.tape_start(), slot.end())
     }
 
-    return Shot { position, story: slot.item.story, part, channel: slot.booking?.channel, from, to }
+    return Shot {
+      position,
+      story: slot.item.story,
+      phase,
+      channel: slot.booking?.channel,
+      from,
+      to,
+    }
   }
 
   none
@@ -148,7 +155,7 @@ pub proof fn a_playing_channel_loads_nothing(
   second: Int,
 ) {
   require on_air < timeline.slots.size and other < timeline.slots.size and other != on_air
-  require part_at(timeline.slots[on_air], second) == :tape
+  require phase_at(timeline.slots[on_air], second) == :tape
   claim activity_at(timeline.slots[on_air], second) == :playing
   claim if timeline.slots[other].booking?.channel == timeline.slots[on_air].booking?.channel {
     activity_at(timeline.slots[other], second) is none

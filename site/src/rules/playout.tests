@@ -7,11 +7,13 @@ fn crowded() -> Timeline {
   Timeline(stories.map(story => Item(story)), 2, 180)
 }
 
-test "the shots cover the programme, and a part with no length isn't one" {
-  expect shots(crowded()).map(shot => "{shot.story.id} {shot.part.name} {shot.from}-{shot.to}") == [
-    "1 talk 0-10", "1 tape 10-60", "2 tape 60-75", "3 talk 75-80", "3 wait 80-92", "3 tape 92-132",
-    "4 talk 132-140", "4 tape 140-150",
-  ]
+test "the shots cover the programme, and a phase with no length isn't one" {
+  expect shots(crowded()).map(shot => "{shot.story.id} {shot.phase.name} {shot.from}-{shot.to}")
+    == [
+      "1 talk 0-10", "1 tape 10-60", "2 tape 60-75", "3 talk 75-80", "3 wait 80-92",
+      "3 tape 92-132",
+      "4 talk 132-140", "4 tape 140-150",
+    ]
 }
 
 fn jobs(channel: Int, seconds: [Int]) -> List<Text> {

@@ -295,7 +295,7 @@ test "an extension is offered whenever one can fill the time, and it ends on the
   var rehearsal = Rehearsal(steps.random_order(edit rng))
   while not rehearsal.is_finished() {
     offered = extension_to_fill(rehearsal)
-    expect (offered is not none) == (rehearsal.over() < 0 and rehearsal.on_air()?.part == :talk)
+    expect (offered is not none) == (rehearsal.over() < 0 and rehearsal.on_air()?.phase == :talk)
     if offered is some(seconds) {
       var filled = copy rehearsal
       filled.extend(seconds)
@@ -314,7 +314,7 @@ test "with fixed starts, an extension is offered only for the part on air, and l
   while rehearsal.on_air() is some(shot) {
     offered = extension_to_fill(rehearsal)
     over = rehearsal.timeline.deadline_after(shot.position).over
-    expect (offered is not none) == (over < 0 and shot.part == :talk)
+    expect (offered is not none) == (over < 0 and shot.phase == :talk)
     if offered is some(seconds) {
       var filled = copy rehearsal
       filled.extend(seconds)

@@ -50,7 +50,7 @@ pub spec fn carries_on(earlier: Rehearsal, later: Rehearsal) -> Bool {
 spec fn airs_alike(slot: Slot, was: Slot, now: Int) -> Bool {
   if was.exact_end() <= now { return slot == was }
   differs_only_in_length(slot, was) and every second in 0..=now {
-    playout.exact_part_at(slot, second) == playout.exact_part_at(was, second)
+    playout.exact_phase_at(slot, second) == playout.exact_phase_at(was, second)
   }
 }
 
@@ -64,11 +64,11 @@ pub proof fn what_went_out_stays(earlier: Rehearsal, later: Rehearsal, second: I
   if playout.shot_at(earlier.timeline, second) is some(seen) {
     slot = later.timeline.slots[seen.position]
     prove airs_alike(slot, earlier.timeline.slots[seen.position], earlier.now)
-    prove playout.exact_part_at(slot, second) == seen.part
+    prove playout.exact_phase_at(slot, second) == seen.phase
     if playout.shot_at(later.timeline, second) is some(shot) {
       prove shot.position == seen.position
-      prove playout.exact_part_at(slot, shot.from) == seen.part
-      prove playout.exact_part_at(slot, seen.from) == seen.part
+      prove playout.exact_phase_at(slot, shot.from) == seen.phase
+      prove playout.exact_phase_at(slot, seen.from) == seen.phase
     }
   }
 }
@@ -101,7 +101,7 @@ pub fn Rehearsal.on_air(self) -> Shot? { playout.shot_at(@timeline, @now) }
 // hold is never on air at any other time.
 pub proof fn no_fixed_story_starts_early(rehearsal: Rehearsal, second: Int) {
   claim if playout.shot_at(rehearsal.timeline, second) is some(shot) {
-    (shot.part == :hold)
+    (shot.phase == :hold)
       == (shot.story.fixed_before_hour is some(seconds)
         and second < 60 * rehearsal.setup.minutes - seconds)
   }
@@ -110,12 +110,12 @@ pub proof fn no_fixed_story_starts_early(rehearsal: Rehearsal, second: Int) {
 // The channel that the on-air monitor names is shown playing that tape, or still loading it if the
 // viewers are waiting, and the two count down to the same second.
 pub proof fn the_channel_agrees_with_the_monitor(rehearsal: Rehearsal) {
-  claim if rehearsal.on_air() is some(shot) and shot.part is :wait | :tape {
+  claim if rehearsal.on_air() is some(shot) and shot.phase is :wait | :tape {
     shot.channel is some(channel)
       and playout.job_at(rehearsal.timeline, channel, rehearsal.now) is some(job)
       and job.story == shot.story
       and job.to == shot.to
-      and job.activity == if shot.part == :tape { Activity.playing } else { Activity.loading }
+      and job.activity == if shot.phase == :tape { Activity.playing } else { Activity.loading }
   }
 }
 
@@ -139,18 +139,18 @@ pub fn Rehearsal.opening_shot(self) -> Shot? {
 
 fn Rehearsal.shot_meant_at(self, second: Int) -> Shot? {
   first = try playout.shot_at(@timeline, second)
-  shot = if first.part == :hold { try playout.shot_at(@timeline, first.to) } else { first }
-  if shot.part == :wait { playout.shot_at(@timeline, shot.to) } else { shot }
+  shot = if first.phase == :hold { try playout.shot_at(@timeline, first.to) } else { first }
+  if shot.phase == :wait { playout.shot_at(@timeline, shot.to) } else { shot }
 }
 
 // The shot isn't a hold or a wait, and nothing comes between `second` and it but its own story's.
 spec fn is_first_meant_from(shot: Shot, timeline: Timeline, second: Int) -> Bool {
   slot = timeline.slots.get(shot.position) else return false
-  shot.part is :talk | :tape
+  shot.phase is :talk | :tape
     and playout.is_shot_of(shot, timeline)
     and second <= shot.from
     and every between in second..shot.from {
-      playout.exact_part_at(slot, between) is some(:hold | :wait)
+      playout.exact_phase_at(slot, between) is some(:hold | :wait)
     }
 }
 
@@ -210,7 +210,7 @@ pub fn Rehearsal.late_tapes(self) -> List<Slot> {
   // No holding caption goes on air without a warning.
   claim every slot in @timeline.slots {
     every second in @now..@timeline.end {
-      if playout.exact_part_at(slot, second) == :wait { result.has(slot) }
+      if playout.exact_phase_at(slot, second) == :wait { result.has(slot) }
     }
   }
 
@@ -256,11 +256,11 @@ pub fn Rehearsal.advance(edit self, seconds: Size) {
 }
 
 // A tape can't run for longer than it is, so only talk can be extended.
-pub fn Rehearsal.can_extend(self) -> Bool { @on_air()?.part == :talk }
+pub fn Rehearsal.can_extend(self) -> Bool { @on_air()?.phase == :talk }
 
 pub fn Rehearsal.extend(edit self, seconds: Size) {
   claim @now == old @now
-  claim if old @on_air() is some(shot) and shot.part == :talk {
+  claim if old @on_air() is some(shot) and shot.phase == :talk {
     retimes(old self, self, shot.position, seconds, 0)
   } else {
     identical(self, old self)
@@ -273,15 +273,15 @@ pub fn Rehearsal.extend(edit self, seconds: Size) {
   @timeline = @timeline_from(shot.position, items)
 }
 
-pub fn Rehearsal.can_take(self) -> Bool { @on_air()?.part is some(:talk | :tape) }
+pub fn Rehearsal.can_take(self) -> Bool { @on_air()?.phase is some(:talk | :tape) }
 
 // Cuts to the next shot. The second that's going out finishes first, so a shot that has been seen
 // never vanishes from the record.
 pub fn Rehearsal.take_next(edit self) {
   // The shot loses just the seconds that hadn't gone out.
-  claim if old @on_air() is some(shot) and shot.part is :talk | :tape {
+  claim if old @on_air() is some(shot) and shot.phase is :talk | :tape {
     @now == old @now + 1
-      and if shot.part == :talk {
+      and if shot.phase == :talk {
         retimes(old self, self, shot.position, @now - shot.to, 0)
       } else {
         retimes(old self, self, shot.position, 0, @now - shot.to)
@@ -293,7 +293,7 @@ pub fn Rehearsal.take_next(edit self) {
   shot = @on_air() else return
   aired = @now + 1 - shot.from
   var items = @timeline.items()
-  match shot.part {
+  match shot.phase {
     :talk => items[shot.position].talk = aired
     :tape => items[shot.position].tape = aired
     :hold | :wait => return

@@ -44,11 +44,11 @@ test "taking a tape before it has loaded leaves a wait, which can't be skipped" 
   }
 
   rehearsal.take_next()
-  expect rehearsal.next_up()?.part == :tape
+  expect rehearsal.next_up()?.phase == :tape
   for _ in 0..3 { rehearsal.take_next() }
 
   expect rehearsal.now == 2
-  expect rehearsal.on_air() is some(Shot { part: :wait, to: 45, .. })
+  expect rehearsal.on_air() is some(Shot { phase: :wait, to: 45, .. })
 }
 
 test "a report can be dropped until the second that its introduction starts" {

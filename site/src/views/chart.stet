@@ -111,12 +111,12 @@ view FixedTrack() {
 
 view ShotTrack(label: Str, timeline: Timeline) {
   <Track label={label}>
-    for shot in playout.shots(timeline) key (shot.story.id, shot.part) {
+    for shot in playout.shots(timeline) key (shot.story.id, shot.phase) {
       <Block
-        class="block kind-{shot.story.kind.name} part-{shot.part.name}"
+        class="block kind-{shot.story.kind.name} phase-{shot.phase.name}"
         from={shot.from}
         to={shot.to}
-        label={if shot.part == :hold { "Hold for {shot.story.title}" } else { shot.story.title }}
+        label={if shot.phase == :hold { "Hold for {shot.story.title}" } else { shot.story.title }}
       />
     }
   </Track>
@@ -138,7 +138,7 @@ view ChannelTrack(channel: Int) {
         />
         <Block class="block cued" from={max(ready, @now)} to={slot.tape_start()} label="Cued"/>
         <Block
-          class="block part-tape"
+          class="block phase-tape"
           from={slot.tape_start()}
           to={slot.end()}
           label={slot.item.story.title}

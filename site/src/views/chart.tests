@@ -20,7 +20,7 @@ test "the first tapes are cued, in planning and on the first second" {
   if each(false, true) { start_and_pause(tab) }
   expect shown(tab, ".deck div span")
     == "Storm hits the coast | Cued, plays in 0:15 | Rail bill passes | Cued, plays in 3:25"
-  expect shown(tab, "#over, .late-tapes p, .waits, .part-wait") == "0:20 under"
+  expect shown(tab, "#over, .late-tapes p, .waits, .phase-wait") == "0:20 under"
   expect tab.attribute(css("#channel-0 .block:first-child"), "aria-label") == "Cued, 0:15"
 }
 
@@ -59,8 +59,8 @@ test "the chart draws the overrun, the plan and a late load to scale" {
   expect seconds_covered(tab, "#plan-lane .block:last-child") == "885-900"
   tab.click("Accept plan")
   expect seconds_covered(tab, "#channel-0 .late") == "625-685"
-  expect seconds_covered(tab, "#programme-lane .part-wait") == "670-685"
-  expect shown(tab, "#channel-0 .part-tape") == "Storm hits the coast | Empty offices | Cup final"
+  expect seconds_covered(tab, "#programme-lane .phase-wait") == "670-685"
+  expect shown(tab, "#channel-0 .phase-tape") == "Storm hits the coast | Empty offices | Cup final"
 }
 
 test "on a phone, the first time is inside the chart's panel" {
@@ -99,9 +99,9 @@ test "the keyboard can find out how long a later tape takes to load" {
 test "the chart marks a fixed time, and the hold that leads up to it" {
   tab = open_tab("/")
   fix_start(tab, "Empty offices", "17:53:30")
-  expect shown(tab, "#fixed-lane .block, .part-hold")
+  expect shown(tab, "#fixed-lane .block, .phase-hold")
     == "17:53:30 Empty offices | Hold for Empty offices"
-  expect seconds_covered(tab, ".part-hold") == "465-510"
+  expect seconds_covered(tab, ".phase-hold") == "465-510"
   for mark in [".fixed-line", "#fixed-lane .block"] {
     expect seconds_covered(tab, mark).starts_with("510-")
   }

@@ -73,7 +73,7 @@ view Bulletin() {
 
 view Source(shot: Shot) {
   <span class="source">
-    match (shot.part, shot.story.kind) {
+    match (shot.phase, shot.story.kind) {
       (:hold, _) => "Holding caption"
       (:talk, :report) => "Introduction"
       (:talk, kind) => "{kind.label}"

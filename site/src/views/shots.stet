@@ -17,13 +17,13 @@ fn guest_of(story: Story) -> Face { Face.all[1 + story.id.floor_mod(Face.all.siz
 pub view ShotPicture(shot: Shot) {
   live story = shot.story
 
-  if shot.part == :hold {
+  if shot.phase == :hold {
     <Card title="Please stand by" detail="The programme continues shortly" has_bars/>
-  } else if shot.part == :wait {
+  } else if shot.phase == :wait {
     <Card title="Please stand by" detail="The tape is still loading" has_bars/>
   } else {
     <svg viewBox="0 0 320 180" aria-hidden="true">
-      if shot.part == :tape {
+      if shot.phase == :tape {
         <Scenery picture={@story.picture}/>
       } else if @story.kind == :interview {
         <Scenery picture={@story.picture}/>

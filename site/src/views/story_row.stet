@@ -78,7 +78,7 @@ view Details(slot: Slot, fixed_start: Deadline?, is_to_come: Bool) {
     }
     if slot.booking is some(booking) { <b class="channel">{channel_name(booking.channel)}</b> }
     if @item.story.kind == :report {
-      <span class="parts">
+      <span class="breakdown">
         "Intro {timecode.length(@item.talk)} + tape {timecode.length(@item.tape)}"
       </span>
     }

@@ -51,7 +51,7 @@ view OnAirButtons() {
 
   <div class="buttons">
     <span class="hint">
-      if gallery.on_air?.part == :tape { "Tapes can't run on" } else { "Extend" }
+      if gallery.on_air?.phase == :tape { "Tapes can't run on" } else { "Extend" }
     </span>
     for seconds in [5, 20, 60] {
       <button class="extend time" disabled={not @can_extend} on.click={gallery.extend(seconds)}>
