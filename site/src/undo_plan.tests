@@ -18,7 +18,7 @@ test "a plan's trims are undone, the overrun stays, and the same plan is offered
   click_each(tab, ["Accept plan", "Undo plan"])
   expect shown(tab, "#over, :is(#story-1, #story-5, #story-12, #story-13) .length")
     == "1:00 over | 1:20 | 2:00 | 1:20 | 0:30"
-  expect shown(tab, ".changes .what, .spared") == plan
+  expect shown(tab, ".changes .what, .left-alone") == plan
   expect not tab.is_visible("Undo plan")
 }
 
@@ -42,7 +42,7 @@ test "only the last plan is undone, and Leave neither stops that nor is cleared"
   click_each(tab, ["+0:20", "Accept plan", "+0:05", "Accept plan"])
   expect shown(tab, "#story-2 .length") == "0:35"
   click_each(tab, ["+0:05", "Leave Guest alone", "Undo plan"])
-  expect shown(tab, "#over, .spared span, #story-2 .length") == "0:10 over | Guest | 0:40"
+  expect shown(tab, "#over, .left-alone span, #story-2 .length") == "0:10 over | Guest | 0:40"
   expect not tab.is_visible("Undo plan")
 
   // There's no second step, and no redo.

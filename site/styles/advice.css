@@ -91,7 +91,7 @@
 
 .late-tapes svg { flex: none; margin-top: 2px }
 
-.spared {
+.left-alone {
   display: flex;
   flex-wrap: wrap;
   align-items: center;
@@ -101,8 +101,8 @@
   font-size: 12px;
 }
 
-.spared button { max-width: 100% }
-.spared button span { overflow: hidden; text-overflow: ellipsis }
+.left-alone button { max-width: 100% }
+.left-alone button span { overflow: hidden; text-overflow: ellipsis }
 
 .advice .unruly { margin-top: 14px }
 

@@ -56,10 +56,10 @@ fn Part.ending(self, timeline: Timeline) -> Ending {
 }
 
 // How the part ends for each combination of `ways` to play its coming stories.
-fn Part.endings(self, spared: [Int], ways: fn(Item) -> List<Item>) -> List<Ending> {
+fn Part.endings(self, left_alone: [Int], ways: fn(Item) -> List<Item>) -> List<Ending> {
   choices = List.filled_by(@given.slots.size, i => {
     was = @given.slots[i].item
-    if @from <= i < @to and not spared.has(was.story.id) { ways(was) } else { [was] }
+    if @from <= i < @to and not left_alone.has(was.story.id) { ways(was) } else { [was] }
   })
 
   var combinations = 1
@@ -181,8 +181,12 @@ test "no plan stretches, trims or drops in a part that undoing cuts could land" 
     }
 
     cut_back(edit rehearsal, edit rng)
-    spared = List.filled_by(rng.below(2), _ => rng.below(7))
-    check_parts(rehearsal, spared, (part, outcome) => part.expect_cuts_undone(outcome, spared))
+    left_alone = List.filled_by(rng.below(2), _ => rng.below(7))
+    check_parts(
+      rehearsal,
+      left_alone,
+      (part, outcome) => part.expect_cuts_undone(outcome, left_alone),
+    )
   }
 }
 
@@ -209,15 +213,15 @@ test "a plan only undoes cuts if that lands a part that has a late tape of its o
   compare(rehearsal, [])
 }
 
-fn compare(rehearsal: Rehearsal, spared: [Int]) {
-  check_parts(rehearsal, spared, (part, outcome) => part.compare(outcome, spared))
+fn compare(rehearsal: Rehearsal, left_alone: [Int]) {
+  check_parts(rehearsal, left_alone, (part, outcome) => part.compare(outcome, left_alone))
 }
 
 // Checks what each strategy's plan does to each part.
-fn check_parts(rehearsal: Rehearsal, spared: [Int], check: fn(Part, Timeline)) {
+fn check_parts(rehearsal: Rehearsal, left_alone: [Int], check: fn(Part, Timeline)) {
   was = rehearsal.timeline.items()
   for strategy in Strategy.all {
-    outcome = recovery.propose(rehearsal, strategy, spared).outcome.timeline
+    outcome = recovery.propose(rehearsal, strategy, left_alone).outcome.timeline
     var from = rehearsal.reached()
     for to in rehearsal.reached()..=was.size {
       if to < was.size and was[to].story.fixed_before_hour is none { continue }
@@ -232,8 +236,8 @@ fn check_parts(rehearsal: Rehearsal, spared: [Int], check: fn(Part, Timeline)) {
 }
 
 // `outcome` has the plan's changes up to the end of this part.
-fn Part.compare(self, outcome: Timeline, spared: [Int]) {
-  all = @endings(spared, was => allowed(was))
+fn Part.compare(self, outcome: Timeline, left_alone: [Int]) {
+  all = @endings(left_alone, was => allowed(was))
   distance = all.map(it => it.over.abs()).min() else panic("Doing nothing is allowed.")
   nearest = if all.any(it => it.over == -distance) { -distance } else { distance }
   expect @ending(outcome).over == nearest
@@ -252,7 +256,8 @@ fn Part.compare(self, outcome: Timeline, spared: [Int]) {
   }
 
   // Padding goes first, unless another plan avoids a wait that it adds to a later part.
-  landings = @endings(spared, was => unpadded(was)).filter(it => it.over == 0 and not it.adds_wait)
+  landings =
+    @endings(left_alone, was => unpadded(was)).filter(it => it.over == 0 and not it.adds_wait)
   if not landings.is_empty() and any i in @from..@to {
     not unpadded(@given.slots[i].item).has(outcome.slots[i].item)
   } {
@@ -260,13 +265,13 @@ fn Part.compare(self, outcome: Timeline, spared: [Int]) {
     expect not is_clear or landings.all(it => it.adds_later_wait)
   }
 
-  @expect_cuts_undone(outcome, spared)
+  @expect_cuts_undone(outcome, left_alone)
 }
 
 // If undoing cuts can land the part, the plan does only that. It may do more only to avoid a wait
 // that every such landing adds to a later part.
-fn Part.expect_cuts_undone(self, outcome: Timeline, spared: [Int]) {
-  landings = @endings(spared, was => uncut(was)).filter(it => it.over == 0 and not it.adds_wait)
+fn Part.expect_cuts_undone(self, outcome: Timeline, left_alone: [Int]) {
+  landings = @endings(left_alone, was => uncut(was)).filter(it => it.over == 0 and not it.adds_wait)
   if landings.is_empty() { return }
   ending = @ending(outcome)
   expect ending.over == 0 and not ending.adds_wait

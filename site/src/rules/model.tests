@@ -125,8 +125,8 @@ fn Gallery.follow(edit self, step: Step, on_screen: Rehearsal) {
       moved = @queue.remove(from)
       @queue.insert(max(@queue.find_where(it => it.story.id == next) else @queue.size, 1), moved)
     }
-    :accept_plan(strategy, spared) =>
-      @carry_out(recovery.propose(on_screen, strategy, spared).changes)
+    :accept_plan(strategy, left_alone) =>
+      @carry_out(recovery.propose(on_screen, strategy, left_alone).changes)
   }
 
   @eject()

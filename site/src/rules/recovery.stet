@@ -40,8 +40,8 @@ pub fn Change.seconds(self) -> Int { @item.airtime() - @was.airtime() }
 // `outcome` is the rehearsal as it will be if the plan is accepted.
 pub data Plan { changes: List<Change>, outcome: Rehearsal }
 
-// The plan leaves alone the stories whose ids are in `spared`.
-pub fn propose(rehearsal: Rehearsal, strategy: Strategy, spared: [Int]) -> Plan {
+// `left_alone` has the ids of the stories that the plan mustn't change.
+pub fn propose(rehearsal: Rehearsal, strategy: Strategy, left_alone: [Int]) -> Plan {
   claim keeps_the_past(rehearsal, result.outcome)
   claim keeps_to_the_marks(rehearsal, result.outcome)
 
@@ -66,7 +66,7 @@ pub fn propose(rehearsal: Rehearsal, strategy: Strategy, spared: [Int]) -> Plan 
   // What the producer reads is all that she'd be accepting, in order, and nothing else.
   claim result.changes == differences(rehearsal.timeline, result.outcome.timeline)
   claim every i, slot in rehearsal.timeline.slots {
-    if spared.has(slot.item.story.id) { result.outcome.timeline.slots[i].item == slot.item }
+    if left_alone.has(slot.item.story.id) { result.outcome.timeline.slots[i].item == slot.item }
   }
 
   // Nobody is asked to talk for more than twice as long as was planned.
@@ -82,7 +82,7 @@ pub fn propose(rehearsal: Rehearsal, strategy: Strategy, spared: [Int]) -> Plan 
     }
   }
 
-  items = best_items(rehearsal, strategy, spared)
+  items = best_items(rehearsal, strategy, left_alone)
   var outcome = rehearsal
   _ = outcome.revise(items)
   if not is_nearer(outcome.timeline, rehearsal.timeline) {
@@ -160,12 +160,12 @@ pub fn extension_to_fill(rehearsal: Rehearsal) -> Size? {
 }
 
 // Takes the parts in order, and leaves alone any that it can't bring nearer its deadline.
-fn best_items(rehearsal: Rehearsal, strategy: Strategy, spared: [Int]) -> List<Item> {
+fn best_items(rehearsal: Rehearsal, strategy: Strategy, left_alone: [Int]) -> List<Item> {
   // `revise` never refuses a plan.
   claim rehearsal.allows(result)
   claim every i, slot in rehearsal.timeline.slots {
     result[i] == slot.item
-      or (not spared.has(slot.item.story.id) and is_within_limits(result[i], slot.item))
+      or (not left_alone.has(slot.item.story.id) and is_within_limits(result[i], slot.item))
   }
 
   var planned = copy rehearsal.timeline, first = rehearsal.reached()
@@ -175,14 +175,14 @@ fn best_items(rehearsal: Rehearsal, strategy: Strategy, spared: [Int]) -> List<I
       item = planned.slots[i].item
       item == slot.item
         or (slot.start > rehearsal.now
-          and not spared.has(slot.item.story.id)
+          and not left_alone.has(slot.item.story.id)
           and is_within_limits(item, slot.item))
     }
 
     deadline = planned.deadline_at(position) else continue
     open = List
       .filled_by(position, i => i)
-      .filter(i => i >= first and not spared.has(planned.slots[i].item.story.id))
+      .filter(i => i >= first and not left_alone.has(planned.slots[i].item.story.id))
     has_late_tape = planned.wait_before(position) > planned.wait_before(first)
     first = position
     if deadline.over == 0 { continue }

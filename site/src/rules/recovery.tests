@@ -63,7 +63,7 @@ fn with_drops(stories: [Story], ids: [Int]) -> Rehearsal {
 
 // Only the three reads of 0:07 add up to the shortfall, and the first read that fits is longer.
 test "a plan finds the restores that land among ten, unless Leave or the limit stops it" {
-  (dropped, spared, changes) = each(
+  (dropped, left_alone, changes) = each(
     (10, 0, [(8, 7), (9, 7), (10, 7)].list()),
     (10, 9, [(1, 20), (99, 1)].list()),
     (11, 0, [(1, 20), (99, 1)].list()),
@@ -72,13 +72,13 @@ test "a plan finds the restores that land among ten, unless Leave or the limit s
     List.filled_by(dropped, i => spoken(i + 1, if 7 <= i < 10 { 7 } else { 20 }, can_drop: true))
   stories = [spoken(0, 249)] + reads + [spoken(99, 30, shortest: 20)]
   rehearsal = with_drops(stories, reads.map(story => story.id))
-  expect summary(propose(rehearsal, each(:trim_first, :drop_first), [spared])) == (changes, 0)
+  expect summary(propose(rehearsal, each(:trim_first, :drop_first), [left_alone])) == (changes, 0)
 }
 
 // The fixed start is 0:20 early, and story 10 waits 0:40. Bringing back story 5 would add 0:20 to
 // that. Giving back story 3's trim makes story 9 wait 0:20, but takes as much off story 10's wait.
 test "undoing cuts comes before a stretch, unless it would add to a later part's waits" {
-  (spared, changes) = each((0, [(3, 20)].list()), (3, [(6, 20)].list()))
+  (left_alone, changes) = each((0, [(3, 20)].list()), (3, [(6, 20)].list()))
   stories = [
     spoken(1, 60),
     report(2, 0, 20, 0),
@@ -95,7 +95,7 @@ test "undoing cuts comes before a stretch, unless it would add to a later part's
   var items = rehearsal.timeline.items()
   items[2].talk = 10
   expect rehearsal.revise(items)
-  plan = propose(rehearsal, each(:trim_first, :drop_first), [spared])
+  plan = propose(rehearsal, each(:trim_first, :drop_first), [left_alone])
   expect summary(plan) == (changes, 0) and plan.outcome.timeline.total_wait() == 40
 }
 
@@ -270,13 +270,13 @@ test "a plan gets to the hour whenever any could, after Leave, plans, cuts, move
   sketches: [Sketch],
   channels: ChannelCount,
   history: [Step],
-  spared: [Few],
+  left_alone: [Few],
 ) {
   var rehearsal =
     Rehearsal(RunningOrder(Setup { minutes: 1, channels }, examples.from_sketches(sketches)))
   for step in history {
     follow(edit rehearsal, step)
-    for strategy in Strategy.all { check_plan(rehearsal, strategy, spared) }
+    for strategy in Strategy.all { check_plan(rehearsal, strategy, left_alone) }
   }
 }
 
@@ -329,24 +329,26 @@ test "with fixed starts, no second plan follows unless a tape has lost its load"
   var rng = random.new(seed)
   var rehearsal = Rehearsal(steps.with_fixed_starts(steps.random_order(edit rng), edit rng))
   while not rehearsal.is_finished() {
-    (strategy, spared) = (Strategy.all[rng.below(2)], steps.random_ids(edit rng))
-    outcome = propose(rehearsal, strategy, spared).outcome
-    expect loses_a_load(rehearsal, outcome) or propose(outcome, strategy, spared).changes.is_empty()
+    (strategy, left_alone) = (Strategy.all[rng.below(2)], steps.random_ids(edit rng))
+    outcome = propose(rehearsal, strategy, left_alone).outcome
+    expect loses_a_load(rehearsal, outcome)
+      or propose(outcome, strategy, left_alone).changes.is_empty()
     follow(edit rehearsal, steps.random_step(edit rng))
   }
 }
 
-fn check_plan(rehearsal: Rehearsal, strategy: Strategy, spared: [Int]) {
-  plan = propose(rehearsal, strategy, spared)
+fn check_plan(rehearsal: Rehearsal, strategy: Strategy, left_alone: [Int]) {
+  plan = propose(rehearsal, strategy, left_alone)
   over = plan.outcome.over()
   if over != 0 and rehearsal.to_come().count(slot => slot.item.story.can_drop) <= 10 {
-    expect over == nearest_over(rehearsal, spared)
+    expect over == nearest_over(rehearsal, left_alone)
   }
 
   expect over.abs() <= rehearsal.over().abs()
   expect plan.changes.is_empty() == (over == rehearsal.over())
   added_wait = plan.outcome.timeline.total_wait() - rehearsal.timeline.total_wait()
-  trimmed = played_with(rehearsal, spared, item => Item { ..item, talk: item.story.shortest_talk })
+  trimmed =
+    played_with(rehearsal, left_alone, item => Item { ..item, talk: item.story.shortest_talk })
   if strategy == :trim_first and trimmed.end <= rehearsal.setup.length() <= rehearsal.timeline.end {
     expect over == 0
 
@@ -357,11 +359,13 @@ fn check_plan(rehearsal: Rehearsal, strategy: Strategy, spared: [Int]) {
   }
 
   expect over == rehearsal.over() + plan.changes.sum(change => change.seconds()) + added_wait
-  expect plan.changes.all(change => change.seconds() != 0 and not spared.has(change.item.story.id))
+  expect plan.changes.all(
+    change => change.seconds() != 0 and not left_alone.has(change.item.story.id)
+  )
 
   // No second plan follows, unless this one misses the hour and makes a tape lose its load.
   if over == 0 or not loses_a_load(rehearsal, plan.outcome) {
-    expect propose(plan.outcome, strategy, spared).changes.is_empty()
+    expect propose(plan.outcome, strategy, left_alone).changes.is_empty()
   }
 }
 
@@ -373,21 +377,21 @@ fn loses_a_load(rehearsal: Rehearsal, outcome: Rehearsal) -> Bool {
   }
 }
 
-fn played_with(rehearsal: Rehearsal, spared: [Int], change: fn(Item) -> Item) -> Timeline {
+fn played_with(rehearsal: Rehearsal, left_alone: [Int], change: fn(Item) -> Item) -> Timeline {
   items = rehearsal.timeline.items().map(item => {
-    if spared.has(item.story.id) { item } else { change(item) }
+    if left_alone.has(item.story.id) { item } else { change(item) }
   })
 
   rehearsal.forecast(items)
 }
 
 // Tries each set of drops at its shortest and its longest. every_plan.tests tries what's between.
-fn nearest_over(rehearsal: Rehearsal, spared: [Int]) -> Int {
+fn nearest_over(rehearsal: Rehearsal, left_alone: [Int]) -> Int {
   ids = rehearsal.to_come().filter(slot => slot.item.story.can_drop).map(slot => slot.item.story.id)
   var nearest = rehearsal.over()
   for set in 0..(1 << ids.size) {
     ends = [false, true].map(
-      is_long => played_with(rehearsal, spared, item => Item {
+      is_long => played_with(rehearsal, left_alone, item => Item {
         ..item,
         talk: if is_long { most_talk(item) } else { item.story.shortest_talk },
         is_dropped: ids.find(item.story.id) is some(bit) and (set >> bit) % 2 == 1,

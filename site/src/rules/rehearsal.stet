@@ -346,8 +346,8 @@ pub fn Rehearsal.move(edit self, id: Int, before: Int?) {
   prove @timeline.items() == items
 }
 
-// Carries out a recovery plan, or a cut that's made by hand. `items` has every story as it's to be
-// played. If any of that breaks a rule, the whole of it is refused.
+// Carries out a recovery plan, Undo plan, or a cut or restore that's made by hand. `items` has
+// every story as it's to be played. If any of that breaks a rule, the whole of it is refused.
 pub fn Rehearsal.revise(edit self, items: [Item]) -> Bool {
   claim result == (old self).allows(items)
   claim if result {

@@ -13,7 +13,7 @@ pub type Step =
   | toggle_drop(Few)
   | set_talk(Few, Few)
   | move(Few, Few)
-  | accept_plan(Strategy, spared: List<Few>)
+  | accept_plan(Strategy, left_alone: List<Few>)
 
 pub fn follow(edit rehearsal: Rehearsal, step: Step) {
   on_air = rehearsal.on_air()?.position else return
@@ -33,8 +33,8 @@ pub fn follow(edit rehearsal: Rehearsal, step: Step) {
     :move(from, before) => if items.get(on_air + from) is some(item) {
       rehearsal.move(item.story.id, items.get(on_air + before)?.story.id)
     }
-    :accept_plan(strategy, spared) =>
-      rehearsal = recovery.propose(rehearsal, strategy, spared).outcome
+    :accept_plan(strategy, left_alone) =>
+      rehearsal = recovery.propose(rehearsal, strategy, left_alone).outcome
   }
 }
 

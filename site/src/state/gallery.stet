@@ -18,10 +18,11 @@ pub var guests_overrun = false
 var pending_overruns: List<Overrun> = []
 
 // The ids of the stories that plans have to leave alone.
-pub var spared: List<Int> = []
+pub var left_alone: List<Int> = []
 
-// How to take back the last plan that was accepted, until that has been done.
-var undo: PlanUndo? = none
+// What Undo plan would take back, from when a plan is accepted until that has been done. Planning's
+// Undo is another thing, and desk.stet has it.
+var plan_to_undo: PlanUndo? = none
 
 // Before the start, this is the programme as it would go if nothing went wrong.
 pub live rehearsal: Rehearsal = playhead.run else Rehearsal(desk.order)
@@ -36,11 +37,11 @@ pub live is_on_air = @stage is :running | :paused
 pub live on_air = if @is_on_air { @rehearsal.on_air() } else { none }
 pub live reached = if @stage == :planning { 0 } else { @rehearsal.reached() }
 pub live has_fixed_starts = @rehearsal.timeline.slots.any(slot => slot.due is not none)
-pub live can_undo_plan = @is_on_air and @undo is not none
+pub live can_undo_plan = @is_on_air and @plan_to_undo is not none
 
 // The plan is worked out again whenever the playhead moves, so it can't go stale on the screen.
 pub live plan: Plan? = if @is_on_air {
-  proposed = recovery.propose(@rehearsal, @strategy, @spared)
+  proposed = recovery.propose(@rehearsal, @strategy, @left_alone)
   if proposed.changes.is_empty() { none } else { proposed }
 } else {
   none
@@ -81,8 +82,8 @@ fn start() {
   if desk.order.stories.is_empty() { return }
   playhead.start(desk.order)
   @is_paused = false
-  @spared = []
-  @undo = none
+  @left_alone = []
+  @plan_to_undo = none
   unruly = desk.order.stories.filter(story => @guests_overrun and story.kind == :interview)
   @pending_overruns =
     unruly.map(story => Overrun { story, seconds: 10 + Random.below(story.talk / 2 + 1) })
@@ -99,7 +100,7 @@ pub fn set_speed(times: Int) { @speed = times }
 pub fn set_guests_overrun(is_on: Bool) { @guests_overrun = is_on }
 
 // Winds the clock on to the next shot. Unlike a take, that leaves the timing as it is.
-pub fn skip() {
+pub fn wind_on() {
   if @on_air is some(shot) { advance(shot.to - @rehearsal.now) }
 }
 
@@ -117,11 +118,11 @@ pub fn take_next() {
 
 pub fn set_strategy(chosen: Strategy) { @strategy = chosen }
 
-pub fn spare(id: Int) {
-  if not @spared.has(id) { @spared.push(id) }
+pub fn leave_alone(id: Int) {
+  if not @left_alone.has(id) { @left_alone.push(id) }
 }
 
-pub fn stop_sparing(id: Int) { @spared.retain(other => other != id) }
+pub fn let_plans_change(id: Int) { @left_alone.retain(other => other != id) }
 
 pub fn accept_plan() {
   // She gets the plan that's on the screen, and it doesn't touch even the story that's on air.
@@ -131,34 +132,40 @@ pub fn accept_plan() {
   }
 
   claim if old @plan is some(plan) {
-    @undo is some(undo) and records(undo, old @rehearsal, plan.outcome)
+    @plan_to_undo is some(record) and records(record, old @rehearsal, plan.outcome)
   } else {
-    @undo == old @undo
+    @plan_to_undo == old @plan_to_undo
   }
 
   if @plan is some(plan) {
-    @undo = PlanUndo(@rehearsal, plan.outcome)
+    @plan_to_undo = PlanUndo(@rehearsal, plan.outcome)
     playhead.carry_on(plan.outcome)
   }
 }
 
-pub fn undo_plan() {
+// This is the Undo plan button. It also names the stories that it's too late for.
+pub fn undo_plan_with_notice() {
   // She's told if the playhead has reached one of the plan's stories, and otherwise hears nothing.
   claim (toasts.show called)
     == (old @can_undo_plan
-      and old @undo is some(undo)
+      and old @plan_to_undo is some(record)
       and any slot in (old @rehearsal).timeline.slots {
-        slot.start <= (old @rehearsal).now and undo.earlier.any(it => it.story == slot.item.story)
+        slot.start <= (old @rehearsal).now and record.earlier.any(it => it.story == slot.item.story)
       })
 
-  claim take_back_plan.calls.size == 1
-  claim never uses playhead.carry_on except [take_back_plan]
+  claim undo_plan_silently.calls.size == 1
+  claim never uses playhead.carry_on except [undo_plan_silently]
 
   // It doesn't touch the saved running order.
   claim never uses Storage
 
-  missed = if @can_undo_plan and @undo is some(undo) { undo.too_late_for(@rehearsal) } else { [] }
-  take_back_plan()
+  missed = if @can_undo_plan and @plan_to_undo is some(record) {
+    record.too_late_for(@rehearsal)
+  } else {
+    []
+  }
+
+  undo_plan_silently()
   if missed.is_empty() { return }
   titles = missed.map(slot => "“{slot.item.story.title}”").join(", ")
 
@@ -170,23 +177,24 @@ pub fn undo_plan() {
   )
 }
 
-// These claims can't go on `undo_plan`, since a proof knows nothing of a var once a toast is shown.
-fn take_back_plan() {
-  claim if old @can_undo_plan and old @undo is some(undo) {
-    playhead.run is some(run) and reverses(undo, old @rehearsal, run)
+// Makes all of Undo plan's changes. It's apart from the notice because a proof knows nothing of a
+// var once a toast has been shown.
+fn undo_plan_silently() {
+  claim if old @can_undo_plan and old @plan_to_undo is some(record) {
+    playhead.run is some(run) and reverses(record, old @rehearsal, run)
   } else {
     playhead.run == old playhead.run
   }
 
-  claim not @can_undo_plan and @spared == old @spared
+  claim not @can_undo_plan and @left_alone == old @left_alone
 
   if not @can_undo_plan { return }
   var run = playhead.run else return
-  if @undo.take() is some(undo) { undo.apply(edit run) }
+  if @plan_to_undo.take() is some(record) { record.apply(edit run) }
   playhead.carry_on(run)
 }
 
-// The story is then spared, or else the next plan would offer to undo what the producer just did.
+// Plans then leave the story alone, or the next would offer to undo what the producer just did.
 pub fn change_by_hand(item: Item) {
   claim if old playhead.run is some(was) {
     playhead.run is some(run) and keeps_the_past(was, run) and keeps_to_the_marks(was, run)
@@ -201,10 +209,10 @@ pub fn change_by_hand(item: Item) {
   }
 
   // Undo plan won't take it back, but still has the plan's other stories.
-  claim if old @undo is some(was) {
-    @undo is some(undo)
-      and (undo.earlier == was.earlier.filter(it => it.story.id != item.story.id)
-        or (undo == was and playhead.run == old playhead.run))
+  claim if old @plan_to_undo is some(was) {
+    @plan_to_undo is some(record)
+      and (record.earlier == was.earlier.filter(it => it.story.id != item.story.id)
+        or (record == was and playhead.run == old playhead.run))
   }
 
   items =
@@ -212,8 +220,8 @@ pub fn change_by_hand(item: Item) {
   var run = playhead.run else return
   if not run.revise(items) { return }
   playhead.carry_on(run)
-  spare(item.story.id)
-  if edit @undo is some(undo) { undo.forget(item.story.id) }
+  leave_alone(item.story.id)
+  if edit @plan_to_undo is some(record) { record.forget(item.story.id) }
 }
 
 // Puts a story just before the one whose id is `before`, or last.

@@ -65,7 +65,7 @@ view Recovery() {
         <button
           class="small"
           data-tip="Take back the last plan's changes to the stories that are still to come"
-          on.click={gallery.undo_plan()}
+          on.click={gallery.undo_plan_with_notice()}
         >
           "Undo plan"
         </button>
@@ -92,7 +92,7 @@ view Recovery() {
     } else {
       <NoPlan/>
     }
-    <Spared/>
+    <LeftAlone/>
   </div>
   if gallery.plan is some(plan) { <Outcome plan={plan}/> }
 }
@@ -108,7 +108,7 @@ view ChangeRow(change: Change) {
       class="small ghost"
       aria-label="Leave {@story.title} alone"
       data-tip="Find a plan that doesn't touch this"
-      on.click={gallery.spare(@story.id)}
+      on.click={gallery.leave_alone(@story.id)}
     >
       "Leave"
     </button>
@@ -193,19 +193,19 @@ fn remedy(deadline: Deadline) -> Text {
   }
 }
 
-view Spared() {
+view LeftAlone() {
   live stories = gallery.rehearsal.to_come()
     .map(slot => slot.item.story)
-    .filter(story => gallery.spared.has(story.id))
+    .filter(story => gallery.left_alone.has(story.id))
 
   if not @stories.is_empty() {
-    <p class="spared">
+    <p class="left-alone">
       "Plans leave alone:"
       for story in @stories {
         <button
           class="small"
           aria-label="Let plans change {story.title}"
-          on.click={gallery.stop_sparing(story.id)}
+          on.click={gallery.let_plans_change(story.id)}
         >
           <span>{story.title}</span><Icon name={icons.x}/>
         </button>

@@ -6,11 +6,11 @@ import ../state/desk
 import ../state/gallery
 import ./icon_button { IconButton }
 
-type Shortcut = play | skip | extend | take_next | accept | undo | redo | help
+type Shortcut = play | wind_on | extend | take_next | accept | undo | redo | help
 
 const commands: List<Command<Shortcut>> = [
   Command { id: :play, label: "Start, pause or resume", keys: "p" },
-  Command { id: :skip, label: "Wind the clock on to the next shot", keys: "w" },
+  Command { id: :wind_on, label: "Wind the clock on to the next shot", keys: "w" },
   Command { id: :extend, label: "Extend by five seconds", keys: "e" },
   Command { id: :take_next, label: "Take the next shot now", keys: "t" },
   Command { id: :accept, label: "Accept the recovery plan", keys: "a" },
@@ -32,11 +32,15 @@ pub fn press(event: KeyEvent) {
   shortcut = @listener.press(event, commands) else return
   match shortcut {
     :play => gallery.play_or_pause()
-    :skip => gallery.skip()
+    :wind_on => gallery.wind_on()
     :extend => gallery.extend(5)
     :take_next => gallery.take_next()
     :accept => gallery.accept_plan()
-    :undo => if gallery.stage == :planning { desk.undo_change() } else { gallery.undo_plan() }
+    :undo => if gallery.stage == :planning {
+      desk.undo_change()
+    } else {
+      gallery.undo_plan_with_notice()
+    }
     :redo => if gallery.stage == :planning { desk.redo_change() }
     :help => @shows_help = true
   }

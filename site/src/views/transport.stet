@@ -32,7 +32,7 @@ view ClockButtons() {
       aria-label="Wind on"
       data-tip="Wind the clock on to the next shot"
       disabled={not gallery.is_on_air}
-      on.click={gallery.skip()}
+      on.click={gallery.wind_on()}
     >
       <Icon name={icons.skip_forward}/>
     </button>
