@@ -5,8 +5,8 @@ import ../rules/timecode
 import ../rules/timeline { Deadline }
 import ../state/desk
 import ../state/gallery
-import ./clocks { tone }
 import ./debrief { Debrief }
+import ./tones { tone }
 import ./warnings { LateTapes }
 
 pub view Advice() {

@@ -3,6 +3,7 @@ import ../rules/timecode
 import ../rules/story { Story }
 import ../rules/timeline { Deadline }
 import ../state/gallery
+import ./tones { tone }
 
 // A story that's being held is still the next, since the countdown is to the end of its hold.
 live next_fixed_start: Deadline? = {
@@ -58,9 +59,4 @@ view NextFixedStart(story: Story, deadline: Deadline) {
       <span aria-live="polite">{timecode.early_or_late(deadline.over)}</span>
     </dd>
   </div>
-}
-
-// The class that colours a time over or under.
-pub fn tone(over: Int) -> Literal {
-  if over > 0 { "over" } else if over < 0 { "under" } else { "on-time" }
 }

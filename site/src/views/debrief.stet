@@ -4,7 +4,7 @@ import extra/data_table
 import ../rules/timecode
 import ../rules/timeline { Deadline, Slot }
 import ../state/gallery
-import ./clocks { tone }
+import ./tones { tone }
 
 // The lengths leave out any hold, and any wait for a tape.
 data Entry {

@@ -5,9 +5,9 @@ import ../rules/timecode
 import ../rules/timeline { Deadline, Item, Slot, channel_name }
 import ../state/desk
 import ../state/gallery
-import ./clocks { tone }
 import ./icon_button { IconButton }
 import ./story_editor
+import ./tones { tone }
 
 pub data Row { key id: Int, position: Int, slot: Slot, back_time: Int, fixed_start: Deadline? }
 
