@@ -7,7 +7,7 @@ pub fn fully_stretched(story: Story) -> Int {
   if story.can_shrink() and story.kind != :report { 2 * story.talk } else { story.talk }
 }
 
-// What a plan is trying to make do with.
+// The kind of change by which a plan is trying to land.
 pub type Means = taking_back_padding | undoing_cuts | any_change
 
 pub fn Means.shortest(self, was: Item) -> Int {
@@ -33,7 +33,7 @@ pub fn Means.allows(self, was: Item, talk: Int) -> Bool { @shortest(was) <= talk
 // Each story's talk may be anything from its shortest to its longest. The lists go by position.
 pub data Leeway { shortest: List<Int>, longest: List<Int> }
 
-// Only the stories at the `open` positions have any.
+// Only the stories at the `open` positions may change.
 pub fn Leeway.new(timeline: Timeline, open: [Int], means: Means) -> Leeway {
   var shortest = List<Int>(), longest = List<Int>()
   for i, slot in timeline.slots {

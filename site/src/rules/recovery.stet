@@ -1,6 +1,8 @@
 // Proposes how to meet each fixed start in turn, and then the top of the hour. A cut can leave a
 // tape with no time to load, and so save less than its length. That's why each one is timed with
 // its loads, and not just added up.
+//
+// This file has what the page calls. To see which plan wins, start at recovery/preference.stet.
 import ./leeway { Leeway, Means, fully_stretched }
 import ./outline { Goal, Outline }
 import ./rehearsal { Rehearsal, is_as_marked, keeps_the_past, keeps_to_the_marks }

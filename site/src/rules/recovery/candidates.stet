@@ -12,8 +12,8 @@ fn Part.by_taking_back_padding(self, waits: Waits) -> Draft? {
   plan
 }
 
-// If the strategy's plan only undoes cuts, that's the one. It may not, since it brings back
-// whatever fits first, and then has to pad where other restores would have landed.
+// If the strategy's plan lands by undoing cuts alone, it's the answer. But it brings back whatever
+// fits first, and so may pad where other restores would have done. This then looks for those.
 fn Part.by_undoing_cuts(self, take by_strategy: Draft, strategy: Strategy) -> Draft? {
   proved require identical(by_strategy.part, self)
   claim if result is some(plan) { identical(plan.part, self) }

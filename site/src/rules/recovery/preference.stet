@@ -40,7 +40,8 @@ fn Part.best_plan(self, strategy: Strategy) -> Draft {
   if careful.faults() <= plan.faults() { careful } else { plan }
 }
 
-// Rules 4, 5 and 6. The first two give a plan only if it has no faults, so nothing can beat it.
+// Rules 4, 5 and 6. Padding and undoing cuts give a plan only if it has no faults, so nothing can
+// beat it. The strategy's plan is made before cuts are undone, since it may do just that itself.
 fn Part.best_plan_minding(self, waits: Waits, strategy: Strategy) -> Draft {
   claim identical(result.part, self)
 

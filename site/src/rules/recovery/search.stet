@@ -2,7 +2,7 @@
 part of recovery
 
 fn Draft.leeway(self, means: Means) -> Leeway {
-  // The narrower kinds may not take in the changes that a draft has made already.
+  // Narrower means might not allow the changes that a draft has made already.
   proved require means == :any_change or @items == @part.before.items()
   claim @permits(result)
 
@@ -93,6 +93,7 @@ fn Draft.reluctance(self, strategy: Strategy, drops: [Bool], over: Int) -> Reluc
   }
 }
 
+// Takes these drops, and the best talks for ending at `over` with them.
 fn Draft.adopt(edit self, drops: [Bool], leeway: Leeway, over: Int) {
   proved require @permits(leeway)
 
