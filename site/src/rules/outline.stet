@@ -11,10 +11,10 @@ import ./timeline { Deadline, Item, Timeline }
 //
 // However short its talk is, a leg ends at least `lag` seconds after the first `after` legs have.
 // That's how long its tape takes to load and play, from when its channel is free.
-data Leg { takes_time: Bool, hold: Int = 0, tape: Int = 0, after: Int = 0, lag: Int = 0 }
+data Leg { takes_no_time: Bool, hold: Int = 0, tape: Int = 0, after: Int = 0, lag: Int = 0 }
 
 fn Leg.airtime(self, talk: Int) -> Int {
-  if @takes_time { @hold + talk + @tape } else { 0 }
+  if @takes_no_time { 0 } else { @hold + talk + @tape }
 }
 
 pub type Outline { legs: List<Leg>, due: Int }
@@ -50,7 +50,7 @@ pub fn Outline.with_later_tapes(
     end = max(end, slot.due else end) + slot.item.airtime() + slot.wait()
     lag = leg.lag - (end - part_end) - slack[position]
     if lag > 0 and leg.after <= deadline.position {
-      legs.push(Leg { takes_time: false, after: leg.after, lag })
+      legs.push(Leg { takes_no_time: true, after: leg.after, lag })
     }
   }
 
@@ -86,7 +86,7 @@ fn legs_of(rehearsal: Rehearsal, before: Timeline, drops: [Bool]) -> List<Leg> {
   var legs = List<Leg>()
   for position, slot in rehearsal.timeline.slots[..drops.size] {
     var leg = Leg {
-      takes_time: not drops[position],
+      takes_no_time: drops[position],
       hold: before.slots[position].hold(),
       tape: slot.item.tape,
     }
@@ -94,7 +94,7 @@ fn legs_of(rehearsal: Rehearsal, before: Timeline, drops: [Bool]) -> List<Leg> {
     if slot.start <= now {
       leg.lag = slot.end()
       if slot.booking is not none and slot.end() > now { tapes.push(position) }
-    } else if leg.tape > 0 and leg.takes_time {
+    } else if leg.tape > 0 and not drops[position] {
       leg.lag = slot.item.story.load_time + leg.tape
       if tapes.size >= channels {
         leg.after = tapes[tapes.size - channels] + 1
